@@ -4,8 +4,9 @@ import ./policy { Policy, Rung, Sanction }
 // A moderator's decision to remove a post.
 pub data Removal { post: Text, category: Text, posted_at: Moment, removed_at: Moment }
 
-// A removal that stands. `incident` is a position in the history's incidents.
-pub data Ruling { removal: Removal, incident: Size }
+// A removal that stands. `incident` is a position in the history's incidents, and `warned_at` is
+// when a warning about this post was first delivered.
+pub data Ruling { removal: Removal, rung: Rung, incident: Size, warned_at: Moment? = none }
 
 // A burst of posts. Its sanction is imposed once, when the first of them to be removed opens it.
 pub data Incident {
@@ -18,16 +19,21 @@ pub data Incident {
   last_posted_at: Moment,
 }
 
+// A delivered warning, which a later post in its category would ignore.
+data Warning { post: Text, category: Text, rung: Rung, applies_after: Moment }
+
 pub type History {
   pub readonly policy: Frozen<Policy>,
   pub readonly rulings: Map<Text, Ruling>,  // By post, in the order of removal.
   pub readonly incidents: List<Incident>,
+  // A warning is left out if another already implies it, so this stays about as short as a ladder.
+  warnings: List<Warning>,
 }
-  // Each removed post belongs to one incident, of its own category and time.
+  // Each removed post belongs to one incident, of its own category, rung and time.
   claim every post, ruling in @rulings {
     ruling.removal.post == post
       and ruling.incident < @incidents.size
-      and covers(@incidents[ruling.incident], ruling.removal)
+      and covers(@incidents[ruling.incident], ruling)
   }
   // An incident is no longer than a burst.
   claim every incident in @incidents {
@@ -45,19 +51,85 @@ pub type History {
       and incident.rung <= ladder.size
       and incident.sanction == ladder[incident.rung - 1]
   }
+  // A post is above the first rung only if it was made after a warning for the rung below was
+  // delivered, about a ruling that stands.
+  claim every _, ruling in @rulings {
+    ruling.rung == 1 or any _, earlier in @rulings {
+      earlier.removal.category == ruling.removal.category
+        and ruling.rung <= earlier.rung + 1
+        and earlier.warned_at is some(delivered)
+        and delivered < ruling.removal.posted_at
+    }
+  }
+  // Each listed warning was delivered, and each that was delivered is implied by a listed one.
+  claim every warning in @warnings {
+    @rulings.get(warning.post) is some(ruling)
+      and ruling.warned_at is some(delivered)
+      and warning.category == ruling.removal.category
+      and warning.rung == ruling.rung
+      and warning.applies_after == max(delivered, ruling.removal.posted_at + @policy.burst_window)
+  }
+  claim every _, ruling in @rulings {
+    if ruling.warned_at is some(delivered) {
+      any warning in @warnings {
+        warning.category == ruling.removal.category
+          and warning.rung >= ruling.rung
+          and warning.applies_after
+            <= max(delivered, ruling.removal.posted_at + @policy.burst_window)
+      }
+    }
+  }
 
-spec fn covers(incident: Incident, removal: Removal) -> Bool {
-  incident.category == removal.category
-    and incident.first_posted_at <= removal.posted_at <= incident.last_posted_at
+spec fn covers(incident: Incident, ruling: Ruling) -> Bool {
+  incident.category == ruling.removal.category
+    and incident.rung == ruling.rung
+    and incident.first_posted_at <= ruling.removal.posted_at <= incident.last_posted_at
+}
+
+// A post ignores the warning about an earlier one if it's in the same category, was made after the
+// warning was delivered, and is too late to be in the same burst.
+spec fn ignores(removal: Removal, earlier: Ruling, window: Duration) -> Bool {
+  earlier.removal.category == removal.category
+    and earlier.warned_at is some(delivered)
+    and delivered < removal.posted_at
+    and earlier.removal.posted_at + window < removal.posted_at
 }
 
 pub fn History.new(take policy: Frozen<Policy>) -> History {
-  History { policy, rulings: Map(), incidents: [] }
+  History { policy, rulings: Map(), incidents: [], warnings: [] }
 }
 
-// Says whether the incident would still be one burst with this post in it.
-fn Incident.has_room_for(self, removal: Removal, window: Duration) -> Bool {
+// A post is one rung above the highest warning that it ignores, and the top rung repeats.
+fn History.rung_for(self, removal: Removal) -> Rung {
+  require @policy.ladders.has(removal.category)
+
+  spec top = @policy.ladders[removal.category].size
+  claim result <= top
+  claim every _, earlier in @rulings {
+    if ignores(removal, earlier, @policy.burst_window) { result >= min(earlier.rung + 1, top) }
+  }
+
+  claim result == 1 or any _, earlier in @rulings {
+    ignores(removal, earlier, @policy.burst_window) and result <= earlier.rung + 1
+  }
+
+  highest_ignored = @warnings
+    .filter(
+      warning => warning.applies_after < removal.posted_at and warning.category == removal.category
+    )
+    .max_by(warning => warning.rung)
+  if highest_ignored is some(warning) {
+    min(warning.rung + 1, @policy.ladders[removal.category].size)
+  } else {
+    1
+  }
+}
+
+// Says whether the incident would still be one burst with this post in it. The rungs have to match,
+// or a post that was made before a warning would share the sanction for ignoring it.
+fn Incident.has_room_for(self, removal: Removal, rung: Rung, window: Duration) -> Bool {
   max(@last_posted_at, removal.posted_at) - min(@first_posted_at, removal.posted_at) <= window
+    and @rung == rung
     and @category == removal.category
 }
 
@@ -68,18 +140,20 @@ pub fn History.add(edit self, take removal: Removal) -> Sanction? {
 
   window = @policy.burst_window
   post = removal.post
-  if @incidents.find_last_where(incident => incident.has_room_for(removal, window)) is some(at) {
+  rung = @rung_for(removal)
+  burst = @incidents.find_last_where(incident => incident.has_room_for(removal, rung, window))
+  if burst is some(at) {
     edit incident = @incidents[at]
     incident.first_posted_at = min(incident.first_posted_at, removal.posted_at)
     incident.last_posted_at = max(incident.last_posted_at, removal.posted_at)
-    @rulings[post] = Ruling { removal, incident: at }
+    @rulings[post] = Ruling { removal, rung, incident: at }
     return none
   }
 
-  sanction = @policy.ladders[removal.category][0]
+  sanction = @policy.ladders[removal.category][rung - 1]
   @incidents.push(Incident {
     category: removal.category,
-    rung: 1,
+    rung,
     sanction,
     opened_by: post,
     imposed_at: removal.removed_at,
@@ -87,6 +161,24 @@ pub fn History.add(edit self, take removal: Removal) -> Sanction? {
     last_posted_at: removal.posted_at,
   })
 
-  @rulings[post] = Ruling { removal, incident: @incidents.size - 1 }
+  @rulings[post] = Ruling { removal, rung, incident: @incidents.size - 1 }
   sanction
+}
+
+// Records that a warning about a post was delivered. A reminder changes nothing.
+pub fn History.warn(edit self, post: Str, delivered_at: Moment) {
+  require @rulings.has(post)
+
+  edit ruling = @rulings[post]
+  if ruling.warned_at is not none { return }
+  ruling.warned_at = delivered_at
+
+  // However quickly a warning arrives, the rest of its own burst doesn't count as ignoring it.
+  applies_after = max(delivered_at, ruling.removal.posted_at + @policy.burst_window)
+  warning = Warning { post, category: ruling.removal.category, rung: ruling.rung, applies_after }
+  if not @warnings.any(other => other.implies(warning)) { @warnings.push(warning) }
+}
+
+fn Warning.implies(self, other: Warning) -> Bool {
+  @rung >= other.rung and @applies_after <= other.applies_after and @category == other.category
 }

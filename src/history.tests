@@ -42,3 +42,57 @@ test "each category has its own incidents" {
   expect history.grouping() == [0, 1, 0]
   expect history.incidents[1].sanction == Sanction { posting: :lasts(48h) }
 }
+
+fn History.rungs(self) -> List<Int> { @rulings.map((_, ruling) => Int(ruling.rung)) }
+
+test "each ignored warning is a rung, and the top rung repeats" {
+  var history = empty_history()
+  for number in 0..5 {
+    history.remove("{number}", 2h * number)
+    history.warn("{number}", at(2h * number + 1h))
+  }
+
+  expect history.rungs() == [1, 2, 3, 3, 3]
+}
+
+test "a post made before a warning, or just as it arrives, doesn't ignore it" {
+  var history = empty_history()
+  history.remove("a", 0m)
+  history.warn("a", at(2h))
+  _ = history.add(Removal { post: "b", category: "spam", posted_at: at(1h), removed_at: at(3h) })
+  _ = history.add(Removal { post: "c", category: "spam", posted_at: at(2h), removed_at: at(3h) })
+  expect history.rungs() == [1, 1, 1]
+
+  // This one is in c's burst, but c mustn't share its sanction.
+  history.remove("d", 2h + 1us)
+  expect history.rungs() == [1, 1, 1, 2]
+  expect history.grouping() == [0, 1, 2, 3]
+}
+
+test "several warnings for one rung are one step up" {
+  var history = empty_history()
+  for number in 0..3 { history.remove("{number}", 1h * number) }
+  for number in 0..3 { history.warn("{number}", at(5h)) }
+  history.remove("next", 6h)
+  expect history.rungs() == [1, 1, 1, 2]
+}
+
+test "a quick warning doesn't split its own burst" {
+  var history = empty_history()
+  history.remove("a", 0m)
+  history.warn("a", at(2m))
+  history.remove("b", 10m)
+  history.remove("c", 11m)
+  expect history.rungs() == [1, 1, 2]
+  expect history.grouping() == [0, 0, 1]
+}
+
+test "a warning counts only in its category, and from its first delivery" {
+  var history = empty_history()
+  history.remove("a", 0m)
+  history.warn("a", at(1h))
+  history.warn("a", at(4h))
+  history.remove("b", 2h, "abuse")
+  history.remove("c", 3h)
+  expect history.rungs() == [1, 1, 2]
+}
