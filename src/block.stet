@@ -1,0 +1,62 @@
+// The restrictions on one of a member's features, combined into a single block.
+import ./policy { Term }
+
+// When a restriction is lifted. The feature can be used again at that very moment.
+pub type End = at(Moment) | permanent
+
+pub fn End.of(term: Term, start: Moment) -> End {
+  match term {
+    :lasts(length) => :at(start + length)
+    :permanent => :permanent
+  }
+}
+
+pub table is_later(a: End, b: End) -> Bool {
+  _          | :permanent => false
+  :permanent | _          => true
+  :at(left)  | :at(right) => left > right
+}
+
+// The feature is blocked from `since` to `end`, and was blocked for `served` before that.
+pub type Block { served: Duration, pub readonly since: Moment, pub readonly end: End }
+  claim not is_later(:at(@since), @end)
+
+// A feature that has never been blocked.
+pub fn Block.new(now: Moment) -> Block { Block { served: 0s, since: now, end: :at(now) } }
+
+// Returns when the block ends, or none if it's over.
+pub fn Block.until(self, now: Moment) -> End? {
+  require now >= @since
+
+  if is_later(@end, :at(now)) { @end } else { none }
+}
+
+// The time for which the feature has been blocked so far. An overlap counts once.
+pub fn Block.served_by(self, now: Moment) -> Duration {
+  require now >= @since
+
+  match @end {
+    :at(end) => @served + (min(end, now) - @since)
+    :permanent => @served + (now - @since)
+  }
+}
+
+fn Block.advance(edit self, now: Moment) {
+  require now >= @since
+
+  self = Block { served: @served_by(now), since: now, end: @until(now) else :at(now) }
+}
+
+// Adds a restriction that starts now. Restrictions run side by side, and not one after another.
+pub fn Block.impose(edit self, term: Term, now: Moment) {
+  require now >= @since
+
+  // The block lasts until the later of the two ends, and no longer.
+  claim not is_later(old @end, @end) and not is_later(End.of(term, now), @end)
+  claim @end == old @end or @end == End.of(term, now)
+  claim @since == now and @served_by(now) == (old self).served_by(now)
+
+  @advance(now)
+  end = End.of(term, now)
+  if is_later(end, @end) { @end = end }
+}
