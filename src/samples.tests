@@ -1,4 +1,6 @@
 // What the tests of several modules share.
+import ./events { Event, Posts, Removed, Warned }
+import ./ledger { Ledger }
 import ./policy { Policy }
 
 pub const policy_json = `{"burst_window": "10m", "ladders": {`
@@ -11,3 +13,18 @@ pub fn sample_policy() -> Policy { Policy.parse(policy_json) }
 pub fn at(offset: Duration) -> Moment { Moment.from_seconds(1_767_225_600) + offset }
 
 pub fn day(number: Int) -> Moment { at(24h * number) }
+
+// A post that's removed as soon as it's made.
+pub fn removed(post: Str, time: Moment, category: Str = "spam", member: Str = "ann") -> Event {
+  :removed(Removed { at: time, member, post, category, posted_at: time })
+}
+
+pub fn warned(take posts: Posts, time: Moment, member: Str = "ann") -> Event {
+  :warned(Warned { at: time, member, posts })
+}
+
+pub fn ledger_of(log: [Event], take policy: Policy = sample_policy()) -> Ledger {
+  var ledger = Ledger(policy)
+  for event in log { ledger.record(event) }
+  ledger
+}

@@ -1,0 +1,28 @@
+// The entries of a moderation log. In JSON, the field "type" says which kind an entry is.
+import json { Json }
+
+pub type Event = removed(Removed) | warned(Warned)
+pub Event is Json { tag = :member("type") }
+
+pub type Id = Text where not it.is_empty(), "can't be empty"
+pub type Posts = List<Text> where not it.is_empty(), "must name at least one post"
+
+// A moderator removed a post for breaking a rule in this category.
+pub data Removed { at: Moment, member: Id, post: Id, category: Text, posted_at: Moment }
+
+// A warning about these removed posts reached the member.
+pub data Warned { at: Moment, member: Id, posts: Posts }
+
+pub fn Event.at(self) -> Moment {
+  match self {
+    :removed(removed) => removed.at
+    :warned(warned) => warned.at
+  }
+}
+
+pub fn Event.member(self) -> Str {
+  match self {
+    :removed(removed) => removed.member
+    :warned(warned) => warned.member
+  }
+}

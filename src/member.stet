@@ -1,0 +1,59 @@
+// One member: the rulings against them, and the blocks that they're serving.
+import ./block { Block, End, is_later }
+import ./history { History, Incident, Removal }
+import ./policy { Feature, Policy }
+
+pub type Member {
+  pub readonly history: History,
+  pub readonly updated_at: Moment,
+  blocks: [Block; 3],  // By Feature.
+}
+  claim every feature: Feature { @blocks[Int(feature)].since <= @updated_at }
+  // A block never runs past what an incident in the history calls for.
+  claim every feature: Feature {
+    is_justified(@blocks[Int(feature)].end, feature, @history.incidents, @updated_at)
+  }
+
+// A block that ends then is either over, or within the term of one of the incidents.
+pub spec fn is_justified(end: End, feature: Feature, incidents: [Incident], now: Moment) -> Bool {
+  not is_later(end, :at(now)) or any incident in incidents {
+    incident.sanction.term(feature) is some(term)
+      and not is_later(end, End.of(term, incident.imposed_at))
+  }
+}
+
+pub fn Member.new(take policy: Frozen<Policy>, now: Moment) -> Member {
+  Member { history: History(policy), updated_at: now, blocks: [Block(now); 3] }
+}
+
+// Returns when the feature can be used again, or none if it isn't blocked.
+pub fn Member.blocked_until(self, feature: Feature, now: Moment) -> End? {
+  require now >= @updated_at
+
+  claim if result is some(end) {
+    is_later(end, :at(now)) and is_justified(end, feature, @history.incidents, now)
+  }
+
+  @blocks[Int(feature)].until(now)
+}
+
+pub fn Member.remove_post(edit self, take removal: Removal) {
+  require removal.removed_at >= @updated_at
+
+  now = removal.removed_at
+  @updated_at = now
+  sanction = @history.add(removal) else return
+  for feature in Feature.all {
+    if sanction.term(feature) is some(term) { @blocks[Int(feature)].impose(term, now) }
+  }
+}
+
+// A post whose ruling no longer stands is passed over, since the warning counts for nothing.
+pub fn Member.warn(edit self, posts: [Text], now: Moment) {
+  require now >= @updated_at
+
+  @updated_at = now
+  for post in posts {
+    if @history.rulings.has(post) { @history.warn(post, now) }
+  }
+}
