@@ -182,3 +182,26 @@ pub fn History.warn(edit self, post: Str, delivered_at: Moment) {
 fn Warning.implies(self, other: Warning) -> Bool {
   @rung >= other.rung and @applies_after <= other.applies_after and @category == other.category
 }
+
+// The history as it would be if these posts had never been removed. A warning about them goes too,
+// though one that also named another post still counts for that one.
+pub fn History.without(self, posts: Set<Text>) -> History {
+  claim identical(result.policy, @policy)
+  claim every post: Text {
+    result.rulings.has(post) == (@rulings.has(post) and not posts.has(post))
+  }
+
+  claim every post, ruling in result.rulings {
+    ruling.removal == @rulings[post].removal and ruling.warned_at == @rulings[post].warned_at
+  }
+
+  // A warning can be replayed early, since it only applies to posts made after its delivery.
+  var rebuilt = History(@policy)
+  for post, ruling in @rulings {
+    if posts.has(post) { continue }
+    _ = rebuilt.add(ruling.removal)
+    if ruling.warned_at is some(delivered_at) { rebuilt.warn(post, delivered_at) }
+  }
+
+  rebuilt
+}

@@ -96,3 +96,33 @@ test "a warning counts only in its category, and from its first delivery" {
   history.remove("c", 3h)
   expect history.rungs() == [1, 1, 2]
 }
+
+test "without a ruling, the later ones move down the ladder" {
+  var history = empty_history()
+  for number in 0..3 {
+    history.remove("{number}", 2h * number)
+    history.warn("{number}", at(2h * number + 1h))
+  }
+
+  expect history.without(Set.of(["0"])).rungs() == [1, 2]
+  expect history.without(Set.of(["0", "1"])).rungs() == [1]
+  expect history.without(Set()) == history
+}
+
+test "a warning about only an overturned post can't have been ignored" {
+  var history = empty_history()
+  history.remove("a", 0m)
+  history.remove("b", 5m)
+  history.warn("a", at(1h))
+  history.remove("c", 2h)
+  expect history.without(Set.of(["a"])).rungs() == [1, 1]
+  expect history.without(Set.of(["b"])).rungs() == [1, 2]
+}
+
+test "the rest of a burst is still an incident, from its own first removal" {
+  var history = empty_history()
+  history.remove("a", 0m)
+  history.remove("b", 5m)
+  rest = history.without(Set.of(["a"]))
+  expect rest.incidents.size == 1 and rest.incidents[0].imposed_at == at(6m)
+}
