@@ -1,7 +1,7 @@
 // The entries of a moderation log. In JSON, the field "type" says which kind an entry is.
 import json { Json }
 
-pub type Event = removed(Removed) | warned(Warned)
+pub type Event = removed(Removed) | warned(Warned) | appeal(Appeal)
 pub Event is Json { tag = :member("type") }
 
 pub type Id = Text where not it.is_empty(), "can't be empty"
@@ -13,10 +13,15 @@ pub data Removed { at: Moment, member: Id, post: Id, category: Text, posted_at: 
 // A warning about these removed posts reached the member.
 pub data Warned { at: Moment, member: Id, posts: Posts }
 
+// An appeal against the rulings on these posts was decided.
+pub data Appeal { at: Moment, member: Id, posts: Posts, outcome: Outcome }
+pub type Outcome = granted | denied
+
 pub fn Event.at(self) -> Moment {
   match self {
     :removed(removed) => removed.at
     :warned(warned) => warned.at
+    :appeal(appeal) => appeal.at
   }
 }
 
@@ -24,5 +29,6 @@ pub fn Event.member(self) -> Str {
   match self {
     :removed(removed) => removed.member
     :warned(warned) => warned.member
+    :appeal(appeal) => appeal.member
   }
 }

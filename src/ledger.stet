@@ -1,7 +1,7 @@
 // The library's entry point. A Ledger takes a forum's moderation events, and answers questions
 // about its members. It reads no clock and no file.
 import ./block { End }
-import ./events { Event, Removed, Warned }
+import ./events { Appeal, Event, Posts, Removed, Warned }
 import ./history { Removal }
 import ./member { Member }
 import ./policy { Feature, Policy }
@@ -19,6 +19,7 @@ pub type Refusal =
   | removed_before_posted(post: Text)
   | already_removed(post: Text)
   | never_removed(member: Text, post: Text)
+  | already_overturned(post: Text)
 
 pub Refusal is Shown {
   fn text(self) -> Text {
@@ -28,6 +29,7 @@ pub Refusal is Shown {
       :removed_before_posted(post) => "post {post} was removed before it was made"
       :already_removed(post) => "post {post} is already removed"
       :never_removed(member, post) => "no post {post} by {member} has been removed"
+      :already_overturned(post) => "the ruling on post {post} is already overturned"
     }
   }
 }
@@ -50,6 +52,7 @@ pub fn Ledger.record(edit self, event: Event) {
   match event {
     :removed(removed) => @record_removal(removed)
     :warned(warned) => @record_warning(warned)
+    :appeal(appeal) => @record_appeal(appeal)
   }
 }
 
@@ -77,12 +80,33 @@ fn Ledger.record_removal(edit self, removed: Removed) {
   member.remove_post(Removal { post, category, posted_at, removed_at: at })
 }
 
+// A warning may have been on its way while its post's ruling was overturned, so that's accepted.
 fn Ledger.record_warning(edit self, warned: Warned) {
-  for post in warned.posts {
-    if not (@members.get(warned.member) is some(member) and member.history.rulings.has(post)) {
-      fail Refusal.never_removed(warned.member, post)
-    }
-  }
+  for post in warned.posts { _ = @is_standing(warned.member, post) }
 
   @members[warned.member].warn(warned.posts, warned.at)
+}
+
+fn Ledger.record_appeal(edit self, appeal: Appeal) {
+  @check_appealable(appeal.member, appeal.posts)
+  if appeal.outcome is :denied { return }
+
+  for post in appeal.posts { _ = @removed_posts.swap_remove(post) }
+  @members[appeal.member].overturn(appeal.posts, appeal.at)
+}
+
+fn Ledger.check_appealable(self, name: Str, posts: Posts) {
+  for post in posts {
+    if not @is_standing(name, post) { fail Refusal.already_overturned(post) }
+  }
+}
+
+// Returns false if the ruling on a member's post was overturned, and fails if there never was one.
+fn Ledger.is_standing(self, name: Str, post: Str) -> Bool {
+  if @members.get(name) is some(member) {
+    if member.history.rulings.has(post) { return true }
+    if member.overturned.has(post) { return false }
+  }
+
+  fail Refusal.never_removed(name, post)
 }

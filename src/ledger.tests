@@ -1,4 +1,4 @@
-import ./samples { day, ledger_of, removed, warned }
+import ./samples { day, granted, ledger_of, removed, three_strikes, warned }
 
 // What's blocked for ann: posting, messaging and uploads.
 fn Ledger.ends(self, now: Moment) -> List<End?> {
@@ -43,4 +43,61 @@ test "an event that makes no sense is refused" {
   expect ledger.record(warned(["a", "b"], day(2))) fails :never_removed("ann", "b")
   expect ledger.record(warned(["a"], day(2), "bob")) fails :never_removed("bob", "a")
   expect ledger.ends(day(0)) fails :out_of_order("ann")
+}
+
+test "overturning the latest ruling lifts its restrictions" {
+  ledger = ledger_of(three_strikes() + [granted(["c"], day(11))])
+  expect ledger.ends(day(11)) == [none, none, none]
+}
+
+test "overturning an earlier ruling lowers the rung, and its time is credited" {
+  // Without b, c would have cost one day, and ann has already served one for b.
+  now = day(10) + 1h
+  expect ledger_of(three_strikes() + [granted(["b"], now)]).ends(now) == [none, none, none]
+}
+
+test "time served in one category is credited in another" {
+  ledger = ledger_of([
+    removed("a", day(0)),
+    warned(["a"], day(1)),
+    removed("b", day(2)),
+    removed("x", day(10), "abuse"),
+    granted(["a"], day(10)),
+  ])
+  expect ledger.ends(day(10)) == [:at(day(11)), none, none]
+}
+
+test "the next offense after an appeal is on the recomputed ladder" {
+  ledger = ledger_of(three_strikes() + [granted(["b"], day(11)), removed("d", day(20))])
+  expect ledger.ends(day(20)) == [:at(day(21)), none, none]
+}
+
+test "a denied appeal changes nothing, and can be made again" {
+  var ledger = ledger_of(three_strikes())
+  ledger.record(:appeal(Appeal { at: day(11), member: "ann", posts: ["c"], outcome: :denied }))
+  expect ledger == ledger_of(three_strikes())
+  ledger.record(granted(["c"], day(12)))
+  expect ledger.ends(day(12)) == [none, none, none]
+}
+
+test "an appeal needs a ruling that stands against that member" {
+  var ledger = ledger_of(three_strikes() + [granted(["a"], day(11))])
+  expect ledger.record(granted(["b", "a"], day(12))) fails :already_overturned("a")
+  expect ledger.record(granted(["z"], day(12))) fails :never_removed("ann", "z")
+  expect ledger.record(granted(["b"], day(12), "bob")) fails :never_removed("bob", "b")
+}
+
+test "a warning that arrives after its ruling was overturned counts for nothing" {
+  ledger = ledger_of([
+    removed("a", day(0)),
+    granted(["a"], day(1)),
+    warned(["a"], day(2)),
+    removed("b", day(3)),
+  ])
+  expect ledger.ends(day(3)) == [none, none, none]
+}
+
+test "a restored post can be removed again, under another rule" {
+  ledger = ledger_of([removed("a", day(0)), granted(["a"], day(1)), removed("a", day(2), "abuse")])
+  expect ledger.ends(day(2)) == [:at(day(4)), none, none]
 }

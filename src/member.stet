@@ -6,7 +6,8 @@ import ./policy { Feature, Policy }
 pub type Member {
   pub readonly history: History,
   pub readonly updated_at: Moment,
-  blocks: [Block; 3],  // By Feature.
+  pub readonly overturned: Set<Text>,  // Every post that has won an appeal.
+  blocks: [Block; 3],                  // By Feature.
 }
   claim every feature: Feature { @blocks[Int(feature)].since <= @updated_at }
   // A block never runs past what an incident in the history calls for.
@@ -23,7 +24,7 @@ pub spec fn is_justified(end: End, feature: Feature, incidents: [Incident], now:
 }
 
 pub fn Member.new(take policy: Frozen<Policy>, now: Moment) -> Member {
-  Member { history: History(policy), updated_at: now, blocks: [Block(now); 3] }
+  Member { history: History(policy), updated_at: now, overturned: Set(), blocks: [Block(now); 3] }
 }
 
 // Returns when the feature can be used again, or none if it isn't blocked.
@@ -56,4 +57,40 @@ pub fn Member.warn(edit self, posts: [Text], now: Moment) {
   for post in posts {
     if @history.rulings.has(post) { @history.warn(post, now) }
   }
+}
+
+// Grants an appeal against the rulings on these posts.
+pub fn Member.overturn(edit self, posts: [Text], now: Moment) {
+  require now >= @updated_at
+
+  // Those rulings are gone, and no other is.
+  claim every post: Text {
+    @history.rulings.has(post) == ((old @history).rulings.has(post) and not posts.has(post))
+  }
+
+  // Whatever is still blocked was blocked before, for at least as long.
+  claim every feature: Feature {
+    if @blocked_until(feature, now) is some(end) {
+      (old self).blocked_until(feature, now) is some(old_end) and not is_later(end, old_end)
+    }
+  }
+
+  @updated_at = now
+  @overturned.extend(posts)
+  @history = @history.without(Set.of(posts))
+  for feature in Feature.all {
+    @blocks[Int(feature)].relieve(deserved_block(@history.incidents, feature, now), now)
+  }
+}
+
+// The block that these incidents would have brought, had there never been any others.
+fn deserved_block(incidents: [Incident], feature: Feature, now: Moment) -> Block {
+  claim is_justified(result.end, feature, incidents, now)
+
+  var block = Block(min(incidents.first()?.imposed_at else now, now))
+  for incident in incidents {
+    if incident.sanction.term(feature) is some(term) { block.impose(term, incident.imposed_at) }
+  }
+
+  block
 }

@@ -1,5 +1,5 @@
 // What the tests of several modules share.
-import ./events { Event, Posts, Removed, Warned }
+import ./events { Appeal, Event, Posts, Removed, Warned }
 import ./ledger { Ledger }
 import ./policy { Policy }
 
@@ -21,6 +21,21 @@ pub fn removed(post: Str, time: Moment, category: Str = "spam", member: Str = "a
 
 pub fn warned(take posts: Posts, time: Moment, member: Str = "ann") -> Event {
   :warned(Warned { at: time, member, posts })
+}
+
+pub fn granted(take posts: Posts, time: Moment, member: Str = "ann") -> Event {
+  :appeal(Appeal { at: time, member, posts, outcome: :granted })
+}
+
+// Three spam incidents: a warning, then 1 day from day 2, and then 7 days from day 10.
+pub fn three_strikes() -> List<Event> {
+  [
+    removed("a", day(0)),
+    warned(["a"], day(1)),
+    removed("b", day(2)),
+    warned(["b"], day(3)),
+    removed("c", day(10)),
+  ]
 }
 
 pub fn ledger_of(log: [Event], take policy: Policy = sample_policy()) -> Ledger {
