@@ -1,3 +1,6 @@
+import ./block { is_later }
+import ./model { Model }
+import ./random_logs { names, random_forum }
 import ./samples { day, granted, ledger_of, removed, three_strikes, warned }
 
 // What's blocked for ann: posting, messaging and uploads.
@@ -100,4 +103,68 @@ test "a warning that arrives after its ruling was overturned counts for nothing"
 test "a restored post can be removed again, under another rule" {
   ledger = ledger_of([removed("a", day(0)), granted(["a"], day(1)), removed("a", day(2), "abuse")])
   expect ledger.ends(day(2)) == [:at(day(4)), none, none]
+}
+
+test "the ledger agrees with the model after every event" (seed: u64) {
+  forum = random_forum(seed)
+  var ledger = Ledger(forum.policy), models = Map.of(names, name => (name, Model(forum.policy)))
+  for event in forum.log {
+    name = event.member()
+    ledger.record(event)
+    edit model = models[name]
+    model.record(event)
+
+    history = ledger.members[name].history
+    groups = model.incidents()
+    expect history.incidents.size == groups.size
+    expect history.rulings.size == groups.sum(group => group.size)
+    for index, group in groups {
+      for post in group {
+        expect history.rulings[post.id].incident == index
+        expect history.incidents[index].rung == model.rung(post)
+      }
+    }
+
+    for feature in Feature.all {
+      now = event.at()
+      expect ledger.blocked_until(name, feature, now) == model.blocked_until(feature, now)
+    }
+  }
+}
+
+// The log with no appeals, and no trace of the posts that won one.
+fn as_though_never_made(log: [Event]) -> List<Event> {
+  overturned =
+    log.flat_map(event => if event is :appeal(appeal) { copy appeal.posts[..] } else { [] })
+  log.filter_map(event => match event {
+    :removed(removal) => if overturned.has(removal.post) { none } else { some(event) }
+    :warned(warning) => {
+      posts = try Posts.of(warning.posts.filter(post => not overturned.has(post)))
+      :warned(Warned { ..warning, posts })
+    }
+    :appeal(_) => none
+  })
+}
+
+test "appeals leave the ladder as if the rulings had never been made, and block no more" (
+  seed: u64,
+) {
+  forum = random_forum(seed)
+  now = forum.log[forum.log.size - 1].at()
+  appealed = ledger_of(forum.log, forum.policy)
+  never_made = ledger_of(as_though_never_made(forum.log), forum.policy)
+  for name, member in appealed.members {
+    if never_made.members.get(name) is some(twin) {
+      expect member.history.rulings == twin.history.rulings
+      expect member.history.incidents == twin.history.incidents
+    } else {
+      expect member.history.rulings.is_empty()
+    }
+
+    for feature in Feature.all {
+      end = appealed.blocked_until(name, feature, now) else continue
+      expect never_made.blocked_until(name, feature, now) is some(limit)
+        and not is_later(end, limit)
+    }
+  }
 }

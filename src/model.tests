@@ -1,0 +1,109 @@
+// A slow model of one member, written from the rules in README.md. It keeps no rungs or incidents,
+// and lists every hour in which a feature is blocked. It calls none of the library's logic.
+import ./block { End }
+import ./events { Event }
+import ./policy { Feature, Policy, Term }
+import ./random_logs { hour }
+
+// This is after every random event and term, so only a permanent block lasts until then.
+const horizon = 200
+
+pub data Post { id: Text, category: Text, posted: Int, removed: Int, warned: Int? = none }
+
+pub type Model {
+  policy: Policy,
+  posts: List<Post> = [],
+  blocked_hours: List<Set<Int>> = [Set(), Set(), Set()],
+  dropped_credit: List<Int> = [0, 0, 0],
+}
+
+pub fn Model.new(take policy: Policy) -> Model { Model { policy } }
+
+fn hours(time: Moment) -> Int { (time - hour(0)) / 1h }
+
+pub fn Model.rung(self, post: Post) -> Int {
+  var rung = 1
+  for other in @posts {
+    if other.category == post.category
+        and other.warned is some(warned)
+        and warned < post.posted
+        and post.posted - other.posted > @policy.burst_window / 1h {
+      rung = max(rung, @rung(other) + 1)
+    }
+  }
+
+  min(rung, @policy.ladders[post.category].size)
+}
+
+pub fn Model.incidents(self) -> List<List<Post>> {
+  var groups = List<List<Post>>()
+  for post in @posts {
+    fitting = groups.find_last_where(
+      group => group.all(
+        other => other.category == post.category
+          and (other.posted - post.posted).abs() <= @policy.burst_window / 1h
+          and @rung(other) == @rung(post)
+      )
+    )
+    if fitting is some(index) { groups[index].push(post) } else { groups.push([post]) }
+  }
+
+  groups
+}
+
+// The hours for which the incident that this post opened blocks a feature.
+fn Model.sentence(self, post: Post, feature: Feature) -> List<Int> {
+  sanction = @policy.ladders[post.category][@rung(post) - 1]
+  term: Term = [sanction.posting, sanction.messaging, sanction.uploads][Int(feature)] else return []
+  end = if term is :lasts(length) { post.removed + length / 1h } else { horizon }
+  List.filled_by(end - post.removed, offset => post.removed + offset)
+}
+
+// Frees the member from the first hour at which the remaining rulings no longer block them, or at
+// which they've served all that those call for.
+fn Model.relieve(edit self, feature: Feature, now: Int) {
+  deserved = Set.of(@incidents().flat_map(group => @sentence(group[0], feature)))
+  if deserved.has(horizon - 1) { return }
+
+  edit blocked = @blocked_hours[Int(feature)]
+  edit dropped = @dropped_credit[Int(feature)]
+  served = blocked.count(each => each < now) - dropped
+  blocked.retain(
+    each => each < now or (deserved.has(each) and served + (each - now) < deserved.size)
+  )
+  dropped += max(served - deserved.size, 0)
+}
+
+pub fn Model.record(edit self, event: Event) {
+  match event {
+    :removed(removed) => {
+      post = Post {
+        id: removed.post,
+        category: removed.category,
+        posted: hours(removed.posted_at),
+        removed: hours(removed.at),
+      }
+
+      @posts.push(post)
+      if @incidents().any(group => group == [post]) {
+        for feature in Feature.all {
+          sentence = @sentence(post, feature)
+          @blocked_hours[Int(feature)].extend(sentence)
+        }
+      }
+    }
+    :warned(warned) => for edit post in @posts {
+      if warned.posts.has(post.id) and post.warned is none { post.warned = hours(warned.at) }
+    }
+    :appeal(appeal) => if appeal.outcome is :granted {
+      @posts.retain(post => not appeal.posts.has(post.id))
+      for feature in Feature.all { @relieve(feature, hours(appeal.at)) }
+    }
+  }
+}
+
+pub fn Model.blocked_until(self, feature: Feature, now: Moment) -> End? {
+  var free = hours(now)
+  while @blocked_hours[Int(feature)].has(free) { free += 1 }
+  if free == horizon { :permanent } else if free == hours(now) { none } else { :at(hour(free)) }
+}

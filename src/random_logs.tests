@@ -1,0 +1,67 @@
+// Random policies and logs. Every time is a whole number of hours, so ties are common.
+import random
+import ./events { Event, Posts, Removed }
+import ./policy { Ladder, Policy, Sanction, Term }
+import ./samples { at, granted, warned }
+
+pub const names: List<Text> = ["ann", "bob"]
+const categories: List<Text> = ["spam", "abuse"]
+
+pub data Forum { policy: Policy, log: List<Event> }
+
+pub fn hour(number: Int) -> Moment { at(1h * number) }
+
+// The first of two choices is the likelier, so that most events bear on each other.
+fn pick(edit rng: random.Rng, choices: [Text]) -> Text {
+  choices[if rng.below(4) == 0 { 1 } else { 0 }]
+}
+
+fn random_term(edit rng: random.Rng) -> Term? {
+  roll = rng.below(20)
+  if roll < 8 { none } else if roll == 8 { :permanent } else { :lasts(1h * (1 + rng.below(20))) }
+}
+
+// A higher rung may well be lighter than a lower one.
+fn random_ladder(edit rng: random.Rng) -> Ladder {
+  List.filled_by(1 + rng.below(4), _ => Sanction {
+    posting: random_term(edit rng),
+    messaging: random_term(edit rng),
+    uploads: random_term(edit rng),
+  })
+}
+
+fn some_of(edit rng: random.Rng, posts: [Text]) -> Posts {
+  List.filled_by(1 + rng.below(2), _ => posts[rng.below(posts.size)])
+}
+
+pub fn random_forum(seed: u64) -> Forum {
+  var rng = random.new(seed)
+  ladders = Map.of(categories, category => (category, random_ladder(edit rng)))
+  policy = Policy { burst_window: 1h * rng.below(5), ladders }
+
+  var log = List<Event>(), now = 0
+  var ever_removed = Map<Text, List<Text>>(), standing = Map<Text, List<Text>>()
+  for number in 0..40 {
+    now += rng.below(4)
+    member = pick(edit rng, names)
+    edit all_posts = ever_removed.get_or_insert(member, [])
+    edit open_posts = standing.get_or_insert(member, [])
+    roll = rng.below(10)
+    if roll < 5 or open_posts.is_empty() {
+      post = "p{number}"
+      category = pick(edit rng, categories)
+      posted_at = hour(now - rng.below(8))
+      log.push(:removed(Removed { at: hour(now), member, post, category, posted_at }))
+      all_posts.push(post)
+      open_posts.push(post)
+    } else if roll < 8 {
+      log.push(warned(some_of(edit rng, all_posts.last_items(4)), hour(now), member))
+    } else {
+      posts = some_of(edit rng, open_posts)
+      open_posts.retain(post => not posts.has(post))
+      log.push(granted(posts, hour(now), member))
+    }
+  }
+
+  Forum { policy, log }
+}
