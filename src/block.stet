@@ -1,8 +1,24 @@
 // The restrictions on one of a member's features, combined into a single block.
+import time
 import ./policy { Term }
 
 // When a restriction is lifted. The feature can be used again at that very moment.
 pub type End = at(Moment) | permanent
+
+pub End is Shown {
+  fn text(self) -> Text {
+    match self {
+      :at(end) => "{end}"
+      :permanent => "permanent"
+    }
+  }
+}
+
+pub End is FromText {
+  fn read(text: Str) -> End? {
+    if text == "permanent" { :permanent } else { :at(try time.parse(text)) }
+  }
+}
 
 pub fn End.of(term: Term, start: Moment) -> End {
   match term {

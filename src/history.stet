@@ -125,6 +125,15 @@ fn History.rung_for(self, removal: Removal) -> Rung {
   }
 }
 
+// The rung of an offense that ignores every warning delivered so far.
+pub fn History.next_rung(self, category: Str) -> Rung {
+  require @policy.ladders.has(category)
+
+  highest =
+    @warnings.filter(warning => warning.category == category).max_by(warning => warning.rung)
+  if highest is some(warning) { min(warning.rung + 1, @policy.ladders[category].size) } else { 1 }
+}
+
 // Says whether the incident would still be one burst with this post in it. The rungs have to match,
 // or a post that was made before a warning would share the sanction for ignoring it.
 fn Incident.has_room_for(self, removal: Removal, rung: Rung, window: Duration) -> Bool {

@@ -5,6 +5,7 @@ import ./events { Appeal, Event, Posts, Removed, Warned }
 import ./history { Removal }
 import ./member { Member }
 import ./policy { Feature, Policy }
+import ./report { AppealEffect, Status }
 
 pub type Ledger {
   policy: Frozen<Policy>,
@@ -60,6 +61,23 @@ pub fn Ledger.record(edit self, event: Event) {
 pub fn Ledger.blocked_until(self, member: Str, feature: Feature, now: Moment) -> End? {
   @check_order(member, now)
   (try @members.get(member)).blocked_until(feature, now)
+}
+
+// Everyone who has had a post removed, in the order of their first removal.
+pub fn Ledger.member_names(self) -> List<Text> { @members.keys() }
+
+// This previews an appeal for each incident, so to enforce a block, call `blocked_until` instead.
+pub fn Ledger.status(self, member: Str, now: Moment) -> Status {
+  @check_order(member, now)
+  found = @members.get(member) else return Status { member, at: now, blocked: [], incidents: [] }
+  report.status(member, found, now)
+}
+
+// Says what would change if an appeal against the rulings on these posts were granted now.
+pub fn Ledger.preview_appeal(self, member: Str, posts: Posts, now: Moment) -> AppealEffect {
+  @check_order(member, now)
+  @check_appealable(member, posts)
+  report.appeal_effect(@members[member], posts, now)
 }
 
 // A Ledger only knows the present. To ask about the past, record the events up to then in another.

@@ -1,0 +1,92 @@
+// What a member is told: what's blocked, until when, and what a successful appeal would change.
+import json { Json }
+import ./block { End }
+import ./member { Member }
+import ./policy { Feature, Rung, Sanction }
+
+pub data Status {
+  member: Text,
+  at: Moment,
+  blocked: List<Blocked>,
+  incidents: List<IncidentReport>,
+}
+
+pub data Blocked { feature: Feature, until: End }
+
+pub data IncidentReport {
+  category: Text,
+  posts: List<Text>,
+  rung: Rung,
+  sanction: Sanction,
+  imposed_at: Moment,
+  warned_at: Moment?,           // While this is none, the forum owes the member a warning.
+  if_overturned: AppealEffect,  // That is, if the rulings on all of these posts were.
+}
+
+// Each list has only what would change.
+pub data AppealEffect {
+  blocks: List<BlockChange>,
+  other_posts: List<RungChange>,
+  next_offenses: List<NextRungChange>,
+}
+
+// `after` is none if the block would be lifted at once.
+pub data BlockChange { feature: Feature, before: End, after: End? }
+pub data RungChange { post: Text, before: Rung, after: Rung }
+pub data NextRungChange { category: Text, before: Rung, after: Rung }
+
+pub Status is Json { writes_null = true }
+pub IncidentReport is Json { writes_null = true }
+pub AppealEffect is Json
+pub BlockChange is Json { writes_null = true }
+
+pub fn status(name: Str, member: Member, now: Moment) -> Status {
+  blocked = Feature.all.filter_map(feature => Blocked {
+    feature,
+    until: try member.blocked_until(feature, now),
+  })
+
+  var posts_by_incident = List.filled(member.history.incidents.size, List<Text>())
+  for post, ruling in member.history.rulings { posts_by_incident[ruling.incident].push(post) }
+
+  var incidents = List<IncidentReport>()
+  for index, incident in member.history.incidents {
+    posts = posts_by_incident[index]
+    incidents.push(IncidentReport {
+      category: incident.category,
+      posts,
+      rung: incident.rung,
+      sanction: incident.sanction,
+      imposed_at: incident.imposed_at,
+      warned_at: posts.filter_map(post => member.history.rulings[post].warned_at).min(),
+      if_overturned: appeal_effect(member, posts, now),
+    })
+  }
+
+  Status { member: name, at: now, blocked, incidents }
+}
+
+// Grants the appeal to a copy of the member, so that a preview can't differ from the real thing.
+pub fn appeal_effect(member: Member, posts: [Text], now: Moment) -> AppealEffect {
+  var winner = copy member
+  winner.overturn(posts, now)
+
+  blocks = Feature.all.filter_map(feature => {
+    before = try member.blocked_until(feature, now)
+    after = winner.blocked_until(feature, now)
+    if after == before { none } else { BlockChange { feature, before, after } }
+  })
+
+  other_posts = winner.history.rulings.filter_map((post, ruling) => {
+    before = member.history.rulings[post].rung
+    if ruling.rung == before { none } else { RungChange { post, before, after: ruling.rung } }
+  })
+
+  next_offenses = member.history.policy.ladders.filter_map((category, _) => {
+    before = member.history.next_rung(category)
+    after = winner.history.next_rung(category)
+    if after == before { none } else { NextRungChange { category, before, after } }
+  })
+
+  AppealEffect { blocks, other_posts, next_offenses }
+}
