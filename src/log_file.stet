@@ -1,0 +1,46 @@
+// Replays a moderation log that has one event in JSON on each line.
+import json
+import ./events { Event }
+import ./ledger { Ledger }
+import ./policy { Policy }
+
+pub data BadLine { line_number: Int, reason: Text }
+
+pub BadLine is Shown {
+  fn text(self) -> Text { "line {@line_number}: {@reason}" }
+}
+
+data Line { number: Int, event: Event }
+
+// Returns the ledger as it was at `now`. The lines can be in any order, since logs often get
+// merged, but events at the same time are taken in the order of their lines.
+pub fn replay(take policy: Policy, source: [u8], now: Moment) -> Ledger {
+  var lines = parse_lines(source)
+  lines.retain(line => line.event.at() <= now)
+  lines.sort_by(line => line.event.at())
+
+  var ledger = Ledger(policy)
+  for line in lines {
+    ledger.record(line.event) catch refusal {
+      fail BadLine { line_number: line.number, reason: "{refusal}" }
+    }
+  }
+
+  ledger
+}
+
+// A forum may add fields of its own. Every field of ours is required, so a typo is still noticed.
+fn parse_lines(source: [u8]) -> List<Line> {
+  var lines = List<Line>(), number = 0
+  for text in source.split('\n') {
+    number += 1
+    if text.trim().is_empty() { continue }
+    event = json.decode_strict<Event>(text, ignores_unknown_names: true) catch e {
+      fail BadLine { line_number: number, reason: "{e}" }
+    }
+
+    lines.push(Line { number, event })
+  }
+
+  lines
+}

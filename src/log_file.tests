@@ -1,0 +1,47 @@
+import ./random_logs { random_forum }
+import ./samples { day, ledger_of, sample_policy, three_strikes }
+
+fn log_text(log: [Event]) -> Text { log.map(event => json.encode(event)).join("\n") }
+
+const removal =
+  `{"type": "removed", "at": "2026-01-02T02:00:00+02:00", "member": "ann", "post": "x",`
+    + ` "category": "abuse", "posted_at": "2026-01-01T00:00:00Z", "moderator": "mo"}`
+
+test "offsets, extra fields, blank lines and CR LF are accepted" {
+  ledger = replay(sample_policy(), "\r\n{removal}\r\n\r\n", day(1))
+  expect ledger.blocked_until("ann", :posting, day(1)) == :at(day(3))
+  expect replay(sample_policy(), "", day(1)).member_names().is_empty()
+}
+
+test "lines are put in time order, and those after the chosen time are left out" {
+  log = three_strikes()
+  expect replay(sample_policy(), log_text(log.reversed()), day(10)) == ledger_of(log)
+  expect replay(sample_policy(), log_text(log), day(10) - 1us) == ledger_of(log[..4])
+}
+
+test "a bad line is reported by its number" {
+  bad = each(
+    "not JSON",
+    `{"type": "banned"}`,
+    removal,
+    removal.replace(`"ann"`, `""`).replace(`"x"`, `"y"`),
+    removal.replace("posted_at", "posted").replace(`"x"`, `"y"`),
+    `{"type": "warned", "at": "2026-01-03T00:00:00Z", "member": "ann", "posts": []}`,
+    `{"type": "warned", "at": "2026-01-01T00:00:00Z", "member": "ann", "posts": ["x"]}`,
+    `{"type": "appeal", "at": "2026-01-03T00:00:00Z", "member": "ann", "posts": ["x"]}`,
+  )
+  expect replay(sample_policy(), "{removal}\n\n{bad}", day(9)) fails BadLine { line_number: 3, .. }
+}
+
+test "replaying a log is the same as recording its events" (seed: u64) {
+  forum = random_forum(seed)
+  expect replay(forum.policy, log_text(forum.log), day(99)) == ledger_of(forum.log, forum.policy)
+}
+
+test "a damaged log is replayed or refused, without a panic" (seed: u64, position: u16, byte: u8) {
+  forum = random_forum(seed)
+  var source = log_text(forum.log).into_bytes()
+  source[Int(position) % source.size] = byte
+  ledger = replay(forum.policy, source, day(99)) catch BadLine(_) { return }
+  for name in ledger.member_names() { expect ledger.status(name, day(99)).member == name }
+}
