@@ -38,10 +38,13 @@ test "replaying a log is the same as recording its events" (seed: u64) {
   expect replay(forum.policy, log_text(forum.log), day(99)) == ledger_of(forum.log, forum.policy)
 }
 
+// Most bytes just break the JSON. A digit in place of another gets further, as a wrong time or
+// post.
 test "a damaged log is replayed or refused, without a panic" (seed: u64, position: u16, byte: u8) {
   forum = random_forum(seed)
   var source = log_text(forum.log).into_bytes()
-  source[Int(position) % source.size] = byte
+  index = Int(position) % source.size
+  source[index] = if source[index].is_digit() { each(byte, '0' + byte % 10) } else { byte }
   ledger = replay(forum.policy, source, day(99)) catch BadLine(_) { return }
   for name in ledger.member_names() { expect ledger.status(name, day(99)).member == name }
 }
