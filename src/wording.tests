@@ -1,0 +1,44 @@
+import ./samples { day, ledger_of, removed, three_strikes, warned }
+
+test "a status in words" {
+  expect status_text(ledger_of(three_strikes()[..3]).status("ann", day(2))) == """
+    ann, as of 2026-01-03T00:00:00Z
+      posting: blocked until 2026-01-04T00:00:00Z
+
+      Incident 1: spam, rung 1, ruled 2026-01-01T00:00:00Z
+        Posts: a
+        Sanction: a warning only
+        Warning: delivered 2026-01-02T00:00:00Z
+        If overturned:
+          posting would be restored at once
+          post b would be on rung 1, instead of 2
+          the next spam offense would be on rung 1, instead of 2
+
+      Incident 2: spam, rung 2, ruled 2026-01-03T00:00:00Z
+        Posts: b
+        Sanction: no posting for 1d
+        Warning: not yet delivered
+        If overturned:
+          posting would be restored at once
+
+    """
+}
+
+test "a permanent block, and an appeal that would shorten it" {
+  ledger =
+    ledger_of([removed("x", day(0), "abuse"), warned(["x"], day(0)), removed("y", day(1), "abuse")])
+  status = status_text(ledger.status("ann", day(1)))
+  expect status.contains("  posting: blocked permanently\n")
+  expect status.contains("Sanction: no posting permanently, no uploads for 30d\n")
+  expect appeal_text("ann", ["y"], day(1), ledger.preview_appeal("ann", ["y"], day(1))) == """
+    If ann won an appeal against y at 2026-01-02T00:00:00Z:
+      posting would be blocked until 2026-01-03T00:00:00Z, instead of permanently
+      uploads would be restored at once
+
+    """
+}
+
+test "a name can't forge a line" {
+  expect status_text(ledger_of([]).status("eve\n  posting: blocked", day(0)))
+    == "eve\u{fffd}  posting: blocked, as of 2026-01-01T00:00:00Z\n  Nothing is blocked.\n"
+}
