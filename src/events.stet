@@ -5,7 +5,7 @@ pub type Event = removed(Removed) | warned(Warned) | appeal(Appeal)
 pub Event is Json { tag = :member("type") }
 
 pub type Id = Text where not it.is_empty(), "can't be empty"
-pub type Posts = List<Text> where not it.is_empty(), "must name at least one post"
+pub type Posts = List<Text> where it.size > 0, "must name at least one post"
 
 // A moderator removed a post for breaking a rule in this category.
 pub data Removed { at: Moment, member: Id, post: Id, category: Text, posted_at: Moment }
