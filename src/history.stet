@@ -22,10 +22,14 @@ pub data Incident {
 // A delivered warning, which a later post in its category would ignore.
 data Warning { post: Text, category: Text, rung: Rung, applies_after: Moment }
 
+// When the post that opened an incident was made.
+data Opening { posted_at: Moment, incident: Size }
+
 pub type History {
   pub readonly policy: Frozen<Policy>,
   pub readonly rulings: Map<Text, Ruling>,  // By post, in the order of removal.
   pub readonly incidents: List<Incident>,
+  openings: List<Opening>,  // In time order, to find a post's burst without trying every incident.
   // A warning is left out if another already implies it, so this stays about as short as a ladder.
   warnings: List<Warning>,
 }
@@ -96,7 +100,7 @@ spec fn ignores(removal: Removal, earlier: Ruling, window: Duration) -> Bool {
 }
 
 pub fn History.new(take policy: Frozen<Policy>) -> History {
-  History { policy, rulings: Map(), incidents: [], warnings: [] }
+  History { policy, rulings: Map(), incidents: [], openings: [], warnings: [] }
 }
 
 // A post is one rung above the highest warning that it ignores, and the top rung repeats.
@@ -142,16 +146,24 @@ fn Incident.has_room_for(self, removal: Removal, rung: Rung, window: Duration) -
     and @category == removal.category
 }
 
+// Finds the incident that has room for a post. If several do, it's the one that was opened last.
+fn History.find_burst(self, removal: Removal, rung: Rung) -> Size? {
+  window = @policy.burst_window
+  first = @openings.partition_point(opening => opening.posted_at < removal.posted_at - window)
+  end = @openings.partition_point(opening => opening.posted_at <= removal.posted_at + window)
+  @openings[first..end]
+    .filter(opening => @incidents[opening.incident].has_room_for(removal, rung, window))
+    .max_by(opening => opening.incident)?.incident
+}
+
 // Puts a removed post in an incident. If that's a new incident, returns its sanction.
 pub fn History.add(edit self, take removal: Removal) -> Sanction? {
   require not @rulings.has(removal.post)
   require @policy.ladders.has(removal.category)
 
-  window = @policy.burst_window
   post = removal.post
   rung = @rung_for(removal)
-  burst = @incidents.find_last_where(incident => incident.has_room_for(removal, rung, window))
-  if burst is some(at) {
+  if @find_burst(removal, rung) is some(at) {
     edit incident = @incidents[at]
     incident.first_posted_at = min(incident.first_posted_at, removal.posted_at)
     incident.last_posted_at = max(incident.last_posted_at, removal.posted_at)
@@ -159,6 +171,8 @@ pub fn History.add(edit self, take removal: Removal) -> Sanction? {
     return none
   }
 
+  position = @openings.partition_point(opening => opening.posted_at <= removal.posted_at)
+  @openings.insert(position, Opening { posted_at: removal.posted_at, incident: @incidents.size })
   sanction = @policy.ladders[removal.category][rung - 1]
   @incidents.push(Incident {
     category: removal.category,
@@ -207,6 +221,11 @@ pub fn History.without(self, posts: Set<Text>) -> History {
   // A warning can be replayed early, since it only applies to posts made after its delivery.
   var rebuilt = History(@policy)
   for post, ruling in @rulings {
+    invariant every kept: Text {
+      rebuilt.rulings.has(kept)
+        == (@rulings.has(kept) and not _rest.has(kept) and not posts.has(kept))
+    }
+
     if posts.has(post) { continue }
     _ = rebuilt.add(ruling.removal)
     if ruling.warned_at is some(delivered_at) { rebuilt.warn(post, delivered_at) }
