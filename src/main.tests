@@ -21,8 +21,9 @@ test "status shows one member or all, as of the chosen time" with scenarios {
     expect bob.starts_with("bob, as of 2026-03-11T00:00:00Z\n  Nothing is blocked.\n")
     expect run_command("status policy log --at 2026-03-11T00:00:00Z")
       == CommandResult { stdout: "{ann}\n{bob}" }
-    expect run_command("status policy log ann --at 2026-03-11T09:00:00Z").stdout
-      .contains("\n  posting: blocked until 2026-03-11T12:00:00Z\n")
+    expect run_command("status policy log ann --at 2026-03-11T09:00:00Z").stdout.contains(
+      "\n  posting: blocked until 2026-03-11T12:00:00Z (shortened on appeal; in full, until 2026-03-12T12:00:00Z)\n"
+    )
   })
 }
 

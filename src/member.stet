@@ -38,6 +38,11 @@ pub fn Member.blocked_until(self, feature: Feature, now: Moment) -> End? {
   @blocks[Int(feature)].until(now)
 }
 
+// When the block would end if no appeal had shortened it.
+pub fn Member.full_term_end(self, feature: Feature) -> End {
+  deserved_block(@history.incidents, feature, @updated_at).end
+}
+
 pub fn Member.remove_post(edit self, take removal: Removal) {
   require removal.removed_at >= @updated_at
 

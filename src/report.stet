@@ -11,7 +11,8 @@ pub data Status {
   incidents: List<IncidentReport>,
 }
 
-pub data Blocked { feature: Feature, until: End }
+// The incidents call for a block until `full_term_until`. After an appeal, `until` may be sooner.
+pub data Blocked { feature: Feature, until: End, full_term_until: End }
 
 pub data IncidentReport {
   category: Text,
@@ -44,6 +45,7 @@ pub fn status(name: Str, member: Member, now: Moment) -> Status {
   blocked = Feature.all.filter_map(feature => Blocked {
     feature,
     until: try member.blocked_until(feature, now),
+    full_term_until: member.full_term_end(feature),
   })
 
   var posts_by_incident = List.filled(member.history.incidents.size, List<Text>())

@@ -5,11 +5,17 @@ import ./samples { day, granted, ledger_of, removed, three_strikes, warned }
 test "a status has the blocks, the incidents and the warnings that are owed" {
   told = ledger_of(three_strikes() + [removed("d", day(10) + 1m)]).status("ann", day(11))
   expect told.blocked == [
-    Blocked { feature: :posting, until: :at(day(17)) },
-    Blocked { feature: :messaging, until: :at(day(17)) },
+    Blocked { feature: :posting, until: :at(day(17)), full_term_until: :at(day(17)) },
+    Blocked { feature: :messaging, until: :at(day(17)), full_term_until: :at(day(17)) },
   ]
   expect told.incidents.map(incident => incident.posts.join(" ")) == ["a", "b", "c d"]
   expect told.incidents.map(incident => incident.warned_at) == [day(1), day(3), none]
+}
+
+test "a status shows how much an appeal took off a block" {
+  log = three_strikes()[..3] + [removed("x", day(10), "abuse"), granted(["b"], day(10))]
+  expect ledger_of(log).status("ann", day(10)).blocked
+    == [Blocked { feature: :posting, until: :at(day(11)), full_term_until: :at(day(12)) }]
 }
 
 test "a member with no rulings has a clean status" {

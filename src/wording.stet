@@ -2,15 +2,12 @@
 import printf
 import ./block { End }
 import ./policy { Feature, Sanction }
-import ./report { AppealEffect, IncidentReport, Status }
+import ./report { AppealEffect, Blocked, IncidentReport, Status }
 
 pub fn status_text(status: Status) -> Text {
   var lines: List<Text> = ["{status.member}, as of {time_text(status.at)}"]
   if status.blocked.is_empty() { lines.push("  Nothing is blocked.") }
-  for blocked in status.blocked {
-    lines.push("  {blocked.feature.name}: blocked {end_text(blocked.until)}")
-  }
-
+  for blocked in status.blocked { lines.push("  {blocked_text(blocked)}") }
   for index, incident in status.incidents {
     lines.push("")
     lines.append(incident_lines(index + 1, incident))
@@ -22,6 +19,12 @@ pub fn status_text(status: Status) -> Text {
 pub fn appeal_text(member: Str, posts: [Text], now: Moment, effect: AppealEffect) -> Text {
   heading = "If {member} won an appeal against {posts.join(", ")} at {time_text(now)}:"
   printable([heading] + effect_lines(effect).map(line => "  {line}"))
+}
+
+fn blocked_text(blocked: Blocked) -> Text {
+  text = "{blocked.feature.name}: blocked {end_text(blocked.until)}"
+  if blocked.until == blocked.full_term_until { return text }
+  "{text} (shortened on appeal; in full, {end_text(blocked.full_term_until)})"
 }
 
 fn incident_lines(number: Int, incident: IncidentReport) -> List<Text> {
