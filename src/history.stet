@@ -161,6 +161,15 @@ pub fn History.add(edit self, take removal: Removal) -> Sanction? {
   require not @rulings.has(removal.post)
   require @policy.ladders.has(removal.category)
 
+  // The post is kept, and no other post moves.
+  claim @rulings.get((old removal).post) is some(ruling) and ruling.removal == old removal
+  claim every other: Text {
+    other == (old removal).post or @rulings.get(other) == (old @rulings).get(other)
+  }
+
+  // There's a sanction for each new incident, and for nothing else.
+  claim @incidents.size == old @incidents.size + if result is none { 0 } else { 1 }
+
   post = removal.post
   rung = @rung_for(removal)
   if @find_burst(removal, rung) is some(at) {

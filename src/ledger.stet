@@ -88,6 +88,11 @@ fn Ledger.check_order(self, name: Str, now: Moment) {
 }
 
 fn Ledger.record_removal(edit self, removed: Removed) {
+  // A removal that's accepted is in its member's history.
+  claim if succeeds {
+    @members.get(removed.member) is some(member) and member.history.rulings.has(removed.post)
+  }
+
   Removed { at, post, category, posted_at, .. } = removed
   if not @policy.ladders.has(category) { fail Refusal.unknown_category(category) }
   if at < posted_at { fail Refusal.removed_before_posted(post) }
@@ -106,6 +111,12 @@ fn Ledger.record_warning(edit self, warned: Warned) {
 }
 
 fn Ledger.record_appeal(edit self, appeal: Appeal) {
+  // No ruling stands against a post that wins its appeal.
+  claim if succeeds and appeal.outcome is :granted {
+    @members.get(appeal.member) is some(member)
+      and every post in appeal.posts { not member.history.rulings.has(post) }
+  }
+
   @check_appealable(appeal.member, appeal.posts)
   if appeal.outcome is :denied { return }
 

@@ -46,6 +46,8 @@ pub fn Member.full_term_end(self, feature: Feature) -> End {
 pub fn Member.remove_post(edit self, take removal: Removal) {
   require removal.removed_at >= @updated_at
 
+  claim @history.rulings.has((old removal).post)
+
   now = removal.removed_at
   @updated_at = now
   sanction = @history.add(removal) else return
