@@ -24,3 +24,24 @@ SPEC.md is a brief, so these were decided here. The owner may want them otherwis
 5. Winning an appeal never leaves me blocked for longer.
 6. What I'm told that an appeal would change is what it does change.
 7. The same conduct brings the same consequences, whoever I am and whatever other members do.
+
+## Other rules that a user would notice
+- A post made at the very moment that a warning is delivered doesn't ignore it.
+- A warning counts from its first delivery. One that names several posts still counts while any of
+  their rulings stands, and one that arrives after they're all overturned counts for nothing.
+- If a warning about an earlier incident arrives in the middle of a burst, the posts after it are a
+  new incident, on the next rung.
+- Only an appeal changes a sanction that has been imposed. So a run of posts that's longer than the
+  burst window is divided in the order that they were removed. Their rungs don't depend on that order.
+- A feature can be used again at the very moment that its block ends.
+- Credit stays with its feature, but crosses categories. It can't shorten a permanent block, and is
+  kept for as long as one stands.
+- A denied appeal changes nothing, and can be made again. An appeal against a ruling that's already
+  overturned is refused.
+- A post can't be removed twice, unless its ruling was overturned in between.
+- Names of members, posts and categories are compared exactly.
+- A log's lines are sorted by time, and ties keep their order. One bad line refuses the whole log,
+  though a line after the time that's asked about only has to be well formed. Unknown fields are
+  ignored in a log, and refused in a policy.
+- A `Ledger` takes each member's events in time order, and refuses a question about an earlier time.
+- A member who isn't in the log has nothing blocked.
