@@ -86,6 +86,12 @@ pub fn Member.overturn(edit self, posts: [Text], now: Moment) {
   @overturned.extend(posts)
   @history = @history.without(Set.of(posts))
   for feature in Feature.all {
+    // Each block is over, or no longer than it was.
+    invariant every each: Feature {
+      not is_later(@blocks[Int(each)].end, :at(now))
+        or not is_later(@blocks[Int(each)].end, (old @blocks)[Int(each)].end)
+    }
+
     @blocks[Int(feature)].relieve(deserved_block(@history.incidents, feature, now), now)
   }
 }
