@@ -1,7 +1,7 @@
 import ./block { is_later }
 import ./model { Model }
 import ./random_logs { names, random_forum }
-import ./samples { day, granted, ledger_of, removed, three_strikes, warned }
+import ./samples { day, denied, granted, ledger_of, removed, three_strikes, warned }
 
 // What's blocked for ann: posting, messaging and uploads.
 fn Ledger.ends(self, now: Moment) -> List<End?> {
@@ -77,7 +77,7 @@ test "the next offense after an appeal is on the recomputed ladder" {
 
 test "a denied appeal changes nothing, and can be made again" {
   var ledger = ledger_of(three_strikes())
-  ledger.record(:appeal(Appeal { at: day(11), member: "ann", posts: ["c"], outcome: :denied }))
+  ledger.record(denied(["c"], day(11)))
   expect ledger == ledger_of(three_strikes())
   ledger.record(granted(["c"], day(12)))
   expect ledger.ends(day(12)) == [none, none, none]
@@ -132,18 +132,39 @@ test "the ledger agrees with the model after every event" (seed: u64) {
   }
 }
 
-// The log with no appeals, and no trace of the posts that won one.
+fn is_removed(log: [Event], member: Str, post: Str) -> Bool {
+  log.any(event => event is :removed(removal) and removal.member == member and removal.post == post)
+}
+
+fn wins_appeal(log: [Event], member: Str, post: Str) -> Bool {
+  log.any(
+    event => event is :appeal(appeal)
+      and appeal.outcome is :granted
+      and appeal.member == member
+      and appeal.posts.has(post)
+  )
+}
+
+// The log with no appeals, and no trace of the rulings that they overturned. A post that was
+// removed again keeps that later ruling, and the warnings that came after it.
 fn as_though_never_made(log: [Event]) -> List<Event> {
-  overturned =
-    log.flat_map(event => if event is :appeal(appeal) { copy appeal.posts[..] } else { [] })
-  log.filter_map(event => match event {
-    :removed(removal) => if overturned.has(removal.post) { none } else { some(event) }
-    :warned(warning) => {
-      posts = try Posts.of(warning.posts.filter(post => not overturned.has(post)))
-      :warned(Warned { ..warning, posts })
+  var kept = List<Event>()
+  for index, event in log {
+    member = event.member()
+    later = log[index..]
+    match event {
+      :removed(removal) => if not wins_appeal(later, member, removal.post) { kept.push(event) }
+      :warned(warning) => {
+        standing = warning.posts.filter(
+          post => is_removed(kept, member, post) and not wins_appeal(later, member, post)
+        )
+        if Posts.of(standing) is some(posts) { kept.push(:warned(Warned { ..warning, posts })) }
+      }
+      :appeal(_) => {}
     }
-    :appeal(_) => none
-  })
+  }
+
+  kept
 }
 
 test "appeals leave the ladder as if the rulings had never been made, and block no more" (

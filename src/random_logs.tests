@@ -2,7 +2,7 @@
 import random
 import ./events { Event, Posts, Removed }
 import ./policy { Ladder, Policy, Sanction, Term }
-import ./samples { at, granted, warned }
+import ./samples { at, denied, granted, warned }
 
 pub const names: List<Text> = ["ann", "bob"]
 const categories: List<Text> = ["spam", "abuse"]
@@ -41,14 +41,16 @@ pub fn random_forum(seed: u64) -> Forum {
 
   var log = List<Event>(), now = 0
   var ever_removed = Map<Text, List<Text>>(), standing = Map<Text, List<Text>>()
+  var restored = List<Text>()  // These can be removed again, even as another member's.
   for number in 0..40 {
     now += rng.below(4)
     member = pick(edit rng, names)
     edit all_posts = ever_removed.get_or_insert(member, [])
     edit open_posts = standing.get_or_insert(member, [])
-    roll = rng.below(10)
+    roll = rng.below(11)
     if roll < 5 or open_posts.is_empty() {
-      post = "p{number}"
+      is_repeat = not restored.is_empty() and rng.below(3) == 0
+      post = if is_repeat { restored.remove(rng.below(restored.size)) } else { "p{number}" }
       category = pick(edit rng, categories)
       posted_at = hour(now - rng.below(8))
       log.push(:removed(Removed { at: hour(now), member, post, category, posted_at }))
@@ -56,12 +58,29 @@ pub fn random_forum(seed: u64) -> Forum {
       open_posts.push(post)
     } else if roll < 8 {
       log.push(warned(some_of(edit rng, all_posts.last_items(4)), hour(now), member))
-    } else {
+    } else if roll < 10 {
       posts = some_of(edit rng, open_posts)
       open_posts.retain(post => not posts.has(post))
+      for post in posts { _ = restored.push_unique(post) }
       log.push(granted(posts, hour(now), member))
+    } else {
+      log.push(denied(some_of(edit rng, open_posts), hour(now), member))
     }
   }
 
   Forum { policy, log }
+}
+
+fn has_denied_appeal(log: [Event]) -> Bool {
+  log.any(event => event is :appeal(appeal) and appeal.outcome is :denied)
+}
+
+fn removes_a_post_again(log: [Event]) -> Bool {
+  posts = log.filter_map(event => if event is :removed(removed) { removed.post } else { none })
+  Set.of(posts).size < posts.size
+}
+
+test "most random logs have a denied appeal, and a post that's removed again" {
+  logs = List.filled_by(20, seed => random_forum(u64(seed)).log)
+  expect logs.count(log => has_denied_appeal(log) and removes_a_post_again(log)) > 10
 }

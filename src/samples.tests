@@ -27,6 +27,10 @@ pub fn granted(take posts: Posts, time: Moment, member: Str = "ann") -> Event {
   :appeal(Appeal { at: time, member, posts, outcome: :granted })
 }
 
+pub fn denied(take posts: Posts, time: Moment, member: Str = "ann") -> Event {
+  :appeal(Appeal { at: time, member, posts, outcome: :denied })
+}
+
 // Three spam incidents: a warning, then 1 day from day 2, and then 7 days from day 10.
 pub fn three_strikes() -> List<Event> {
   [
