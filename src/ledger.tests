@@ -1,6 +1,7 @@
 import ./block { is_later }
-import ./model { Model }
+import ./model { Model, no_preview }
 import ./random_logs { names, random_forum }
+import ./report { IncidentReport }
 import ./samples { day, denied, granted, ledger_of, removed, three_strikes, warned }
 
 // What's blocked for ann: posting, messaging and uploads.
@@ -130,6 +131,48 @@ test "the ledger agrees with the model after every event" (seed: u64) {
       expect ledger.blocked_until(name, feature, now) == model.blocked_until(feature, now)
     }
   }
+}
+
+test "blocks agree with the model in every hour, and so does the status after a quiet spell" (
+  seed: u64,
+) {
+  forum = random_forum(seed)
+  var ledger = Ledger(forum.policy), models = Map.of(names, name => (name, Model(forum.policy)))
+  for index, event in forum.log {
+    ledger.record(event)
+    models[event.member()].record(event)
+
+    // A day after the last event, every term has ended.
+    next = forum.log.get(index + 1)?.at() else (event.at() + 24h)
+    for name, model in models {
+      for offset in 0..=(next - event.at()) / 1h {
+        now = event.at() + 1h * offset
+        for feature in Feature.all {
+          expect ledger.blocked_until(name, feature, now) == model.blocked_until(feature, now)
+        }
+      }
+    }
+
+    model = models[event.member()]
+    told = ledger.status(event.member(), next)
+    expect told.blocked == model.blocked(next)
+    expect told.incidents.map(each => IncidentReport { ..each, if_overturned: no_preview })
+      == model.incident_reports()
+  }
+}
+
+test "a member's status is the same under another name, with nobody else in the log" (seed: u64) {
+  forum = random_forum(seed)
+  name = each("ann", "bob")
+  now = forum.log[forum.log.size - 1].at()
+  alone = forum.log.filter(event => event.member() == name).map(event => match event {
+    :removed(removal) => Event.removed(Removed { ..removal, member: "cy" })
+    :warned(warning) => :warned(Warned { ..warning, member: "cy" })
+    :appeal(appeal) => :appeal(Appeal { ..appeal, member: "cy" })
+  })
+
+  expect ledger_of(alone, forum.policy).status("cy", now)
+    == Status { ..ledger_of(forum.log, forum.policy).status(name, now), member: "cy" }
 }
 
 fn is_removed(log: [Event], member: Str, post: Str) -> Bool {

@@ -4,6 +4,7 @@ import ./block { End }
 import ./events { Event }
 import ./policy { Feature, Policy, Term }
 import ./random_logs { hour }
+import ./report { AppealEffect, Blocked, IncidentReport }
 
 // This is after every random event and term, so only a permanent block lasts until then.
 const horizon = 200
@@ -59,10 +60,14 @@ fn Model.sentence(self, post: Post, feature: Feature) -> List<Int> {
   List.filled_by(end - post.removed, offset => post.removed + offset)
 }
 
+fn Model.deserved_hours(self, feature: Feature) -> Set<Int> {
+  Set.of(@incidents().flat_map(group => @sentence(group[0], feature)))
+}
+
 // Frees the member from the first hour at which the remaining rulings no longer block them, or at
 // which they've served all that those call for.
 fn Model.relieve(edit self, feature: Feature, now: Int) {
-  deserved = Set.of(@incidents().flat_map(group => @sentence(group[0], feature)))
+  deserved = @deserved_hours(feature)
   if deserved.has(horizon - 1) { return }
 
   edit blocked = @blocked_hours[Int(feature)]
@@ -102,8 +107,35 @@ pub fn Model.record(edit self, event: Event) {
   }
 }
 
-pub fn Model.blocked_until(self, feature: Feature, now: Moment) -> End? {
+fn end_of(blocked_hours: Set<Int>, now: Moment) -> End? {
   var free = hours(now)
-  while @blocked_hours[Int(feature)].has(free) { free += 1 }
+  while blocked_hours.has(free) { free += 1 }
   if free == horizon { :permanent } else if free == hours(now) { none } else { :at(hour(free)) }
+}
+
+pub fn Model.blocked_until(self, feature: Feature, now: Moment) -> End? {
+  end_of(@blocked_hours[Int(feature)], now)
+}
+
+pub fn Model.blocked(self, now: Moment) -> List<Blocked> {
+  Feature.all.filter_map(feature => Blocked {
+    feature,
+    until: try @blocked_until(feature, now),
+    full_term_until: end_of(@deserved_hours(feature), now) else panic("no ruling calls for it"),
+  })
+}
+
+// The model previews no appeal. report.tests compares previews with appeals that are granted.
+pub const no_preview = AppealEffect { blocks: [], other_posts: [], next_offenses: [] }
+
+pub fn Model.incident_reports(self) -> List<IncidentReport> {
+  @incidents().map(group => IncidentReport {
+    category: group[0].category,
+    posts: group.map(post => post.id),
+    rung: @rung(group[0]),
+    sanction: @policy.ladders[group[0].category][@rung(group[0]) - 1],
+    imposed_at: hour(group[0].removed),
+    warned_at: group.filter_map(post => post.warned).min().map(first => hour(first)),
+    if_overturned: no_preview,
+  })
 }
