@@ -15,6 +15,9 @@ SPEC.md is a brief, so these were decided here. The owner may want them otherwis
    higher one doesn't, or if the remaining posts of a burst regroup. The member then keeps the
    earlier end, so that it's always safe to appeal.
 5. **Do strikes expire?** No. SPEC.md doesn't say that they do.
+6. **Can two members' posts have the same name?** No. A name identifies a post in the whole forum, so
+   a log that gives one post two authors is refused, and can't put it in two incidents. A forum that
+   numbers each member's posts has to log names such as `ann/1`.
 
 ## Rules that must always hold
 1. A post that I made before a warning was delivered never counts as ignoring that warning.
@@ -23,7 +26,8 @@ SPEC.md is a brief, so these were decided here. The owner may want them otherwis
 4. After I win an appeal, the time that I've already served is credited.
 5. Winning an appeal never leaves me blocked for longer.
 6. What I'm told that an appeal would change is what it does change.
-7. The same conduct brings the same consequences, whoever I am and whatever other members do.
+7. The same conduct brings the same consequences, whoever I am and whatever other members do,
+   provided that no two posts have the same name.
 
 ## Other rules that a user would notice
 - A post made at the very moment that a warning is delivered doesn't ignore it.

@@ -38,6 +38,9 @@ that it happened `at`, and a `member`.
 | `warned` | `posts`, which the delivered warning was about |
 | `appeal` | `posts`, and an `outcome` of `granted` or `denied` |
 
+A post's name has to be unique in the whole forum. While the ruling on ann's `p1` stands, a removal of
+bob's `p1` is refused.
+
 ## The library
 
 Start with `Ledger` in src/ledger.stet. It reads no clock and no file. Its answers are the types in
@@ -82,7 +85,8 @@ test "a removal blocks posting, and an appeal would restore it" {
 - Winning an appeal never starts or lengthens a block.
 - When a block is recomputed, it ends just as "Appeals" says above, given the time served and the time
   called for. Adding up those two times is only tested.
-- An event about one member changes nothing for another, and a refused event changes nothing.
+- A valid event is accepted, and any other is refused and changes nothing.
+- An event about one member leaves every other's rulings and blocks as they were.
 
 ## What's only tested
 

@@ -7,7 +7,8 @@ pub Event is Json { tag = :member("type") }
 pub type Id = Text where not it.is_empty(), "can't be empty"
 pub type Posts = List<Text> where it.size > 0, "must name at least one post"
 
-// A moderator removed a post for breaking a rule in this category.
+// A moderator removed a post for breaking a rule in this category. A post's name has to be unique
+// in the whole forum, and not just among its member's posts.
 pub data Removed { at: Moment, member: Id, post: Id, category: Text, posted_at: Moment }
 
 // A warning about these removed posts reached the member.

@@ -12,6 +12,50 @@ pub type Ledger {
   members: Map<Text, Member>,
   removed_posts: Set<Text>,  // Those with a ruling that stands, against any member.
 }
+  // Every member is judged by the same policy.
+  claim every _, member in @members { identical(member.history.policy, @policy) }
+  // The removed posts are just those with a ruling that stands.
+  claim every name: Text {
+    every post: Text {
+      if stands(@members, name, post) { @removed_posts.has(post) }
+    }
+  }
+  claim every post in @removed_posts {
+    any name, _ in @members { stands(@members, name, post) }
+  }
+  // No post counts against two members.
+  claim every post: Text {
+    every name: Text {
+      every other: Text {
+        if stands(@members, name, post) and stands(@members, other, post) { name == other }
+      }
+    }
+  }
+
+spec fn stands(members: Map<Text, Member>, name: Str, post: Str) -> Bool {
+  members.get(name) is some(member) and member.history.rulings.has(post)
+}
+
+spec fn was_overturned(members: Map<Text, Member>, name: Str, post: Str) -> Bool {
+  members.get(name) is some(member) and member.overturned.has(post)
+}
+
+spec fn Ledger.is_in_order(self, name: Str, now: Moment) -> Bool {
+  if @members.get(name) is some(member) { member.updated_at <= now } else { true }
+}
+
+// The name of a post is all that other members have to do with whether an event is valid.
+spec fn Ledger.is_valid(self, event: Event) -> Bool {
+  @is_in_order(event.member(), event.at()) and match event {
+    :removed(removed) => @policy.ladders.has(removed.category)
+      and removed.posted_at <= removed.at
+      and every name, _ in @members { not stands(@members, name, removed.post) }
+    :warned(warned) => every post in warned.posts {
+      stands(@members, warned.member, post) or was_overturned(@members, warned.member, post)
+    }
+    :appeal(appeal) => every post in appeal.posts { stands(@members, appeal.member, post) }
+  }
+}
 
 // Why an event or a question was refused.
 pub type Refusal =
@@ -41,10 +85,11 @@ pub fn Ledger.new(take policy: Policy) -> Ledger {
 
 // Each member's events have to be recorded in the order that they happened.
 pub fn Ledger.record(edit self, event: Event) {
-  // An event that's refused changes nothing.
+  // A valid event is accepted, and any other is refused and changes nothing.
+  claim succeeds == (old self).is_valid(event)
   claim if fails { identical(self, old self) }
 
-  // An event about one member changes nothing for another.
+  // An event about one member leaves every other's rulings and blocks as they were.
   claim every other: Text {
     other == event.member() or identical(@members.get(other), (old @members).get(other))
   }
@@ -105,6 +150,12 @@ fn Ledger.record_removal(edit self, removed: Removed) {
 
 // A warning may have been on its way while its post's ruling was overturned, so that's accepted.
 fn Ledger.record_warning(edit self, warned: Warned) {
+  claim succeeds == every post in warned.posts {
+    stands(old @members, warned.member, post) or was_overturned(old @members, warned.member, post)
+  }
+
+  claim if fails { identical(self, old self) }
+
   for post in warned.posts { _ = @is_standing(warned.member, post) }
 
   @members[warned.member].warn(warned.posts, warned.at)
@@ -120,11 +171,21 @@ fn Ledger.record_appeal(edit self, appeal: Appeal) {
   @check_appealable(appeal.member, appeal.posts)
   if appeal.outcome is :denied { return }
 
-  for post in appeal.posts { _ = @removed_posts.swap_remove(post) }
+  for at, post in appeal.posts {
+    invariant every each: Text {
+      @removed_posts.has(each)
+        == ((old @removed_posts).has(each) and not appeal.posts[..at].has(each))
+    }
+
+    _ = @removed_posts.swap_remove(post)
+  }
+
   @members[appeal.member].overturn(appeal.posts, appeal.at)
 }
 
 fn Ledger.check_appealable(self, name: Str, posts: Posts) {
+  claim succeeds == every post in posts { stands(@members, name, post) }
+
   for post in posts {
     if not @is_standing(name, post) { fail Refusal.already_overturned(post) }
   }

@@ -49,6 +49,15 @@ test "an event that makes no sense is refused" {
   expect ledger.ends(day(0)) fails :out_of_order("ann")
 }
 
+test "a post's name is taken in the whole forum while its ruling stands" {
+  var ledger = ledger_of([removed("a", day(0))])
+  expect ledger.record(removed("a", day(1), "abuse", "bob")) fails :already_removed("a")
+  ledger.record(granted(["a"], day(1)))
+  ledger.record(removed("a", day(1), "abuse", "bob"))
+  expect ledger.blocked_until("bob", :posting, day(1)) == :at(day(3))
+  expect ledger.record(granted(["a"], day(2))) fails :already_overturned("a")
+}
+
 test "overturning the latest ruling lifts its restrictions" {
   ledger = ledger_of(three_strikes() + [granted(["c"], day(11))])
   expect ledger.ends(day(11)) == [none, none, none]

@@ -46,7 +46,11 @@ pub fn Member.full_term_end(self, feature: Feature) -> End {
 pub fn Member.remove_post(edit self, take removal: Removal) {
   require removal.removed_at >= @updated_at
 
-  claim @history.rulings.has((old removal).post)
+  claim every post: Text {
+    @history.rulings.has(post) == (post == (old removal).post or (old @history).rulings.has(post))
+  }
+
+  claim identical(@history.policy, (old @history).policy)
 
   now = removal.removed_at
   @updated_at = now
@@ -59,6 +63,12 @@ pub fn Member.remove_post(edit self, take removal: Removal) {
 // A post whose ruling no longer stands is passed over, since the warning counts for nothing.
 pub fn Member.warn(edit self, posts: [Text], now: Moment) {
   require now >= @updated_at
+
+  claim every post: Text {
+    @history.rulings.has(post) == (old @history).rulings.has(post)
+  }
+
+  claim identical(@history.policy, (old @history).policy)
 
   @updated_at = now
   for post in posts {
@@ -74,6 +84,8 @@ pub fn Member.overturn(edit self, posts: [Text], now: Moment) {
   claim every post: Text {
     @history.rulings.has(post) == ((old @history).rulings.has(post) and not posts.has(post))
   }
+
+  claim identical(@history.policy, (old @history).policy)
 
   // Whatever is still blocked was blocked before, for at least as long.
   claim every feature: Feature {
