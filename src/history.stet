@@ -39,6 +39,21 @@ pub type History {
       and ruling.incident < @incidents.size
       and covers(@incidents[ruling.incident], ruling)
   }
+  // A post is made, then removed, and then warned about.
+  claim every _, ruling in @rulings {
+    ruling.removal.posted_at <= ruling.removal.removed_at
+      and if ruling.warned_at is some(delivered) {
+        ruling.removal.removed_at <= delivered
+      } else {
+        true
+      }
+  }
+  // Rulings are in the order of their removal.
+  claim every later in 0..@rulings.size {
+    every earlier in 0..later {
+      @rulings.value_at(earlier).removal.removed_at <= @rulings.value_at(later).removal.removed_at
+    }
+  }
   // An incident is no longer than a burst.
   claim every incident in @incidents {
     incident.last_posted_at - incident.first_posted_at <= @policy.burst_window
@@ -65,6 +80,8 @@ pub type History {
         and delivered < ruling.removal.posted_at
     }
   }
+  // Each post is on just the rung that the warnings which it ignored call for.
+  claim every _, ruling in @rulings { is_rung_for(ruling.removal, ruling.rung, @rulings, @policy) }
   // Each listed warning was delivered, and each that was delivered is implied by a listed one.
   claim every warning in @warnings {
     @rulings.get(warning.post) is some(ruling)
@@ -99,23 +116,36 @@ spec fn ignores(removal: Removal, earlier: Ruling, window: Duration) -> Bool {
     and earlier.removal.posted_at + window < removal.posted_at
 }
 
+// A post is one rung above the highest warning that it ignores, and the top rung repeats.
+spec fn is_rung_for(
+  removal: Removal,
+  rung: Int,
+  rulings: Map<Text, Ruling>,
+  policy: Policy,
+) -> Bool {
+  ladder = policy.ladders.get(removal.category) else return false
+  window = policy.burst_window
+  1 <= rung <= ladder.size
+    and (every _, earlier in rulings {
+      if ignores(removal, earlier, window) { rung >= min(earlier.rung + 1, ladder.size) }
+    })
+    and (rung == 1 or any _, earlier in rulings {
+      ignores(removal, earlier, window) and rung <= earlier.rung + 1
+    })
+}
+
+pub spec fn History.has_no_removal_after(self, now: Moment) -> Bool {
+  every _, ruling in @rulings { ruling.removal.removed_at <= now }
+}
+
 pub fn History.new(take policy: Frozen<Policy>) -> History {
   History { policy, rulings: Map(), incidents: [], openings: [], warnings: [] }
 }
 
-// A post is one rung above the highest warning that it ignores, and the top rung repeats.
 fn History.rung_for(self, removal: Removal) -> Rung {
   require @policy.ladders.has(removal.category)
 
-  spec top = @policy.ladders[removal.category].size
-  claim result <= top
-  claim every _, earlier in @rulings {
-    if ignores(removal, earlier, @policy.burst_window) { result >= min(earlier.rung + 1, top) }
-  }
-
-  claim result == 1 or any _, earlier in @rulings {
-    ignores(removal, earlier, @policy.burst_window) and result <= earlier.rung + 1
-  }
+  claim is_rung_for(removal, result, @rulings, @policy)
 
   highest_ignored = @warnings
     .filter(
@@ -160,6 +190,8 @@ fn History.find_burst(self, removal: Removal, rung: Rung) -> Size? {
 pub fn History.add(edit self, take removal: Removal) -> Sanction? {
   require not @rulings.has(removal.post)
   require @policy.ladders.has(removal.category)
+  proved require removal.posted_at <= removal.removed_at
+  proved require @has_no_removal_after(removal.removed_at)
 
   // The post is kept, and no other post moves.
   claim @rulings.get((old removal).post) is some(ruling) and ruling.removal == old removal
@@ -200,6 +232,7 @@ pub fn History.add(edit self, take removal: Removal) -> Sanction? {
 // Records that a warning about a post was delivered. A reminder changes nothing.
 pub fn History.warn(edit self, post: Str, delivered_at: Moment) {
   require @rulings.has(post)
+  proved require @has_no_removal_after(delivered_at)
 
   edit ruling = @rulings[post]
   if ruling.warned_at is not none { return }
@@ -229,12 +262,18 @@ pub fn History.without(self, posts: Set<Text>) -> History {
 
   // A warning can be replayed early, since it only applies to posts made after its delivery.
   var rebuilt = History(@policy)
-  for post, ruling in @rulings {
+  for at in 0..@rulings.size {
     invariant every kept: Text {
       rebuilt.rulings.has(kept)
-        == (@rulings.has(kept) and not _rest.has(kept) and not posts.has(kept))
+        == (@rulings.position(kept) is some(position) and position < at and not posts.has(kept))
     }
 
+    invariant every post, ruling in rebuilt.rulings {
+      ruling.removal == @rulings[post].removal and ruling.warned_at == @rulings[post].warned_at
+    }
+
+    post = @rulings.key_at(at)
+    ruling = @rulings.value_at(at)
     if posts.has(post) { continue }
     _ = rebuilt.add(ruling.removal)
     if ruling.warned_at is some(delivered_at) { rebuilt.warn(post, delivered_at) }

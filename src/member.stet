@@ -10,6 +10,7 @@ pub type Member {
   blocks: [Block; 3],                  // By Feature.
 }
   claim every feature: Feature { @blocks[Int(feature)].since <= @updated_at }
+  claim @history.has_no_removal_after(@updated_at)
   // A block never runs past what an incident in the history calls for.
   claim every feature: Feature {
     is_justified(@blocks[Int(feature)].end, feature, @history.incidents, @updated_at)
@@ -45,6 +46,7 @@ pub fn Member.full_term_end(self, feature: Feature) -> End {
 
 pub fn Member.remove_post(edit self, take removal: Removal) {
   require removal.removed_at >= @updated_at
+  proved require removal.posted_at <= removal.removed_at
 
   claim every post: Text {
     @history.rulings.has(post) == (post == (old removal).post or (old @history).rulings.has(post))
