@@ -1,4 +1,5 @@
 // The rulings that stand against one member, and the incidents that they make up.
+import ./bursts { Offense, fits, grouping, grouping_grows }
 import ./policy { Policy, Rung, Sanction }
 
 // A moderator's decision to remove a post.
@@ -58,6 +59,25 @@ pub type History {
   claim every incident in @incidents {
     incident.last_posted_at - incident.first_posted_at <= @policy.burst_window
   }
+  // No burst is split needlessly: two incidents on one rung are too far apart to be one.
+  claim every later in 0..@incidents.size {
+    every earlier in 0..later {
+      are_apart(@incidents[earlier], @incidents[later], @policy.burst_window)
+    }
+  }
+  // The incidents are just those that the rulings make up.
+  claim is_grouped(@rulings.values(), @incidents, @policy)
+  // Each incident has an opening within it, and they're in time order.
+  claim every at in 0..@incidents.size {
+    any opening in @openings { opening.incident == at }
+  }
+  claim every opening in @openings {
+    @incidents.get(opening.incident) is some(incident)
+      and incident.first_posted_at <= opening.posted_at <= incident.last_posted_at
+  }
+  claim every later in 0..@openings.size {
+    every earlier in 0..later { @openings[earlier].posted_at <= @openings[later].posted_at }
+  }
   // Every sanction comes from a ruling that stands, and runs from the time of that ruling.
   claim every at, incident in @incidents {
     @rulings.get(incident.opened_by) is some(opener)
@@ -105,6 +125,23 @@ spec fn covers(incident: Incident, ruling: Ruling) -> Bool {
   incident.category == ruling.removal.category
     and incident.rung == ruling.rung
     and incident.first_posted_at <= ruling.removal.posted_at <= incident.last_posted_at
+}
+
+spec fn are_apart(a: Incident, b: Incident, window: Duration) -> Bool {
+  a.category != b.category
+    or a.rung != b.rung
+    or a.last_posted_at - b.first_posted_at > window
+    or b.last_posted_at - a.first_posted_at > window
+}
+
+spec fn offenses(rulings: [Ruling]) -> List<Offense> {
+  rulings.map(ruling => Offense { removal: ruling.removal, rung: ruling.rung })
+}
+
+spec fn is_grouped(rulings: [Ruling], incidents: [Incident], policy: Policy) -> Bool {
+  grouped = grouping(offenses(rulings), policy)
+  incidents == grouped.incidents
+    and rulings.map(ruling => Int(ruling.incident)) == grouped.positions
 }
 
 // A post ignores the warning about an earlier one if it's in the same category, was made after the
@@ -178,6 +215,9 @@ fn Incident.has_room_for(self, removal: Removal, rung: Rung, window: Duration) -
 
 // Finds the incident that has room for a post. If several do, it's the one that was opened last.
 fn History.find_burst(self, removal: Removal, rung: Rung) -> Size? {
+  claim result
+    == @incidents.find_last_where(incident => fits(incident, removal, rung, @policy.burst_window))
+
   window = @policy.burst_window
   first = @openings.partition_point(opening => opening.posted_at < removal.posted_at - window)
   end = @openings.partition_point(opening => opening.posted_at <= removal.posted_at + window)
@@ -204,11 +244,17 @@ pub fn History.add(edit self, take removal: Removal) -> Sanction? {
 
   post = removal.post
   rung = @rung_for(removal)
+  spec before = offenses(@rulings.values())
+  spec offense = Offense { removal, rung }
+  spec expected = grouping(before, @policy).with_offense(offense, @policy)
+  proof grouping_grows(before, offense, @policy)
   if @find_burst(removal, rung) is some(at) {
     edit incident = @incidents[at]
     incident.first_posted_at = min(incident.first_posted_at, removal.posted_at)
     incident.last_posted_at = max(incident.last_posted_at, removal.posted_at)
     @rulings[post] = Ruling { removal, rung, incident: at }
+    prove offenses(@rulings.values()) == before + [offense]
+    prove @incidents == expected.incidents
     return none
   }
 
@@ -226,6 +272,8 @@ pub fn History.add(edit self, take removal: Removal) -> Sanction? {
   })
 
   @rulings[post] = Ruling { removal, rung, incident: @incidents.size - 1 }
+  prove offenses(@rulings.values()) == before + [offense]
+  prove @incidents == expected.incidents
   sanction
 }
 
