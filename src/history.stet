@@ -1,5 +1,8 @@
 // The rulings that stand against one member, and the incidents that they make up.
+part proofs/history
+
 import ./bursts { Offense, fits, grouping, grouping_grows }
+import ./facts { Fact, with_warning }
 import ./policy { Policy, Rung, Sanction }
 
 // A moderator's decision to remove a post.
@@ -171,6 +174,33 @@ spec fn is_rung_for(
     })
 }
 
+pub spec fn History.facts(self) -> List<Fact> {
+  @rulings.values().map(ruling => Fact { removal: ruling.removal, warned_at: ruling.warned_at })
+}
+
+// The same rulings in the same order, on the same rungs, and in the same incidents with the same
+// sanctions.
+pub spec fn History.has_same_ladder(self, other: History) -> Bool {
+  @rulings.values() == other.rulings.values() and @incidents == other.incidents
+}
+
+// Nothing but the standing rulings has any say in the ladder. So it makes no difference whether
+// there were others, which have been overturned.
+pub proof fn facts_decide_the_ladder(a: History, b: History) {
+  require identical(a.policy, b.policy), a.facts() == b.facts()
+
+  claim a.has_same_ladder(b)
+
+  prove a.rulings.size == b.rulings.size by { prove a.facts().size == b.facts().size }
+  prove every at in 0..a.rulings.size {
+    a.rulings.value_at(at).rung == b.rulings.value_at(at).rung
+  } by {
+    same_rung(a, b, at)
+  }
+
+  prove offenses(a.rulings.values()) == offenses(b.rulings.values())
+}
+
 pub spec fn History.has_no_removal_after(self, now: Moment) -> Bool {
   every _, ruling in @rulings { ruling.removal.removed_at <= now }
 }
@@ -199,6 +229,16 @@ fn History.rung_for(self, removal: Removal) -> Rung {
 // The rung of an offense that ignores every warning delivered so far.
 pub fn History.next_rung(self, category: Str) -> Rung {
   require @policy.ladders.has(category)
+
+  claim every removal: Removal {
+    if removal.category == category and every _, earlier in @rulings {
+      earlier.removal.category != category
+        or earlier.warned_at is none
+        or ignores(removal, earlier, @policy.burst_window)
+    } {
+      is_rung_for(removal, result, @rulings, @policy)
+    }
+  }
 
   highest =
     @warnings.filter(warning => warning.category == category).max_by(warning => warning.rung)
@@ -238,6 +278,8 @@ pub fn History.add(edit self, take removal: Removal) -> Sanction? {
   claim every other: Text {
     other == (old removal).post or @rulings.get(other) == (old @rulings).get(other)
   }
+
+  claim @facts() == (old self).facts() + [Fact { removal: old removal, warned_at: none }]
 
   // There's a sanction for each new incident, and for nothing else.
   claim @incidents.size == old @incidents.size + if result is none { 0 } else { 1 }
@@ -282,6 +324,8 @@ pub fn History.warn(edit self, post: Str, delivered_at: Moment) {
   require @rulings.has(post)
   proved require @has_no_removal_after(delivered_at)
 
+  claim @facts() == with_warning((old self).facts(), [post], delivered_at)
+
   edit ruling = @rulings[post]
   if ruling.warned_at is not none { return }
   ruling.warned_at = delivered_at
@@ -308,6 +352,8 @@ pub fn History.without(self, posts: Set<Text>) -> History {
     ruling.removal == @rulings[post].removal and ruling.warned_at == @rulings[post].warned_at
   }
 
+  claim result.facts() == @facts().filter(fact => not posts.has(fact.removal.post))
+
   // A warning can be replayed early, since it only applies to posts made after its delivery.
   var rebuilt = History(@policy)
   for at in 0..@rulings.size {
@@ -320,11 +366,20 @@ pub fn History.without(self, posts: Set<Text>) -> History {
       ruling.removal == @rulings[post].removal and ruling.warned_at == @rulings[post].warned_at
     }
 
+    invariant rebuilt.facts() == @facts()[..at].filter(fact => not posts.has(fact.removal.post))
+
     post = @rulings.key_at(at)
     ruling = @rulings.value_at(at)
+    prove every kept: Text { (@rulings.position(kept) == at) == (kept == post) }
+    spec fact = Fact { removal: ruling.removal, warned_at: ruling.warned_at }
+    prove @facts()[..at + 1] == @facts()[..at] + [fact]
     if posts.has(post) { continue }
+
+    spec before = rebuilt.facts()
+    prove every other in before { other.removal.post != post }
     _ = rebuilt.add(ruling.removal)
     if ruling.warned_at is some(delivered_at) { rebuilt.warn(post, delivered_at) }
+    prove rebuilt.facts() == before + [fact]
   }
 
   rebuilt
