@@ -1,7 +1,12 @@
 // The library's entry point. A Ledger takes a forum's moderation events, and answers questions
 // about its members. It reads no clock and no file.
+part promises
+
 import ./block { End }
 import ./events { Appeal, Event, Posts, Removed, Warned }
+import ./facts {
+  Fact, after_event, facts_are_logged, logs_removal, logs_warning, standing, standing_after,
+}
 import ./history { Removal }
 import ./member { Member }
 import ./policy { Feature, Policy }
@@ -31,6 +36,10 @@ pub type Ledger {
       }
     }
   }
+
+spec fn Ledger.facts_of(self, name: Str) -> List<Fact> {
+  if @members.get(name) is some(member) { member.history.facts() } else { [] }
+}
 
 spec fn stands(members: Map<Text, Member>, name: Str, post: Str) -> Bool {
   members.get(name) is some(member) and member.history.rulings.has(post)
@@ -88,6 +97,13 @@ pub fn Ledger.record(edit self, event: Event) {
   // A valid event is accepted, and any other is refused and changes nothing.
   claim succeeds == (old self).is_valid(event)
   claim if fails { identical(self, old self) }
+
+  // An accepted event takes effect, with the very times that it gives.
+  claim if succeeds {
+    @facts_of(event.member()) == after_event((old self).facts_of(event.member()), event)
+  }
+
+  claim identical(@policy, old @policy)
 
   // An event about one member leaves every other's rulings and blocks as they were.
   claim every other: Text {

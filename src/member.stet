@@ -1,5 +1,6 @@
 // One member: the rulings against them, and the blocks that they're serving.
 import ./block { Block, End, is_later }
+import ./facts { Fact, with_warning, without_posts }
 import ./history { History, Incident, Removal }
 import ./policy { Feature, Policy }
 
@@ -52,6 +53,8 @@ pub fn Member.remove_post(edit self, take removal: Removal) {
     @history.rulings.has(post) == (post == (old removal).post or (old @history).rulings.has(post))
   }
 
+  claim @history.facts()
+    == (old @history).facts() + [Fact { removal: old removal, warned_at: none }]
   claim identical(@history.policy, (old @history).policy)
 
   now = removal.removed_at
@@ -70,10 +73,13 @@ pub fn Member.warn(edit self, posts: [Text], now: Moment) {
     @history.rulings.has(post) == (old @history).rulings.has(post)
   }
 
+  claim @history.facts() == with_warning((old @history).facts(), posts, now)
   claim identical(@history.policy, (old @history).policy)
 
   @updated_at = now
-  for post in posts {
+  for at, post in posts {
+    invariant @history.facts() == with_warning((old @history).facts(), posts[..at], now)
+
     if @history.rulings.has(post) { @history.warn(post, now) }
   }
 }
@@ -87,6 +93,7 @@ pub fn Member.overturn(edit self, posts: [Text], now: Moment) {
     @history.rulings.has(post) == ((old @history).rulings.has(post) and not posts.has(post))
   }
 
+  claim @history.facts() == without_posts((old @history).facts(), posts)
   claim identical(@history.policy, (old @history).policy)
 
   // Whatever is still blocked was blocked before, for at least as long.

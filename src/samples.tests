@@ -1,6 +1,6 @@
 // What the tests of several modules share.
 import ./events { Appeal, Event, Posts, Removed, Warned }
-import ./ledger { Ledger }
+import ./ledger { Ledger, recorded }
 import ./policy { Policy }
 
 pub const policy_json = `{"burst_window": "10m", "ladders": {`
@@ -42,8 +42,4 @@ pub fn three_strikes() -> List<Event> {
   ]
 }
 
-pub fn ledger_of(log: [Event], take policy: Policy = sample_policy()) -> Ledger {
-  var ledger = Ledger(policy)
-  for event in log { ledger.record(event) }
-  ledger
-}
+pub fn ledger_of(log: [Event], policy: Policy = sample_policy()) -> Ledger { recorded(policy, log) }

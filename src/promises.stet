@@ -1,0 +1,55 @@
+// What's proved about whole logs, and not just about one call.
+part of ledger
+
+// Records each event in turn, as any caller does. The claims below are about what this returns.
+pub fn recorded(policy: Policy, log: [Event]) -> Ledger {
+  claim if succeeds { identical(result.policy, Frozen.of(policy)) }
+  claim if succeeds {
+    every name: Text { result.facts_of(name) == standing(log, name) }
+  }
+
+  var ledger = Ledger(policy)
+  for at, event in log {
+    invariant identical(ledger.policy, Frozen.of(policy))
+    invariant every name: Text { ledger.facts_of(name) == standing(log[..at], name) }
+
+    prove log[..at + 1] == log[..at] + [event]
+    ledger.record(event)
+    prove every name: Text { ledger.facts_of(name) == standing(log[..at] + [event], name) } by {
+      standing_after(log[..at], event, name)
+    }
+  }
+
+  ledger
+}
+
+// A post is never above the first rung unless the log has a warning that reached its member
+// strictly before the time at which the log says that it was made.
+pub proof fn no_escalation_before_a_warning(policy: Policy, log: [Event], name: Str, post: Str) {
+  claim if recorded(policy, log) returns ledger
+      and ledger.members.get(name) is some(member)
+      and member.history.rulings.get(post) is some(ruling)
+      and ruling.rung > 1 {
+    ruling.removal.post == post
+      and logs_removal(log, name, ruling.removal)
+      and any _, earlier in member.history.rulings {
+        earlier.removal.category == ruling.removal.category
+          and earlier.warned_at is some(delivered)
+          and logs_warning(log, name, earlier.removal.post, delivered)
+          and delivered < ruling.removal.posted_at
+      }
+  }
+
+  facts_are_logged(log, name)
+  if recorded(policy, log) returns ledger and ledger.members.get(name) is some(member) {
+    prove ledger.facts_of(name) == standing(log, name)
+    prove every at in 0..member.history.rulings.size {
+      standing(log, name)[at].removal == member.history.rulings.value_at(at).removal
+        and standing(log, name)[at].warned_at == member.history.rulings.value_at(at).warned_at
+    }
+
+    prove every _, each in member.history.rulings {
+      if each.warned_at is some(at) { logs_warning(log, name, each.removal.post, at) }
+    }
+  }
+}
