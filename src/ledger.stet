@@ -7,8 +7,9 @@ import ./events { Appeal, Event, Posts, Removed, Warned }
 import ./facts {
   Fact, after_event, facts_are_logged, logs_removal, logs_warning, standing, standing_after,
 }
-import ./history { Removal }
+import ./history { Incident, Removal, Ruling, facts_decide_the_ladder }
 import ./member { Member }
+import ./never_made { appeal_erases, erased }
 import ./policy { Feature, Policy }
 import ./report { AppealEffect, Status }
 

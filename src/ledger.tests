@@ -199,7 +199,7 @@ fn wins_appeal(log: [Event], member: Str, post: Str) -> Bool {
 
 // The log with no appeals, and no trace of the rulings that they overturned. A post that was
 // removed again keeps that later ruling, and the warnings that came after it.
-fn as_though_never_made(log: [Event]) -> List<Event> {
+fn without_overturned(log: [Event]) -> List<Event> {
   var kept = List<Event>()
   for index, event in log {
     member = event.member()
@@ -225,7 +225,7 @@ test "appeals leave the ladder as if the rulings had never been made, and block 
   forum = random_forum(seed)
   now = forum.log[forum.log.size - 1].at()
   appealed = ledger_of(forum.log, forum.policy)
-  never_made = ledger_of(as_though_never_made(forum.log), forum.policy)
+  never_made = ledger_of(without_overturned(forum.log), forum.policy)
   for name, member in appealed.members {
     if never_made.members.get(name) is some(twin) {
       expect member.history.rulings == twin.history.rulings

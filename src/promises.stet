@@ -53,3 +53,53 @@ pub proof fn no_escalation_before_a_warning(policy: Policy, log: [Event], name: 
     }
   }
 }
+
+spec fn Ledger.rulings_of(self, name: Str) -> List<Ruling> {
+  if @members.get(name) is some(member) { member.history.rulings.values() } else { [] }
+}
+
+spec fn Ledger.incidents_of(self, name: Str) -> List<Incident> {
+  if @members.get(name) is some(member) { member.history.incidents } else { [] }
+}
+
+// Two members with the same standing rulings are on the same rungs, and have the same incidents and
+// sanctions, whatever their names and whatever else is in their forums.
+pub proof fn same_conduct_same_ladder(a: Ledger, a_name: Str, b: Ledger, b_name: Str) {
+  require identical(a.policy, b.policy), a.facts_of(a_name) == b.facts_of(b_name)
+
+  claim a.rulings_of(a_name) == b.rulings_of(b_name)
+  claim a.incidents_of(a_name) == b.incidents_of(b_name)
+
+  if a.members.get(a_name) is some(one) and b.members.get(b_name) is some(other) {
+    facts_decide_the_ladder(one.history, other.history)
+  }
+}
+
+// If the event at `at` grants an appeal, every member's rungs, incidents and sanctions are those
+// from a log that never had the rulings.
+pub proof fn as_though_never_made(
+  policy: Policy,
+  log: [Event],
+  at: Size,
+  clean_log: [Event],
+  name: Str,
+) {
+  claim if log.get(at) is some(:appeal(appeal))
+      and appeal.outcome is :granted
+      and clean_log == erased(log[..at], appeal) + log[at + 1..]
+      and recorded(policy, log) returns appealed
+      and recorded(policy, clean_log) returns clean {
+    appealed.rulings_of(name) == clean.rulings_of(name)
+      and appealed.incidents_of(name) == clean.incidents_of(name)
+  }
+
+  if log.get(at) is some(:appeal(appeal))
+      and appeal.outcome is :granted
+      and clean_log == erased(log[..at], appeal) + log[at + 1..]
+      and recorded(policy, log) returns appealed
+      and recorded(policy, clean_log) returns clean {
+    prove log == log[..at] + [:appeal(appeal)] + log[at + 1..]
+    appeal_erases(log[..at], appeal, log[at + 1..], name)
+    same_conduct_same_ladder(appealed, name, clean, name)
+  }
+}
