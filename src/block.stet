@@ -33,6 +33,15 @@ pub table is_later(a: End, b: End) -> Bool {
   :at(left)  | :at(right) => left > right
 }
 
+// Says whether a block with this end, if there is one, is still running at that time.
+pub spec fn is_running(end: End?, time: Moment) -> Bool {
+  match end {
+    some(:at(lifted_at)) => time < lifted_at
+    some(:permanent) => true
+    none => false
+  }
+}
+
 // The feature is blocked from `since` to `end`, and was blocked for `served` before that.
 pub type Block { served: Duration, pub readonly since: Moment, pub readonly end: End }
   claim not is_later(:at(@since), @end)

@@ -58,6 +58,12 @@ pub type History {
       @rulings.value_at(earlier).removal.removed_at <= @rulings.value_at(later).removal.removed_at
     }
   }
+  // So are incidents.
+  claim every later in 0..@incidents.size {
+    every earlier in 0..later {
+      @incidents[earlier].imposed_at <= @incidents[later].imposed_at
+    }
+  }
   // An incident is no longer than a burst.
   claim every incident in @incidents {
     incident.last_posted_at - incident.first_posted_at <= @policy.burst_window
@@ -283,6 +289,19 @@ pub fn History.add(edit self, take removal: Removal) -> Sanction? {
 
   // There's a sanction for each new incident, and for nothing else.
   claim @incidents.size == old @incidents.size + if result is none { 0 } else { 1 }
+  claim if result is some(sanction) {
+    @incidents.last() is some(opened)
+      and opened.sanction == sanction
+      and opened.opened_by == (old removal).post
+      and opened.imposed_at == (old removal).removed_at
+  }
+
+  // No earlier sanction changes.
+  claim every at, earlier in old @incidents {
+    @incidents[at].sanction == earlier.sanction
+      and @incidents[at].imposed_at == earlier.imposed_at
+      and @incidents[at].opened_by == earlier.opened_by
+  }
 
   post = removal.post
   rung = @rung_for(removal)

@@ -1,8 +1,9 @@
 // One member: the rulings against them, and the blocks that they're serving.
-import ./block { Block, End, is_later }
+import ./block { Block, End, is_later, is_running }
 import ./facts { Fact, with_warning, without_posts }
 import ./history { History, Incident, Removal }
 import ./policy { Feature, Policy }
+import ./terms { is_restricted, restricts }
 
 pub type Member {
   pub readonly history: History,
@@ -16,6 +17,31 @@ pub type Member {
   claim every feature: Feature {
     is_justified(@blocks[Int(feature)].end, feature, @history.incidents, @updated_at)
   }
+  // Until the member wins an appeal, a feature is blocked just while an incident's term is running.
+  claim every feature: Feature {
+    if @overturned.is_empty() {
+      ends_with_terms(@blocks[Int(feature)].end, feature, @history.incidents, @updated_at)
+    }
+  }
+
+// From now on, a block that ends then is running just when the term of one of the incidents is.
+pub spec fn ends_with_terms(
+  end: End,
+  feature: Feature,
+  incidents: [Incident],
+  now: Moment,
+) -> Bool {
+  every time: Moment {
+    if time >= now {
+      is_running(end, time) == is_restricted(incidents, feature, time)
+    }
+  }
+}
+
+// This is for a time from `updated_at` on, and supposes that nothing else happens.
+pub spec fn Member.is_blocked(self, feature: Feature, time: Moment) -> Bool {
+  is_running(@blocks[Int(feature)].end, time)
+}
 
 // A block that ends then is either over, or within the term of one of the incidents.
 pub spec fn is_justified(end: End, feature: Feature, incidents: [Incident], now: Moment) -> Bool {
@@ -33,6 +59,10 @@ pub fn Member.new(take policy: Frozen<Policy>, now: Moment) -> Member {
 pub fn Member.blocked_until(self, feature: Feature, now: Moment) -> End? {
   require now >= @updated_at
 
+  claim every time: Moment {
+    if time >= now { is_running(result, time) == @is_blocked(feature, time) }
+  }
+
   claim if result is some(end) {
     is_later(end, :at(now)) and is_justified(end, feature, @history.incidents, now)
   }
@@ -42,6 +72,8 @@ pub fn Member.blocked_until(self, feature: Feature, now: Moment) -> End? {
 
 // When the block would end if no appeal had shortened it.
 pub fn Member.full_term_end(self, feature: Feature) -> End {
+  claim ends_with_terms(result, feature, @history.incidents, @updated_at)
+
   deserved_block(@history.incidents, feature, @updated_at).end
 }
 
@@ -56,6 +88,19 @@ pub fn Member.remove_post(edit self, take removal: Removal) {
   claim @history.facts()
     == (old @history).facts() + [Fact { removal: old removal, warned_at: none }]
   claim identical(@history.policy, (old @history).policy)
+
+  // If the post opens an incident, its sanction is imposed in full. Nothing else is, and no block
+  // is cut short.
+  claim every feature: Feature {
+    every time: Moment {
+      if time >= (old removal).removed_at {
+        @is_blocked(feature, time)
+          == ((old self).is_blocked(feature, time) or any incident in @history.incidents {
+            incident.opened_by == (old removal).post and restricts(incident, feature, time)
+          })
+      }
+    }
+  }
 
   now = removal.removed_at
   @updated_at = now
@@ -86,7 +131,7 @@ pub fn Member.warn(edit self, posts: [Text], now: Moment) {
 
 // Grants an appeal against the rulings on these posts.
 pub fn Member.overturn(edit self, posts: [Text], now: Moment) {
-  require now >= @updated_at
+  require now >= @updated_at and not posts.is_empty()
 
   // Those rulings are gone, and no other is.
   claim every post: Text {
@@ -119,7 +164,10 @@ pub fn Member.overturn(edit self, posts: [Text], now: Moment) {
 
 // The block that these incidents would have brought, had there never been any others.
 fn deserved_block(incidents: [Incident], feature: Feature, now: Moment) -> Block {
+  proved require every incident in incidents { incident.imposed_at <= now }
+
   claim is_justified(result.end, feature, incidents, now)
+  claim ends_with_terms(result.end, feature, incidents, now)
 
   var block = Block(min(incidents.first()?.imposed_at else now, now))
   for incident in incidents {
