@@ -2,6 +2,10 @@
 import time
 import ./policy { Term }
 
+// The range of a Moment. A term that would end later than `latest` ends then.
+pub const earliest = Moment.checked_from_micros(-(1 << 59)) else panic("it's in range")
+pub const latest = Moment.checked_from_micros(1 << 59) else panic("it's in range")
+
 // When a restriction is lifted. The feature can be used again at that very moment.
 pub type End = at(Moment) | permanent
 
@@ -45,6 +49,8 @@ pub spec fn is_running(end: End?, time: Moment) -> Bool {
 // The feature is blocked from `since` to `end`, and was blocked for `served` before that.
 pub type Block { served: Duration, pub readonly since: Moment, pub readonly end: End }
   claim not is_later(:at(@since), @end)
+  // So no sum of times is ever clamped.
+  claim 0s <= @served <= @since - earliest
 
 // A feature that has never been blocked.
 pub fn Block.new(now: Moment) -> Block { Block { served: 0s, since: now, end: :at(now) } }

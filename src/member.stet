@@ -1,9 +1,12 @@
 // One member: the rulings against them, and the blocks that they're serving.
-import ./block { Block, End, is_later, is_running }
+import ./block { Block, End, is_later, is_running, latest }
 import ./facts { Fact, with_warning, without_posts }
 import ./history { History, Incident, Removal }
 import ./policy { Feature, Policy }
-import ./terms { is_restricted, restricts }
+import ./terms {
+  counts_a_run, is_permanent, is_restricted, no_incidents_no_time, restricts, same_past,
+  time_called_for,
+}
 
 pub type Member {
   pub readonly history: History,
@@ -165,13 +168,51 @@ pub fn Member.overturn(edit self, posts: [Text], now: Moment) {
 // The block that these incidents would have brought, had there never been any others.
 fn deserved_block(incidents: [Incident], feature: Feature, now: Moment) -> Block {
   proved require every incident in incidents { incident.imposed_at <= now }
+  proved require every later in 0..incidents.size {
+    every earlier in 0..later { incidents[earlier].imposed_at <= incidents[later].imposed_at }
+  }
 
+  claim result.since <= now
   claim is_justified(result.end, feature, incidents, now)
   claim ends_with_terms(result.end, feature, incidents, now)
+  claim (result.end is :permanent) == is_permanent(incidents, feature)
+
+  // Each moment counts once, however many terms overlap in it.
+  claim every time: Moment {
+    if time >= now {
+      result.served_by(time).micros() == time_called_for(incidents, feature, time)
+    }
+  }
 
   var block = Block(min(incidents.first()?.imposed_at else now, now))
-  for incident in incidents {
+  proof no_incidents_no_time(feature, block.since)
+  for at, incident in incidents {
+    invariant block.since <= now
+      and every later in incidents[at..] { block.since <= later.imposed_at }
+    invariant is_justified(block.end, feature, incidents, now)
+    invariant (block.end is :permanent) == is_permanent(incidents[..at], feature)
+    invariant ends_with_terms(block.end, feature, incidents[..at], block.since)
+    invariant block.served_by(block.since).micros()
+      == time_called_for(incidents[..at], feature, block.since)
+
+    spec start = if incident.sanction.term(feature) is none {
+      block.since
+    } else {
+      incident.imposed_at
+    }
+
+    prove incidents[..at + 1] == incidents[..at] + [incident]
+    proof counts_a_run(incidents[..at], feature, block.end, block.since, start)
+    proof same_past(incidents[..at], incidents[..at + 1], feature, start)
     if incident.sanction.term(feature) is some(term) { block.impose(term, incident.imposed_at) }
+  }
+
+  prove every time: Moment {
+    if time >= now {
+      block.served_by(time).micros() == time_called_for(incidents, feature, time)
+    }
+  } by {
+    counts_a_run(incidents, feature, block.end, block.since, time)
   }
 
   block

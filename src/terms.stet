@@ -1,5 +1,6 @@
 // When incidents call for a feature to be blocked, moment by moment. It's only for claims, and
 // shares no arithmetic with Block.
+import ./block { End, earliest, is_running }
 import ./history { Incident }
 import ./policy { Feature }
 
@@ -14,4 +15,92 @@ pub spec fn restricts(incident: Incident, feature: Feature, time: Moment) -> Boo
 
 pub spec fn is_restricted(incidents: [Incident], feature: Feature, time: Moment) -> Bool {
   any incident in incidents { restricts(incident, feature, time) }
+}
+
+pub spec fn is_permanent(incidents: [Incident], feature: Feature) -> Bool {
+  any incident in incidents { incident.sanction.term(feature) is some(:permanent) }
+}
+
+// Every microsecond from one time up to another.
+pub spec fn moments(from: Moment, to: Moment) -> List<Moment> {
+  decreases to.micros() - from.micros()
+
+  if to <= from { [] } else { moments(from, to - 1us) + [to - 1us] }
+}
+
+// The number of microseconds before `until` in which some incident's term is running.
+pub spec fn time_called_for(incidents: [Incident], feature: Feature, until: Moment) -> Int {
+  opaque
+  moments(earliest, until).count(time => is_restricted(incidents, feature, time))
+}
+
+// The number of microseconds from `from` to `to` that come before an end.
+pub spec fn time_before(end: End, from: Moment, to: Moment) -> Int {
+  stop = if end is :at(lifted_at) { min(lifted_at, to) } else { to }
+  max(stop.micros() - from.micros(), 0)
+}
+
+proof fn one_more_moment(incidents: [Incident], feature: Feature, until: Moment) {
+  require until > earliest
+
+  claim time_called_for(incidents, feature, until)
+    == time_called_for(incidents, feature, until - 1us)
+      + if is_restricted(incidents, feature, until - 1us) { 1 } else { 0 }
+
+  unfold time_called_for(incidents, feature, until)
+  unfold time_called_for(incidents, feature, until - 1us)
+}
+
+// Terms that run unbroken up to an end call for all the time until then.
+pub proof fn counts_a_run(
+  incidents: [Incident],
+  feature: Feature,
+  end: End,
+  from: Moment,
+  to: Moment,
+) {
+  require from <= to
+  require every time: Moment {
+    if from <= time < to {
+      is_restricted(incidents, feature, time) == is_running(end, time)
+    }
+  }
+
+  decreases to.micros() - from.micros()
+
+  claim time_called_for(incidents, feature, to)
+    == time_called_for(incidents, feature, from) + time_before(end, from, to)
+
+  if from < to {
+    counts_a_run(incidents, feature, end, from, to - 1us)
+    one_more_moment(incidents, feature, to)
+  }
+}
+
+// An incident calls for no time before it's imposed.
+pub proof fn same_past(a: [Incident], b: [Incident], feature: Feature, until: Moment) {
+  require every time: Moment {
+    if time < until {
+      is_restricted(a, feature, time) == is_restricted(b, feature, time)
+    }
+  }
+
+  decreases until.micros() - earliest.micros()
+
+  claim time_called_for(a, feature, until) == time_called_for(b, feature, until)
+
+  if until > earliest {
+    same_past(a, b, feature, until - 1us)
+    one_more_moment(a, feature, until)
+    one_more_moment(b, feature, until)
+  } else {
+    unfold time_called_for(a, feature, until)
+    unfold time_called_for(b, feature, until)
+  }
+}
+
+pub proof fn no_incidents_no_time(feature: Feature, until: Moment) {
+  claim time_called_for([], feature, until) == 0
+
+  unfold time_called_for([], feature, until)
 }
