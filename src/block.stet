@@ -117,6 +117,14 @@ pub fn Block.relieve(edit self, deserved: Block, now: Moment) {
       and deserved.end is :at(deserved_end)
       and (old self).served_by(now) + (end - now) >= deserved.served_by(deserved_end))
 
+  // Only time that was served beyond all that's deserved is dropped.
+  claim @served_by(now)
+    == if deserved.end is :at(deserved_end) {
+      min((old self).served_by(now), deserved.served_by(deserved_end))
+    } else {
+      (old self).served_by(now)
+    }
+
   @advance(now)
   due = deserved.served_by(now)
 

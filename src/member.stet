@@ -4,7 +4,7 @@ import ./facts { Fact, with_warning, without_posts }
 import ./history { History, Incident, Removal }
 import ./policy { Feature, Policy }
 import ./terms {
-  counts_a_run, is_permanent, is_restricted, no_incidents_no_time, restricts, same_past,
+  counts_a_run, is_permanent, is_restricted, moments, no_incidents_no_time, restricts, same_past,
   time_called_for,
 }
 
@@ -54,7 +54,71 @@ pub spec fn is_justified(end: End, feature: Feature, incidents: [Incident], now:
   }
 }
 
+// The microseconds that count as served by then. Credit that an appeal dropped is left out.
+pub spec fn Member.served(self, feature: Feature, time: Moment) -> Int {
+  block = @blocks[Int(feature)]
+  block.served_by(max(time, block.since)).micros()
+}
+
+// Between events, the time served grows by each microsecond in which the feature is blocked.
+pub proof fn blocked_time_is_served(member: Member, feature: Feature, from: Moment, to: Moment) {
+  require member.updated_at <= from <= to
+  decreases to.micros() - from.micros()
+
+  claim member.served(feature, to)
+    == member.served(feature, from)
+      + moments(from, to).count(time => member.is_blocked(feature, time))
+
+  if from < to { blocked_time_is_served(member, feature, from, to - 1us) }
+}
+
+// Says whether each block is what an appeal that was granted now should have made of the old one.
+pub spec fn Member.has_credit_from(self, before: Member, now: Moment) -> Bool {
+  every feature: Feature {
+    is_credited(
+      before.blocks[Int(feature)],
+      @blocks[Int(feature)],
+      @history.incidents,
+      feature,
+      now,
+    )
+  }
+}
+
+spec fn is_credited(
+  before: Block,
+  after: Block,
+  remaining: [Incident],
+  feature: Feature,
+  now: Moment,
+) -> Bool {
+  opaque
+  if now < before.since or now < after.since { return false }
+  served = before.served_by(now).micros()
+  owed = time_called_for(remaining, feature, latest)
+  is_endless = is_permanent(remaining, feature)
+
+  // The feature stays blocked just while it would have been, and a remaining term is running, and
+  // the member hasn't yet served all that those call for.
+  ends_in_time = every time: Moment {
+    if time >= now {
+      is_running(after.end, time)
+        == (is_running(before.end, time)
+          and is_restricted(remaining, feature, time)
+          and (is_endless or served + (time - now).micros() < owed))
+    }
+  }
+
+  // Only what was served beyond all that's owed is dropped.
+  ends_in_time
+    and after.served_by(now).micros() == if is_endless { served } else { min(served, owed) }
+}
+
 pub fn Member.new(take policy: Frozen<Policy>, now: Moment) -> Member {
+  claim every feature: Feature {
+    result.served(feature, now) == 0 and not result.is_blocked(feature, now)
+  }
+
   Member { history: History(policy), updated_at: now, overturned: Set(), blocks: [Block(now); 3] }
 }
 
@@ -105,6 +169,10 @@ pub fn Member.remove_post(edit self, take removal: Removal) {
     }
   }
 
+  claim every feature: Feature {
+    @served(feature, @updated_at) == (old self).served(feature, @updated_at)
+  }
+
   now = removal.removed_at
   @updated_at = now
   sanction = @history.add(removal) else return
@@ -123,6 +191,7 @@ pub fn Member.warn(edit self, posts: [Text], now: Moment) {
 
   claim @history.facts() == with_warning((old @history).facts(), posts, now)
   claim identical(@history.policy, (old @history).policy)
+  claim @blocks == old @blocks
 
   @updated_at = now
   for at, post in posts {
@@ -144,6 +213,9 @@ pub fn Member.overturn(edit self, posts: [Text], now: Moment) {
   claim @history.facts() == without_posts((old @history).facts(), posts)
   claim identical(@history.policy, (old @history).policy)
 
+  // The time already served is credited.
+  claim @has_credit_from(old self, now)
+
   // Whatever is still blocked was blocked before, for at least as long.
   claim every feature: Feature {
     if @blocked_until(feature, now) is some(end) {
@@ -154,23 +226,52 @@ pub fn Member.overturn(edit self, posts: [Text], now: Moment) {
   @updated_at = now
   @overturned.extend(posts)
   @history = @history.without(Set.of(posts))
-  for feature in Feature.all {
-    // Each block is over, or no longer than it was.
+  for at, feature in Feature.all {
+    // Each block that's done is over, or no longer than it was.
     invariant every each: Feature {
-      not is_later(@blocks[Int(each)].end, :at(now))
-        or not is_later(@blocks[Int(each)].end, (old @blocks)[Int(each)].end)
+      block = @blocks[Int(each)]
+      was = (old @blocks)[Int(each)]
+      if Int(each) < at {
+        block.since == now
+          and (not is_later(block.end, :at(now)) or not is_later(block.end, was.end))
+          and is_justified(block.end, each, @history.incidents, now)
+          and is_credited(was, block, @history.incidents, each, now)
+      } else {
+        block == was
+      }
     }
 
-    @blocks[Int(feature)].relieve(deserved_block(@history.incidents, feature, now), now)
+    recompute(edit @blocks[Int(feature)], @history.incidents, feature, now)
+  }
+}
+
+// Shortens a block to what the incidents that remain after an appeal call for.
+fn recompute(edit block: Block, remaining: [Incident], feature: Feature, now: Moment) {
+  require now >= block.since
+  proved require are_in_order(remaining, now)
+
+  claim block.since == now
+  claim not is_later(block.end, :at(now)) or not is_later(block.end, (old block).end)
+  claim is_justified(block.end, feature, remaining, now)
+  claim is_credited(old block, block, remaining, feature, now)
+
+  deserved = deserved_block(remaining, feature, now)
+  prove deserved.served_by(now).micros() == time_called_for(remaining, feature, now)
+  prove deserved.served_by(latest).micros() == time_called_for(remaining, feature, latest)
+  block.relieve(deserved, now)
+  proof unfold is_credited(old block, block, remaining, feature, now)
+}
+
+spec fn are_in_order(incidents: [Incident], now: Moment) -> Bool {
+  every later in 0..incidents.size {
+    incidents[later].imposed_at <= now
+      and every earlier in 0..later { incidents[earlier].imposed_at <= incidents[later].imposed_at }
   }
 }
 
 // The block that these incidents would have brought, had there never been any others.
 fn deserved_block(incidents: [Incident], feature: Feature, now: Moment) -> Block {
-  proved require every incident in incidents { incident.imposed_at <= now }
-  proved require every later in 0..incidents.size {
-    every earlier in 0..later { incidents[earlier].imposed_at <= incidents[later].imposed_at }
-  }
+  proved require are_in_order(incidents, now)
 
   claim result.since <= now
   claim is_justified(result.end, feature, incidents, now)
