@@ -2,16 +2,17 @@
 // about its members. It reads no clock and no file.
 part promises
 
-import ./block { End }
+import ./block { End, is_running }
 import ./events { Appeal, Event, Posts, Removed, Warned }
 import ./facts {
   Fact, after_event, facts_are_logged, logs_removal, logs_warning, standing, standing_after,
 }
 import ./history { Incident, Removal, Ruling, facts_decide_the_ladder }
-import ./member { Member }
+import ./member { Member, is_within_terms }
 import ./never_made { appeal_erases, erased }
 import ./policy { Feature, Policy }
 import ./report { AppealEffect, Status }
+import ./terms { restricts }
 
 pub type Ledger {
   policy: Frozen<Policy>,
@@ -42,6 +43,22 @@ spec fn Ledger.facts_of(self, name: Str) -> List<Fact> {
   if @members.get(name) is some(member) { member.history.facts() } else { [] }
 }
 
+spec fn Ledger.rulings_of(self, name: Str) -> List<Ruling> {
+  if @members.get(name) is some(member) { member.history.rulings.values() } else { [] }
+}
+
+spec fn Ledger.incidents_of(self, name: Str) -> List<Incident> {
+  if @members.get(name) is some(member) { member.history.incidents } else { [] }
+}
+
+spec fn Ledger.is_blocked(self, name: Str, feature: Feature, time: Moment) -> Bool {
+  @members.get(name) is some(member) and member.is_blocked(feature, time)
+}
+
+spec fn Ledger.served(self, name: Str, feature: Feature, time: Moment) -> Int {
+  if @members.get(name) is some(member) { member.served(feature, time) } else { 0 }
+}
+
 spec fn stands(members: Map<Text, Member>, name: Str, post: Str) -> Bool {
   members.get(name) is some(member) and member.history.rulings.has(post)
 }
@@ -64,6 +81,41 @@ spec fn Ledger.is_valid(self, event: Event) -> Bool {
       stands(@members, warned.member, post) or was_overturned(@members, warned.member, post)
     }
     :appeal(appeal) => every post in appeal.posts { stands(@members, appeal.member, post) }
+  }
+}
+
+// What an accepted event does to its member's blocks. A granted appeal credits the time served. A
+// removal that opens an incident adds its terms in full. Nothing else changes a block or that time.
+spec fn Ledger.has_blocks_after(self, before: Ledger, event: Event) -> Bool {
+  name = event.member()
+  now = event.at()
+  if event is :appeal(appeal) and appeal.outcome is :granted {
+    return before.members.get(name) is some(was)
+      and @members.get(name) is some(member)
+      and member.has_credit_from(was, now)
+  }
+
+  every feature: Feature {
+    @served(name, feature, now) == before.served(name, feature, now) and every time: Moment {
+      if time >= now {
+        @is_blocked(name, feature, time)
+          == (before.is_blocked(name, feature, time)
+            or (event is :removed(removed) and any incident in @incidents_of(name) {
+              incident.opened_by == removed.post and restricts(incident, feature, time)
+            }))
+      }
+    }
+  }
+}
+
+// What an accepted event does to the two other things that decide whether the next one is valid.
+spec fn Ledger.has_noted(self, before: Ledger, event: Event) -> Bool {
+  if event is :appeal(appeal) and appeal.outcome is :denied { return identical(self, before) }
+  member = @members.get(event.member()) else return false
+  member.updated_at == event.at() and every post: Text {
+    member.overturned.has(post)
+      == (was_overturned(before.members, event.member(), post)
+        or (event is :appeal(appeal) and appeal.posts.has(post)))
   }
 }
 
@@ -104,6 +156,8 @@ pub fn Ledger.record(edit self, event: Event) {
     @facts_of(event.member()) == after_event((old self).facts_of(event.member()), event)
   }
 
+  claim if succeeds { @has_blocks_after(old self, event) }
+  claim if succeeds { @has_noted(old self, event) }
   claim identical(@policy, old @policy)
 
   // An event about one member leaves every other's rulings and blocks as they were.
@@ -121,6 +175,21 @@ pub fn Ledger.record(edit self, event: Event) {
 
 // Returns when the member can use the feature again, or none if it isn't blocked.
 pub fn Ledger.blocked_until(self, member: Str, feature: Feature, now: Moment) -> End? {
+  claim succeeds == @is_in_order(member, now)
+  claim if succeeds { (result is not none) == @is_blocked(member, feature, now) }
+  claim if succeeds {
+    every time: Moment {
+      if time >= now {
+        is_running(result, time) == @is_blocked(member, feature, time)
+      }
+    }
+  }
+
+  // A block never outlasts the terms that stand, and only an appeal ends one sooner.
+  claim if succeeds and @members.get(member) is some(found) {
+    is_within_terms(result, feature, found, now)
+  }
+
   @check_order(member, now)
   (try @members.get(member)).blocked_until(feature, now)
 }

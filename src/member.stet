@@ -122,6 +122,21 @@ pub fn Member.new(take policy: Frozen<Policy>, now: Moment) -> Member {
   Member { history: History(policy), updated_at: now, overturned: Set(), blocks: [Block(now); 3] }
 }
 
+// From now on, a block with this end runs only while a standing term does. If the member has never
+// won an appeal, it runs for all of that time.
+pub spec fn is_within_terms(end: End?, feature: Feature, member: Member, now: Moment) -> Bool {
+  every time: Moment {
+    is_due = is_restricted(member.history.incidents, feature, time)
+    if time >= now {
+      if member.overturned.is_empty() {
+        is_running(end, time) == is_due
+      } else {
+        is_due or not is_running(end, time)
+      }
+    }
+  }
+}
+
 // Returns when the feature can be used again, or none if it isn't blocked.
 pub fn Member.blocked_until(self, feature: Feature, now: Moment) -> End? {
   require now >= @updated_at
@@ -130,10 +145,12 @@ pub fn Member.blocked_until(self, feature: Feature, now: Moment) -> End? {
     if time >= now { is_running(result, time) == @is_blocked(feature, time) }
   }
 
+  claim is_within_terms(result, feature, self, now)
   claim if result is some(end) {
     is_later(end, :at(now)) and is_justified(end, feature, @history.incidents, now)
   }
 
+  prove are_in_order(@history.incidents, @updated_at)
   @blocks[Int(feature)].until(now)
 }
 
@@ -169,6 +186,7 @@ pub fn Member.remove_post(edit self, take removal: Removal) {
     }
   }
 
+  claim @updated_at == (old removal).removed_at and identical(@overturned, old @overturned)
   claim every feature: Feature {
     @served(feature, @updated_at) == (old self).served(feature, @updated_at)
   }
@@ -191,7 +209,7 @@ pub fn Member.warn(edit self, posts: [Text], now: Moment) {
 
   claim @history.facts() == with_warning((old @history).facts(), posts, now)
   claim identical(@history.policy, (old @history).policy)
-  claim @blocks == old @blocks
+  claim @blocks == old @blocks and @updated_at == now and identical(@overturned, old @overturned)
 
   @updated_at = now
   for at, post in posts {
@@ -212,6 +230,10 @@ pub fn Member.overturn(edit self, posts: [Text], now: Moment) {
 
   claim @history.facts() == without_posts((old @history).facts(), posts)
   claim identical(@history.policy, (old @history).policy)
+  claim @updated_at == now
+  claim every post: Text {
+    @overturned.has(post) == ((old @overturned).has(post) or posts.has(post))
+  }
 
   // The time already served is credited.
   claim @has_credit_from(old self, now)

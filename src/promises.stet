@@ -54,14 +54,6 @@ pub proof fn no_escalation_before_a_warning(policy: Policy, log: [Event], name: 
   }
 }
 
-spec fn Ledger.rulings_of(self, name: Str) -> List<Ruling> {
-  if @members.get(name) is some(member) { member.history.rulings.values() } else { [] }
-}
-
-spec fn Ledger.incidents_of(self, name: Str) -> List<Incident> {
-  if @members.get(name) is some(member) { member.history.incidents } else { [] }
-}
-
 // Two members with the same standing rulings are on the same rungs, and have the same incidents and
 // sanctions, whatever their names and whatever else is in their forums.
 pub proof fn same_conduct_same_ladder(a: Ledger, a_name: Str, b: Ledger, b_name: Str) {
