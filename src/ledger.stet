@@ -147,6 +147,8 @@ pub fn Ledger.new(take policy: Policy) -> Ledger {
 
 // Each member's events have to be recorded in the order that they happened.
 pub fn Ledger.record(edit self, event: Event) {
+  claim never panics
+
   // A valid event is accepted, and any other is refused and changes nothing.
   claim succeeds == (old self).is_valid(event)
   claim if fails { identical(self, old self) }
@@ -175,6 +177,7 @@ pub fn Ledger.record(edit self, event: Event) {
 
 // Returns when the member can use the feature again, or none if it isn't blocked.
 pub fn Ledger.blocked_until(self, member: Str, feature: Feature, now: Moment) -> End? {
+  claim never panics
   claim succeeds == @is_in_order(member, now)
   claim if succeeds { (result is not none) == @is_blocked(member, feature, now) }
   claim if succeeds {
@@ -219,6 +222,10 @@ fn Ledger.check_order(self, name: Str, now: Moment) {
 }
 
 fn Ledger.record_removal(edit self, removed: Removed) {
+  proved require @is_in_order(removed.member, removed.at)
+
+  claim never panics
+
   // A removal that's accepted is in its member's history.
   claim if succeeds {
     @members.get(removed.member) is some(member) and member.history.rulings.has(removed.post)
@@ -229,13 +236,19 @@ fn Ledger.record_removal(edit self, removed: Removed) {
   if at < posted_at { fail Refusal.removed_before_posted(post) }
   if @removed_posts.has(post) { fail Refusal.already_removed(post) }
 
+  prove not stands(@members, removed.member, post)
   @removed_posts.add(post)
   edit member = @members.get_or_insert(removed.member, Member(@policy, at))
+  prove identical(member.history.policy, (old self).policy)
+  prove member.history.policy.ladders.has(category)
   member.remove_post(Removal { post, category, posted_at, removed_at: at })
 }
 
 // A warning may have been on its way while its post's ruling was overturned, so that's accepted.
 fn Ledger.record_warning(edit self, warned: Warned) {
+  proved require @is_in_order(warned.member, warned.at)
+
+  claim never panics
   claim succeeds == every post in warned.posts {
     stands(old @members, warned.member, post) or was_overturned(old @members, warned.member, post)
   }
@@ -244,10 +257,15 @@ fn Ledger.record_warning(edit self, warned: Warned) {
 
   for post in warned.posts { _ = @is_standing(warned.member, post) }
 
+  prove @members.has(warned.member)
   @members[warned.member].warn(warned.posts, warned.at)
 }
 
 fn Ledger.record_appeal(edit self, appeal: Appeal) {
+  proved require @is_in_order(appeal.member, appeal.at)
+
+  claim never panics
+
   // No ruling stands against a post that wins its appeal.
   claim if succeeds and appeal.outcome is :granted {
     @members.get(appeal.member) is some(member)

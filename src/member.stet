@@ -115,6 +115,7 @@ spec fn is_credited(
 }
 
 pub fn Member.new(take policy: Frozen<Policy>, now: Moment) -> Member {
+  claim identical(result.history.policy, old policy)
   claim every feature: Feature {
     result.served(feature, now) == 0 and not result.is_blocked(feature, now)
   }
@@ -163,6 +164,7 @@ pub fn Member.full_term_end(self, feature: Feature) -> End {
 
 pub fn Member.remove_post(edit self, take removal: Removal) {
   require removal.removed_at >= @updated_at
+  require not @history.rulings.has(removal.post), @history.policy.ladders.has(removal.category)
   proved require removal.posted_at <= removal.removed_at
 
   claim every post: Text {
