@@ -236,6 +236,7 @@ fn History.rung_for(self, removal: Removal) -> Rung {
 pub fn History.next_rung(self, category: Str) -> Rung {
   require @policy.ladders.has(category)
 
+  claim never panics
   claim every removal: Removal {
     if removal.category == category and every _, earlier in @rulings {
       earlier.removal.category != category

@@ -11,7 +11,7 @@ import ./history { Incident, Removal, Ruling, facts_decide_the_ladder }
 import ./member { Member, is_within_terms }
 import ./never_made { appeal_erases, erased }
 import ./policy { Feature, Policy }
-import ./report { AppealEffect, Status }
+import ./report { AppealEffect, Status, lists_changes }
 import ./terms { restricts }
 
 pub type Ledger {
@@ -162,6 +162,14 @@ pub fn Ledger.record(edit self, event: Event) {
   claim if succeeds { @has_noted(old self, event) }
   claim identical(@policy, old @policy)
 
+  // A granted appeal leaves its member just as its preview supposed.
+  claim if succeeds and event is :appeal(appeal) and appeal.outcome is :granted {
+    identical(
+      @members[appeal.member],
+      (old @members)[appeal.member].after_appeal(appeal.posts, appeal.at),
+    )
+  }
+
   // An event about one member leaves every other's rulings and blocks as they were.
   claim every other: Text {
     other == event.member() or identical(@members.get(other), (old @members).get(other))
@@ -209,6 +217,13 @@ pub fn Ledger.status(self, member: Str, now: Moment) -> Status {
 
 // Says what would change if an appeal against the rulings on these posts were granted now.
 pub fn Ledger.preview_appeal(self, member: Str, posts: Posts, now: Moment) -> AppealEffect {
+  claim succeeds
+    == (@is_in_order(member, now) and every post in posts { stands(@members, member, post) })
+  claim if succeeds {
+    @members.get(member) is some(found)
+      and lists_changes(result, found, found.after_appeal(posts, now), now)
+  }
+
   @check_order(member, now)
   @check_appealable(member, posts)
   report.appeal_effect(@members[member], posts, now)

@@ -269,6 +269,17 @@ pub fn Member.overturn(edit self, posts: [Text], now: Moment) {
   }
 }
 
+// The member as they'd be if that appeal were granted.
+pub fn Member.after_appeal(self, posts: [Text], now: Moment) -> Member {
+  require now >= @updated_at and not posts.is_empty()
+
+  claim never panics
+
+  var winner = copy self
+  winner.overturn(posts, now)
+  winner
+}
+
 // Shortens a block to what the incidents that remain after an appeal call for.
 fn recompute(edit block: Block, remaining: [Incident], feature: Feature, now: Moment) {
   require now >= block.since

@@ -70,8 +70,51 @@ pub fn status(name: Str, member: Member, now: Moment) -> Status {
 
 // Grants the appeal to a copy of the member, so that a preview can't differ from the real thing.
 pub fn appeal_effect(member: Member, posts: [Text], now: Moment) -> AppealEffect {
-  var winner = copy member
-  winner.overturn(posts, now)
+  claim lists_changes(result, member, member.after_appeal(posts, now), now)
+
+  changes(member, member.after_appeal(posts, now), now)
+}
+
+// Says whether the effect has every block and rung that differs between the two, and nothing else.
+pub spec fn lists_changes(
+  effect: AppealEffect,
+  member: Member,
+  winner: Member,
+  now: Moment,
+) -> Bool {
+  opaque
+  if now < member.updated_at or now < winner.updated_at { return false }
+  has_blocks = every change: BlockChange {
+    effect.blocks.has(change)
+      == (member.blocked_until(change.feature, now) == change.before
+        and winner.blocked_until(change.feature, now) == change.after
+        and change.after != change.before)
+  }
+
+  has_rungs = every change: RungChange {
+    effect.other_posts.has(change)
+      == (member.history.rulings.get(change.post)?.rung == change.before
+        and winner.history.rulings.get(change.post)?.rung == change.after
+        and change.after != change.before)
+  }
+
+  has_blocks and has_rungs and every change: NextRungChange {
+    effect.next_offenses.has(change)
+      == (member.history.policy.ladders.has(change.category)
+        and winner.history.policy.ladders.has(change.category)
+        and member.history.next_rung(change.category) == change.before
+        and winner.history.next_rung(change.category) == change.after
+        and change.after != change.before)
+  }
+}
+
+fn changes(member: Member, winner: Member, now: Moment) -> AppealEffect {
+  require now >= member.updated_at and now >= winner.updated_at
+  proved require identical(winner.history.policy, member.history.policy)
+
+  claim lists_changes(result, member, winner, now) by {
+    unfold lists_changes(result, member, winner, now)
+  }
 
   blocks = Feature.all.filter_map(feature => {
     before = try member.blocked_until(feature, now)
@@ -89,6 +132,19 @@ pub fn appeal_effect(member: Member, posts: [Text], now: Moment) -> AppealEffect
     after = winner.history.next_rung(category)
     if after == before { none } else { NextRungChange { category, before, after } }
   })
+
+  prove every change in next_offenses {
+    member.history.policy.ladders.has(change.category)
+      and member.history.next_rung(change.category) == change.before
+      and winner.history.next_rung(change.category) == change.after
+      and change.after != change.before
+  }
+
+  prove every category, _ in member.history.policy.ladders {
+    before = member.history.next_rung(category)
+    after = winner.history.next_rung(category)
+    before == after or next_offenses.has(NextRungChange { category, before, after })
+  }
 
   AppealEffect { blocks, other_posts, next_offenses }
 }
