@@ -58,6 +58,4 @@ pub spec fn grouping(offenses: [Offense], policy: Policy) -> Grouping {
 
 pub proof fn grouping_grows(offenses: [Offense], next: Offense, policy: Policy) {
   claim grouping(offenses + [next], policy) == grouping(offenses, policy).with_offense(next, policy)
-
-  unfold grouping(offenses + [next], policy)
 }

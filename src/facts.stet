@@ -60,8 +60,6 @@ pub proof fn standing_after(log: [Event], event: Event, member: Str) {
     } else {
       standing(log, member)
     }
-
-  unfold standing(log + [event], member)
 }
 
 pub spec fn logs_removal(log: [Event], member: Str, removal: Removal) -> Bool {

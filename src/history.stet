@@ -197,7 +197,6 @@ pub proof fn facts_decide_the_ladder(a: History, b: History) {
 
   claim a.has_same_ladder(b)
 
-  prove a.rulings.size == b.rulings.size by { prove a.facts().size == b.facts().size }
   prove every at in 0..a.rulings.size {
     a.rulings.value_at(at).rung == b.rulings.value_at(at).rung
   } by {

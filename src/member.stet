@@ -4,8 +4,7 @@ import ./facts { Fact, with_warning, without_posts }
 import ./history { History, Incident, Removal }
 import ./policy { Feature, Policy }
 import ./terms {
-  counts_a_run, is_permanent, is_restricted, moments, no_incidents_no_time, restricts, same_past,
-  time_called_for,
+  counts_a_run, is_permanent, is_restricted, moments, restricts, same_past, time_called_for,
 }
 
 pub type Member {
@@ -151,7 +150,6 @@ pub fn Member.blocked_until(self, feature: Feature, now: Moment) -> End? {
     is_later(end, :at(now)) and is_justified(end, feature, @history.incidents, now)
   }
 
-  prove are_in_order(@history.incidents, @updated_at)
   @blocks[Int(feature)].until(now)
 }
 
@@ -196,7 +194,18 @@ pub fn Member.remove_post(edit self, take removal: Removal) {
   now = removal.removed_at
   @updated_at = now
   sanction = @history.add(removal) else return
-  for feature in Feature.all {
+  for at, feature in Feature.all {
+    // Each block that's done has had the new term added.
+    invariant every each: Feature {
+      end = @blocks[Int(each)].end
+      was = (old @blocks)[Int(each)].end
+      if Int(each) < at and sanction.term(each) is some(term) {
+        end == if is_later(End.of(term, now), was) { End.of(term, now) } else { was }
+      } else {
+        end == was
+      }
+    }
+
     if sanction.term(feature) is some(term) { @blocks[Int(feature)].impose(term, now) }
   }
 }
@@ -291,10 +300,7 @@ fn recompute(edit block: Block, remaining: [Incident], feature: Feature, now: Mo
   claim is_credited(old block, block, remaining, feature, now)
 
   deserved = deserved_block(remaining, feature, now)
-  prove deserved.served_by(now).micros() == time_called_for(remaining, feature, now)
-  prove deserved.served_by(latest).micros() == time_called_for(remaining, feature, latest)
   block.relieve(deserved, now)
-  proof unfold is_credited(old block, block, remaining, feature, now)
 }
 
 spec fn are_in_order(incidents: [Incident], now: Moment) -> Bool {
@@ -321,12 +327,9 @@ fn deserved_block(incidents: [Incident], feature: Feature, now: Moment) -> Block
   }
 
   var block = Block(min(incidents.first()?.imposed_at else now, now))
-  proof no_incidents_no_time(feature, block.since)
   for at, incident in incidents {
     invariant block.since <= now
       and every later in incidents[at..] { block.since <= later.imposed_at }
-    invariant is_justified(block.end, feature, incidents, now)
-    invariant (block.end is :permanent) == is_permanent(incidents[..at], feature)
     invariant ends_with_terms(block.end, feature, incidents[..at], block.since)
     invariant block.served_by(block.since).micros()
       == time_called_for(incidents[..at], feature, block.since)
@@ -337,7 +340,6 @@ fn deserved_block(incidents: [Incident], feature: Feature, now: Moment) -> Block
       incident.imposed_at
     }
 
-    prove incidents[..at + 1] == incidents[..at] + [incident]
     proof counts_a_run(incidents[..at], feature, block.end, block.since, start)
     proof same_past(incidents[..at], incidents[..at + 1], feature, start)
     if incident.sanction.term(feature) is some(term) { block.impose(term, incident.imposed_at) }

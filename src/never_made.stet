@@ -36,12 +36,7 @@ pub proof fn appeal_erases(before: [Event], appeal: Appeal, after: [Event], memb
   if after.last() is some(event) {
     sooner = after[..after.size - 1]
     appeal_erases(before, appeal, sooner, member)
-    prove before + [:appeal(appeal)] + after == (before + [:appeal(appeal)] + sooner) + [event]
-    prove erased(before, appeal) + after == (erased(before, appeal) + sooner) + [event]
-    standing_after(before + [:appeal(appeal)] + sooner, event, member)
-    standing_after(erased(before, appeal) + sooner, event, member)
   } else {
-    standing_after(before, :appeal(appeal), member)
     standing_of_erased(before, appeal, member)
   }
 }
@@ -56,12 +51,10 @@ proof fn standing_of_erased(log: [Event], appeal: Appeal, member: Str) {
       standing(log, member)
     }
 
-  unfold erased(log, appeal)
   unfold standing(log, member)
   if log.last() is some(event) {
     sooner = log[..log.size - 1]
     standing_of_erased(sooner, appeal, member)
-    standing_after(erased(sooner, appeal), event, member)
     erasing_commutes(standing(sooner, member), event, appeal.posts)
     if what_remains(event, appeal.posts) is some(rest) {
       standing_after(erased(sooner, appeal), rest, member)

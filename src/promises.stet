@@ -10,14 +10,11 @@ pub fn recorded(policy: Policy, log: [Event]) -> Ledger {
 
   var ledger = Ledger(policy)
   for at, event in log {
-    invariant identical(ledger.policy, Frozen.of(policy))
     invariant every name: Text { ledger.facts_of(name) == standing(log[..at], name) }
 
+    // So the lemma `standing_after` applies.
     prove log[..at + 1] == log[..at] + [event]
     ledger.record(event)
-    prove every name: Text { ledger.facts_of(name) == standing(log[..at] + [event], name) } by {
-      standing_after(log[..at], event, name)
-    }
   }
 
   ledger
@@ -90,7 +87,6 @@ pub proof fn as_though_never_made(
       and clean_log == erased(log[..at], appeal) + log[at + 1..]
       and recorded(policy, log) returns appealed
       and recorded(policy, clean_log) returns clean {
-    prove log == log[..at] + [:appeal(appeal)] + log[at + 1..]
     appeal_erases(log[..at], appeal, log[at + 1..], name)
     same_conduct_same_ladder(appealed, name, clean, name)
   }

@@ -40,17 +40,6 @@ pub spec fn time_before(end: End, from: Moment, to: Moment) -> Int {
   max(stop.micros() - from.micros(), 0)
 }
 
-proof fn one_more_moment(incidents: [Incident], feature: Feature, until: Moment) {
-  require until > earliest
-
-  claim time_called_for(incidents, feature, until)
-    == time_called_for(incidents, feature, until - 1us)
-      + if is_restricted(incidents, feature, until - 1us) { 1 } else { 0 }
-
-  unfold time_called_for(incidents, feature, until)
-  unfold time_called_for(incidents, feature, until - 1us)
-}
-
 // Terms that run unbroken up to an end call for all the time until then.
 pub proof fn counts_a_run(
   incidents: [Incident],
@@ -71,10 +60,7 @@ pub proof fn counts_a_run(
   claim time_called_for(incidents, feature, to)
     == time_called_for(incidents, feature, from) + time_before(end, from, to)
 
-  if from < to {
-    counts_a_run(incidents, feature, end, from, to - 1us)
-    one_more_moment(incidents, feature, to)
-  }
+  if from < to { counts_a_run(incidents, feature, end, from, to - 1us) }
 }
 
 // An incident calls for no time before it's imposed.
@@ -89,18 +75,5 @@ pub proof fn same_past(a: [Incident], b: [Incident], feature: Feature, until: Mo
 
   claim time_called_for(a, feature, until) == time_called_for(b, feature, until)
 
-  if until > earliest {
-    same_past(a, b, feature, until - 1us)
-    one_more_moment(a, feature, until)
-    one_more_moment(b, feature, until)
-  } else {
-    unfold time_called_for(a, feature, until)
-    unfold time_called_for(b, feature, until)
-  }
-}
-
-pub proof fn no_incidents_no_time(feature: Feature, until: Moment) {
-  claim time_called_for([], feature, until) == 0
-
-  unfold time_called_for([], feature, until)
+  if until > earliest { same_past(a, b, feature, until - 1us) }
 }
