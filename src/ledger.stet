@@ -1,6 +1,6 @@
 // The library's entry point. A Ledger takes a forum's moderation events, and answers questions
 // about its members. It reads no clock and no file.
-part promises
+part ledger_rules, promises
 
 import ./block { End, is_running }
 import ./events { Appeal, Event, Posts, Removed, Warned }
@@ -38,86 +38,6 @@ pub type Ledger {
       }
     }
   }
-
-spec fn Ledger.facts_of(self, name: Str) -> List<Fact> {
-  if @members.get(name) is some(member) { member.history.facts() } else { [] }
-}
-
-spec fn Ledger.rulings_of(self, name: Str) -> List<Ruling> {
-  if @members.get(name) is some(member) { member.history.rulings.values() } else { [] }
-}
-
-spec fn Ledger.incidents_of(self, name: Str) -> List<Incident> {
-  if @members.get(name) is some(member) { member.history.incidents } else { [] }
-}
-
-spec fn Ledger.is_blocked(self, name: Str, feature: Feature, time: Moment) -> Bool {
-  @members.get(name) is some(member) and member.is_blocked(feature, time)
-}
-
-spec fn Ledger.served(self, name: Str, feature: Feature, time: Moment) -> Int {
-  if @members.get(name) is some(member) { member.served(feature, time) } else { 0 }
-}
-
-spec fn stands(members: Map<Text, Member>, name: Str, post: Str) -> Bool {
-  members.get(name) is some(member) and member.history.rulings.has(post)
-}
-
-spec fn was_overturned(members: Map<Text, Member>, name: Str, post: Str) -> Bool {
-  members.get(name) is some(member) and member.overturned.has(post)
-}
-
-spec fn Ledger.is_in_order(self, name: Str, now: Moment) -> Bool {
-  if @members.get(name) is some(member) { member.updated_at <= now } else { true }
-}
-
-// The name of a post is all that other members have to do with whether an event is valid.
-spec fn Ledger.is_valid(self, event: Event) -> Bool {
-  @is_in_order(event.member(), event.at()) and match event {
-    :removed(removed) => @policy.ladders.has(removed.category)
-      and removed.posted_at <= removed.at
-      and every name, _ in @members { not stands(@members, name, removed.post) }
-    :warned(warned) => every post in warned.posts {
-      stands(@members, warned.member, post) or was_overturned(@members, warned.member, post)
-    }
-    :appeal(appeal) => every post in appeal.posts { stands(@members, appeal.member, post) }
-  }
-}
-
-// What an accepted event does to its member's blocks. A granted appeal credits the time served. A
-// removal that opens an incident adds its terms in full. Nothing else changes a block or that time.
-spec fn Ledger.has_blocks_after(self, before: Ledger, event: Event) -> Bool {
-  name = event.member()
-  now = event.at()
-  if event is :appeal(appeal) and appeal.outcome is :granted {
-    return before.members.get(name) is some(was)
-      and @members.get(name) is some(member)
-      and member.has_credit_from(was, now)
-  }
-
-  every feature: Feature {
-    @served(name, feature, now) == before.served(name, feature, now) and every time: Moment {
-      if time >= now {
-        @is_blocked(name, feature, time)
-          == (before.is_blocked(name, feature, time)
-            or (event is :removed(removed) and any incident in @incidents_of(name) {
-              incident.opened_by == removed.post and restricts(incident, feature, time)
-            }))
-      }
-    }
-  }
-}
-
-// What an accepted event does to the two other things that decide whether the next one is valid.
-spec fn Ledger.has_noted(self, before: Ledger, event: Event) -> Bool {
-  if event is :appeal(appeal) and appeal.outcome is :denied { return identical(self, before) }
-  member = @members.get(event.member()) else return false
-  member.updated_at == event.at() and every post: Text {
-    member.overturned.has(post)
-      == (was_overturned(before.members, event.member(), post)
-        or (event is :appeal(appeal) and appeal.posts.has(post)))
-  }
-}
 
 // Why an event or a question was refused.
 pub type Refusal =
