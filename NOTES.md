@@ -42,10 +42,13 @@ SPEC.md is a brief, so these were decided here. The owner may want them otherwis
   kept for as long as one stands.
 - A denied appeal changes nothing, and can be made again. An appeal against a ruling that's already
   overturned is refused.
-- A post can't be removed twice, unless its ruling was overturned in between.
+- A post can't be removed twice, unless its ruling was overturned in between. A warning names only
+  the post, so one that's delivered after the second removal counts for that ruling.
 - Names of members, posts and categories are compared exactly.
 - A log's lines are sorted by time, and ties keep their order. One bad line refuses the whole log,
   though a line after the time that's asked about only has to be well formed. Unknown fields are
   ignored in a log, and refused in a policy.
 - A `Ledger` takes each member's events in time order, and refuses a question about an earlier time.
+  A denied appeal has to be in order too, but doesn't make an earlier time too late.
+- A term that would run past the year 20237 ends then.
 - A member who isn't in the log has nothing blocked.

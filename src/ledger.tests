@@ -1,4 +1,4 @@
-import ./block { is_later }
+import ./block { earliest, is_later, latest }
 import ./model { Model, no_preview }
 import ./random_logs { names, random_forum }
 import ./report { IncidentReport }
@@ -113,6 +113,36 @@ test "a warning that arrives after its ruling was overturned counts for nothing"
 test "a restored post can be removed again, under another rule" {
   ledger = ledger_of([removed("a", day(0)), granted(["a"], day(1)), removed("a", day(2), "abuse")])
   expect ledger.ends(day(2)) == [:at(day(4)), none, none]
+}
+
+test "a post that's removed again has no warning until another is delivered" {
+  log = [removed("a", day(0)), warned(["a"], day(0)), granted(["a"], day(1)), removed("a", day(2))]
+  expect ledger_of(log + [removed("b", day(4))]).ends(day(4)) == [none, none, none]
+  expect ledger_of(log + [warned(["a"], day(3)), removed("b", day(4))]).ends(day(4))
+    == [:at(day(5)), none, none]
+}
+
+test "a denied appeal doesn't make an earlier event out of order" {
+  ledger = ledger_of([removed("a", day(0)), denied(["a"], day(5)), removed("x", day(1), "abuse")])
+  expect ledger.ends(day(1)) == [:at(day(3)), none, none]
+}
+
+test "a term that would run past the last moment ends then" {
+  ledger = ledger_of([removed("x", latest - 1h, "abuse")])
+  expect ledger.ends(latest - 1us) == [:at(latest), none, none]
+  expect ledger.ends(latest) == [none, none, none]
+}
+
+test "time served is credited across the whole range of dates" {
+  now = latest - 72h
+  ledger = ledger_of([
+    removed("a", earliest),
+    warned(["a"], earliest),
+    removed("b", earliest + 1h),
+    removed("x", now, "abuse"),
+    granted(["b"], now),
+  ])
+  expect ledger.ends(now) == [:at(now + 24h), none, none]
 }
 
 test "the ledger agrees with the model after every event" (seed: u64) {
