@@ -75,26 +75,54 @@ test "a removal blocks posting, and an appeal would restore it" {
 
 ## What's proved
 
-- A post is above rung 1 only if it was made after a warning for the rung below, or a higher one, was
-  delivered, about a ruling in its category that still stands.
-- A removed post is in exactly one incident, on that post's own rung, and no incident is longer than
-  the burst window. That a burst isn't split needlessly is only tested.
-- A granted appeal takes away the rulings that it names, and no others. A block never runs past the
-  term of an incident that a standing ruling opened. That everything else is as if the rulings had
-  never been made is only tested.
-- Winning an appeal never starts or lengthens a block.
-- When a block is recomputed, it ends just as "Appeals" says above, given the time served and the time
-  called for. Adding up those two times is only tested.
-- A valid event is accepted, and any other is refused and changes nothing.
-- An event about one member leaves every other's rulings and blocks as they were.
+These hold of a `Ledger`, for every policy and every sequence of events.
+
+- **Events.** An event is accepted just if it's in time order for its member, and is either the removal
+  of a post that has been made and isn't already removed, in a category that the policy has, or a
+  warning about posts of theirs that were removed, or an appeal against rulings of theirs that stand.
+  Any other is refused and changes nothing, and so does a denied appeal. A member's rulings are just
+  those that the log leaves standing, with the times that it gives for posting, removal and the first
+  warning.
+- **Rungs.** Every post is on just the rung that "Rungs" says. So it's above rung 1 only if the log has
+  a warning that was delivered before the post was made, about a ruling in its category that stands.
+- **Incidents.** A removed post counts against one member, and is in exactly one incident, the one that
+  "Incidents" says. No incident is longer than the burst window, and no two on the same rung of a ladder
+  would fit in one.
+- **Blocks.** A new incident's sanction is imposed in full, and nothing else starts or lengthens a
+  block. A feature is blocked only while the term of a standing incident is running, and for all of
+  that time unless the member has won an appeal. `blocked_until` says just when that ends.
+- **Appeals.** After an appeal is granted, the rungs, incidents and sanctions are those from the same
+  log without the overturned rulings. That such a log is accepted too is only tested. Blocks can end
+  sooner than in that log, by credit or because an appeal never starts or lengthens one.
+- **Credit.** A granted appeal ends each block just as "Appeals" says. The time called for counts each
+  moment at which a remaining term runs, once. The time served counts each moment at which the feature
+  was blocked, less what earlier appeals dropped. An appeal drops only what was served beyond all the
+  time called for.
+- **Previews.** `preview_appeal` lists just the blocks, rungs and next rungs that granting the appeal
+  at that time would change.
+- **Members.** Two members with the same standing rulings have the same rungs, incidents and sanctions.
+  An event about one member leaves every other's rulings and blocks as they were. It can only take or
+  free the name of a post, which decides whether another's removal under that name is accepted.
+- `record` and `blocked_until` never panic, short of running out of memory.
+
+The claims are on `Ledger` and the types below it, and those about whole logs are in src/promises.stet.
 
 ## What's only tested
 
-Random policies and logs are compared, after every event, with a slow model that counts blocked hours,
-and with the same log minus its overturned rulings. That also covers that sanctions are imposed in
-full, and that the same conduct brings the same consequences. Previews are compared with appeals that
-are really granted. Reading the policy and the log, refusing bad events, the wording and the command
-are tested by examples. Overflow and indexes that aren't proved safe are checked at run time.
+The proofs begin with a `Policy` and `Event`s, and stop at `blocked_until` and `preview_appeal`.
+
+- **A status** is put together by unproved code. On random policies and logs, its blocks, full terms
+  and incidents are compared with a slow model that counts blocked hours, and its previews with appeals
+  that are really granted. The logs have denied appeals, and posts that are removed again. The model
+  also checks `blocked_until` in every hour, and which of a sanction's terms is for which feature, a
+  lookup that the claims share with the code.
+- **Replaying a log file,** which sorts its lines and leaves out the later ones, is compared with
+  recording the same events.
+- **Examples** test reading the policy and the log, the reason that's given for a refusal, the wording
+  and the command.
+
+Outside `record` and `blocked_until`, overflow and indexes that aren't proved safe are checked at run
+time.
 
 A log of a million events for 100,000 members takes about 3 seconds and 600 MB. A status previews an
 appeal for each incident, so its time grows with the square of one member's record: about half a
