@@ -126,3 +126,11 @@ test "the rest of a burst is still an incident, from its own first removal" {
   rest = history.without(Set.of(["a"]))
   expect rest.incidents.size == 1 and rest.incidents[0].imposed_at == at(6m)
 }
+
+// Each post is compared with every listed warning, and a status does that again for each incident.
+test "a backlog of warnings that's delivered newest first leaves a short list after an appeal" {
+  var history = empty_history()
+  for number in 0..100 { history.remove("{number}", 1h * number) }
+  for number in 0..100 { history.warn("{99 - number}", at(200h + 1s * number)) }
+  expect history.without(Set.of(["0"])).warnings.size == 1
+}
