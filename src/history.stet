@@ -34,8 +34,7 @@ pub type History {
   pub readonly rulings: Map<Text, Ruling>,  // By post, in the order of removal.
   pub readonly incidents: List<Incident>,
   openings: List<Opening>,  // In time order, to find a post's burst without trying every incident.
-  // A warning is left out if another already implies it, so this stays about as short as a ladder.
-  warnings: List<Warning>,
+  warnings: List<Warning>,  // A warning is left out if another implies it.
 }
   // Each removed post belongs to one incident, of its own category, rung and time.
   claim every post, ruling in @rulings {
@@ -127,6 +126,14 @@ pub type History {
           and warning.applies_after
             <= max(delivered, ruling.removal.posted_at + @policy.burst_window)
       }
+    }
+  }
+  // Each rung has at most one listed warning, so finding a post's rung costs no more in a long
+  // history than in a short one.
+  claim every later in 0..@warnings.size {
+    every earlier in 0..later {
+      @warnings[earlier].category != @warnings[later].category
+        or @warnings[earlier].rung != @warnings[later].rung
     }
   }
 
