@@ -359,7 +359,9 @@ pub fn History.warn(edit self, post: Str, delivered_at: Moment) {
   // However quickly a warning arrives, the rest of its own burst doesn't count as ignoring it.
   applies_after = max(delivered_at, ruling.removal.posted_at + @policy.burst_window)
   warning = Warning { post, category: ruling.removal.category, rung: ruling.rung, applies_after }
-  if not @warnings.any(other => other.implies(warning)) { @warnings.push(warning) }
+  if @warnings.any(other => other.implies(warning)) { return }
+  @warnings.retain(other => not warning.implies(other))
+  @warnings.push(warning)
 }
 
 fn Warning.implies(self, other: Warning) -> Bool {
