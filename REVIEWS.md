@@ -21,6 +21,10 @@ several orders. Reading and printing held up.
    - Right: about 9 seconds, as when they're delivered oldest first. README.md says that the time grows
      with the square of the record.
    - Seen: 104 seconds, and 20 for 3,000 posts, so it grows with the cube.
+3. **It also grows with the cube if the posts were removed newest first,** as by a moderator who works
+   down a member's page. This turned up while bug 2 was being fixed.
+   - Right: about 10 seconds for 5,000 posts, as when they're removed oldest first.
+   - Seen: 37 seconds.
 
 ### For the owner to decide
 Each of these follows README.md or NOTES.md, and could still hurt someone.
