@@ -3,7 +3,7 @@ part proofs/history
 
 import ./bursts { Offense, fits, grouping, grouping_grows }
 import ./facts { Fact, with_warning }
-import ./policy { Policy, Rung, Sanction }
+import ./policy { BurstWindow, Policy, Rung, Sanction }
 
 // A moderator's decision to remove a post.
 pub data Removal { post: Text, category: Text, posted_at: Moment, removed_at: Moment }
@@ -26,14 +26,12 @@ pub data Incident {
 // A delivered warning, which a later post in its category would ignore.
 data Warning { post: Text, category: Text, rung: Rung, applies_after: Moment }
 
-// When the post that opened an incident was made.
-data Opening { posted_at: Moment, incident: Size }
-
 pub type History {
   pub readonly policy: Frozen<Policy>,
   pub readonly rulings: Map<Text, Ruling>,  // By post, in the order of removal.
   pub readonly incidents: List<Incident>,
-  openings: List<Opening>,  // In time order, to find a post's burst without trying every incident.
+  // The incidents whose opening post was made in each slot, so that few are tried for a new post.
+  incidents_by_slot: Map<Int, List<Size>>,
   warnings: List<Warning>,  // A warning is left out if another implies it.
 }
   // Each removed post belongs to one incident, of its own category, rung and time.
@@ -75,16 +73,15 @@ pub type History {
   }
   // The incidents are just those that the rulings make up.
   claim is_grouped(@rulings.values(), @incidents, @policy)
-  // Each incident has an opening within it, and they're in time order.
-  claim every at in 0..@incidents.size {
-    any opening in @openings { opening.incident == at }
+  // Each incident is listed in the slot of the post that opened it.
+  claim every at, incident in @incidents {
+    @rulings.get(incident.opened_by) is some(opener)
+      and @incidents_by_slot.get(slot_of(opener.removal.posted_at, @policy.burst_window))
+        is some(listed)
+      and listed.has(at)
   }
-  claim every opening in @openings {
-    @incidents.get(opening.incident) is some(incident)
-      and incident.first_posted_at <= opening.posted_at <= incident.last_posted_at
-  }
-  claim every later in 0..@openings.size {
-    every earlier in 0..later { @openings[earlier].posted_at <= @openings[later].posted_at }
+  claim every _, listed in @incidents_by_slot {
+    every at in listed { at < @incidents.size }
   }
   // Every sanction comes from a ruling that stands, and runs from the time of that ruling.
   claim every at, incident in @incidents {
@@ -218,7 +215,7 @@ pub spec fn History.has_no_removal_after(self, now: Moment) -> Bool {
 }
 
 pub fn History.new(take policy: Frozen<Policy>) -> History {
-  History { policy, rulings: Map(), incidents: [], openings: [], warnings: [] }
+  History { policy, rulings: Map(), incidents: [], incidents_by_slot: Map(), warnings: [] }
 }
 
 fn History.rung_for(self, removal: Removal) -> Rung {
@@ -266,17 +263,28 @@ fn Incident.has_room_for(self, removal: Removal, rung: Rung, window: Duration) -
     and @category == removal.category
 }
 
+// Time is divided into slots that are just longer than a burst, so two posts of one burst are in
+// the same slot or in neighboring ones.
+fn slot_of(time: Moment, window: BurstWindow) -> Int {
+  time.micros().floor_div(window.micros() + 1)
+}
+
 // Finds the incident that has room for a post. If several do, it's the one that was opened last.
 fn History.find_burst(self, removal: Removal, rung: Rung) -> Size? {
   claim result
     == @incidents.find_last_where(incident => fits(incident, removal, rung, @policy.burst_window))
 
   window = @policy.burst_window
-  first = @openings.partition_point(opening => opening.posted_at < removal.posted_at - window)
-  end = @openings.partition_point(opening => opening.posted_at <= removal.posted_at + window)
-  @openings[first..end]
-    .filter(opening => @incidents[opening.incident].has_room_for(removal, rung, window))
-    .max_by(opening => opening.incident)?.incident
+  slot = slot_of(removal.posted_at, window)
+  nearby = [slot - 1, slot, slot + 1].flat_map(each => @incidents_by_slot.get(each) else [])
+  prove every at in 0..@incidents.size {
+    if fits(@incidents[at], removal, rung, window) { nearby.has(at) }
+  } by {
+    opened = @rulings[@incidents[at].opened_by].removal.posted_at
+    slots_are_near(opened, removal.posted_at, window)
+  }
+
+  nearby.filter(at => @incidents[at].has_room_for(removal, rung, window)).max()
 }
 
 // Puts a removed post in an incident. If that's a new incident, returns its sanction.
@@ -326,8 +334,8 @@ pub fn History.add(edit self, take removal: Removal) -> Sanction? {
     return none
   }
 
-  position = @openings.partition_point(opening => opening.posted_at <= removal.posted_at)
-  @openings.insert(position, Opening { posted_at: removal.posted_at, incident: @incidents.size })
+  slot = slot_of(removal.posted_at, @policy.burst_window)
+  @incidents_by_slot.get_or_insert(slot, []).push(@incidents.size)
   sanction = @policy.ladders[removal.category][rung - 1]
   @incidents.push(Incident {
     category: removal.category,
@@ -351,6 +359,7 @@ pub fn History.warn(edit self, post: Str, delivered_at: Moment) {
   proved require @has_no_removal_after(delivered_at)
 
   claim @facts() == with_warning((old self).facts(), [post], delivered_at)
+  claim every other: Text { @rulings.has(other) == (old @rulings).has(other) }
 
   edit ruling = @rulings[post]
   if ruling.warned_at is not none { return }

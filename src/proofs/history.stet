@@ -24,3 +24,9 @@ proof fn same_rung(a: History, b: History, at: Int) {
     same_rung(a, b, i)
   }
 }
+
+proof fn slots_are_near(a: Moment, b: Moment, window: BurstWindow) {
+  claim if a - b <= window and b - a <= window {
+    slot_of(b, window) - 1 <= slot_of(a, window) <= slot_of(b, window) + 1
+  }
+}
