@@ -80,6 +80,35 @@ test "time served in one category is credited in another" {
   expect ledger.ends(day(10)) == [:at(day(11)), none, none]
 }
 
+// Abuse costs 30 days, spam is only a warning, and fraud is a permanent block.
+fn flat_policy() -> Policy {
+  Policy.parse(
+    `{"burst_window": "10m", "ladders": {`
+      + `"abuse": [{"posting": "30d"}], "spam": [{}], "fraud": [{"posting": "permanent"}]}}`
+  )
+}
+
+// Ann serves 30 days for a, which is overturned just as b is removed.
+fn credit_for_a(category_of_b: Str) -> List<Event> {
+  [removed("a", day(0), "abuse"), removed("b", day(40), category_of_b), granted(["a"], day(40))]
+}
+
+test "an appeal against a mere warning doesn't spend old credit on a later offense" {
+  log = credit_for_a("abuse")
+    + [removed("c", day(41), "abuse"), removed("s", day(42)), granted(["s"], day(42))]
+  expect ledger_of(log, flat_policy()).ends(day(42)) == [:at(day(71)), none, none]
+}
+
+test "credit that paid off a term doesn't come back when that's overturned too" {
+  log = credit_for_a("abuse") + [removed("c", day(100), "abuse"), granted(["b"], day(101))]
+  expect ledger_of(log, flat_policy()).ends(day(101)) == [:at(day(130)), none, none]
+}
+
+test "a permanent block doesn't keep credit for a later offense" {
+  log = credit_for_a("fraud") + [removed("c", day(41), "abuse"), granted(["b"], day(41))]
+  expect ledger_of(log, flat_policy()).ends(day(41)) == [:at(day(70)), none, none]
+}
+
 test "the next offense after an appeal is on the recomputed ladder" {
   ledger = ledger_of(three_strikes() + [granted(["b"], day(11)), removed("d", day(20))])
   expect ledger.ends(day(20)) == [:at(day(21)), none, none]
