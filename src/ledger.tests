@@ -1,6 +1,7 @@
 import ./block { earliest, is_later, latest }
 import ./model { Model, no_preview }
-import ./random_logs { names, random_forum }
+import ./policy { Ladder, Sanction }
+import ./random_logs { Forum, hour, names, random_forum }
 import ./report { IncidentReport }
 import ./samples { day, denied, granted, ledger_of, removed, three_strikes, warned }
 
@@ -297,6 +298,77 @@ test "appeals leave the ladder as if the rulings had never been made, and block 
       end = appealed.blocked_until(name, feature, now) else continue
       expect never_made.blocked_until(name, feature, now) is some(limit)
         and not is_later(end, limit)
+    }
+  }
+}
+
+test "a ruling that blocks nothing changes no block by being overturned" (seed: u64) {
+  Forum { policy, log } = random_forum(seed)
+  var ladders = copy policy.ladders
+  ladders["trivial"] = [Sanction {}]
+  var plain = Ledger(policy), noisy = Ledger(Policy { ..policy, ladders })
+  for event in log {
+    name = event.member()
+    now = event.at()
+    plain.record(event)
+    noisy.record(event)
+    noisy.record(removed("trifle", now, "trivial", name))
+    noisy.record(granted(["trifle"], now, name))
+    for feature in Feature.all {
+      expect noisy.blocked_until(name, feature, now) == plain.blocked_until(name, feature, now)
+    }
+  }
+}
+
+// Ann's part of a random forum, with one rung on each ladder and each post in a burst of its own.
+// So an appeal takes away the terms for its own posts, and changes no other.
+fn forum_of_fixed_terms(seed: u64) -> Forum {
+  Forum { policy, log } = random_forum(seed)
+  ladders = Map.of_pairs(policy.ladders.map((category, ladder) => (category, Ladder([ladder[0]]))))
+  var events = log.filter(event => event.member() == "ann")
+  for index, edit event in events {
+    if edit event is :removed(removal) { removal.posted_at = hour(-index) }
+  }
+
+  Forum { policy: Policy { burst_window: 0s, ladders }, log: events }
+}
+
+fn Incident.end(self, feature: Feature) -> End {
+  if @sanction.term(feature) is some(term) { End.of(term, @imposed_at) } else { :at(@imposed_at) }
+}
+
+test "an appeal takes no more off a new term than was served for the rulings that it overturns" (
+  seed: u64,
+) {
+  Forum { policy, log } = forum_of_fixed_terms(seed)
+  feature = each(Feature.all)
+  var ledger = Ledger(policy), clock = hour(0)
+  var blocked_hours = List<Moment>(), since_last_appeal = Set<Text>()
+  for event in log {
+    while clock < event.at() {
+      if ledger.blocked_until("ann", feature, clock) is not none { blocked_hours.push(clock) }
+      clock += 1h
+    }
+
+    incidents: List<Incident> = ledger.members.get("ann")?.history.incidents else []
+    ledger.record(event)
+    if event is :removed(removal) { since_last_appeal.add(removal.post) }
+    if event is :appeal(appeal) and appeal.outcome is :granted {
+      overturned = incidents.filter(each => appeal.posts.has(each.opened_by))
+      served = 1h * blocked_hours.count(
+        time => overturned.any(
+          each => each.imposed_at <= time and is_later(each.end(feature), :at(time))
+        )
+      )
+
+      end = ledger.blocked_until("ann", feature, clock) else :at(clock)
+      for incident in ledger.members["ann"].history.incidents {
+        if since_last_appeal.has(incident.opened_by) and end is :at(lifted_at) {
+          expect not is_later(incident.end(feature), :at(lifted_at + served))
+        }
+      }
+
+      since_last_appeal.clear()
     }
   }
 }
