@@ -9,7 +9,7 @@ SPEC.md is a brief, so these were decided here. The owner may want them otherwis
 2. **Does a restriction count as a warning?** No. Every incident calls for a warning, whatever its
    rung, and a member only climbs past that rung once the log says that the warning was delivered.
 3. **What is credited?** For each feature, the time that the member was blocked beyond what the
-   remaining rulings call for. It shortens the block that's running when the appeal succeeds. What's
+   remaining rulings call for. It shortens the terms that are running when the appeal succeeds. What's
    left over is dropped, so nobody can save credit up for a later offense.
 4. **What if the recomputed ladder is harsher?** It can be, if a lower rung blocks a feature that a
    higher one doesn't, or if the remaining posts of a burst regroup. The member then keeps the
@@ -38,8 +38,9 @@ SPEC.md is a brief, so these were decided here. The owner may want them otherwis
 - Only an appeal changes a sanction that has been imposed. So a run of posts that's longer than the
   burst window is divided in the order that they were removed. Their rungs don't depend on that order.
 - A feature can be used again at the very moment that its block ends.
-- Credit stays with its feature, but crosses categories. It can't shorten a permanent block, and is
-  kept for as long as one stands.
+- Credit stays with its feature, but crosses categories. It can't shorten a permanent term. It still
+  comes off the other terms beside one, and off that one if a later appeal gives it an end.
+- Credit that has paid off a term doesn't come back if that term is overturned too.
 - A denied appeal changes nothing, and can be made again. An appeal against a ruling that's already
   overturned is refused.
 - A post can't be removed twice, unless its ruling was overturned in between. A warning names only

@@ -70,8 +70,11 @@ test "a removal blocks posting, and an appeal would restore it" {
   starts at that removal.
 - **Blocks.** Restrictions run side by side, so a feature is blocked until the latest of their ends.
 - **Appeals.** Rungs and incidents are recomputed without the overturned rulings, and the rest keep
-  their original times. A block then ends at the earliest of its old end, its recomputed end, and the
-  time when the member has served as much in all as the remaining rulings call for.
+  their original times. A block then ends when the last remaining term does, less its credit, and
+  never later than it would have.
+- **Credit.** For each feature, an appeal credits the time that the member was blocked beyond what the
+  remaining terms have called for so far, apart from any that's been credited already. That comes off
+  the end of each term that's running, and never off one for a post that's removed later.
 
 ## What's proved
 
@@ -94,10 +97,9 @@ These hold of a `Ledger`, for every policy and every sequence of events.
 - **Appeals.** After an appeal is granted, the rungs, incidents and sanctions are those from the same
   log without the overturned rulings. That such a log is accepted too is only tested. Blocks can end
   sooner than in that log, by credit or because an appeal never starts or lengthens one.
-- **Credit.** A granted appeal ends each block just as "Appeals" says. The time called for counts each
-  moment at which a remaining term runs, once. The time served counts each moment at which the feature
-  was blocked, less what earlier appeals dropped. An appeal drops only what was served beyond all the
-  time called for.
+- **Credit.** A granted appeal earns just the credit that "Credit" says, and ends each block just as
+  "Appeals" says. Overlapping terms count once. No credit comes off the term for a post that's removed
+  after the appeal that earned it.
 - **Previews.** `preview_appeal` lists just the blocks, rungs and next rungs that granting the appeal
   at that time would change.
 - **Members.** Two members with the same standing rulings have the same rungs, incidents and sanctions.
@@ -116,6 +118,8 @@ The proofs begin with a `Policy` and `Event`s, and stop at `blocked_until` and `
   that are really granted. The logs have denied appeals, and posts that are removed again. The model
   also checks `blocked_until` in every hour, and which of a sanction's terms is for which feature, a
   lookup that the claims share with the code.
+- **Overturning a ruling that blocks nothing** changes no block, unless it changes other posts' rungs.
+  That's tried after every event of the random logs.
 - **Replaying a log file,** which sorts its lines and leaves out the later ones, is compared with
   recording the same events.
 - **Examples** test reading the policy and the log, the reason that's given for a refusal, the wording

@@ -79,62 +79,36 @@ fn Block.advance(edit self, now: Moment) {
 }
 
 // Adds a restriction that starts now. Restrictions run side by side, and not one after another.
-pub fn Block.impose(edit self, term: Term, now: Moment) {
+pub fn Block.impose(edit self, end: End, now: Moment) {
   require now >= @since
 
   // The block lasts until the later of the two ends, and no longer.
-  claim not is_later(old @end, @end) and not is_later(End.of(term, now), @end)
-  claim @end == old @end or @end == End.of(term, now)
+  claim every time: Moment {
+    if time >= now {
+      is_running(@end, time) == (is_running(old @end, time) or is_running(end, time))
+    }
+  }
+
   claim @since == now and @served_by(now) == (old self).served_by(now)
 
   @advance(now)
-  end = End.of(term, now)
   if is_later(end, @end) { @end = end }
 }
 
-// Shortens the block after a successful appeal. `deserved` is the block as it would have been
-// without the overturned rulings, and any time served beyond it is credited.
-pub fn Block.relieve(edit self, deserved: Block, now: Moment) {
-  require now >= @since and now >= deserved.since
+// Lifts the block at that end, or now if that has passed, unless it would be lifted sooner anyway.
+pub fn Block.shorten_to(edit self, end: End, now: Moment) {
+  require now >= @since
 
-  claim @since == now
-
-  // The block is over, or else it's no longer than it was, nor than is deserved.
-  claim not is_later(@end, :at(now))
-    or (not is_later(@end, old @end) and not is_later(@end, deserved.end))
-
-  // The time served and the time still to serve add up to no more than was deserved in all.
-  claim if deserved.end is :at(deserved_end) {
-    @end is :at(end)
-      and (end == now
-        or (old self).served_by(now) + (end - now) <= deserved.served_by(deserved_end))
+  claim every time: Moment {
+    if time >= now {
+      is_running(@end, time) == (is_running(old @end, time) and is_running(end, time))
+    }
   }
 
-  // It's cut no shorter than those rules call for.
-  claim not is_later(old @end, @end)
-    or not is_later(deserved.end, @end)
-    or (@end is :at(end)
-      and deserved.end is :at(deserved_end)
-      and (old self).served_by(now) + (end - now) >= deserved.served_by(deserved_end))
-
-  // Only time that was served beyond all that's deserved is dropped.
-  claim @served_by(now)
-    == if deserved.end is :at(deserved_end) {
-      min((old self).served_by(now), deserved.served_by(deserved_end))
-    } else {
-      (old self).served_by(now)
-    }
+  claim @since == now and @served_by(now) == (old self).served_by(now)
 
   @advance(now)
-  due = deserved.served_by(now)
-
-  // No credit can shorten a permanent restriction, so it's kept in case that's overturned too.
-  :at(deserved_end) = deserved.end else return
-  still_due = max(deserved_end - now, 0s)
-  credit = min(max(@served - due, 0s), still_due)
-  end = End.at(now + (still_due - credit))
-  if is_later(@end, end) { @end = end }
-
-  // Credit that isn't used now is dropped, or it would excuse a later offense.
-  @served = min(@served, due + credit)
+  if is_later(@end, end) {
+    @end = if is_later(end, :at(now)) { end } else { :at(now) }
+  }
 }

@@ -3,6 +3,7 @@
 part ledger_rules, promises
 
 import ./block { End, is_running }
+import ./credits { Credits }
 import ./events { Appeal, Event, Posts, Removed, Warned }
 import ./facts {
   Fact, after_event, facts_are_logged, logs_removal, logs_warning, standing, standing_after,
@@ -79,6 +80,7 @@ pub fn Ledger.record(edit self, event: Event) {
   }
 
   claim if succeeds { @has_blocks_after(old self, event) }
+  claim if succeeds { @has_credits_after(old self, event) }
   claim if succeeds { @has_noted(old self, event) }
   claim identical(@policy, old @policy)
 

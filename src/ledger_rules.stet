@@ -21,6 +21,10 @@ spec fn Ledger.served(self, name: Str, feature: Feature, time: Moment) -> Int {
   if @members.get(name) is some(member) { member.served(feature, time) } else { 0 }
 }
 
+spec fn Ledger.credits_of(self, name: Str, feature: Feature) -> Credits {
+  if @members.get(name) is some(member) { member.credits_for(feature) } else { Credits() }
+}
+
 spec fn stands(members: Map<Text, Member>, name: Str, post: Str) -> Bool {
   members.get(name) is some(member) and member.history.rulings.has(post)
 }
@@ -66,6 +70,20 @@ spec fn Ledger.has_blocks_after(self, before: Ledger, event: Event) -> Bool {
               incident.opened_by == removed.post and restricts(incident, feature, time)
             }))
       }
+    }
+  }
+}
+
+// A post that's removed has none of the credit that was earned before. Only a granted appeal earns
+// any, and `has_blocks_after` says how much.
+spec fn Ledger.has_credits_after(self, before: Ledger, event: Event) -> Bool {
+  every feature: Feature {
+    credits = @credits_of(event.member(), feature)
+    earlier = before.credits_of(event.member(), feature)
+    match event {
+      :removed(removed) => credits.leaves_out(removed.post, earlier)
+      :warned(_) => identical(credits, earlier)
+      :appeal(appeal) => appeal.outcome is :granted or identical(credits, earlier)
     }
   }
 }

@@ -1,10 +1,11 @@
 // One member: the rulings against them, and the blocks that they're serving.
-import ./block { Block, End, is_later, is_running, latest }
+import ./block { Block, End, is_later, is_running }
+import ./credits { Credits }
 import ./facts { Fact, with_warning, without_posts }
 import ./history { History, Incident, Removal }
 import ./policy { Feature, Policy }
 import ./terms {
-  counts_a_run, is_permanent, is_restricted, moments, restricts, same_past, time_called_for,
+  counts_a_run, is_called_for, is_restricted, moments, restricts, same_past, time_called_for,
 }
 
 pub type Member {
@@ -12,7 +13,9 @@ pub type Member {
   pub readonly updated_at: Moment,
   pub readonly overturned: Set<Text>,  // Every post that has won an appeal.
   blocks: [Block; 3],                  // By Feature.
+  credits: [Credits; 3],               // By Feature.
 }
+  claim every feature: Feature { @credits[Int(feature)].has_none_after(@updated_at) }
   claim every feature: Feature { @blocks[Int(feature)].since <= @updated_at }
   claim @history.has_no_removal_after(@updated_at)
   // A block never runs past what an incident in the history calls for.
@@ -53,11 +56,13 @@ pub spec fn is_justified(end: End, feature: Feature, incidents: [Incident], now:
   }
 }
 
-// The microseconds that count as served by then. Credit that an appeal dropped is left out.
+// The microseconds for which the feature has been blocked by then.
 pub spec fn Member.served(self, feature: Feature, time: Moment) -> Int {
   block = @blocks[Int(feature)]
   block.served_by(max(time, block.since)).micros()
 }
+
+pub spec fn Member.credits_for(self, feature: Feature) -> Credits { @credits[Int(feature)] }
 
 // Between events, the time served grows by each microsecond in which the feature is blocked.
 pub proof fn blocked_time_is_served(member: Member, feature: Feature, from: Moment, to: Moment) {
@@ -71,12 +76,16 @@ pub proof fn blocked_time_is_served(member: Member, feature: Feature, from: Mome
   if from < to { blocked_time_is_served(member, feature, from, to - 1us) }
 }
 
-// Says whether each block is what an appeal that was granted now should have made of the old one.
+// Says whether each block and its credit are what an appeal that was granted now should have made
+// of the old ones.
 pub spec fn Member.has_credit_from(self, before: Member, now: Moment) -> Bool {
   every feature: Feature {
+    at = Int(feature)
     is_credited(
-      before.blocks[Int(feature)],
-      @blocks[Int(feature)],
+      before.blocks[at],
+      before.credits[at],
+      @blocks[at],
+      @credits[at],
       @history.incidents,
       feature,
       now,
@@ -85,41 +94,50 @@ pub spec fn Member.has_credit_from(self, before: Member, now: Moment) -> Bool {
 }
 
 spec fn is_credited(
-  before: Block,
-  after: Block,
+  old_block: Block,
+  old_credits: Credits,
+  block: Block,
+  credits: Credits,
   remaining: [Incident],
   feature: Feature,
   now: Moment,
 ) -> Bool {
   opaque
-  if now < before.since or now < after.since { return false }
-  served = before.served_by(now).micros()
-  owed = time_called_for(remaining, feature, latest)
-  is_endless = is_permanent(remaining, feature)
+  if now < old_block.since or now < block.since { return false }
 
-  // The feature stays blocked just while it would have been, and a remaining term is running, and
-  // the member hasn't yet served all that those call for.
+  // The credit is the time served that the remaining terms didn't call for, and that no earlier
+  // appeal has credited.
+  uncredited = old_block.served_by(now).micros() - old_credits.total().micros()
+  credit = max(uncredited - time_called_for(remaining, old_credits, feature, now), 0)
+
+  // The feature stays blocked just while it would have been, and a remaining term calls for that.
   ends_in_time = every time: Moment {
     if time >= now {
-      is_running(after.end, time)
-        == (is_running(before.end, time)
-          and is_restricted(remaining, feature, time)
-          and (is_endless or served + (time - now).micros() < owed))
+      is_running(block.end, time)
+        == (is_running(old_block.end, time) and is_called_for(remaining, credits, feature, time))
     }
   }
 
-  // Only what was served beyond all that's owed is dropped.
-  ends_in_time
-    and after.served_by(now).micros() == if is_endless { served } else { min(served, owed) }
+  credits.adds(credit, old_credits, now)
+    and ends_in_time
+    and block.served_by(now) == old_block.served_by(now)
 }
 
 pub fn Member.new(take policy: Frozen<Policy>, now: Moment) -> Member {
   claim identical(result.history.policy, old policy)
   claim every feature: Feature {
-    result.served(feature, now) == 0 and not result.is_blocked(feature, now)
+    result.served(feature, now) == 0
+      and not result.is_blocked(feature, now)
+      and identical(result.credits_for(feature), Credits())
   }
 
-  Member { history: History(policy), updated_at: now, overturned: Set(), blocks: [Block(now); 3] }
+  Member {
+    history: History(policy),
+    updated_at: now,
+    overturned: Set(),
+    blocks: [Block(now); 3],
+    credits: [Credits(), Credits(), Credits()],
+  }
 }
 
 // From now on, a block with this end runs only while a standing term does. If the member has never
@@ -157,7 +175,7 @@ pub fn Member.blocked_until(self, feature: Feature, now: Moment) -> End? {
 pub fn Member.full_term_end(self, feature: Feature) -> End {
   claim ends_with_terms(result, feature, @history.incidents, @updated_at)
 
-  deserved_block(@history.incidents, feature, @updated_at).end
+  deserved_block(@history.incidents, Credits(), feature, @updated_at).end
 }
 
 pub fn Member.remove_post(edit self, take removal: Removal) {
@@ -191,8 +209,15 @@ pub fn Member.remove_post(edit self, take removal: Removal) {
     @served(feature, @updated_at) == (old self).served(feature, @updated_at)
   }
 
+  // No credit that has been earned so far will ever come off this post's term.
+  claim every feature: Feature {
+    @credits_for(feature).leaves_out((old removal).post, (old self).credits_for(feature))
+  }
+
   now = removal.removed_at
   @updated_at = now
+  for edit credits in @credits { credits.note_removal(removal.post) }
+
   sanction = @history.add(removal) else return
   for at, feature in Feature.all {
     // Each block that's done has had the new term added.
@@ -206,7 +231,17 @@ pub fn Member.remove_post(edit self, take removal: Removal) {
       }
     }
 
-    if sanction.term(feature) is some(term) { @blocks[Int(feature)].impose(term, now) }
+    if sanction.term(feature) is some(term) { @blocks[Int(feature)].impose(End.of(term, now), now) }
+  }
+
+  prove every feature: Feature {
+    every time: Moment {
+      if time >= now {
+        is_restricted(@history.incidents, feature, time)
+          == (is_restricted((old @history).incidents, feature, time)
+            or restricts(@history.incidents[@history.incidents.size - 1], feature, time))
+      }
+    }
   }
 }
 
@@ -220,7 +255,8 @@ pub fn Member.warn(edit self, posts: [Text], now: Moment) {
 
   claim @history.facts() == with_warning((old @history).facts(), posts, now)
   claim identical(@history.policy, (old @history).policy)
-  claim @blocks == old @blocks and @updated_at == now and identical(@overturned, old @overturned)
+  claim @blocks == old @blocks and identical(@credits, old @credits)
+  claim @updated_at == now and identical(@overturned, old @overturned)
 
   @updated_at = now
   for at, post in posts {
@@ -264,17 +300,20 @@ pub fn Member.overturn(edit self, posts: [Text], now: Moment) {
     invariant every each: Feature {
       block = @blocks[Int(each)]
       was = (old @blocks)[Int(each)]
+      credits = @credits[Int(each)]
+      old_credits = (old @credits)[Int(each)]
       if Int(each) < at {
         block.since == now
+          and credits.has_none_after(now)
           and (not is_later(block.end, :at(now)) or not is_later(block.end, was.end))
           and is_justified(block.end, each, @history.incidents, now)
-          and is_credited(was, block, @history.incidents, each, now)
+          and is_credited(was, old_credits, block, credits, @history.incidents, each, now)
       } else {
-        block == was
+        block == was and identical(credits, old_credits)
       }
     }
 
-    recompute(edit @blocks[Int(feature)], @history.incidents, feature, now)
+    recompute(edit @blocks[at], edit @credits[at], @history.incidents, feature, now)
   }
 }
 
@@ -289,18 +328,26 @@ pub fn Member.after_appeal(self, posts: [Text], now: Moment) -> Member {
   winner
 }
 
-// Shortens a block to what the incidents that remain after an appeal call for.
-fn recompute(edit block: Block, remaining: [Incident], feature: Feature, now: Moment) {
+// Credits the time served beyond what the incidents that remain after an appeal have called for,
+// and shortens the block to what's then left of their terms.
+fn recompute(
+  edit block: Block,
+  edit credits: Credits,
+  remaining: [Incident],
+  feature: Feature,
+  now: Moment,
+) {
   require now >= block.since
-  proved require are_in_order(remaining, now)
+  proved require are_in_order(remaining, now), credits.has_none_after(now)
 
-  claim block.since == now
+  claim block.since == now and credits.has_none_after(now)
   claim not is_later(block.end, :at(now)) or not is_later(block.end, (old block).end)
   claim is_justified(block.end, feature, remaining, now)
-  claim is_credited(old block, block, remaining, feature, now)
+  claim is_credited(old block, old credits, block, credits, remaining, feature, now)
 
-  deserved = deserved_block(remaining, feature, now)
-  block.relieve(deserved, now)
+  due = deserved_block(remaining, credits, feature, now).served_by(now)
+  credits.raise_to(block.served_by(now) - due, now)
+  block.shorten_to(deserved_block(remaining, credits, feature, now).end, now)
 }
 
 spec fn are_in_order(incidents: [Incident], now: Moment) -> Bool {
@@ -310,29 +357,39 @@ spec fn are_in_order(incidents: [Incident], now: Moment) -> Bool {
   }
 }
 
-// The block that these incidents would have brought, had there never been any others.
-fn deserved_block(incidents: [Incident], feature: Feature, now: Moment) -> Block {
+// From now on, a block that ends then is running just when one of the incidents calls for it.
+spec fn ends_as_called_for(
+  end: End,
+  incidents: [Incident],
+  credits: Credits,
+  feature: Feature,
+  now: Moment,
+) -> Bool {
+  every time: Moment {
+    if time >= now {
+      is_running(end, time) == is_called_for(incidents, credits, feature, time)
+    }
+  }
+}
+
+// The block that these incidents would have brought with this credit, had there been no others.
+fn deserved_block(incidents: [Incident], credits: Credits, feature: Feature, now: Moment) -> Block {
   proved require are_in_order(incidents, now)
 
   claim result.since <= now
   claim is_justified(result.end, feature, incidents, now)
-  claim ends_with_terms(result.end, feature, incidents, now)
-  claim (result.end is :permanent) == is_permanent(incidents, feature)
+  claim ends_as_called_for(result.end, incidents, credits, feature, now)
 
   // Each moment counts once, however many terms overlap in it.
-  claim every time: Moment {
-    if time >= now {
-      result.served_by(time).micros() == time_called_for(incidents, feature, time)
-    }
-  }
+  claim result.served_by(now).micros() == time_called_for(incidents, credits, feature, now)
 
   var block = Block(min(incidents.first()?.imposed_at else now, now))
   for at, incident in incidents {
     invariant block.since <= now
       and every later in incidents[at..] { block.since <= later.imposed_at }
-    invariant ends_with_terms(block.end, feature, incidents[..at], block.since)
+    invariant ends_as_called_for(block.end, incidents[..at], credits, feature, block.since)
     invariant block.served_by(block.since).micros()
-      == time_called_for(incidents[..at], feature, block.since)
+      == time_called_for(incidents[..at], credits, feature, block.since)
 
     spec start = if incident.sanction.term(feature) is none {
       block.since
@@ -340,18 +397,14 @@ fn deserved_block(incidents: [Incident], feature: Feature, now: Moment) -> Block
       incident.imposed_at
     }
 
-    proof counts_a_run(incidents[..at], feature, block.end, block.since, start)
-    proof same_past(incidents[..at], incidents[..at + 1], feature, start)
-    if incident.sanction.term(feature) is some(term) { block.impose(term, incident.imposed_at) }
-  }
-
-  prove every time: Moment {
-    if time >= now {
-      block.served_by(time).micros() == time_called_for(incidents, feature, time)
+    proof counts_a_run(incidents[..at], credits, feature, block.end, block.since, start)
+    proof same_past(incidents[..at], incidents[..at + 1], credits, feature, start)
+    if incident.sanction.term(feature) is some(term) {
+      end = credits.shorten(End.of(term, incident.imposed_at), incident.opened_by)
+      block.impose(end, incident.imposed_at)
     }
-  } by {
-    counts_a_run(incidents, feature, block.end, block.since, time)
   }
 
+  proof counts_a_run(incidents, credits, feature, block.end, block.since, now)
   block
 }

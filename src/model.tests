@@ -9,13 +9,23 @@ import ./report { AppealEffect, Blocked, IncidentReport }
 // This is after every random event and term, so only a permanent block lasts until then.
 const horizon = 200
 
-pub data Post { id: Text, category: Text, posted: Int, removed: Int, warned: Int? = none }
+pub data Post {
+  id: Text,
+  category: Text,
+  posted: Int,
+  removed: Int,
+  warned: Int? = none,
+  appeals_before: Int,
+}
+
+// The hours that an appeal credited, by feature.
+data Credit { granted: Int, hours: List<Int> }
 
 pub type Model {
   policy: Policy,
   posts: List<Post> = [],
   blocked_hours: List<Set<Int>> = [Set(), Set(), Set()],
-  dropped_credit: List<Int> = [0, 0, 0],
+  credits: List<Credit> = [],  // One for each granted appeal.
 }
 
 pub fn Model.new(take policy: Policy) -> Model { Model { policy } }
@@ -64,19 +74,38 @@ fn Model.deserved_hours(self, feature: Feature) -> Set<Int> {
   Set.of(@incidents().flat_map(group => @sentence(group[0], feature)))
 }
 
-// Frees the member from the first hour at which the remaining rulings no longer block them, or at
-// which they've served all that those call for.
-fn Model.relieve(edit self, feature: Feature, now: Int) {
-  deserved = @deserved_hours(feature)
-  if deserved.has(horizon - 1) { return }
+// Each appeal since the post's removal takes its credit off the end of what's left to serve.
+fn Model.credited_sentence(self, post: Post, feature: Feature) -> List<Int> {
+  var sentence = @sentence(post, feature)
+  if sentence.has(horizon - 1) { return sentence }
 
-  edit blocked = @blocked_hours[Int(feature)]
-  edit dropped = @dropped_credit[Int(feature)]
-  served = blocked.count(each => each < now) - dropped
-  blocked.retain(
-    each => each < now or (deserved.has(each) and served + (each - now) < deserved.size)
-  )
-  dropped += max(served - deserved.size, 0)
+  for credit in @credits[post.appeals_before..] {
+    for _ in 0..credit.hours[Int(feature)] {
+      if sentence.last() is some(last) and last >= credit.granted { _ = sentence.pop() }
+    }
+  }
+
+  sentence
+}
+
+fn Model.hours_called_for(self, feature: Feature) -> Set<Int> {
+  Set.of(@incidents().flat_map(group => @credited_sentence(group[0], feature)))
+}
+
+// Credits the hours that were served, not called for and not yet credited. Then frees the member
+// from every hour that's no longer called for.
+fn Model.relieve(edit self, now: Int) {
+  earned = Feature.all.map(feature => {
+    served = @blocked_hours[Int(feature)].count(each => each < now)
+    due = @hours_called_for(feature).count(each => each < now)
+    max(served - due - @credits.sum(credit => credit.hours[Int(feature)]), 0)
+  })
+
+  @credits.push(Credit { granted: now, hours: earned })
+  for feature in Feature.all {
+    called_for = @hours_called_for(feature)
+    @blocked_hours[Int(feature)].retain(each => each < now or called_for.has(each))
+  }
 }
 
 pub fn Model.record(edit self, event: Event) {
@@ -87,6 +116,7 @@ pub fn Model.record(edit self, event: Event) {
         category: removed.category,
         posted: hours(removed.posted_at),
         removed: hours(removed.at),
+        appeals_before: @credits.size,
       }
 
       @posts.push(post)
@@ -102,7 +132,7 @@ pub fn Model.record(edit self, event: Event) {
     }
     :appeal(appeal) => if appeal.outcome is :granted {
       @posts.retain(post => not appeal.posts.has(post.id))
-      for feature in Feature.all { @relieve(feature, hours(appeal.at)) }
+      @relieve(hours(appeal.at))
     }
   }
 }
