@@ -219,29 +219,35 @@ pub fn Member.remove_post(edit self, take removal: Removal) {
   for edit credits in @credits { credits.note_removal(removal.post) }
 
   sanction = @history.add(removal) else return
+
+  // The terms that run from now on are the earlier ones, and the new incident's.
+  prove every feature: Feature {
+    every time: Moment {
+      if time >= now {
+        is_restricted(@history.incidents, feature, time)
+          == (is_restricted((old @history).incidents, feature, time)
+            or (sanction.term(feature) is some(term) and is_running(End.of(term, now), time)))
+      }
+    }
+  }
+
   for at, feature in Feature.all {
     // Each block that's done has had the new term added.
     invariant every each: Feature {
       end = @blocks[Int(each)].end
       was = (old @blocks)[Int(each)].end
       if Int(each) < at and sanction.term(each) is some(term) {
-        end == if is_later(End.of(term, now), was) { End.of(term, now) } else { was }
+        every time: Moment {
+          if time >= now {
+            is_running(end, time) == (is_running(was, time) or is_running(End.of(term, now), time))
+          }
+        }
       } else {
         end == was
       }
     }
 
     if sanction.term(feature) is some(term) { @blocks[Int(feature)].impose(End.of(term, now), now) }
-  }
-
-  prove every feature: Feature {
-    every time: Moment {
-      if time >= now {
-        is_restricted(@history.incidents, feature, time)
-          == (is_restricted((old @history).incidents, feature, time)
-            or restricts(@history.incidents[@history.incidents.size - 1], feature, time))
-      }
-    }
   }
 }
 
@@ -385,6 +391,7 @@ fn deserved_block(incidents: [Incident], credits: Credits, feature: Feature, now
 
   var block = Block(min(incidents.first()?.imposed_at else now, now))
   for at, incident in incidents {
+    // The block only ever moves forward in time.
     invariant block.since <= now
       and every later in incidents[at..] { block.since <= later.imposed_at }
     invariant ends_as_called_for(block.end, incidents[..at], credits, feature, block.since)

@@ -51,11 +51,12 @@ proof fn standing_of_erased(log: [Event], appeal: Appeal, member: Str) {
       standing(log, member)
     }
 
-  unfold standing(log, member)
   if log.last() is some(event) {
     sooner = log[..log.size - 1]
     standing_of_erased(sooner, appeal, member)
     erasing_commutes(standing(sooner, member), event, appeal.posts)
+
+    // What remains of the event is the last in the erased log.
     if what_remains(event, appeal.posts) is some(rest) {
       standing_after(erased(sooner, appeal), rest, member)
     }

@@ -10,6 +10,7 @@ pub fn recorded(policy: Policy, log: [Event]) -> Ledger {
 
   var ledger = Ledger(policy)
   for at, event in log {
+    // The ledger holds just the rulings that the log so far leaves standing.
     invariant every name: Text { ledger.facts_of(name) == standing(log[..at], name) }
 
     // So the lemma `standing_after` applies.
