@@ -13,18 +13,22 @@ SPEC.md is a brief, so these were decided here. The owner may want them otherwis
    left over is dropped, so nobody can save credit up for a later offense.
 4. **What if the recomputed ladder is harsher?** It can be, if a lower rung blocks a feature that a
    higher one doesn't, or if the remaining posts of a burst regroup. The member then keeps the
-   earlier end, so that it's always safe to appeal.
+   earlier end, so that an appeal never lengthens a block.
 5. **Do strikes expire?** No. SPEC.md doesn't say that they do.
 6. **Can two members' posts have the same name?** No. A name identifies a post in the whole forum, so
    a log that gives one post two authors is refused, and can't put it in two incidents. A forum that
    numbers each member's posts has to log names such as `ann/1`.
+7. **Is time that a recomputation adds forgiven for good?** No. The member never has to serve it, but
+   credit from a later appeal pays for it first. So winning one appeal can make the next worth less.
+
+REVIEWS.md has an example of that, and more cases for the owner to decide.
 
 ## Rules that must always hold
 1. A post that I made before a warning was delivered never counts as ignoring that warning.
 2. Each of my removed posts belongs to exactly one incident, and an incident is punished once.
 3. After I win an appeal, none of my remaining restrictions depends on the overturned ruling.
 4. After I win an appeal, the time that I've already served is credited.
-5. Winning an appeal never leaves me blocked for longer.
+5. Winning an appeal never leaves me blocked for longer. Question 7 is about a later appeal's credit.
 6. What I'm told that an appeal would change is what it does change.
 7. The same conduct brings the same consequences, whoever I am and whatever other members do,
    provided that no two posts have the same name.

@@ -95,14 +95,16 @@ These hold of a `Ledger`, for every policy and every sequence of events.
   block. A feature is blocked only while the term of a standing incident is running, and for all of
   that time unless the member has won an appeal. `blocked_until` says just when that ends.
 - **Appeals.** After an appeal is granted, the rungs, incidents and sanctions are those from the same
-  log without the overturned rulings. That such a log is accepted too is only tested. Blocks can end
-  sooner than in that log, by credit or because an appeal never starts or lengthens one.
+  log without the overturned rulings, if that log is accepted too. Blocks can end sooner than in that
+  log, by credit or because an appeal never starts or lengthens one. A later appeal can earn less
+  credit than it would have there (NOTES.md, question 7).
 - **Credit.** A granted appeal earns just the credit that "Credit" says, and ends each block just as
   "Appeals" says. Overlapping terms count once. No credit comes off the term for a post that's removed
   after the appeal that earned it.
 - **Previews.** `preview_appeal` lists just the blocks, rungs and next rungs that granting the appeal
   at that time would change.
-- **Members.** Two members with the same standing rulings have the same rungs, incidents and sanctions.
+- **Members.** A member's rungs, incidents and sanctions depend only on the policy, and on their own
+  standing rulings and the order in which those were made.
   An event about one member leaves every other's rulings and blocks as they were. It can only take or
   free the name of a post, which decides whether another's removal under that name is accepted.
 - `record` and `blocked_until` never panic, short of running out of memory.
@@ -118,8 +120,8 @@ The proofs begin with a `Policy` and `Event`s, and stop at `blocked_until` and `
   that are really granted. The logs have denied appeals, and posts that are removed again. The model
   also checks `blocked_until` in every hour, and which of a sanction's terms is for which feature, a
   lookup that the claims share with the code.
-- **Overturning a ruling that blocks nothing** changes no block, unless it changes other posts' rungs.
-  That's tried after every event of the random logs.
+- **Appeals,** on the same logs. A log without its overturned rulings, and the warnings about them, is
+  accepted. Overturning a ruling that blocks nothing and affects no other post changes no block.
 - **Replaying a log file,** which sorts its lines and leaves out the later ones, is compared with
   recording the same events.
 - **Examples** test reading the policy and the log, the reason that's given for a refusal, the wording
@@ -128,6 +130,8 @@ The proofs begin with a `Policy` and `Event`s, and stop at `blocked_until` and `
 Outside `record` and `blocked_until`, overflow and indexes that aren't proved safe are checked at run
 time.
 
-A log of a million events for 100,000 members takes about 3 seconds and 600 MB. A status previews an
-appeal for each incident, so its time grows with the square of one member's record: about half a
-second for 1,000 incidents, and 5 seconds for 3,000. `blocked_until` takes constant time.
+A log of a million events for 100,000 members takes about 3 seconds and 700 MB. `blocked_until` takes
+constant time. Each appeal, granted or previewed, goes through all of its member's removed posts, and
+a status previews one for each incident. So a status takes about half a second for 1,000 incidents of
+one post each, 4 seconds for 3,000, and 10 seconds for 20,000 posts in 1,800 incidents. To overturn
+many rulings, name them in one appeal.

@@ -7,6 +7,8 @@ characters in names, a link, a full disk, the command's own output as a log, and
 several orders. Reading and printing held up.
 
 ### Bugs
+All three have been fixed.
+
 1. **Credit from one appeal can be spent again, on a later offense.** Abuse costs 30 days of posting,
    and spam is only a warning. Ann's abusive posts a, b and c are removed on days 0, 40 and 41, and she
    wins an appeal against a on day 40, whose credit pays off b. She's blocked for c until day 71. On
