@@ -104,9 +104,9 @@ These hold of a `Ledger`, for every policy and every sequence of events.
 - **Previews.** `preview_appeal` lists just the blocks, rungs and next rungs that granting the appeal
   at that time would change.
 - **Members.** A member's rungs, incidents and sanctions depend only on the policy, and on their own
-  standing rulings and the order in which those were made.
-  An event about one member leaves every other's rulings and blocks as they were. It can only take or
-  free the name of a post, which decides whether another's removal under that name is accepted.
+  standing rulings and the order in which those were made. An event about one member leaves every
+  other's rulings and blocks as they were. It can only take or free the name of a post, which decides
+  whether another's removal under that name is accepted.
 - `record` and `blocked_until` never panic, short of running out of memory.
 
 The claims are on `Ledger` and the types below it, and those about whole logs are in src/promises.stet.

@@ -300,6 +300,10 @@ pub fn Member.overturn(edit self, posts: [Text], now: Moment) {
 
   @updated_at = now
   @overturned.extend(posts)
+
+  // From here on, a block may end before its terms do.
+  prove @overturned.has(posts[0]) and not @overturned.is_empty()
+
   @history = @history.without(Set.of(posts))
   for at, feature in Feature.all {
     // Each block that's done is over, or no longer than it was.
