@@ -1,39 +1,24 @@
 # Notes
 
 ## Open questions
-SPEC.md is a brief, so these were decided here. The owner may want them otherwise.
-
-1. **What is a burst?** One member's posts in one category, all made within the policy's
-   `burst_window` of each other. Posts that break different rules are separate incidents, since each
-   category has its own ladder.
-2. **Does a restriction count as a warning?** No. Every incident calls for a warning, whatever its
-   rung, and a member only climbs past that rung once the log says that the warning was delivered.
-3. **What is credited?** For each feature, the time that the member was blocked beyond what the
-   remaining rulings call for. It shortens the terms that are running when the appeal succeeds. What's
-   left over is dropped, so nobody can save credit up for a later offense.
-4. **What if the recomputed ladder is harsher?** It can be, if a lower rung blocks a feature that a
-   higher one doesn't, or if the remaining posts of a burst regroup. The member then keeps the
-   earlier end, so that an appeal never lengthens a block.
-5. **Do strikes expire?** No. SPEC.md doesn't say that they do.
-6. **Can two members' posts have the same name?** No. A name identifies a post in the whole forum, so
-   a log that gives one post two authors is refused, and can't put it in two incidents. A forum that
-   numbers each member's posts has to log names such as `ann/1`.
-7. **Is time that a recomputation adds forgiven for good?** No. The member never has to serve it, but
-   credit from a later appeal pays for it first. So winning one appeal can make the next worth less.
-
-REVIEWS.md has an example of that, and more cases for the owner to decide.
+None.
 
 ## Rules that must always hold
 1. A post that I made before a warning was delivered never counts as ignoring that warning.
 2. Each of my removed posts belongs to exactly one incident, and an incident is punished once.
 3. After I win an appeal, none of my remaining restrictions depends on the overturned ruling.
 4. After I win an appeal, the time that I've already served is credited.
-5. Winning an appeal never leaves me blocked for longer. Question 7 is about a later appeal's credit.
+5. Winning an appeal never leaves me blocked for longer. It can lower a later appeal's credit, as below.
 6. What I'm told that an appeal would change is what it does change.
 7. The same conduct brings the same consequences, whoever I am and whatever other members do,
    provided that no two posts have the same name.
 
 ## Other rules that a user would notice
+- A burst is one member's posts in one category, all made within the policy's `burst_window` of each
+  other. Posts that break different rules are separate incidents.
+- A restriction doesn't count as a warning. Every incident calls for a warning, whatever its rung, and
+  a member only climbs past that rung once the log says that the warning was delivered.
+- Strikes don't expire.
 - A post made at the very moment that a warning is delivered doesn't ignore it.
 - A warning counts from its first delivery. One that names several posts still counts while any of
   their rulings stands, and one that arrives after they're all overturned counts for nothing.
@@ -42,6 +27,13 @@ REVIEWS.md has an example of that, and more cases for the owner to decide.
 - Only an appeal changes a sanction that has been imposed. So a run of posts that's longer than the
   burst window is divided in the order that they were removed. Their rungs don't depend on that order.
 - A feature can be used again at the very moment that its block ends.
+- An appeal credits, for each feature, the time that the member was blocked beyond what the remaining
+  rulings call for. That shortens the terms that are running when the appeal succeeds. What's left over
+  is dropped, so nobody can save credit up for a later offense.
+- A recomputed ladder can be harsher, if a lower rung blocks a feature that a higher one doesn't, or if
+  the remaining posts of a burst regroup. The member then keeps the earlier end.
+- A member never has to serve time that a recomputation adds, but credit from a later appeal pays for
+  it first. So winning one appeal can make the next worth less.
 - Credit stays with its feature, but crosses categories. It can't shorten a permanent term. It still
   comes off the other terms beside one, and off that one if a later appeal gives it an end.
 - Credit that has paid off a term doesn't come back if that term is overturned too.
@@ -49,6 +41,8 @@ REVIEWS.md has an example of that, and more cases for the owner to decide.
   overturned is refused.
 - A post can't be removed twice, unless its ruling was overturned in between. A warning names only
   the post, so one that's delivered after the second removal counts for that ruling.
+- A name identifies a post in the whole forum, so a log that gives one post two authors is refused. A
+  forum that numbers each member's posts has to log names such as `ann/1`.
 - Names of members, posts and categories are compared exactly.
 - A log's lines are sorted by time, and ties keep their order. One bad line refuses the whole log,
   though a line after the time that's asked about only has to be well formed. Unknown fields are

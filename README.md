@@ -97,7 +97,7 @@ These hold of a `Ledger`, for every policy and every sequence of events.
 - **Appeals.** After an appeal is granted, the rungs, incidents and sanctions are those from the same
   log without the overturned rulings, if that log is accepted too. Blocks can end sooner than in that
   log, by credit or because an appeal never starts or lengthens one. A later appeal can earn less
-  credit than it would have there (NOTES.md, question 7).
+  credit than it would have there (see NOTES.md).
 - **Credit.** A granted appeal earns just the credit that "Credit" says, and ends each block just as
   "Appeals" says. Overlapping terms count once. No credit comes off the term for a post that's removed
   after the appeal that earned it.

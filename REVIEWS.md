@@ -14,7 +14,7 @@ All three have been fixed.
    wins an appeal against a on day 40, whose credit pays off b. She's blocked for c until day 71. On
    day 42 a spam post of hers is removed, and that ruling is overturned too.
    - Right: she's still blocked until day 71, as she would be if the spam ruling had never been made
-     (SPEC.md). Nobody can save credit up for a later offense (NOTES.md, question 3).
+     (SPEC.md). Nobody can save credit up for a later offense (NOTES.md).
    - Seen: "Nothing is blocked." The same happens if c is on day 100 and b is overturned on day 101,
      though she served no time for b. It also happens if b is a permanent block that's overturned on
      day 41, after one day.
@@ -29,7 +29,8 @@ All three have been fixed.
    - Seen: 37 seconds.
 
 ### For the owner to decide
-Each of these follows README.md or NOTES.md, and could still hurt someone.
+Each of these followed README.md or NOTES.md, and could still hurt someone. The owner has since decided
+that 1, 3, 5 and 6 stay as they are, and that 2 and 4 are bugs.
 
 1. **Winning an appeal can cost credit later.** Every ruling costs 7 days. Posts x and t, in different
    categories, are removed on day 0, and y, from x's burst, on day 20. When x is overturned on day 30,
