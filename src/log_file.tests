@@ -1,5 +1,9 @@
+import ./block { End }
+import ./events { Removed }
+import ./policy { Feature }
 import ./random_logs { random_forum }
-import ./samples { day, ledger_of, sample_policy, three_strikes }
+import ./report { Status }
+import ./samples { day, granted, ledger_of, sample_policy, three_strikes }
 
 fn log_text(log: [Event]) -> Text { log.map(event => json.encode(event)).join("\n") }
 
@@ -47,4 +51,42 @@ test "a damaged log is replayed or refused, without a panic" (seed: u64, positio
   source[index] = if source[index].is_digit() { each(byte, '0' + byte % 10) } else { byte }
   ledger = replay(forum.policy, source, day(99)) catch BadLine(_) { return }
   for name in ledger.member_names() { expect ledger.status(name, day(99)).member == name }
+}
+
+fn march(date: Int, offset: Duration) -> Moment { day(58 + date) + offset }
+
+// The category is left out if it's none.
+fn warning_line(posts: [Text], time: Moment, category: Str?) -> Text {
+  field = if category is some(name) { `, "category": ` + json.quote(name) } else { "" }
+  `{"type": "warned", "at": "`
+    + "{time}"
+    + `", "member": "ann", "posts": `
+    + json.encode(posts)
+    + field
+    + "}"
+}
+
+fn ann_removal(post: Str, category: Str, posted_at: Moment, at: Moment) -> Event {
+  :removed(Removed { at, member: "ann", post, category, posted_at })
+}
+
+// Ann's p1 is removed as spam, restored, and removed as abuse. Four days on, so is her p2.
+fn status_after_second_ruling(warning_lines: [Text]) -> Status {
+  rulings = log_text([
+    ann_removal("p1", "spam", march(1, 9h), march(1, 10h)),
+    granted(["p1"], march(1, 12h)),
+    ann_removal("p1", "abuse", march(1, 9h), march(1, 13h)),
+    ann_removal("p2", "abuse", march(5, 9h), march(5, 10h)),
+  ])
+  now = march(6, 0h)
+  replay(sample_policy(), "{rulings}\n{warning_lines.join("\n")}", now).status("ann", now)
+}
+
+fn Status.blocks(self) -> List<(Feature, End)> { @blocked.map(each => (each.feature, each.until)) }
+
+test "a warning about an overturned ruling doesn't count for one in another category" {
+  told = status_after_second_ruling([warning_line(["p1"], march(2, 9h), "spam")])
+  expect told.blocks() == [(:posting, :at(march(7, 10h)))]
+  expect told.incidents.map(incident => incident.rung) == [1, 1]
+  expect told.incidents.map(incident => incident.warned_at) == [none, none]
 }
