@@ -11,8 +11,9 @@ pub type Posts = List<Text> where it.size > 0, "must name at least one post"
 // in the whole forum, and not just among its member's posts.
 pub data Removed { at: Moment, member: Id, post: Id, category: Text, posted_at: Moment }
 
-// A warning about these removed posts reached the member.
-pub data Warned { at: Moment, member: Id, posts: Posts }
+// A warning about these removed posts reached the member. If it gives a category, it's only about
+// the rulings in that category.
+pub data Warned { at: Moment, member: Id, posts: Posts, category: Text? = none }
 
 // An appeal against the rulings on these posts was decided.
 pub data Appeal { at: Moment, member: Id, posts: Posts, outcome: Outcome }

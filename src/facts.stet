@@ -68,11 +68,13 @@ pub spec fn logs_removal(log: [Event], member: Str, removal: Removal) -> Bool {
   }
 }
 
-pub spec fn logs_warning(log: [Event], member: Str, post: Str, at: Moment) -> Bool {
+// The log has a warning about the removed post, which doesn't say that it's about another category.
+pub spec fn logs_warning(log: [Event], member: Str, removal: Removal, at: Moment) -> Bool {
   any event in log {
     event is :warned(warned)
       and warned.member == member
-      and warned.posts.has(post)
+      and warned.posts.has(removal.post)
+      and (warned.category is none or warned.category == removal.category)
       and warned.at == at
   }
 }
@@ -81,7 +83,7 @@ pub spec fn logs_warning(log: [Event], member: Str, post: Str, at: Moment) -> Bo
 pub proof fn facts_are_logged(log: [Event], member: Str) {
   claim every fact in standing(log, member) { logs_removal(log, member, fact.removal) }
   claim every fact in standing(log, member) {
-    if fact.warned_at is some(at) { logs_warning(log, member, fact.removal.post, at) }
+    if fact.warned_at is some(at) { logs_warning(log, member, fact.removal, at) }
   }
 
   unfold standing(log, member)

@@ -244,6 +244,24 @@ test "a member's status is the same under another name, with nobody else in the 
     == Status { ..ledger_of(forum.log, forum.policy).status(name, now), member: "cy" }
 }
 
+test "warnings that are about other categories have no say in a ladder" (seed: u64) {
+  Forum { policy, log } = random_forum(seed)
+  category = each("spam", "abuse")
+  relevant = log.filter(
+    event => not (event is :warned(warning)
+      and warning.category is some(named)
+      and named != category)
+  )
+  spared = ledger_of(relevant, policy)
+  for name, member in ledger_of(log, policy).members {
+    history = spared.members[name].history
+    expect member.history.next_rung(category) == history.next_rung(category)
+    for post, ruling in member.history.rulings {
+      if ruling.removal.category == category { expect ruling.rung == history.rulings[post].rung }
+    }
+  }
+}
+
 fn is_removed(log: [Event], member: Str, post: Str) -> Bool {
   log.any(event => event is :removed(removal) and removal.member == member and removal.post == post)
 }

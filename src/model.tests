@@ -128,7 +128,9 @@ pub fn Model.record(edit self, event: Event) {
       }
     }
     :warned(warned) => for edit post in @posts {
-      if warned.posts.has(post.id) and post.warned is none { post.warned = hours(warned.at) }
+      is_about_post =
+        warned.posts.has(post.id) and (warned.category else post.category) == post.category
+      if is_about_post and post.warned is none { post.warned = hours(warned.at) }
     }
     :appeal(appeal) => if appeal.outcome is :granted {
       @posts.retain(post => not appeal.posts.has(post.id))

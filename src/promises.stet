@@ -22,7 +22,8 @@ pub fn recorded(policy: Policy, log: [Event]) -> Ledger {
 }
 
 // A post is never above the first rung unless the log has a warning that reached its member
-// strictly before the time at which the log says that it was made.
+// strictly before the time at which the log says that it was made. That warning gives the post's
+// own category, or none.
 pub proof fn no_escalation_before_a_warning(policy: Policy, log: [Event], name: Str, post: Str) {
   claim if recorded(policy, log) returns ledger
       and ledger.members.get(name) is some(member)
@@ -33,7 +34,7 @@ pub proof fn no_escalation_before_a_warning(policy: Policy, log: [Event], name: 
       and any _, earlier in member.history.rulings {
         earlier.removal.category == ruling.removal.category
           and earlier.warned_at is some(delivered)
-          and logs_warning(log, name, earlier.removal.post, delivered)
+          and logs_warning(log, name, earlier.removal, delivered)
           and delivered < ruling.removal.posted_at
       }
   }
@@ -47,7 +48,7 @@ pub proof fn no_escalation_before_a_warning(policy: Policy, log: [Event], name: 
     }
 
     prove every _, each in member.history.rulings {
-      if each.warned_at is some(at) { logs_warning(log, name, each.removal.post, at) }
+      if each.warned_at is some(at) { logs_warning(log, name, each.removal, at) }
     }
   }
 }

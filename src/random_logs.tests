@@ -2,7 +2,7 @@
 import random
 import ./events { Event, Posts, Removed }
 import ./policy { Ladder, Policy, Sanction, Term }
-import ./samples { at, denied, granted, warned }
+import ./samples { at, denied, granted, warned, warned_for }
 
 pub const names: List<Text> = ["ann", "bob"]
 const categories: List<Text> = ["spam", "abuse"]
@@ -57,7 +57,12 @@ pub fn random_forum(seed: u64) -> Forum {
       all_posts.push(post)
       open_posts.push(post)
     } else if roll < 8 {
-      log.push(warned(some_of(edit rng, all_posts.last_items(4)), hour(now), member))
+      posts = some_of(edit rng, all_posts.last_items(4))
+      if rng.below(2) == 0 {
+        log.push(warned(posts, hour(now), member))
+      } else {
+        log.push(warned_for(pick(edit rng, categories), posts, hour(now), member))
+      }
     } else if roll < 10 {
       posts = some_of(edit rng, open_posts)
       open_posts.retain(post => not posts.has(post))

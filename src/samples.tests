@@ -23,6 +23,10 @@ pub fn warned(take posts: Posts, time: Moment, member: Str = "ann") -> Event {
   :warned(Warned { at: time, member, posts })
 }
 
+pub fn warned_for(category: Str, take posts: Posts, time: Moment, member: Str = "ann") -> Event {
+  :warned(Warned { at: time, member, posts, category })
+}
+
 pub fn granted(take posts: Posts, time: Moment, member: Str = "ann") -> Event {
   :appeal(Appeal { at: time, member, posts, outcome: :granted })
 }
