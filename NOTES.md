@@ -12,6 +12,7 @@ None.
 6. What I'm told that an appeal would change is what it does change.
 7. The same conduct brings the same consequences, whoever I am and whatever other members do,
    provided that no two posts have the same name.
+8. A warning that says it's about one category never moves me up another's ladder.
 
 ## Other rules that a user would notice
 - A burst is one member's posts in one category, all made within the policy's `burst_window` of each
@@ -39,8 +40,9 @@ None.
 - Credit that has paid off a term doesn't come back if that term is overturned too.
 - A denied appeal changes nothing, and can be made again. An appeal against a ruling that's already
   overturned is refused.
-- A post can't be removed twice, unless its ruling was overturned in between. A warning names only
-  the post, so one that's delivered after the second removal counts for that ruling.
+- A post can't be removed twice, unless its ruling was overturned in between. If both rulings are in one
+  category, a warning that's delivered after the second removal counts for that ruling.
+- A warning whose `category` is null, or whose field for it is misspelled, has no category.
 - A name identifies a post in the whole forum, so a log that gives one post two authors is refused. A
   forum that numbers each member's posts has to log names such as `ann/1`.
 - Names of members, posts and categories are compared exactly.

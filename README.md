@@ -35,8 +35,13 @@ that it happened `at`, and a `member`.
 | `type` | Other fields |
 |-|-|
 | `removed` | `post`, `category`, `posted_at` |
-| `warned` | `posts`, which the delivered warning was about |
+| `warned` | `posts`, which the delivered warning was about, and optionally a `category` |
 | `appeal` | `posts`, and an `outcome` of `granted` or `denied` |
+
+A warning that gives a `category` counts only for those of its posts whose ruling stands in that
+category when it's delivered. The warning for its other posts is still owed. A category that the policy
+doesn't have is refused. **A warning with no category counts for whichever ruling stands on the post,**
+even if it was sent about an earlier one that has been overturned, so give the category if you can.
 
 A post's name has to be unique in the whole forum. While the ruling on ann's `p1` stands, a removal of
 bob's `p1` is refused.
@@ -82,12 +87,13 @@ These hold of a `Ledger`, for every policy and every sequence of events.
 
 - **Events.** An event is accepted just if it's in time order for its member, and is either the removal
   of a post that has been made and isn't already removed, in a category that the policy has, or a
-  warning about posts of theirs that were removed, or an appeal against rulings of theirs that stand.
-  Any other is refused and changes nothing, and so does a denied appeal. A member's rulings are just
-  those that the log leaves standing, with the times that it gives for posting, removal and the first
-  warning.
+  warning about posts of theirs that were removed, with such a category or none, or an appeal against
+  rulings of theirs that stand. Any other is refused and changes nothing, and so does a denied appeal.
+  A member's rulings are just those that the log leaves standing, with the times that it gives for
+  posting, removal and the first warning that counts.
 - **Rungs.** Every post is on just the rung that "Rungs" says. So it's above rung 1 only if the log has
-  a warning that was delivered before the post was made, about a ruling in its category that stands.
+  a warning that was delivered before the post was made, about a ruling in its category that stands,
+  and that warning gives no other category.
 - **Incidents.** A removed post counts against one member, and is in exactly one incident, the one that
   "Incidents" says. No incident is longer than the burst window, and no two on the same rung of a ladder
   would fit in one.

@@ -6,16 +6,13 @@ import ./history { Removal }
 // A removal that stands, and when a warning about it was first delivered.
 pub spec data Fact { removal: Removal, warned_at: Moment? }
 
-pub spec fn Fact.warned(self, posts: [Text], at: Moment) -> Fact {
-  if @warned_at is none and posts.has(@removal.post) {
-    Fact { ..self, warned_at: at }
-  } else {
-    self
-  }
+pub spec fn Fact.warned(self, posts: [Text], category: Text?, at: Moment) -> Fact {
+  is_named = posts.has(@removal.post) and (category is none or category == @removal.category)
+  if @warned_at is none and is_named { Fact { ..self, warned_at: at } } else { self }
 }
 
-pub spec fn with_warning(facts: [Fact], posts: [Text], at: Moment) -> List<Fact> {
-  facts.map(fact => fact.warned(posts, at))
+pub spec fn with_warning(facts: [Fact], posts: [Text], category: Text?, at: Moment) -> List<Fact> {
+  facts.map(fact => fact.warned(posts, category, at))
 }
 
 pub spec fn without_posts(facts: [Fact], posts: [Text]) -> List<Fact> {
@@ -26,7 +23,7 @@ pub spec fn without_posts(facts: [Fact], posts: [Text]) -> List<Fact> {
 pub spec fn after_event(facts: [Fact], event: Event) -> List<Fact> {
   match event {
     :removed(removed) => facts + [Fact { removal: removal_of(removed), warned_at: none }]
-    :warned(warned) => with_warning(facts, warned.posts, warned.at)
+    :warned(warned) => with_warning(facts, warned.posts, warned.category, warned.at)
     :appeal(appeal) => if appeal.outcome is :granted {
       without_posts(facts, appeal.posts)
     } else {

@@ -353,16 +353,18 @@ pub fn History.add(edit self, take removal: Removal) -> Sanction? {
   sanction
 }
 
-// Records that a warning about a post was delivered. A reminder changes nothing.
-pub fn History.warn(edit self, post: Str, delivered_at: Moment) {
+// Records that a warning about a post was delivered. A reminder changes nothing, and nor does a
+// warning that gives another category than the ruling's.
+pub fn History.warn(edit self, post: Str, delivered_at: Moment, category: Text? = none) {
   require @rulings.has(post)
   proved require @has_no_removal_after(delivered_at)
 
-  claim @facts() == with_warning((old self).facts(), [post], delivered_at)
+  claim @facts() == with_warning((old self).facts(), [post], category, delivered_at)
   claim every other: Text { @rulings.has(other) == (old @rulings).has(other) }
 
   edit ruling = @rulings[post]
   if ruling.warned_at is not none { return }
+  if category is some(named) and named != ruling.removal.category { return }
   ruling.warned_at = delivered_at
 
   // However quickly a warning arrives, the rest of its own burst doesn't count as ignoring it.

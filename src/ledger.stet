@@ -186,16 +186,17 @@ fn Ledger.record_warning(edit self, warned: Warned) {
   proved require @is_in_order(warned.member, warned.at)
 
   claim never panics
-  claim succeeds == every post in warned.posts {
-    stands(old @members, warned.member, post) or was_overturned(old @members, warned.member, post)
-  }
-
+  claim succeeds == (old self).is_valid(:warned(warned))
   claim if fails { identical(self, old self) }
+
+  if warned.category is some(category) and not @policy.ladders.has(category) {
+    fail Refusal.unknown_category(category)
+  }
 
   for post in warned.posts { _ = @is_standing(warned.member, post) }
 
   prove @members.has(warned.member)
-  @members[warned.member].warn(warned.posts, warned.at)
+  @members[warned.member].warn(warned.posts, warned.category, warned.at)
 }
 
 fn Ledger.record_appeal(edit self, appeal: Appeal) {

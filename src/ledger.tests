@@ -3,7 +3,7 @@ import ./model { Model, no_preview }
 import ./policy { Ladder, Sanction }
 import ./random_logs { Forum, hour, names, random_forum }
 import ./report { IncidentReport }
-import ./samples { day, denied, granted, ledger_of, removed, three_strikes, warned }
+import ./samples { day, denied, granted, ledger_of, removed, three_strikes, warned, warned_for }
 
 // What's blocked for ann: posting, messaging and uploads.
 fn Ledger.ends(self, now: Moment) -> List<End?> {
@@ -47,6 +47,7 @@ test "an event that makes no sense is refused" {
   expect ledger.record(removed("a", day(2), member: "bob")) fails :already_removed("a")
   expect ledger.record(warned(["a", "b"], day(2))) fails :never_removed("ann", "b")
   expect ledger.record(warned(["a"], day(2), "bob")) fails :never_removed("bob", "a")
+  expect ledger.record(warned_for("Spam", ["a"], day(2))) fails :unknown_category("Spam")
   expect ledger.ends(day(0)) fails :out_of_order("ann")
 }
 
@@ -150,6 +151,17 @@ test "a post that's removed again has no warning until another is delivered" {
   expect ledger_of(log + [removed("b", day(4))]).ends(day(4)) == [none, none, none]
   expect ledger_of(log + [warned(["a"], day(3)), removed("b", day(4))]).ends(day(4))
     == [:at(day(5)), none, none]
+}
+
+test "a warning for another category doesn't count later, when the post is removed in that one" {
+  ledger = ledger_of([
+    removed("a", day(0)),
+    warned_for("abuse", ["a"], day(1)),
+    granted(["a"], day(2)),
+    removed("a", day(2), "abuse"),
+    removed("b", day(5), "abuse"),
+  ])
+  expect ledger.ends(day(5)) == [:at(day(7)), none, none]
 }
 
 test "a denied appeal doesn't make an earlier event out of order" {

@@ -29,7 +29,8 @@ pub fn replay(take policy: Policy, source: [u8], now: Moment) -> Ledger {
   ledger
 }
 
-// A forum may add fields of its own. Every field of ours is required, so a typo is still noticed.
+// A forum may add fields of its own. Ours are required, apart from a warning's category, so a typo
+// in any other is still noticed.
 fn parse_lines(source: [u8]) -> List<Line> {
   var lines = List<Line>(), number = 0
   for text in source.split('\n') {

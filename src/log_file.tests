@@ -3,7 +3,7 @@ import ./events { Removed }
 import ./policy { Feature }
 import ./random_logs { random_forum }
 import ./report { Status }
-import ./samples { day, granted, ledger_of, sample_policy, three_strikes }
+import ./samples { day, granted, ledger_of, sample_policy, three_strikes, warned, warned_for }
 
 fn log_text(log: [Event]) -> Text { log.map(event => json.encode(event)).join("\n") }
 
@@ -55,38 +55,61 @@ test "a damaged log is replayed or refused, without a panic" (seed: u64, positio
 
 fn march(date: Int, offset: Duration) -> Moment { day(58 + date) + offset }
 
-// The category is left out if it's none.
-fn warning_line(posts: [Text], time: Moment, category: Str?) -> Text {
-  field = if category is some(name) { `, "category": ` + json.quote(name) } else { "" }
-  `{"type": "warned", "at": "`
-    + "{time}"
-    + `", "member": "ann", "posts": `
-    + json.encode(posts)
-    + field
-    + "}"
-}
-
 fn ann_removal(post: Str, category: Str, posted_at: Moment, at: Moment) -> Event {
   :removed(Removed { at, member: "ann", post, category, posted_at })
 }
 
 // Ann's p1 is removed as spam, restored, and removed as abuse. Four days on, so is her p2.
-fn status_after_second_ruling(warning_lines: [Text]) -> Status {
-  rulings = log_text([
+fn status_after_second_ruling(warnings: [Event]) -> Status {
+  rulings: List<Event> = [
     ann_removal("p1", "spam", march(1, 9h), march(1, 10h)),
     granted(["p1"], march(1, 12h)),
     ann_removal("p1", "abuse", march(1, 9h), march(1, 13h)),
     ann_removal("p2", "abuse", march(5, 9h), march(5, 10h)),
-  ])
+  ]
   now = march(6, 0h)
-  replay(sample_policy(), "{rulings}\n{warning_lines.join("\n")}", now).status("ann", now)
+  replay(sample_policy(), log_text(rulings + warnings), now).status("ann", now)
 }
 
 fn Status.blocks(self) -> List<(Feature, End)> { @blocked.map(each => (each.feature, each.until)) }
 
 test "a warning about an overturned ruling doesn't count for one in another category" {
-  told = status_after_second_ruling([warning_line(["p1"], march(2, 9h), "spam")])
+  told = status_after_second_ruling([warned_for("spam", ["p1"], march(2, 9h))])
   expect told.blocks() == [(:posting, :at(march(7, 10h)))]
   expect told.incidents.map(incident => incident.rung) == [1, 1]
   expect told.incidents.map(incident => incident.warned_at) == [none, none]
+}
+
+test "a warning counts for the ruling that stands if it gives that category, or none" {
+  warning = each(warned_for("abuse", ["p1"], march(2, 9h)), warned(["p1"], march(2, 9h)))
+  told = status_after_second_ruling([warning])
+  expect told.blocks() == [(:posting, :permanent), (:uploads, :at(march(35, 10h)))]
+  expect told.incidents.map(incident => incident.rung) == [1, 2]
+}
+
+test "the warning that's still owed counts from its own delivery" {
+  for_spam = warned_for("spam", ["p1"], march(2, 9h))
+  in_time = status_after_second_ruling([for_spam, warned_for("abuse", ["p1"], march(4, 9h))])
+  expect in_time.incidents[0].warned_at == march(4, 9h)
+  expect in_time.blocks() == [(:posting, :permanent), (:uploads, :at(march(35, 10h)))]
+
+  too_late = status_after_second_ruling([for_spam, warned_for("abuse", ["p1"], march(5, 9h + 30m))])
+  expect too_late.blocks() == [(:posting, :at(march(7, 10h)))]
+}
+
+const example_log: [u8] = embed "../example/log.jsonl"
+
+// The example has eight lines, so this one is line 9.
+fn example_with(line: Str, now: Moment = march(11, 0h)) -> Ledger {
+  replay(sample_policy(), concat([example_log, line]), now)
+}
+
+const mixed_warning = `{"type": "warned", "at": "2026-03-10T13:00:00Z", "member": "ann", "posts": ["p3", "p4"], "category": "abuse"}`
+
+test "a warning about posts in two categories counts only for those in the one that it gives" {
+  now = march(11, 0h)
+  expect example_with(mixed_warning).status("ann", now).incidents.map(each => each.warned_at)
+    == [march(1, 11h), march(3, 12h + 5m), march(10, 13h)]
+  expect example_with(mixed_warning.replace("abuse", "spam")).status("ann", now)
+    == example_with("").status("ann", now)
 }

@@ -252,23 +252,23 @@ pub fn Member.remove_post(edit self, take removal: Removal) {
 }
 
 // A post whose ruling no longer stands is passed over, since the warning counts for nothing.
-pub fn Member.warn(edit self, posts: [Text], now: Moment) {
+pub fn Member.warn(edit self, posts: [Text], category: Text?, now: Moment) {
   require now >= @updated_at
 
   claim every post: Text {
     @history.rulings.has(post) == (old @history).rulings.has(post)
   }
 
-  claim @history.facts() == with_warning((old @history).facts(), posts, now)
+  claim @history.facts() == with_warning((old @history).facts(), posts, category, now)
   claim identical(@history.policy, (old @history).policy)
   claim @blocks == old @blocks and identical(@credits, old @credits)
   claim @updated_at == now and identical(@overturned, old @overturned)
 
   @updated_at = now
   for at, post in posts {
-    invariant @history.facts() == with_warning((old @history).facts(), posts[..at], now)
+    invariant @history.facts() == with_warning((old @history).facts(), posts[..at], category, now)
 
-    if @history.rulings.has(post) { @history.warn(post, now) }
+    if @history.rulings.has(post) { @history.warn(post, now, category) }
   }
 }
 
