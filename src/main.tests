@@ -72,6 +72,37 @@ test "input that's refused exits with 1, and prints no answer" with scenarios {
   })
 }
 
+// Saves the example log with more lines at its end, from line 9 on, as the file "longer".
+fn extend_log(lines: [Str]) {
+  scenarios.write_file("longer", example_log.utf8_lossy() + lines.join("\n"))
+}
+
+test "lines that are listed twice change no answer" with scenarios {
+  with_tool(() => {
+    source = example_log.utf8_lossy()
+    lines = source.lines()
+    extend_log([lines[6].replace("}", `, "id": 71}`), lines[7]])
+    usual = run_command("status policy log --at 2026-03-12T00:00:00Z").stdout
+    expect run_command("status policy longer --at 2026-03-12T00:00:00Z")
+      == CommandResult { stdout: usual }
+  })
+}
+
+const p5_as_abuse =
+  `{"type": "removed", "at": "2026-03-10T16:00:00Z", "member": "bob", "post": "p5",`
+    + ` "category": "abuse", "posted_at": "2026-03-10T14:00:00Z"}`
+
+test "a refused line about bob doesn't stop ann's answers" with scenarios {
+  with_tool(() => {
+    extend_log([p5_as_abuse])
+    for (command, operands) in [("status", "ann"), ("appeal", "ann p3")] {
+      usual = run_command("{command} policy log {operands} --at 2026-03-11T00:00:00Z").stdout
+      expect run_command("{command} policy longer {operands} --at 2026-03-11T00:00:00Z")
+        == CommandResult { stdout: usual }
+    }
+  })
+}
+
 test "a missing file or a wrong command line exits with 2" with scenarios {
   with_tool(() => {
     expect run_command("status policy x")
