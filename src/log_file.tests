@@ -1,7 +1,7 @@
 import ./block { End }
 import ./events { Removed }
 import ./policy { Feature }
-import ./random_logs { random_forum }
+import ./random_logs { Forum, hour, random_forum, untidy_forum }
 import ./report { Status }
 import ./samples { day, granted, ledger_of, sample_policy, three_strikes, warned, warned_for }
 
@@ -40,6 +40,38 @@ test "a bad line is reported by its number" {
 test "replaying a log is the same as recording its events" (seed: u64) {
   forum = random_forum(seed)
   expect replay(forum.policy, log_text(forum.log), day(99)) == ledger_of(forum.log, forum.policy)
+}
+
+// Records only the member's own lines, as far as the first that's refused and isn't a repeat. If
+// there's such a line, they get no answer.
+fn status_alone(forum: Forum, name: Str, now: Moment) -> Status? {
+  own = forum.log
+    .filter(event => event.member() == name and event.at() <= now)
+    .sorted_by(event => event.at())
+  var ledger = Ledger(forum.policy)
+  for index, event in own {
+    ledger.record(event) catch _ {
+      if not own[..index].has(event) { return none }
+    }
+  }
+
+  ledger.status(name, now)
+}
+
+test "a member's own lines alone decide whether they're answered, and what they're told" (
+  seed: u64,
+) {
+  forum = untidy_forum(seed)
+  now = hour(each(30, 200))
+  ledger = replay(forum.policy, log_text(forum.log), now)
+  for name in ["ann", "bob", "cy"] {
+    if status_alone(forum, name, now) is some(status) {
+      expect ledger.status(name, now) == status
+    } else {
+      expect ledger.status(name, now) fails _
+      expect ledger.blocked_until(name, :posting, now) fails _
+    }
+  }
 }
 
 // Most bytes just break the JSON. A digit in place of another gets further, as a wrong time or

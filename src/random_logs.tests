@@ -1,6 +1,6 @@
 // Random policies and logs. Every time is a whole number of hours, so ties are common.
 import random
-import ./events { Event, Posts, Removed }
+import ./events { Appeal, Event, Posts, Removed, Warned }
 import ./policy { Ladder, Policy, Sanction, Term }
 import ./samples { at, denied, granted, warned, warned_for }
 
@@ -74,6 +74,47 @@ pub fn random_forum(seed: u64) -> Forum {
   }
 
   Forum { policy, log }
+}
+
+// The event as it would be for this member, in a forum that names posts as in `ann/p1`.
+fn for_member(event: Event, member: Str) -> Event {
+  match event {
+    :removed(removed) => :removed(Removed { ..removed, member, post: "{member}/{removed.post}" })
+    :warned(warning) =>
+      :warned(Warned { ..warning, member, posts: warning.posts.map(post => "{member}/{post}") })
+    :appeal(appeal) =>
+      :appeal(Appeal { ..appeal, member, posts: appeal.posts.map(post => "{member}/{post}") })
+  }
+}
+
+fn with_slip(edit rng: random.Rng, event: Event) -> Event {
+  at = event.at() + 1h * (rng.below(5) - 2)
+  category = ["spam", "abuse", "Spam"][rng.below(3)]
+  match event {
+    :removed(removed) => :removed(Removed { ..removed, at, category })
+    :warned(warning) => :warned(Warned { ..warning, at, category })
+    :appeal(appeal) => :appeal(Appeal { ..appeal, at })
+  }
+}
+
+// A forum whose log has a few lines that are repeated, altered, moved or put down to cy, who has no
+// others. No two members' posts have the same name.
+pub fn untidy_forum(seed: u64) -> Forum {
+  tidy = random_forum(seed)
+  var rng = random.new(~seed), log = copy tidy.log
+  for _ in 0..rng.below(8) {
+    index = rng.below(log.size)
+    extra = match rng.below(8) {
+      0 => log.remove(index)
+      1 | 2 => with_slip(edit rng, log[index])
+      3 => for_member(log[index], "cy")
+      else => copy log[index]
+    }
+
+    log.insert(rng.below(log.size + 1), extra)
+  }
+
+  Forum { policy: tidy.policy, log: log.map(event => for_member(event, event.member())) }
 }
 
 fn has_denied_appeal(log: [Event]) -> Bool {
