@@ -1,7 +1,9 @@
 # Notes
 
 ## Open questions
-None.
+1. **Should a repeated line that can be accepted be passed over too?** It isn't, since the rule is only
+   for lines that would be refused. So if a post is removed and restored at the very same time, and the
+   removal is then listed again, the post is removed again.
 
 ## Rules that must always hold
 1. A post that I made before a warning was delivered never counts as ignoring that warning.
@@ -49,6 +51,8 @@ None.
 - A log's lines are sorted by time, and ties keep their order. One bad line refuses the whole log,
   though a line after the time that's asked about only has to be well formed. Unknown fields are
   ignored in a log, and refused in a policy.
+- A line only repeats one that's listed before it, with its `posts` in the same order. Times are
+  compared as moments, whatever their offsets.
 - A `Ledger` takes each member's events in time order, and refuses a question about an earlier time.
   A denied appeal has to be in order too, but doesn't make an earlier time too late.
 - A term that would run past the year 20237 ends then.

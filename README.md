@@ -46,6 +46,9 @@ even if it was sent about an earlier one that has been overturned, so give the c
 A post's name has to be unique in the whole forum. While the ruling on ann's `p1` stands, a removal of
 bob's `p1` is refused.
 
+A line that would be refused, but repeats an accepted line in all of these fields, is passed over in
+silence. Recording a single event in the library still refuses a repeat.
+
 ## The library
 
 Start with `Ledger` in src/ledger.stet. It reads no clock and no file. Its answers are the types in

@@ -19,9 +19,16 @@ pub fn replay(take policy: Policy, source: [u8], now: Moment) -> Ledger {
   lines.retain(line => line.event.at() <= now)
   lines.sort_by(line => line.event.at())
 
-  var ledger = Ledger(policy)
-  for line in lines {
+  var ledger = Ledger(policy), accepted = Set<Event>(), after_refusal = 0
+  for index, line in lines {
     ledger.record(line.event) catch refusal {
+      // Accepted lines are only gathered here, so that a log with no refused line pays nothing.
+      for earlier in lines[after_refusal..index] {
+        if earlier.event.at() == line.event.at() { accepted.add(earlier.event) }
+      }
+
+      after_refusal = index + 1
+      if accepted.has(line.event) { continue }
       fail BadLine { line_number: line.number, reason: "{refusal}" }
     }
   }

@@ -3,7 +3,9 @@ import ./events { Removed }
 import ./policy { Feature }
 import ./random_logs { Forum, hour, random_forum, untidy_forum }
 import ./report { Status }
-import ./samples { day, granted, ledger_of, sample_policy, three_strikes, warned, warned_for }
+import ./samples {
+  day, granted, ledger_of, removed, sample_policy, three_strikes, warned, warned_for,
+}
 
 fn log_text(log: [Event]) -> Text { log.map(event => json.encode(event)).join("\n") }
 
@@ -27,7 +29,7 @@ test "a bad line is reported by its number" {
   bad = each(
     "not JSON",
     `{"type": "banned"}`,
-    removal,
+    removal.replace("abuse", "spam"),
     removal.replace(`"ann"`, `""`).replace(`"x"`, `"y"`),
     removal.replace("posted_at", "posted").replace(`"x"`, `"y"`),
     `{"type": "warned", "at": "2026-01-03T00:00:00Z", "member": "ann", "posts": []}`,
@@ -35,6 +37,19 @@ test "a bad line is reported by its number" {
     `{"type": "appeal", "at": "2026-01-03T00:00:00Z", "member": "ann", "posts": ["x"]}`,
   )
   expect replay(sample_policy(), "{removal}\n\n{bad}", day(9)) fails BadLine { line_number: 3, .. }
+}
+
+test "a repeat is passed over, however its fields are written" {
+  repeat =
+    each(removal, removal.replace(`"mo"`, `"jo"`), removal.replace("T02:00:00+02:00", "T00:00:00Z"))
+  expect replay(sample_policy(), "{removal}\n{repeat}\n{repeat}", day(9))
+    == replay(sample_policy(), removal, day(9))
+}
+
+test "a repeat that can be accepted is an event of its own" {
+  log = [removed("x", day(0), "abuse"), granted(["x"], day(0)), removed("x", day(0), "abuse")]
+  expect replay(sample_policy(), log_text(log), day(1)).blocked_until("ann", :posting, day(1))
+    == :at(day(2))
 }
 
 test "replaying a log is the same as recording its events" (seed: u64) {
