@@ -15,6 +15,10 @@
 7. The same conduct brings the same consequences, whoever I am and whatever other members do,
    provided that no two posts have the same name.
 8. A warning that says it's about one category never moves me up another's ladder.
+9. A well-formed line about another member never stops my answers, provided that no two posts have the
+   same name.
+10. If a line about me was refused, and wasn't a mere repeat, nobody is given an answer about me that
+    leaves it out.
 
 ## Other rules that a user would notice
 - A burst is one member's posts in one category, all made within the policy's `burst_window` of each
@@ -45,12 +49,15 @@
 - A post can't be removed twice, unless its ruling was overturned in between. If both rulings are in one
   category, a warning that's delivered after the second removal counts for that ruling.
 - A warning whose `category` is null, or whose field for it is misspelled, has no category.
-- A name identifies a post in the whole forum, so a log that gives one post two authors is refused. A
-  forum that numbers each member's posts has to log names such as `ann/1`.
+- A name identifies a post in the whole forum, so a line that gives a removed post a second author is
+  refused, and holds that author back. A forum that numbers each member's posts has to log names such
+  as `ann/1`.
 - Names of members, posts and categories are compared exactly.
-- A log's lines are sorted by time, and ties keep their order. One bad line refuses the whole log,
-  though a line after the time that's asked about only has to be well formed. Unknown fields are
-  ignored in a log, and refused in a policy.
+- A log's lines are sorted by time, and ties keep their order. Unknown fields are ignored in a log,
+  and refused in a policy.
+- A member stays held back until the log is mended, even if a later line does what the refused one
+  meant to. Their other lines are still recorded, so their posts' names are taken.
+- `member_names` includes those who are held back, even if no removal of theirs was accepted.
 - A line only repeats one that's listed before it, with its `posts` in the same order. Times are
   compared as moments, whatever their offsets.
 - A `Ledger` takes each member's events in time order, and refuses a question about an earlier time.

@@ -21,8 +21,8 @@ member's posts. The last example prints this, since ann has already served a day
       the next spam offense would be on rung 2, instead of 3
 
 Answers are as of `--at`, or else now, and later events are left out. The log can be `-` for standard
-input. The exit code is 1 if the policy, the log or the appeal is refused, 2 for a wrong command line
-or a file that can't be read, and 3 if output was lost.
+input. The exit code is 1 if the policy, the log or the appeal is refused or an answer is held back, 2
+for a wrong command line or a file that can't be read, and 3 if output was lost.
 
 **A policy** has a ladder for each category. A rung gives a term for any of `posting`, `messaging` and
 `uploads`, such as `"12h"`, `"7d"` or `"permanent"`. The rung `{}` is only a warning.
@@ -46,13 +46,23 @@ even if it was sent about an earlier one that has been overturned, so give the c
 A post's name has to be unique in the whole forum. While the ruling on ann's `p1` stands, a removal of
 bob's `p1` is refused.
 
-A line that would be refused, but repeats an accepted line in all of these fields, is passed over in
-silence. Recording a single event in the library still refuses a repeat.
+**A refused line** changes nothing. If it repeats an accepted line in all of these fields, it's passed
+over in silence. Any other holds back the answers about the member whom it names, and everyone else is
+answered as though it weren't there. In place of that member's answer, standard error gives their
+first refused line in time order:
+
+    strikes: bob is held back by line 9 of the log: post p5 is already removed
+
+`status` for all prints the other answers, and then one such line for each member who's held back, in
+order of line number. A line that isn't well formed refuses the whole log. One after the time that's
+asked about only has to be well formed.
 
 ## The library
 
 Start with `Ledger` in src/ledger.stet. It reads no clock and no file. Its answers are the types in
-src/report.stet, and `log_file.replay` makes one from a whole log. From a module in src/:
+src/report.stet, and `log_file.replay` makes one from a whole log. `held_back` then lists who is held
+back and why, and every question about them is refused. Recording a single event holds nobody back,
+and refuses a repeat. From a module in src/:
 
 ```stet
 import ./events { Removed }

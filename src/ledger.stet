@@ -19,6 +19,7 @@ pub type Ledger {
   policy: Frozen<Policy>,
   members: Map<Text, Member>,
   removed_posts: Set<Text>,  // Those with a ruling that stands, against any member.
+  holds: Map<Text, Hold>,    // By member.
 }
   // Every member is judged by the same policy.
   claim every _, member in @members { identical(member.history.policy, @policy) }
@@ -40,6 +41,15 @@ pub type Ledger {
     }
   }
 
+// A line of the log about this member was refused, so any answer about them might be wrong.
+pub data Hold { member: Text, line_number: Int, reason: Text }
+
+pub Hold is Shown {
+  fn text(self) -> Text {
+    "{@member} is held back by line {@line_number} of the log: {@reason}"
+  }
+}
+
 // Why an event or a question was refused.
 pub type Refusal =
   | out_of_order(member: Text)
@@ -48,6 +58,7 @@ pub type Refusal =
   | already_removed(post: Text)
   | never_removed(member: Text, post: Text)
   | already_overturned(post: Text)
+  | held_back(hold: Hold)
 
 pub Refusal is Shown {
   fn text(self) -> Text {
@@ -58,12 +69,13 @@ pub Refusal is Shown {
       :already_removed(post) => "post {post} is already removed"
       :never_removed(member, post) => "no post {post} by {member} has been removed"
       :already_overturned(post) => "the ruling on post {post} is already overturned"
+      :held_back(hold) => hold.text()
     }
   }
 }
 
 pub fn Ledger.new(take policy: Policy) -> Ledger {
-  Ledger { policy: Frozen.of(policy), members: Map(), removed_posts: Set() }
+  Ledger { policy: Frozen.of(policy), members: Map(), removed_posts: Set(), holds: Map() }
 }
 
 // Each member's events have to be recorded in the order that they happened.
@@ -82,7 +94,7 @@ pub fn Ledger.record(edit self, event: Event) {
   claim if succeeds { @has_blocks_after(old self, event) }
   claim if succeeds { @has_credits_after(old self, event) }
   claim if succeeds { @has_noted(old self, event) }
-  claim identical(@policy, old @policy)
+  claim identical(@policy, old @policy) and identical(@holds, old @holds)
 
   // A granted appeal leaves its member just as its preview supposed.
   claim if succeeds and event is :appeal(appeal) and appeal.outcome is :granted {
@@ -105,10 +117,20 @@ pub fn Ledger.record(edit self, event: Event) {
   }
 }
 
+// From now on, every question about the member is refused. Their first hold is the one that's kept.
+pub fn Ledger.hold_back(edit self, hold: Hold) {
+  if not @is_held_back(hold.member) { @holds[hold.member] = hold }
+}
+
+pub fn Ledger.is_held_back(self, member: Str) -> Bool { @holds.has(member) }
+
+// Who is held back, and why, in order of line number.
+pub fn Ledger.held_back(self) -> List<Hold> { @holds.values().sorted_by(hold => hold.line_number) }
+
 // Returns when the member can use the feature again, or none if it isn't blocked.
 pub fn Ledger.blocked_until(self, member: Str, feature: Feature, now: Moment) -> End? {
   claim never panics
-  claim succeeds == @is_in_order(member, now)
+  claim succeeds == @can_answer(member, now)
   claim if succeeds { (result is not none) == @is_blocked(member, feature, now) }
   claim if succeeds {
     every time: Moment {
@@ -123,16 +145,21 @@ pub fn Ledger.blocked_until(self, member: Str, feature: Feature, now: Moment) ->
     is_within_terms(result, feature, found, now)
   }
 
-  @check_order(member, now)
+  @check_answerable(member, now)
   (try @members.get(member)).blocked_until(feature, now)
 }
 
-// Everyone who has had a post removed, in the order of their first removal.
-pub fn Ledger.member_names(self) -> List<Text> { @members.keys() }
+// Everyone who has had a post removed, in the order of their first removal. Anyone else who's held
+// back comes last, so that a caller who goes through them all can't take that member to be clear.
+pub fn Ledger.member_names(self) -> List<Text> {
+  @members.keys() + @holds.keys().filter(name => not @members.has(name))
+}
 
 // This previews an appeal for each incident, so to enforce a block, call `blocked_until` instead.
 pub fn Ledger.status(self, member: Str, now: Moment) -> Status {
-  @check_order(member, now)
+  claim succeeds == @can_answer(member, now)
+
+  @check_answerable(member, now)
   found = @members.get(member) else return Status { member, at: now, blocked: [], incidents: [] }
   report.status(member, found, now)
 }
@@ -140,15 +167,20 @@ pub fn Ledger.status(self, member: Str, now: Moment) -> Status {
 // Says what would change if an appeal against the rulings on these posts were granted now.
 pub fn Ledger.preview_appeal(self, member: Str, posts: Posts, now: Moment) -> AppealEffect {
   claim succeeds
-    == (@is_in_order(member, now) and every post in posts { stands(@members, member, post) })
+    == (@can_answer(member, now) and every post in posts { stands(@members, member, post) })
   claim if succeeds {
     @members.get(member) is some(found)
       and lists_changes(result, found, found.after_appeal(posts, now), now)
   }
 
-  @check_order(member, now)
+  @check_answerable(member, now)
   @check_appealable(member, posts)
   report.appeal_effect(@members[member], posts, now)
+}
+
+fn Ledger.check_answerable(self, name: Str, now: Moment) {
+  if @holds.get(name) is some(hold) { fail Refusal.held_back(hold) }
+  @check_order(name, now)
 }
 
 // A Ledger only knows the present. To ask about the past, record the events up to then in another.

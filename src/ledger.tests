@@ -51,6 +51,12 @@ test "an event that makes no sense is refused" {
   expect ledger.ends(day(0)) fails :out_of_order("ann")
 }
 
+test "recording an event twice is refused, and holds nobody back" {
+  var ledger = ledger_of([removed("a", day(0))])
+  expect ledger.record(removed("a", day(0))) fails :already_removed("a")
+  expect ledger.held_back().is_empty()
+}
+
 test "a post's name is taken in the whole forum while its ruling stands" {
   var ledger = ledger_of([removed("a", day(0))])
   expect ledger.record(removed("a", day(1), "abuse", "bob")) fails :already_removed("a")

@@ -37,6 +37,10 @@ spec fn Ledger.is_in_order(self, name: Str, now: Moment) -> Bool {
   if @members.get(name) is some(member) { member.updated_at <= now } else { true }
 }
 
+spec fn Ledger.can_answer(self, name: Str, now: Moment) -> Bool {
+  @is_in_order(name, now) and not @holds.has(name)
+}
+
 // The name of a post is all that other members have to do with whether an event is valid.
 spec fn Ledger.is_valid(self, event: Event) -> Bool {
   @is_in_order(event.member(), event.at()) and match event {

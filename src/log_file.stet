@@ -1,9 +1,10 @@
 // Replays a moderation log that has one event in JSON on each line.
 import json
 import ./events { Event }
-import ./ledger { Ledger }
+import ./ledger { Hold, Ledger }
 import ./policy { Policy }
 
+// A line that isn't well formed.
 pub data BadLine { line_number: Int, reason: Text }
 
 pub BadLine is Shown {
@@ -13,7 +14,8 @@ pub BadLine is Shown {
 data Line { number: Int, event: Event }
 
 // Returns the ledger as it was at `now`. The lines can be in any order, since logs often get
-// merged, but events at the same time are taken in the order of their lines.
+// merged, but events at the same time are taken in the order of their lines. A line that's refused
+// holds back its member, unless it only repeats one that was accepted.
 pub fn replay(take policy: Policy, source: [u8], now: Moment) -> Ledger {
   var lines = parse_lines(source)
   lines.retain(line => line.event.at() <= now)
@@ -28,8 +30,13 @@ pub fn replay(take policy: Policy, source: [u8], now: Moment) -> Ledger {
       }
 
       after_refusal = index + 1
-      if accepted.has(line.event) { continue }
-      fail BadLine { line_number: line.number, reason: "{refusal}" }
+      if not accepted.has(line.event) {
+        ledger.hold_back(Hold {
+          member: line.event.member(),
+          line_number: line.number,
+          reason: "{refusal}",
+        })
+      }
     }
   }
 

@@ -25,18 +25,35 @@ test "lines are put in time order, and those after the chosen time are left out"
   expect replay(sample_policy(), log_text(log), day(10) - 1us) == ledger_of(log[..4])
 }
 
-test "a bad line is reported by its number" {
+test "a line that isn't well formed refuses the log, even if it's after the chosen time" {
   bad = each(
     "not JSON",
     `{"type": "banned"}`,
-    removal.replace("abuse", "spam"),
     removal.replace(`"ann"`, `""`).replace(`"x"`, `"y"`),
     removal.replace("posted_at", "posted").replace(`"x"`, `"y"`),
     `{"type": "warned", "at": "2026-01-03T00:00:00Z", "member": "ann", "posts": []}`,
-    `{"type": "warned", "at": "2026-01-01T00:00:00Z", "member": "ann", "posts": ["x"]}`,
+    `{"type": "warned", "at": "2026-01-03T00:00:00Z", "member": "ann", "posts": ["x"], "category": 7}`,
     `{"type": "appeal", "at": "2026-01-03T00:00:00Z", "member": "ann", "posts": ["x"]}`,
   )
-  expect replay(sample_policy(), "{removal}\n\n{bad}", day(9)) fails BadLine { line_number: 3, .. }
+  expect replay(sample_policy(), "{removal}\n\n{bad}", day(each(1, 9))) fails BadLine {
+    line_number: 3,
+    ..,
+  }
+}
+
+test "a line that's refused holds back its member, by its number" {
+  bad = each(
+    removal.replace("abuse", "spam"),
+    `{"type": "warned", "at": "2026-01-01T00:00:00Z", "member": "ann", "posts": ["x"]}`,
+  )
+  expect replay(sample_policy(), "{removal}\n\n{bad}", day(9)).held_back()
+    is [Hold { member: "ann", line_number: 3, .. }]
+}
+
+test "the lines after a refused one are read as usual" {
+  log = [removed("a", day(0), "puns"), removed("b", day(1)), removed("b", day(2), member: "bob")]
+  expect replay(sample_policy(), log_text(log), day(9)).held_back().map(hold => hold.reason)
+    == ["the policy has no ladder for puns", "post b is already removed"]
 }
 
 test "a repeat is passed over, however its fields are written" {
@@ -57,20 +74,23 @@ test "replaying a log is the same as recording its events" (seed: u64) {
   expect replay(forum.policy, log_text(forum.log), day(99)) == ledger_of(forum.log, forum.policy)
 }
 
-// Records only the member's own lines, as far as the first that's refused and isn't a repeat. If
-// there's such a line, they get no answer.
-fn status_alone(forum: Forum, name: Str, now: Moment) -> Status? {
+type Answer = told(Status) | held(Hold)
+
+// Records only the member's own lines, as far as the first that's refused and isn't a repeat.
+fn answer_alone(forum: Forum, name: Str, now: Moment) -> Answer {
   own = forum.log
     .filter(event => event.member() == name and event.at() <= now)
     .sorted_by(event => event.at())
   var ledger = Ledger(forum.policy)
   for index, event in own {
-    ledger.record(event) catch _ {
-      if not own[..index].has(event) { return none }
+    ledger.record(event) catch refusal {
+      if own[..index].has(event) { continue }
+      position = forum.log.find(event) else panic("it's from the log")
+      return :held(Hold { member: name, line_number: position + 1, reason: "{refusal}" })
     }
   }
 
-  ledger.status(name, now)
+  :told(ledger.status(name, now))
 }
 
 test "a member's own lines alone decide whether they're answered, and what they're told" (
@@ -79,14 +99,19 @@ test "a member's own lines alone decide whether they're answered, and what they'
   forum = untidy_forum(seed)
   now = hour(each(30, 200))
   ledger = replay(forum.policy, log_text(forum.log), now)
+  var holds = List<Hold>()
   for name in ["ann", "bob", "cy"] {
-    if status_alone(forum, name, now) is some(status) {
-      expect ledger.status(name, now) == status
-    } else {
-      expect ledger.status(name, now) fails _
-      expect ledger.blocked_until(name, :posting, now) fails _
+    match answer_alone(forum, name, now) {
+      :told(status) => expect ledger.status(name, now) == status
+      :held(hold) => {
+        expect ledger.status(name, now) fails :held_back(_)
+        expect ledger.blocked_until(name, :posting, now) fails :held_back(_)
+        holds.push(hold)
+      }
     }
   }
+
+  expect ledger.held_back() == holds.sorted_by(hold => hold.line_number)
 }
 
 // Most bytes just break the JSON. A digit in place of another gets further, as a wrong time or
@@ -97,7 +122,13 @@ test "a damaged log is replayed or refused, without a panic" (seed: u64, positio
   index = Int(position) % source.size
   source[index] = if source[index].is_digit() { each(byte, '0' + byte % 10) } else { byte }
   ledger = replay(forum.policy, source, day(99)) catch BadLine(_) { return }
-  for name in ledger.member_names() { expect ledger.status(name, day(99)).member == name }
+  for name in ledger.member_names() {
+    if ledger.is_held_back(name) {
+      expect ledger.status(name, day(99)) fails :held_back(_)
+    } else {
+      expect ledger.status(name, day(99)).member == name
+    }
+  }
 }
 
 fn march(date: Int, offset: Duration) -> Moment { day(58 + date) + offset }
@@ -159,4 +190,24 @@ test "a warning about posts in two categories counts only for those in the one t
     == [march(1, 11h), march(3, 12h + 5m), march(10, 13h)]
   expect example_with(mixed_warning.replace("abuse", "spam")).status("ann", now)
     == example_with("").status("ann", now)
+}
+
+test "a warning in a category that the policy doesn't have holds back its member" {
+  expect example_with(mixed_warning.replace("abuse", "Spam")).held_back()
+    == [Hold { member: "ann", line_number: 9, reason: "the policy has no ladder for Spam" }]
+}
+
+test "a member whose only line is refused is held back, and nobody else is" {
+  now = march(11, 0h)
+  ledger = example_with(
+    `{"type": "removed", "at": "2026-03-10T16:00:00Z", "member": "cy", "post": "p6",`
+      + ` "category": "Spam", "posted_at": "2026-03-10T14:00:00Z"}`
+  )
+  expect ledger.held_back()
+    == [Hold { member: "cy", line_number: 9, reason: "the policy has no ladder for Spam" }]
+  expect ledger.member_names() == ["ann", "bob", "cy"]
+  expect ledger.blocked_until("cy", :posting, now) fails :held_back(_)
+  expect ledger.preview_appeal("cy", ["p6"], now) fails :held_back(_)
+  expect ledger.blocked_until("ann", :posting, now) == :at(march(12, 12h))
+  expect ledger.status("dee", now).blocked.is_empty()
 }

@@ -4,7 +4,7 @@ import io
 import json
 import system
 import ./events { Posts }
-import ./ledger { Ledger }
+import ./ledger { Hold, Ledger }
 import ./log_file
 import ./policy { Policy }
 import ./wording
@@ -22,8 +22,8 @@ type Command =
 
 Options is cli.Cli { at as "--at TIME", command as "COMMAND" }
 
-// Each case holds the message for the user.
-type Failure = refused(Text) | read_failed(Text) | write_failed(Text)
+// Each case holds what the user is told.
+type Failure = refused(Text) | held_back(List<Hold>) | read_failed(Text) | write_failed(Text)
 
 fn load(policy_file: cli.File, log: cli.FileOrDash, now: Moment) -> Ledger {
   policy_source = io.read(policy_file.path()) catch e { fail Failure.read_failed("{e}") }
@@ -38,9 +38,14 @@ fn load(policy_file: cli.File, log: cli.FileOrDash, now: Moment) -> Ledger {
 }
 
 fn status_output(forum: Ledger, member: Text?, now: Moment, as_json: Bool) -> Text {
-  names: List<Text> = if member is some(name) { [name] } else { forum.member_names() }
+  names: List<Text> = if member is some(name) {
+    [name]
+  } else {
+    forum.member_names().filter(name => not forum.is_held_back(name))
+  }
+
   answers = names.map(name => {
-    status = forum.status(name, now) catch _ { panic("a replay has no event after its time") }
+    status = forum.status(name, now) catch e { fail Failure.refused("{e}") }
     if as_json { "{json.encode(status)}\n" } else { wording.status_text(status) }
   })
 
@@ -54,8 +59,13 @@ fn appeal_output(forum: Ledger, member: Str, posts: Posts, now: Moment, as_json:
 
 fn run(options: Options) {
   now = options.at else Clock.now()
+  var left_out = List<Hold>()
   output = match options.command {
-    :status(rules, log, member) => status_output(load(rules, log, now), member, now, options.json)
+    :status(rules, log, member) => {
+      forum = load(rules, log, now)
+      if member is none { left_out = forum.held_back() }
+      status_output(forum, member, now, options.json)
+    }
     :appeal(rules, log, member, posts) =>
       appeal_output(load(rules, log, now), member, posts, now, options.json)
   }
@@ -63,6 +73,8 @@ fn run(options: Options) {
   io.with_stdout(add => add(output)) catch e {
     fail Failure.write_failed("the output is incomplete: {e}")
   }
+
+  if not left_out.is_empty() { fail Failure.held_back(left_out) }
 }
 
 fn report_error(exit_code: u8, message: Str) -> u8 {
@@ -74,6 +86,10 @@ fn main() -> u8 {
   run(options) catch failure {
     return match failure {
       :refused(message) => report_error(1, message)
+      :held_back(holds) => {
+        for hold in holds { _ = report_error(1, hold.text()) }
+        1
+      }
       :read_failed(message) => report_error(2, message)
       :write_failed(message) => report_error(3, message)
     }

@@ -56,12 +56,12 @@ test "input that's refused exits with 1, and prints no answer" with scenarios {
     expect run_command("appeal policy log ann p5 --at 2026-04-01T00:00:00Z")
       == CommandResult { exit_code: 1, stderr: "strikes: no post p5 by ann has been removed\n" }
     expect run_command(
-      "status policy - --at 2026-04-01T00:00:00Z",
+      "status policy - ann --at 2026-04-01T00:00:00Z",
       input: example_log.utf8_lossy().replace("abuse", "puns"),
     )
       == CommandResult {
         exit_code: 1,
-        stderr: "strikes: -: line 6: the policy has no ladder for puns\n",
+        stderr: "strikes: ann is held back by line 6 of the log: the policy has no ladder for puns\n",
       }
 
     scenarios.write_file("bad", `{"burst_window": "10m", "ladders": {"spam": []}}`)
@@ -100,6 +100,53 @@ test "a refused line about bob doesn't stop ann's answers" with scenarios {
       expect run_command("{command} policy longer {operands} --at 2026-03-11T00:00:00Z")
         == CommandResult { stdout: usual }
     }
+  })
+}
+
+test "a member who's held back gets no answer, from the time of the refused line" with scenarios {
+  with_tool(() => {
+    extend_log([p5_as_abuse])
+    stderr = "strikes: bob is held back by line 9 of the log: post p5 is already removed\n"
+    for command in ["status policy longer bob", "appeal policy longer bob p5"] {
+      expect run_command("{command} --at 2026-03-11T00:00:00Z")
+        == CommandResult { exit_code: 1, stderr }
+    }
+
+    for options in ["--at 2026-03-11T00:00:00Z", "--json --at 2026-03-11T00:00:00Z"] {
+      ann = run_command("status policy log ann {options}").stdout
+      expect run_command("status policy longer {options}")
+        == CommandResult { exit_code: 1, stdout: ann, stderr }
+    }
+
+    both = run_command("status policy log --at 2026-03-10T15:30:00Z").stdout
+    expect run_command("status policy longer --at 2026-03-10T15:30:00Z")
+      == CommandResult { stdout: both }
+  })
+}
+
+test "status for all gives each held member's earliest refused line, in order of line number"
+    with scenarios {
+  with_tool(() => {
+    extend_log([
+      p5_as_abuse.replace("T16", "T18"),
+      p5_as_abuse.replace("bob", `cy\nx`).replace("T16", "T17"),
+      p5_as_abuse.replace("abuse", "puns"),
+    ])
+    expect run_command("status policy longer --at 2026-03-11T00:00:00Z") == CommandResult {
+      exit_code: 1,
+      stdout: run_command("status policy log ann --at 2026-03-11T00:00:00Z").stdout,
+      stderr: "strikes: cy\\x0ax is held back by line 10 of the log: post p5 is already removed\n"
+        + "strikes: bob is held back by line 11 of the log: the policy has no ladder for puns\n",
+    }
+  })
+}
+
+test "a line that's cut off refuses the whole log" with scenarios {
+  with_tool(() => {
+    extend_log([`{"type": "removed", "member": "bob"`])
+    result = run_command("status policy longer ann")
+    expect result.exit_code == 1 and result.stdout.is_empty()
+    expect result.stderr.starts_with("strikes: longer: line 9: ")
   })
 }
 
