@@ -126,9 +126,14 @@ These hold of a `Ledger`, for every policy and every sequence of events.
   standing rulings and the order in which those were made. An event about one member leaves every
   other's rulings and blocks as they were. It can only take or free the name of a post, which decides
   whether another's removal under that name is accepted.
+- **Refused lines.** Once a log's lines are read and sorted, each is recorded, is the same as one that
+  was, or is about a member who's held back. A member is only held back by a line that names them.
+  `blocked_until`, `status` and `preview_appeal` are refused for that member, and no event lifts that.
+  The first two answer anyone else, unless the time is before that member's latest event.
 - `record` and `blocked_until` never panic, short of running out of memory.
 
-The claims are on `Ledger` and the types below it, and those about whole logs are in src/promises.stet.
+The claims are on `Ledger` and the types below it, and those about whole logs are in src/promises.stet
+and src/log_file.stet.
 
 ## What's only tested
 
@@ -142,7 +147,9 @@ The proofs begin with a `Policy` and `Event`s, and stop at `blocked_until` and `
 - **Appeals,** on the same logs. A log without its overturned rulings, and the warnings about them, is
   accepted. Overturning a ruling that blocks nothing and affects no other post changes no block.
 - **Replaying a log file,** which sorts its lines and leaves out the later ones, is compared with
-  recording the same events.
+  recording the same events. On logs with repeated, altered and moved lines, each member's answer, or
+  the line that holds them back, is compared with recording their own lines alone. So it's only tested
+  that a member is held back by nothing but their first refused line that isn't a repeat.
 - **Examples** test reading the policy and the log, the reason that's given for a refusal, the wording
   and the command.
 

@@ -18,8 +18,8 @@ import ./terms { restricts }
 pub type Ledger {
   policy: Frozen<Policy>,
   members: Map<Text, Member>,
-  removed_posts: Set<Text>,  // Those with a ruling that stands, against any member.
-  holds: Map<Text, Hold>,    // By member.
+  removed_posts: Set<Text>,             // Those with a ruling that stands, against any member.
+  pub readonly holds: Map<Text, Hold>,  // By member.
 }
   // Every member is judged by the same policy.
   claim every _, member in @members { identical(member.history.policy, @policy) }

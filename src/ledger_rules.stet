@@ -1,7 +1,7 @@
 // The words that a Ledger's claims use.
 part of ledger
 
-spec fn Ledger.facts_of(self, name: Str) -> List<Fact> {
+pub spec fn Ledger.facts_of(self, name: Str) -> List<Fact> {
   if @members.get(name) is some(member) { member.history.facts() } else { [] }
 }
 
