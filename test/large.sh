@@ -32,3 +32,17 @@ generate 1000 1 > log.jsonl
 "$PROGRAM" status policy.json log.jsonl > out
 expect_count 998 'spam, rung 3'
 expect_count 1000 'no block would change'
+
+# Every line is listed twice and has the same time, so any of them could be the one that's repeated.
+generate 150000 50000 | sed 's/[0-9-]*T[0-9]*:00:00Z/2020-01-01T00:00:00Z/g' > once.jsonl
+cat once.jsonl once.jsonl > log.jsonl
+"$PROGRAM" status policy.json log.jsonl > out
+expect_count 50000 'spam, rung 1'
+
+# Each member but m0 has three removals that are refused, and gets one error line.
+generate 150000 50000 | sed '/"m0"/!s/spam/Spam/' > log.jsonl
+code=0
+"$PROGRAM" status policy.json log.jsonl > out 2>&1 || code=$?
+[ "$code" = 1 ] || { echo "expected exit code 1, but got $code"; exit 1; }
+expect_count 1 'posting: blocked permanently'
+expect_count 49999 'is held back by line'
