@@ -47,7 +47,7 @@
 - A denied appeal changes nothing, and can be made again. An appeal against a ruling that's already
   overturned is refused.
 - A post can't be removed twice, unless its ruling was overturned in between. If both rulings are in one
-  category, a warning that's delivered after the second removal counts for that ruling.
+  category, naming it can't tell them apart, so a warning after the second removal counts for that one.
 - A warning whose `category` is null, or whose field for it is misspelled, has no category.
 - A name identifies a post in the whole forum, so a line that gives a removed post a second author is
   refused, and holds that author back. A forum that numbers each member's posts has to log names such

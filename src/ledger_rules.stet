@@ -47,14 +47,12 @@ spec fn Ledger.is_valid(self, event: Event) -> Bool {
     :removed(removed) => @policy.ladders.has(removed.category)
       and removed.posted_at <= removed.at
       and every name, _ in @members { not stands(@members, name, removed.post) }
-    :warned(warned) => (if warned.category is some(category) {
-      @policy.ladders.has(category)
-    } else {
-      true
-    })
-      and every post in warned.posts {
+    :warned(warned) => {
+      if warned.category is some(category) and not @policy.ladders.has(category) { return false }
+      every post in warned.posts {
         stands(@members, warned.member, post) or was_overturned(@members, warned.member, post)
       }
+    }
     :appeal(appeal) => every post in appeal.posts { stands(@members, appeal.member, post) }
   }
 }

@@ -45,6 +45,8 @@ fn record_lines(take policy: Policy, lines: [Line]) -> Ledger {
     }
 
     invariant accounts_for(ledger, lines[..index], kept)
+
+    // Every line since the last refusal was accepted.
     invariant 0 <= after_refusal <= index
     invariant every at in after_refusal..index { kept.has(lines[at].event) }
     invariant every event in accepted { kept.has(event) }
