@@ -1,9 +1,9 @@
 # Notes
 
 ## Open questions
-1. **Should a repeated line that can be accepted be passed over too?** It isn't, since the rule is only
-   for lines that would be refused. So if a post is removed and restored at the very same time, and the
-   removal is then listed again, the post is removed again.
+1. **Should a burst stay one incident if a strike expires in the middle of it?** It doesn't, since the
+   strike counts against the earlier posts and mustn't count against the later ones. So the later ones
+   are a new incident on a lower rung, with a sanction of its own.
 
 ## Rules that must always hold
 1. A post that I made before a warning was delivered never counts as ignoring that warning.
@@ -19,13 +19,19 @@
    same name.
 10. If a line about me was refused, and wasn't a mere repeat, nobody is given an answer about me that
     leaves it out.
+11. A strike that had expired when I made a post never counts against that post.
+12. A strike's expiring never ends a block, or changes the rung of a post that I'd already made.
+13. Winning an appeal never moves another post of mine up the ladder, or makes a strike last longer.
 
 ## Other rules that a user would notice
 - A burst is one member's posts in one category, all made within the policy's `burst_window` of each
   other. Posts that break different rules are separate incidents.
 - A restriction doesn't count as a warning. Every incident calls for a warning, whatever its rung, and
   a member only climbs past that rung once the log says that the warning was delivered.
-- Strikes don't expire.
+- An `expires_after` of null is refused, though a null term means no term.
+- A warning that's delivered after its strike has expired is shown as delivered, and moves nobody up.
+- The next offense takes no account of the burst window. It rises as soon as a warning is delivered,
+  though a post that's still in the warned post's burst wouldn't ignore that warning.
 - A post made at the very moment that a warning is delivered doesn't ignore it.
 - A warning counts from its first delivery. One that names several posts still counts while any of
   their rulings stands, and one that arrives after they're all overturned counts for nothing.
@@ -58,9 +64,11 @@
 - A member stays held back until the log is mended, even if a later line does what the refused one
   meant to. Their other lines are still recorded, so their posts' names are taken.
 - `member_names` includes those who are held back, even if no removal of theirs was accepted.
+- A repeated line that can be accepted is an event of its own. So if a post is removed and restored at
+  the very same time, and the removal is then listed again, the post is removed again.
 - A line only repeats one that's listed before it, with its `posts` in the same order. Times are
   compared as moments, whatever their offsets.
 - A `Ledger` takes each member's events in time order, and refuses a question about an earlier time.
   A denied appeal has to be in order too, but doesn't make an earlier time too late.
-- A term that would run past the year 20237 ends then.
+- A term or a strike that would run past the year 20237 ends then.
 - A member who isn't in the log has nothing blocked.
