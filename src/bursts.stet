@@ -46,7 +46,7 @@ pub spec fn Grouping.with_offense(self, offense: Offense, policy: Policy) -> Gro
 
 spec fn sanction_for(offense: Offense, policy: Policy) -> Sanction {
   ladder = policy.ladders.get(offense.removal.category) else return Sanction {}
-  ladder.get(offense.rung - 1) else Sanction {}
+  ladder.get(offense.rung - 1)?.sanction else Sanction {}
 }
 
 // Takes the offenses in the order of their removal.

@@ -93,7 +93,7 @@ pub type History {
   claim every incident in @incidents {
     @policy.ladders.get(incident.category) is some(ladder)
       and incident.rung <= ladder.size
-      and incident.sanction == ladder[incident.rung - 1]
+      and incident.sanction == ladder[incident.rung - 1].sanction
   }
   // A post is above the first rung only if it was made after a warning for the rung below was
   // delivered, about a ruling that stands.
@@ -336,7 +336,7 @@ pub fn History.add(edit self, take removal: Removal) -> Sanction? {
 
   slot = slot_of(removal.posted_at, @policy.burst_window)
   @incidents_by_slot.get_or_insert(slot, []).push(@incidents.size)
-  sanction = @policy.ladders[removal.category][rung - 1]
+  sanction = @policy.ladders[removal.category][rung - 1].sanction
   @incidents.push(Incident {
     category: removal.category,
     rung,

@@ -1,6 +1,6 @@
 import ./block { earliest, is_later, latest }
 import ./model { Model, no_preview }
-import ./policy { Ladder, Sanction }
+import ./policy { Ladder, Sanction, Step }
 import ./random_logs { Forum, hour, names, random_forum }
 import ./report { IncidentReport }
 import ./samples { day, denied, granted, ledger_of, removed, three_strikes, warned, warned_for }
@@ -341,7 +341,7 @@ test "appeals leave the ladder as if the rulings had never been made, and block 
 test "a ruling that blocks nothing changes no block by being overturned" (seed: u64) {
   Forum { policy, log } = random_forum(seed)
   var ladders = copy policy.ladders
-  ladders["trivial"] = [Sanction {}]
+  ladders["trivial"] = [Step { sanction: Sanction {} }]
   var plain = Ledger(policy), noisy = Ledger(Policy { ..policy, ladders })
   for event in log {
     name = event.member()

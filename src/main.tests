@@ -1,5 +1,6 @@
 // These tests run the real main on a simulated machine.
 import server/scenarios { CommandResult, run_command, start_command }
+import ./samples { expiring_policy_json }
 
 const example_policy: [u8] = embed "../example/policy.json"
 const example_log: [u8] = embed "../example/log.jsonl"
@@ -68,6 +69,37 @@ test "input that's refused exits with 1, and prints no answer" with scenarios {
     expect run_command("status bad log") == CommandResult {
       exit_code: 1,
       stderr: "strikes: bad: \"ladders.spam\": must have at least one rung\n",
+    }
+  })
+}
+
+test "a policy with a bad expiry is refused, by the name of its category" with scenarios {
+  with_tool(() => {
+    too_soon = `"ladders.spam": a rung's strikes can't expire sooner than a lower rung's`
+    no_length = `must be a length above zero, such as "90d"`
+    cases: List<(Text, Text)> = [
+      (expiring_policy_json("90d", "30d", "180d"), too_soon),
+      (expiring_policy_json("", "90d", "180d"), too_soon),
+      (expiring_policy_json("30d", "", "180d"), too_soon),
+      (expiring_policy_json("0d", "90d", "180d"), `"ladders.spam[0].expires_after": ` + no_length),
+      (
+        expiring_policy_json("30d", "90d", "permanent"),
+        `"ladders.spam[2].expires_after": ` + no_length,
+      ),
+    ]
+    for (source, problem) in cases {
+      scenarios.write_file("bad", source)
+      expect run_command("status bad log")
+        == CommandResult { exit_code: 1, stderr: "strikes: bad: {problem}\n" }
+    }
+  })
+}
+
+test "expiries can be equal, or stop partway up a ladder" with scenarios {
+  with_tool(() => {
+    for source in [expiring_policy_json("90d", "90d", "90d"), expiring_policy_json("30d", "", "")] {
+      scenarios.write_file("good", source)
+      expect run_command("status good log").exit_code == 0
     }
   })
 }

@@ -64,7 +64,7 @@ pub fn Model.incidents(self) -> List<List<Post>> {
 
 // The hours for which the incident that this post opened blocks a feature.
 fn Model.sentence(self, post: Post, feature: Feature) -> List<Int> {
-  sanction = @policy.ladders[post.category][@rung(post) - 1]
+  sanction = @policy.ladders[post.category][@rung(post) - 1].sanction
   term: Term = [sanction.posting, sanction.messaging, sanction.uploads][Int(feature)] else return []
   end = if term is :lasts(length) { post.removed + length / 1h } else { horizon }
   List.filled_by(end - post.removed, offset => post.removed + offset)
@@ -165,7 +165,7 @@ pub fn Model.incident_reports(self) -> List<IncidentReport> {
     category: group[0].category,
     posts: group.map(post => post.id),
     rung: @rung(group[0]),
-    sanction: @policy.ladders[group[0].category][@rung(group[0]) - 1],
+    sanction: @policy.ladders[group[0].category][@rung(group[0]) - 1].sanction,
     imposed_at: hour(group[0].removed),
     warned_at: group.filter_map(post => post.warned).min().map(first => hour(first)),
     if_overturned: no_preview,

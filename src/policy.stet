@@ -1,4 +1,5 @@
 // What the moderators supply: a ladder of sanctions for each category of rule.
+import format
 import json { Json }
 import time
 
@@ -28,7 +29,7 @@ pub Term is FromText {
   }
 }
 
-// One rung of a ladder. Every rung brings a warning, so one with no terms is just that.
+// What a rung imposes. Every rung brings a warning, so a sanction with no terms is just that.
 pub data Sanction { posting: Term? = none, messaging: Term? = none, uploads: Term? = none }
 pub Sanction is Json
 
@@ -43,7 +44,19 @@ pub fn Sanction.term(self, feature: Feature) -> Term? {
 // A position on a ladder. A first offense is on rung 1.
 pub type Rung = Int where it >= 1
 
-pub type Ladder = List<Sanction> where it.size >= 1, "must have at least one rung"
+// What the policy says of one rung. With no `expires_after`, its strikes never expire.
+pub data Step { sanction: Sanction, expires_after: Length? = none }
+
+// If a lower rung's strikes lasted longer, winning an appeal could make a strike last longer.
+pub type Ladder = List<Step>
+  where it.size >= 1, "must have at least one rung",
+    every higher in 1..it.size { lasts_as_long(it[higher], it[higher - 1]) },
+    "a rung's strikes can't expire sooner than a lower rung's"
+
+fn lasts_as_long(step: Step, other: Step) -> Bool {
+  length = step.expires_after else return true
+  other.expires_after is some(other_length) and other_length <= length
+}
 
 // The most time that there can be between the first and the last post of a burst.
 pub type BurstWindow = Duration where it >= 0s
@@ -71,6 +84,37 @@ WindowText is FromText {
 
   fn read(text: Str) -> WindowText? {
     WindowText { length: try BurstWindow.of(try time.parse_duration(text)) }
+  }
+}
+
+data ExpiryText { length: Length }
+
+ExpiryText is Shown {
+  fn text(self) -> Text { length_text(@length) }
+}
+
+ExpiryText is FromText {
+  misfit = `must be a length above zero, such as "90d"`
+
+  fn read(text: Str) -> ExpiryText? {
+    ExpiryText { length: try Length.of(try time.parse_duration(text)) }
+  }
+}
+
+// In the file, a rung's expiry is written beside its terms. It can be left out, but can't be null.
+data StepFile { sanction: format.Flat<Sanction>, expires_after: ExpiryText? = none }
+StepFile is Json { null_is_none = false }
+
+Step is StandIn {
+  fn stand_in(self) -> StepFile {
+    StepFile {
+      sanction: format.Flat(@sanction),
+      expires_after: @expires_after.map(length => ExpiryText { length }),
+    }
+  }
+
+  fn from_stand_in(take file: StepFile) -> Step? {
+    Step { sanction: file.sanction.value, expires_after: file.expires_after?.length }
   }
 }
 

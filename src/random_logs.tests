@@ -1,7 +1,7 @@
 // Random policies and logs. Every time is a whole number of hours, so ties are common.
 import random
 import ./events { Appeal, Event, Posts, Removed, Warned }
-import ./policy { Ladder, Policy, Sanction, Term }
+import ./policy { Ladder, Policy, Sanction, Step, Term }
 import ./samples { at, denied, granted, warned, warned_for }
 
 pub const names: List<Text> = ["ann", "bob"]
@@ -23,10 +23,12 @@ fn random_term(edit rng: random.Rng) -> Term? {
 
 // A higher rung may well be lighter than a lower one.
 fn random_ladder(edit rng: random.Rng) -> Ladder {
-  List.filled_by(1 + rng.below(4), _ => Sanction {
-    posting: random_term(edit rng),
-    messaging: random_term(edit rng),
-    uploads: random_term(edit rng),
+  List.filled_by(1 + rng.below(4), _ => Step {
+    sanction: Sanction {
+      posting: random_term(edit rng),
+      messaging: random_term(edit rng),
+      uploads: random_term(edit rng),
+    },
   })
 }
 

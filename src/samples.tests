@@ -9,6 +9,18 @@ pub const policy_json = `{"burst_window": "10m", "ladders": {`
 
 pub fn sample_policy() -> Policy { Policy.parse(policy_json) }
 
+// The sample policy, in which a first strike for abuse lasts a year, and those for spam last this
+// long. An empty length is left out.
+pub fn expiring_policy_json(first: Str = "30d", second: Str = "90d", third: Str = "180d") -> Text {
+  policy_json
+    .replace(`{}`, `{"expires_after": "` + first + `"}`)
+    .replace(`"1d"}`, `"1d", "expires_after": "` + second + `"}`)
+    .replace(`"7d"}`, `"7d", "expires_after": "` + third + `"}`)
+    .replace(`"2d"}`, `"2d", "expires_after": "365d"}`)
+    .replace(`, "expires_after": ""`, "")
+    .replace(`"expires_after": ""`, "")
+}
+
 // The time that's this long after the start of 2026.
 pub fn at(offset: Duration) -> Moment { Moment.from_seconds(1_767_225_600) + offset }
 
