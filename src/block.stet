@@ -6,7 +6,7 @@ import ./policy { Term }
 pub const earliest = Moment.checked_from_micros(-(1 << 59)) else panic("it's in range")
 pub const latest = Moment.checked_from_micros(1 << 59) else panic("it's in range")
 
-// When a restriction is lifted. The feature can be used again at that very moment.
+// When a restriction is lifted, or a strike expires. Neither counts at that very moment.
 pub type End = at(Moment) | permanent
 
 pub End is Shown {
@@ -35,6 +35,10 @@ pub table is_later(a: End, b: End) -> Bool {
   _          | :permanent => false
   :permanent | _          => true
   :at(left)  | :at(right) => left > right
+}
+
+pub fn later_of(a: End, b: End) -> End {
+  if is_later(a, b) { a } else { b }
 }
 
 // Says whether a block with this end, if there is one, is still running at that time.

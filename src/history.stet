@@ -1,9 +1,11 @@
 // The rulings that stand against one member, and the incidents that they make up.
 part proofs/history
 
+import ./block { End, is_later, is_running, later_of }
 import ./bursts { Offense, fits, grouping, grouping_grows }
 import ./facts { Fact, with_warning }
 import ./policy { BurstWindow, Policy, Rung, Sanction }
+import ./spans { Span, Spans }
 
 // A moderator's decision to remove a post.
 pub data Removal { post: Text, category: Text, posted_at: Moment, removed_at: Moment }
@@ -23,8 +25,14 @@ pub data Incident {
   last_posted_at: Moment,
 }
 
-// A delivered warning, which a later post in its category would ignore.
-data Warning { post: Text, category: Text, rung: Rung, applies_after: Moment }
+// The delivered warnings about the strikes on one rung of a ladder. Expired ones are kept, since a
+// post that was made in time can be removed at any later date.
+data Warnings {
+  category: Text,
+  rung: Rung,
+  in_force: Spans,   // When a post would ignore one of them.
+  last_expiry: End,  // When the last of their strikes expires.
+}
 
 pub type History {
   pub readonly policy: Frozen<Policy>,
@@ -32,7 +40,7 @@ pub type History {
   pub readonly incidents: List<Incident>,
   // The incidents whose opening post was made in each slot, so that few are tried for a new post.
   incidents_by_slot: Map<Int, List<Size>>,
-  warnings: List<Warning>,  // A warning is left out if another implies it.
+  warnings: List<Warnings>,
 }
   // Each removed post belongs to one incident, of its own category, rung and time.
   claim every post, ruling in @rulings {
@@ -96,37 +104,40 @@ pub type History {
       and incident.sanction == ladder[incident.rung - 1].sanction
   }
   // A post is above the first rung only if it was made after a warning for the rung below was
-  // delivered, about a ruling that stands.
+  // delivered, about a ruling that stands, and before that strike expired.
   claim every _, ruling in @rulings {
     ruling.rung == 1 or any _, earlier in @rulings {
       earlier.removal.category == ruling.removal.category
         and ruling.rung <= earlier.rung + 1
         and earlier.warned_at is some(delivered)
         and delivered < ruling.removal.posted_at
+        and not has_expired(earlier, ruling.removal.posted_at, @policy)
     }
   }
   // Each post is on just the rung that the warnings which it ignored call for.
   claim every _, ruling in @rulings { is_rung_for(ruling.removal, ruling.rung, @rulings, @policy) }
-  // Each listed warning was delivered, and each that was delivered is implied by a listed one.
-  claim every warning in @warnings {
-    @rulings.get(warning.post) is some(ruling)
-      and ruling.warned_at is some(delivered)
-      and warning.category == ruling.removal.category
-      and warning.rung == ruling.rung
-      and warning.applies_after == max(delivered, ruling.removal.posted_at + @policy.burst_window)
-  }
-  claim every _, ruling in @rulings {
-    if ruling.warned_at is some(delivered) {
-      any warning in @warnings {
-        warning.category == ruling.removal.category
-          and warning.rung >= ruling.rung
-          and warning.applies_after
-            <= max(delivered, ruling.removal.posted_at + @policy.burst_window)
+  // The listed warnings are just those that were delivered.
+  claim every listed in @warnings {
+    every time: Moment {
+      if listed.in_force.holds(time) {
+        any _, ruling in @rulings {
+          is_about(listed, ruling) and is_in_force(ruling, time, @policy)
+        }
       }
     }
   }
-  // Each rung has at most one listed warning, so finding a post's rung costs no more in a long
-  // history than in a short one.
+  claim every listed in @warnings {
+    every time: Moment {
+      if is_running(listed.last_expiry, time) {
+        any _, ruling in @rulings { is_about(listed, ruling) and is_live(ruling, time, @policy) }
+      }
+    }
+  }
+  claim every _, ruling in @rulings {
+    ruling.warned_at is none or any listed in @warnings { includes(listed, ruling, @policy) }
+  }
+  // Each rung is listed at most once, so finding a post's rung costs little more in a long history
+  // than in a short one.
   claim every later in 0..@warnings.size {
     every earlier in 0..later {
       @warnings[earlier].category != @warnings[later].category
@@ -157,13 +168,43 @@ spec fn is_grouped(rulings: [Ruling], incidents: [Incident], policy: Policy) -> 
     and rulings.map(ruling => Int(ruling.incident)) == grouped.positions
 }
 
-// A post ignores the warning about an earlier one if it's in the same category, was made after the
-// warning was delivered, and is too late to be in the same burst.
-spec fn ignores(removal: Removal, earlier: Ruling, window: Duration) -> Bool {
-  earlier.removal.category == removal.category
-    and earlier.warned_at is some(delivered)
-    and delivered < removal.posted_at
-    and earlier.removal.posted_at + window < removal.posted_at
+// A strike lasts for its own rung's length, from when its post was made.
+pub spec fn has_expired(strike: Ruling, time: Moment, policy: Policy) -> Bool {
+  policy.ladders.get(strike.removal.category) is some(ladder)
+    and ladder.get(strike.rung - 1) is some(step)
+    and step.expires_after is some(length)
+    and strike.removal.posted_at + length <= time
+}
+
+// The strike has been warned about, and hasn't expired by that time.
+spec fn is_live(strike: Ruling, time: Moment, policy: Policy) -> Bool {
+  strike.warned_at is not none and not has_expired(strike, time, policy)
+}
+
+// A warning is in force after it's delivered, from the end of its own post's burst, until its
+// strike expires.
+spec fn is_in_force(earlier: Ruling, time: Moment, policy: Policy) -> Bool {
+  earlier.warned_at is some(delivered)
+    and delivered < time
+    and earlier.removal.posted_at + policy.burst_window < time
+    and not has_expired(earlier, time, policy)
+}
+
+// A post ignores the warning about an earlier one in its category if it's made while that's in
+// force.
+spec fn ignores(removal: Removal, earlier: Ruling, policy: Policy) -> Bool {
+  earlier.removal.category == removal.category and is_in_force(earlier, removal.posted_at, policy)
+}
+
+spec fn is_about(listed: Warnings, ruling: Ruling) -> Bool {
+  listed.category == ruling.removal.category and listed.rung == ruling.rung
+}
+
+spec fn includes(listed: Warnings, ruling: Ruling, policy: Policy) -> Bool {
+  is_about(listed, ruling) and every time: Moment {
+    (listed.in_force.holds(time) or not is_in_force(ruling, time, policy))
+      and (is_running(listed.last_expiry, time) or has_expired(ruling, time, policy))
+  }
 }
 
 // A post is one rung above the highest warning that it ignores, and the top rung repeats.
@@ -174,13 +215,12 @@ spec fn is_rung_for(
   policy: Policy,
 ) -> Bool {
   ladder = policy.ladders.get(removal.category) else return false
-  window = policy.burst_window
   1 <= rung <= ladder.size
     and (every _, earlier in rulings {
-      if ignores(removal, earlier, window) { rung >= min(earlier.rung + 1, ladder.size) }
+      if ignores(removal, earlier, policy) { rung >= min(earlier.rung + 1, ladder.size) }
     })
     and (rung == 1 or any _, earlier in rulings {
-      ignores(removal, earlier, window) and rung <= earlier.rung + 1
+      ignores(removal, earlier, policy) and rung <= earlier.rung + 1
     })
 }
 
@@ -218,41 +258,51 @@ pub fn History.new(take policy: Frozen<Policy>) -> History {
   History { policy, rulings: Map(), incidents: [], incidents_by_slot: Map(), warnings: [] }
 }
 
+// When the strike for a post on this rung expires.
+fn History.expiry(self, category: Str, rung: Rung, posted_at: Moment) -> End {
+  proved require @policy.ladders.get(category) is some(ladder) and rung <= ladder.size
+
+  length = @policy.ladders[category][rung - 1].expires_after else return :permanent
+  :at(posted_at + length)
+}
+
+// One rung above the highest of the category's warnings that count. The top rung repeats.
+fn History.rung_above(self, category: Str, counts: fn(Warnings) -> Bool) -> Rung {
+  require @policy.ladders.has(category)
+
+  rungs = @warnings.filter_map(listed => if listed.category == category and counts(listed) {
+    listed.rung
+  } else {
+    none
+  })
+
+  if rungs.max() is some(highest) { min(highest + 1, @policy.ladders[category].size) } else { 1 }
+}
+
 fn History.rung_for(self, removal: Removal) -> Rung {
   require @policy.ladders.has(removal.category)
 
   claim is_rung_for(removal, result, @rulings, @policy)
 
-  highest_ignored = @warnings
-    .filter(
-      warning => warning.applies_after < removal.posted_at and warning.category == removal.category
-    )
-    .max_by(warning => warning.rung)
-  if highest_ignored is some(warning) {
-    min(warning.rung + 1, @policy.ladders[removal.category].size)
-  } else {
-    1
-  }
+  @rung_above(removal.category, listed => listed.in_force.has(removal.posted_at))
 }
 
-// The rung of an offense that ignores every warning delivered so far.
-pub fn History.next_rung(self, category: Str) -> Rung {
+// The rung of an offense that ignores every warning delivered so far, unless its strike has expired
+// by now.
+pub fn History.next_rung(self, category: Str, now: Moment) -> Rung {
   require @policy.ladders.has(category)
 
   claim never panics
   claim every removal: Removal {
     if removal.category == category and every _, earlier in @rulings {
       earlier.removal.category != category
-        or earlier.warned_at is none
-        or ignores(removal, earlier, @policy.burst_window)
+        or ignores(removal, earlier, @policy) == is_live(earlier, now, @policy)
     } {
       is_rung_for(removal, result, @rulings, @policy)
     }
   }
 
-  highest =
-    @warnings.filter(warning => warning.category == category).max_by(warning => warning.rung)
-  if highest is some(warning) { min(warning.rung + 1, @policy.ladders[category].size) } else { 1 }
+  @rung_above(category, listed => is_later(listed.last_expiry, :at(now)))
 }
 
 // Says whether the incident would still be one burst with this post in it. The rungs have to match,
@@ -367,16 +417,21 @@ pub fn History.warn(edit self, post: Str, delivered_at: Moment, category: Text? 
   if category is some(named) and named != ruling.removal.category { return }
   ruling.warned_at = delivered_at
 
-  // However quickly a warning arrives, the rest of its own burst doesn't count as ignoring it.
-  applies_after = max(delivered_at, ruling.removal.posted_at + @policy.burst_window)
-  warning = Warning { post, category: ruling.removal.category, rung: ruling.rung, applies_after }
-  if @warnings.any(other => other.implies(warning)) { return }
-  @warnings.retain(other => not warning.implies(other))
-  @warnings.push(warning)
-}
+  Ruling { removal, rung, .. } = ruling
+  expiry = @expiry(removal.category, rung, removal.posted_at)
 
-fn Warning.implies(self, other: Warning) -> Bool {
-  @rung >= other.rung and @applies_after <= other.applies_after and @category == other.category
+  // However quickly a warning arrives, the rest of its own burst doesn't count as ignoring it.
+  span = Span { after: max(delivered_at, removal.posted_at + @policy.burst_window), end: expiry }
+  found =
+    @warnings.find_where(listed => listed.rung == rung and listed.category == removal.category)
+  if found is some(at) {
+    @warnings[at].in_force.add(span)
+    @warnings[at].last_expiry = later_of(@warnings[at].last_expiry, expiry)
+  } else {
+    var in_force = Spans()
+    in_force.add(span)
+    @warnings.push(Warnings { category: removal.category, rung, in_force, last_expiry: expiry })
+  }
 }
 
 // The history as it would be if these posts had never been removed. A warning about them goes too,

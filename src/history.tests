@@ -1,4 +1,4 @@
-import ./samples { at, sample_policy }
+import ./samples { at, expiring_policy, sample_policy }
 
 fn empty_history() -> History { History(Frozen.of(sample_policy())) }
 
@@ -133,4 +133,48 @@ test "a backlog of warnings that's delivered newest first leaves a short list af
   for number in 0..100 { history.remove("{number}", 1h * number) }
   for number in 0..100 { history.warn("{99 - number}", at(200h + 1s * number)) }
   expect history.without(Set.of(["0"])).warnings.size == 1
+}
+
+// Spam's strikes last 30, 90 and 180 days. The first post is made at the start, and warned about.
+fn warned_once() -> History {
+  var history = History(Frozen.of(expiring_policy()))
+  history.remove("a", 0m)
+  history.warn("a", at(1h))
+  history
+}
+
+test "a strike that expires in the middle of a burst splits it" {
+  var history = warned_once()
+  history.remove("b", 24h * 30 - 1us)
+  history.remove("c", 24h * 30)
+  expect history.rungs() == [1, 2, 1]
+  expect history.grouping() == [0, 1, 2]
+}
+
+test "a post that's found late is judged by the strikes of its own time" {
+  var history = warned_once()
+  history.remove("b", 24h * 100)
+  history.warn("b", at(24h * 101))
+  for made in [29, 30, 101, 102] {
+    _ = history.add(Removal {
+      post: "{made}",
+      category: "spam",
+      posted_at: at(24h * made),
+      removed_at: at(24h * 999),
+    })
+  }
+
+  expect history.rungs() == [1, 1, 2, 1, 1, 2]
+}
+
+test "a lower strike still counts after a higher one has expired" {
+  var history = warned_once()
+  history.remove("b", 24h)
+  history.remove("c", 24h * 80)
+  history.warn("b", at(24h * 81))
+  history.warn("c", at(24h * 81))
+  history.remove("d", 24h * 90)
+  history.remove("e", 24h * 91)
+  history.remove("f", 24h * 110)
+  expect history.rungs() == [1, 2, 1, 3, 2, 1]
 }

@@ -273,7 +273,8 @@ test "warnings that are about other categories have no say in a ladder" (seed: u
   spared = ledger_of(relevant, policy)
   for name, member in ledger_of(log, policy).members {
     history = spared.members[name].history
-    expect member.history.next_rung(category) == history.next_rung(category)
+    now = member.updated_at
+    expect member.history.next_rung(category, now) == history.next_rung(category, now)
     for post, ruling in member.history.rulings {
       if ruling.removal.category == category { expect ruling.rung == history.rulings[post].rung }
     }

@@ -6,7 +6,7 @@ import ./policy { Feature, Policy, Term }
 import ./random_logs { hour }
 import ./report { AppealEffect, Blocked, IncidentReport }
 
-// This is after every random event and term, so only a permanent block lasts until then.
+// This is after every random event, term and expiry, so only what's permanent lasts until then.
 const horizon = 200
 
 pub data Post {
@@ -32,6 +32,12 @@ pub fn Model.new(take policy: Policy) -> Model { Model { policy } }
 
 fn hours(time: Moment) -> Int { (time - hour(0)) / 1h }
 
+// The hour in which a post's strike expires, if it's on this rung.
+fn Model.expiry(self, post: Post, rung: Int) -> Int {
+  length = @policy.ladders[post.category][rung - 1].expires_after else return horizon
+  post.posted + length / 1h
+}
+
 pub fn Model.rung(self, post: Post) -> Int {
   var rung = 1
   for other in @posts {
@@ -39,7 +45,8 @@ pub fn Model.rung(self, post: Post) -> Int {
         and other.warned is some(warned)
         and warned < post.posted
         and post.posted - other.posted > @policy.burst_window / 1h {
-      rung = max(rung, @rung(other) + 1)
+      earlier = @rung(other)
+      if post.posted < @expiry(other, earlier) { rung = max(rung, earlier + 1) }
     }
   }
 

@@ -1,7 +1,7 @@
 // Random policies and logs. Every time is a whole number of hours, so ties are common.
 import random
 import ./events { Appeal, Event, Posts, Removed, Warned }
-import ./policy { Ladder, Policy, Sanction, Step, Term }
+import ./policy { Ladder, Length, Policy, Sanction, Step, Term }
 import ./samples { at, denied, granted, warned, warned_for }
 
 pub const names: List<Text> = ["ann", "bob"]
@@ -21,15 +21,23 @@ fn random_term(edit rng: random.Rng) -> Term? {
   if roll < 8 { none } else if roll == 8 { :permanent } else { :lasts(1h * (1 + rng.below(20))) }
 }
 
-// A higher rung may well be lighter than a lower one.
+// A higher rung may well be lighter than a lower one. A third of ladders have no expiry.
 fn random_ladder(edit rng: random.Rng) -> Ladder {
-  List.filled_by(1 + rng.below(4), _ => Step {
-    sanction: Sanction {
+  var steps = List<Step>(), expiring_rungs = [0, 1 + rng.below(3), 4][rng.below(3)]
+  var hours = 1 + rng.below(24)
+  for index in 0..=rng.below(4) {
+    sanction = Sanction {
       posting: random_term(edit rng),
       messaging: random_term(edit rng),
       uploads: random_term(edit rng),
-    },
-  })
+    }
+
+    expires_after: Length? = if index < expiring_rungs { 1h * hours } else { none }
+    steps.push(Step { sanction, expires_after })
+    hours += 4 * rng.below(4)
+  }
+
+  steps
 }
 
 fn some_of(edit rng: random.Rng, posts: [Text]) -> Posts {

@@ -102,8 +102,8 @@ pub spec fn lists_changes(
     effect.next_offenses.has(change)
       == (member.history.policy.ladders.has(change.category)
         and winner.history.policy.ladders.has(change.category)
-        and member.history.next_rung(change.category) == change.before
-        and winner.history.next_rung(change.category) == change.after
+        and member.history.next_rung(change.category, now) == change.before
+        and winner.history.next_rung(change.category, now) == change.after
         and change.after != change.before)
   }
 }
@@ -128,21 +128,21 @@ fn changes(member: Member, winner: Member, now: Moment) -> AppealEffect {
   })
 
   next_offenses = member.history.policy.ladders.filter_map((category, _) => {
-    before = member.history.next_rung(category)
-    after = winner.history.next_rung(category)
+    before = member.history.next_rung(category, now)
+    after = winner.history.next_rung(category, now)
     if after == before { none } else { NextRungChange { category, before, after } }
   })
 
   prove every change in next_offenses {
     member.history.policy.ladders.has(change.category)
-      and member.history.next_rung(change.category) == change.before
-      and winner.history.next_rung(change.category) == change.after
+      and member.history.next_rung(change.category, now) == change.before
+      and winner.history.next_rung(change.category, now) == change.after
       and change.after != change.before
   }
 
   prove every category, _ in member.history.policy.ladders {
-    before = member.history.next_rung(category)
-    after = winner.history.next_rung(category)
+    before = member.history.next_rung(category, now)
+    after = winner.history.next_rung(category, now)
     before == after or next_offenses.has(NextRungChange { category, before, after })
   }
 

@@ -101,10 +101,13 @@ test "an appeal changes just what its preview said, and nothing for the worse" (
     }
   }
 
+  // By then every burst is over. Strikes may have expired, so that's the time to ask about.
+  later = now + forum.policy.burst_window
+  next_offenses = before.preview_appeal("ann", appealed.posts, later).next_offenses
   for category, _ in forum.policy.ladders {
-    old_rung = rung_of_next_offense(before, category, now + 24h)
-    new_rung = rung_of_next_offense(after, category, now + 24h)
-    if effect.next_offenses.first_where(each => each.category == category) is some(change) {
+    old_rung = rung_of_next_offense(before, category, later)
+    new_rung = rung_of_next_offense(after, category, later)
+    if next_offenses.first_where(each => each.category == category) is some(change) {
       expect old_rung == change.before and new_rung == change.after and change.after < change.before
     } else {
       expect old_rung == new_rung

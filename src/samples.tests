@@ -21,6 +21,8 @@ pub fn expiring_policy_json(first: Str = "30d", second: Str = "90d", third: Str 
     .replace(`"expires_after": ""`, "")
 }
 
+pub fn expiring_policy() -> Policy { Policy.parse(expiring_policy_json()) }
+
 // The time that's this long after the start of 2026.
 pub fn at(offset: Duration) -> Moment { Moment.from_seconds(1_767_225_600) + offset }
 

@@ -1,6 +1,6 @@
 // A set of moments, kept as a sorted list of spans. Spans that overlap are merged, so the list is
 // usually short, and a moment is looked up by binary search.
-import ./block { End, is_later, is_running }
+import ./block { End, is_later, is_running, later_of }
 
 // The moments that are later than `after`, and earlier than `end`.
 pub data Span { after: Moment, end: End }
@@ -36,10 +36,9 @@ pub fn Spans.add(edit self, span: Span) {
   to = @spans.partition_point(other => is_later(span.end, :at(other.after)))
   if from == to { return @spans.insert(from, span) }
 
-  last_end = @spans[to - 1].end
   @spans[from] = Span {
     after: min(@spans[from].after, span.after),
-    end: if is_later(last_end, span.end) { last_end } else { span.end },
+    end: later_of(@spans[to - 1].end, span.end),
   }
 
   @spans.remove_range(from + 1, to)
