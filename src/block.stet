@@ -31,6 +31,10 @@ pub fn End.of(term: Term, start: Moment) -> End {
   }
 }
 
+pub fn End.moment(self) -> Moment? {
+  if self is :at(time) { time } else { none }
+}
+
 pub table is_later(a: End, b: End) -> Bool {
   _          | :permanent => false
   :permanent | _          => true

@@ -266,6 +266,20 @@ fn History.expiry(self, category: Str, rung: Rung, posted_at: Moment) -> End {
   :at(posted_at + length)
 }
 
+// When the last of an incident's strikes expires, or none if they never do.
+pub fn History.expires_at(self, index: Size) -> Moment? {
+  require index < @incidents.size
+
+  claim every time: Moment {
+    (result is some(expiry) and expiry <= time) == every _, ruling in @rulings {
+      ruling.incident != index or has_expired(ruling, time, @policy)
+    }
+  }
+
+  incident = @incidents[index]
+  @expiry(incident.category, incident.rung, incident.last_posted_at).moment()
+}
+
 // One rung above the highest of the category's warnings that count. The top rung repeats.
 fn History.rung_above(self, category: Str, counts: fn(Warnings) -> Bool) -> Rung {
   require @policy.ladders.has(category)
@@ -303,6 +317,36 @@ pub fn History.next_rung(self, category: Str, now: Moment) -> Rung {
   }
 
   @rung_above(category, listed => is_later(listed.last_expiry, :at(now)))
+}
+
+// When the next rung would first fall if nothing more were logged, or none if it never would.
+pub fn History.next_rung_until(self, category: Str, now: Moment) -> Moment? {
+  require @policy.ladders.has(category)
+
+  claim never panics
+  claim if result is some(fall) { fall > now }
+  claim every time: Moment {
+    if time >= now {
+      if result is some(fall) and fall <= time {
+        @next_rung(category, time) < @next_rung(category, now)
+      } else {
+        @next_rung(category, time) == @next_rung(category, now)
+      }
+    }
+  }
+
+  rung = @next_rung(category, now)
+  if rung == 1 { return none }
+
+  // The top rung is held up by its own strikes, as well as by those on the rung below.
+  var until = End.at(now)
+  for listed in @warnings {
+    if listed.category == category and listed.rung >= rung - 1 {
+      until = later_of(until, listed.last_expiry)
+    }
+  }
+
+  until.moment()
 }
 
 // Says whether the incident would still be one burst with this post in it. The rungs have to match,

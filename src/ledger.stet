@@ -160,7 +160,9 @@ pub fn Ledger.status(self, member: Str, now: Moment) -> Status {
   claim succeeds == @can_answer(member, now)
 
   @check_answerable(member, now)
-  found = @members.get(member) else return Status { member, at: now, blocked: [], incidents: [] }
+  found = @members.get(member)
+    else return Status { member, at: now, blocked: [], incidents: [], next_offenses: [] }
+
   report.status(member, found, now)
 }
 

@@ -245,6 +245,7 @@ test "blocks agree with the model in every hour, and so does the status after a 
     expect told.blocked == model.blocked(next)
     expect told.incidents.map(each => IncidentReport { ..each, if_overturned: no_preview })
       == model.incident_reports()
+    expect told.next_offenses == model.next_offenses(next)
   }
 }
 

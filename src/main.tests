@@ -32,8 +32,8 @@ test "status as JSON, with the log on standard input" with scenarios {
   with_tool(() => {
     expected = `{"member":"bob","at":"2026-03-11T00:00:00.000Z","blocked":[],"incidents":[`
       + `{"category":"spam","posts":["p5"],"rung":1,"sanction":{},`
-      + `"imposed_at":"2026-03-10T15:00:00.000Z","warned_at":null,`
-      + `"if_overturned":{"blocks":[],"other_posts":[],"next_offenses":[]}}]}`
+      + `"imposed_at":"2026-03-10T15:00:00.000Z","warned_at":null,"expires_at":null,`
+      + `"if_overturned":{"blocks":[],"other_posts":[],"next_offenses":[]}}],"next_offenses":[]}`
     expect run_command(
       "status policy - bob --json --at 2026-03-11T00:00:00Z",
       input: example_log.utf8_lossy(),

@@ -4,7 +4,7 @@ import ./block { End }
 import ./events { Event }
 import ./policy { Feature, Policy, Term }
 import ./random_logs { hour }
-import ./report { AppealEffect, Blocked, IncidentReport }
+import ./report { AppealEffect, Blocked, IncidentReport, NextOffense }
 
 // This is after every random event, term and expiry, so only what's permanent lasts until then.
 const horizon = 200
@@ -164,6 +164,27 @@ pub fn Model.blocked(self, now: Moment) -> List<Blocked> {
   })
 }
 
+fn moment_of(number: Int) -> Moment? {
+  if number == horizon { none } else { hour(number) }
+}
+
+// Goes forward an hour at a time, to find when each rung falls.
+pub fn Model.next_offenses(self, now: Moment) -> List<NextOffense> {
+  @policy.ladders.filter_map((category, ladder) => {
+    strikes = @posts
+      .filter(post => post.category == category and post.warned is not none)
+      .map(post => (@rung(post), @expiry(post, @rung(post))))
+    rungs = List.filled_by(horizon - hours(now), offset => {
+      unexpired = strikes.filter(((_, expiry)) => hours(now) + offset < expiry)
+      min((unexpired.map(((rung, _)) => rung).max() else 0) + 1, ladder.size)
+    })
+
+    if rungs[0] == 1 { return none }
+    fall = rungs.find_where(rung => rung < rungs[0]).map(offset => now + 1h * offset)
+    NextOffense { category, rung: rungs[0], until: fall }
+  })
+}
+
 // The model previews no appeal. report.tests compares previews with appeals that are granted.
 pub const no_preview = AppealEffect { blocks: [], other_posts: [], next_offenses: [] }
 
@@ -175,6 +196,7 @@ pub fn Model.incident_reports(self) -> List<IncidentReport> {
     sanction: @policy.ladders[group[0].category][@rung(group[0]) - 1].sanction,
     imposed_at: hour(group[0].removed),
     warned_at: group.filter_map(post => post.warned).min().map(first => hour(first)),
+    expires_at: moment_of(group.map(post => @expiry(post, @rung(post))).max() else horizon),
     if_overturned: no_preview,
   })
 }

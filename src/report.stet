@@ -9,10 +9,14 @@ pub data Status {
   at: Moment,
   blocked: List<Blocked>,
   incidents: List<IncidentReport>,
+  next_offenses: List<NextOffense>,  // Only those above rung 1, in the policy's order.
 }
 
 // The incidents call for a block until `full_term_until`. After an appeal, `until` may be sooner.
 pub data Blocked { feature: Feature, until: End, full_term_until: End }
+
+// `until` is when the rung would first fall if nothing more were logged, or none if it never would.
+pub data NextOffense { category: Text, rung: Rung, until: Moment? }
 
 pub data IncidentReport {
   category: Text,
@@ -21,6 +25,7 @@ pub data IncidentReport {
   sanction: Sanction,
   imposed_at: Moment,
   warned_at: Moment?,           // While this is none, the forum owes the member a warning.
+  expires_at: Moment?,          // The latest expiry of these posts' strikes, or none for never.
   if_overturned: AppealEffect,  // That is, if the rulings on all of these posts were.
 }
 
@@ -37,6 +42,7 @@ pub data RungChange { post: Text, before: Rung, after: Rung }
 pub data NextRungChange { category: Text, before: Rung, after: Rung }
 
 pub Status is Json { writes_null = true }
+pub NextOffense is Json { writes_null = true }
 pub IncidentReport is Json { writes_null = true }
 pub AppealEffect is Json
 pub BlockChange is Json { writes_null = true }
@@ -61,11 +67,18 @@ pub fn status(name: Str, member: Member, now: Moment) -> Status {
       sanction: incident.sanction,
       imposed_at: incident.imposed_at,
       warned_at: posts.filter_map(post => member.history.rulings[post].warned_at).min(),
+      expires_at: member.history.expires_at(index),
       if_overturned: appeal_effect(member, posts, now),
     })
   }
 
-  Status { member: name, at: now, blocked, incidents }
+  next_offenses = member.history.policy.ladders.filter_map((category, _) => {
+    rung = member.history.next_rung(category, now)
+    if rung == 1 { return none }
+    NextOffense { category, rung, until: member.history.next_rung_until(category, now) }
+  })
+
+  Status { member: name, at: now, blocked, incidents, next_offenses }
 }
 
 // Grants the appeal to a copy of the member, so that a preview can't differ from the real thing.

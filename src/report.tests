@@ -20,7 +20,7 @@ test "a status shows how much an appeal took off a block" {
 
 test "a member with no rulings has a clean status" {
   expect ledger_of(three_strikes()).status("bob", day(11))
-    == Status { member: "bob", at: day(11), blocked: [], incidents: [] }
+    == Status { member: "bob", at: day(11), blocked: [], incidents: [], next_offenses: [] }
 }
 
 test "a preview has the blocks and rungs that would change" {

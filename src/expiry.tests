@@ -1,0 +1,126 @@
+// Strikes that expire, from a log to what its member is told.
+import time
+import ./block { End }
+import ./events { Event, Removed }
+import ./policy { Feature, Policy }
+import ./report { NextOffense, Status }
+import ./samples { expiring_policy, ledger_of, sample_policy, warned }
+
+// Reads a time such as "03-01 09:00", which is in 2026 unless it begins with a year.
+fn on(text: Str) -> Moment {
+  dated = if text.size == "03-01 09:00".size { "2026-{text}" } else { "{text}" }
+  time.parse(dated.replace(" ", "T") + ":00Z") else panic("it's a time")
+}
+
+fn removal(post: Str, category: Str, posted_at: Moment, at: Moment) -> Event {
+  :removed(Removed { at, member: "ann", post, category, posted_at })
+}
+
+// A post that's removed an hour after it's made, and warned about an hour after that.
+fn strike(post: Str, category: Str, made: Str, removed_at: Moment? = none) -> List<Event> {
+  at = removed_at else (on(made) + 1h)
+  [removal(post, category, on(made), at), warned([post], at + 1h)]
+}
+
+fn status_on(now: Str, log: [Event], policy: Policy = expiring_policy()) -> Status {
+  ledger_of(log, policy).status("ann", on(now))
+}
+
+fn Status.rungs(self) -> List<Int> { @incidents.map(each => Int(each.rung)) }
+fn Status.expiries(self) -> List<Moment?> { @incidents.map(each => each.expires_at) }
+fn Status.blocks(self) -> List<(Feature, End)> { @blocked.map(each => (each.feature, each.until)) }
+
+test "a warning from years ago only counts if its strike never expires" {
+  log = strike("p1", "abuse", "2019-03-01 09:00") + strike("p2", "abuse", "03-05 09:00")
+  told = status_on("03-06 00:00", log)
+  expect told.rungs() == [1, 1]
+  expect told.blocks() == [(:posting, :at(on("03-07 10:00")))]
+  expect told.expiries() == [on("2020-02-29 09:00"), on("2027-03-05 09:00")]
+  expect told.next_offenses
+    == [NextOffense { category: "abuse", rung: 2, until: on("2027-03-05 09:00") }]
+
+  as_before = status_on("03-06 00:00", log, sample_policy())
+  expect as_before.blocks()[0] == (:posting, :permanent)
+  expect as_before.expiries() == [none, none]
+  expect as_before.next_offenses == [NextOffense { category: "abuse", rung: 2, until: none }]
+}
+
+test "only the time that a post was made matters, and a reminder extends nothing" {
+  reminded = strike("p1", "spam", "01-01 09:00") + [warned(["p1"], on("01-30 09:00"))]
+  in_time =
+    status_on("03-02 00:00", reminded + strike("p2", "spam", "01-31 08:59", on("03-01 10:00")))
+  expect in_time.rungs() == [1, 2]
+  expect in_time.expiries() == [on("01-31 09:00"), on("05-01 08:59")]
+  expect in_time.blocks() == [(:posting, :at(on("03-02 10:00")))]
+
+  too_late =
+    status_on("03-02 00:00", reminded + strike("p2", "spam", "01-31 09:00", on("03-01 10:00")))
+  expect too_late.rungs() == [1, 1] and too_late.blocked.is_empty()
+}
+
+fn three_spam_posts() -> List<Event> {
+  strike("p1", "spam", "01-01 09:00")
+    + strike("p2", "spam", "01-20 09:00")
+    + strike("p3", "spam", "04-01 09:00")
+}
+
+test "heavier strikes last longer, and stay on the record once they've expired" {
+  told = status_on("04-03 10:00", three_spam_posts())
+  expect told.rungs() == [1, 2, 3]
+  expect told.expiries() == [on("01-31 09:00"), on("04-20 09:00"), on("09-28 09:00")]
+  expect told.blocks() == [(:posting, :at(on("04-08 10:00"))), (:messaging, :at(on("04-08 10:00")))]
+  expect told.next_offenses == [NextOffense { category: "spam", rung: 3, until: on("09-28 09:00") }]
+
+  clear = status_on("09-28 09:00", three_spam_posts())
+  expect clear.rungs() == [1, 2, 3] and clear.next_offenses.is_empty()
+  expect clear.incidents.all(each => each.if_overturned.next_offenses.is_empty())
+}
+
+fn burst_warned_on(delivered: Str) -> List<Event> {
+  [
+    removal("p1", "spam", on("01-01 09:00"), on("01-01 10:00")),
+    removal("p2", "spam", on("01-01 09:04"), on("01-20 10:00")),
+    warned(["p1", "p2"], on(delivered)),
+  ]
+}
+
+test "an incident expires with the last of its posts" {
+  log = burst_warned_on("01-25 09:00") + strike("p3", "spam", "01-31 09:02")
+  told = status_on("02-01 00:00", log)
+  expect told.incidents[0].posts == ["p1", "p2"]
+  expect told.incidents[0].expires_at == on("01-31 09:04")
+  expect told.rungs() == [1, 2]
+}
+
+test "a warning about an expired strike is delivered, and moves nobody up" {
+  log = burst_warned_on("02-05 09:00") + strike("p3", "spam", "02-06 09:00")
+  told = status_on("02-07 00:00", log)
+  expect told.incidents[0].warned_at == on("02-05 09:00")
+  expect told.rungs() == [1, 1]
+}
+
+test "a block outlasts its strike" {
+  told = status_on("03-02 12:00", strike("p1", "abuse", "2025-03-02 09:00", on("03-01 10:00")))
+  expect told.expiries() == [on("03-02 09:00")] and told.next_offenses.is_empty()
+  expect told.blocks() == [(:posting, :at(on("03-03 10:00")))]
+
+  log = strike("p1", "abuse", "01-01 09:00") + strike("p2", "abuse", "06-01 09:00")
+  years_on = status_on("2030-01-01 00:00", log)
+  expect years_on.rungs() == [1, 2] and years_on.expiries() == [on("2027-01-01 09:00"), none]
+  expect years_on.blocks() == [(:posting, :permanent)]
+}
+
+test "a post that's removed after its strike has expired is sanctioned in full" {
+  told = status_on("03-01 12:00", strike("p1", "abuse", "2019-03-01 09:00", on("03-01 10:00")))
+  expect told.blocks() == [(:posting, :at(on("03-03 10:00")))]
+}
+
+test "next offenses are in the policy's order, and leave out a strike that has had no warning" {
+  log = strike("p1", "abuse", "01-01 09:00")
+    + strike("p2", "spam", "01-02 09:00")
+    + [removal("p3", "spam", on("01-03 09:00"), on("01-03 10:00"))]
+  expect status_on("01-04 00:00", log).next_offenses == [
+    NextOffense { category: "spam", rung: 2, until: on("02-01 09:00") },
+    NextOffense { category: "abuse", rung: 2, until: on("2027-01-01 09:00") },
+  ]
+}
