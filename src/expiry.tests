@@ -3,8 +3,8 @@ import time
 import ./block { End }
 import ./events { Event, Removed }
 import ./policy { Feature, Policy }
-import ./report { NextOffense, Status }
-import ./samples { expiring_policy, ledger_of, sample_policy, warned }
+import ./report { AppealEffect, BlockChange, NextOffense, NextRungChange, RungChange, Status }
+import ./samples { expiring_policy, granted, ledger_of, sample_policy, warned }
 
 // Reads a time such as "03-01 09:00", which is in 2026 unless it begins with a year.
 fn on(text: Str) -> Moment {
@@ -74,6 +74,58 @@ test "heavier strikes last longer, and stay on the record once they've expired" 
   clear = status_on("09-28 09:00", three_spam_posts())
   expect clear.rungs() == [1, 2, 3] and clear.next_offenses.is_empty()
   expect clear.incidents.all(each => each.if_overturned.next_offenses.is_empty())
+}
+
+fn preview_against(post: Str) -> AppealEffect {
+  ledger_of(three_spam_posts(), expiring_policy()).preview_appeal("ann", [post], on("04-03 10:00"))
+}
+
+fn both_restored() -> List<BlockChange> {
+  [Feature.posting, :messaging].map(feature => BlockChange {
+    feature,
+    before: :at(on("04-08 10:00")),
+    after: none,
+  })
+}
+
+test "an appeal against an expired strike shortens the next, so that a later post drops too" {
+  expect preview_against("p1") == AppealEffect {
+    blocks: both_restored(),
+    other_posts: [
+      RungChange { post: "p2", before: 2, after: 1 },
+      RungChange { post: "p3", before: 3, after: 1 },
+    ],
+    next_offenses: [
+      NextRungChange {
+        category: "spam",
+        before: 3,
+        after: 2,
+        before_until: on("09-28 09:00"),
+        after_until: on("05-01 09:00"),
+      },
+    ],
+  }
+
+  told = status_on("04-03 10:00", three_spam_posts() + [granted(["p1"], on("04-03 10:00"))])
+  expect told.rungs() == [1, 1] and told.blocked.is_empty()
+  expect told.expiries() == [on("02-19 09:00"), on("05-01 09:00")]
+  expect told.next_offenses == [NextOffense { category: "spam", rung: 2, until: on("05-01 09:00") }]
+}
+
+test "a preview lists a next offense that would stay on its rung, but fall sooner" {
+  expect preview_against("p3") == AppealEffect {
+    blocks: both_restored(),
+    other_posts: [],
+    next_offenses: [
+      NextRungChange {
+        category: "spam",
+        before: 3,
+        after: 3,
+        before_until: on("09-28 09:00"),
+        after_until: on("04-20 09:00"),
+      },
+    ],
+  }
 }
 
 fn burst_warned_on(delivered: Str) -> List<Event> {

@@ -46,7 +46,8 @@ test "appeal previews any set of a member's posts" with scenarios {
     expect run_command("appeal policy log ann p1 --at 2026-03-11T00:00:00Z").stdout
       == "If ann won an appeal against p1 at 2026-03-11T00:00:00Z:\n  no block would change\n"
     expected = `{"blocks":[{"feature":"posting","before":"2026-03-12T12:00:00.000Z","after":null}],`
-      + `"other_posts":[],"next_offenses":[{"category":"spam","before":3,"after":2}]}`
+      + `"other_posts":[],"next_offenses":[{"category":"spam","before":3,"after":2,`
+      + `"before_until":null,"after_until":null}]}`
     expect run_command("appeal policy log ann p3 p4 --json --at 2026-03-11T00:00:00Z")
       == CommandResult { stdout: "{expected}\n" }
   })

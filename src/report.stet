@@ -39,13 +39,22 @@ pub data AppealEffect {
 // `after` is none if the block would be lifted at once.
 pub data BlockChange { feature: Feature, before: End, after: End? }
 pub data RungChange { post: Text, before: Rung, after: Rung }
-pub data NextRungChange { category: Text, before: Rung, after: Rung }
+
+// Each `until` is as in a NextOffense, and is none on rung 1.
+pub data NextRungChange {
+  category: Text,
+  before: Rung,
+  after: Rung,
+  before_until: Moment?,
+  after_until: Moment?,
+}
 
 pub Status is Json { writes_null = true }
 pub NextOffense is Json { writes_null = true }
 pub IncidentReport is Json { writes_null = true }
 pub AppealEffect is Json
 pub BlockChange is Json { writes_null = true }
+pub NextRungChange is Json { writes_null = true }
 
 pub fn status(name: Str, member: Member, now: Moment) -> Status {
   blocked = Feature.all.filter_map(feature => Blocked {
@@ -88,7 +97,8 @@ pub fn appeal_effect(member: Member, posts: [Text], now: Moment) -> AppealEffect
   changes(member, member.after_appeal(posts, now), now)
 }
 
-// Says whether the effect has every block and rung that differs between the two, and nothing else.
+// Says whether the effect has every block, rung and next offense that differs between the two, and
+// nothing else.
 pub spec fn lists_changes(
   effect: AppealEffect,
   member: Member,
@@ -117,7 +127,9 @@ pub spec fn lists_changes(
         and winner.history.policy.ladders.has(change.category)
         and member.history.next_rung(change.category, now) == change.before
         and winner.history.next_rung(change.category, now) == change.after
-        and change.after != change.before)
+        and member.history.next_rung_until(change.category, now) == change.before_until
+        and winner.history.next_rung_until(change.category, now) == change.after_until
+        and (change.after != change.before or change.after_until != change.before_until))
   }
 }
 
@@ -143,20 +155,28 @@ fn changes(member: Member, winner: Member, now: Moment) -> AppealEffect {
   next_offenses = member.history.policy.ladders.filter_map((category, _) => {
     before = member.history.next_rung(category, now)
     after = winner.history.next_rung(category, now)
-    if after == before { none } else { NextRungChange { category, before, after } }
+    before_until = member.history.next_rung_until(category, now)
+    after_until = winner.history.next_rung_until(category, now)
+    if after == before and after_until == before_until { return none }
+    NextRungChange { category, before, after, before_until, after_until }
   })
 
   prove every change in next_offenses {
     member.history.policy.ladders.has(change.category)
       and member.history.next_rung(change.category, now) == change.before
       and winner.history.next_rung(change.category, now) == change.after
-      and change.after != change.before
+      and member.history.next_rung_until(change.category, now) == change.before_until
+      and winner.history.next_rung_until(change.category, now) == change.after_until
+      and (change.after != change.before or change.after_until != change.before_until)
   }
 
   prove every category, _ in member.history.policy.ladders {
     before = member.history.next_rung(category, now)
     after = winner.history.next_rung(category, now)
-    before == after or next_offenses.has(NextRungChange { category, before, after })
+    before_until = member.history.next_rung_until(category, now)
+    after_until = winner.history.next_rung_until(category, now)
+    (before == after and before_until == after_until)
+      or next_offenses.has(NextRungChange { category, before, after, before_until, after_until })
   }
 
   AppealEffect { blocks, other_posts, next_offenses }

@@ -34,7 +34,15 @@ test "a preview has the blocks and rungs that would change" {
       RungChange { post: "b", before: 2, after: 1 },
       RungChange { post: "c", before: 3, after: 2 },
     ],
-    next_offenses: [NextRungChange { category: "spam", before: 3, after: 2 }],
+    next_offenses: [
+      NextRungChange {
+        category: "spam",
+        before: 3,
+        after: 2,
+        before_until: none,
+        after_until: none,
+      },
+    ],
   }
 }
 
@@ -65,6 +73,18 @@ fn rung_of_next_offense(take ledger: Ledger, category: Str, time: Moment) -> Run
   ledger.status("ann", time).rung_of("next")
 }
 
+// Returns the next offense in a category, even if it's on rung 1.
+fn Status.next_offense(self, category: Str) -> NextOffense {
+  @next_offenses.first_where(each => each.category == category)
+    else NextOffense { category, rung: 1, until: none }
+}
+
+fn falls_sooner(change: NextRungChange) -> Bool {
+  change.after == change.before
+    and change.after_until is some(sooner)
+    and if change.before_until is some(was) { sooner < was } else { true }
+}
+
 test "an appeal changes just what its preview said, and nothing for the worse" (
   seed: u64,
   pick: u8,
@@ -90,7 +110,8 @@ test "an appeal changes just what its preview said, and nothing for the worse" (
     }
   }
 
-  for incident in after.status("ann", now).incidents {
+  new_status = after.status("ann", now)
+  for incident in new_status.incidents {
     for post in incident.posts {
       if effect.other_posts.first_where(each => each.post == post) is some(change) {
         expect old_status.rung_of(post) == change.before and incident.rung == change.after
@@ -101,6 +122,19 @@ test "an appeal changes just what its preview said, and nothing for the worse" (
     }
   }
 
+  expect effect.next_offenses == forum.policy.ladders.filter_map((category, _) => {
+    old_next = old_status.next_offense(category)
+    new_next = new_status.next_offense(category)
+    if new_next == old_next { return none }
+    NextRungChange {
+      category,
+      before: old_next.rung,
+      after: new_next.rung,
+      before_until: old_next.until,
+      after_until: new_next.until,
+    }
+  })
+
   // By then every burst is over. Strikes may have expired, so that's the time to ask about.
   later = now + forum.policy.burst_window
   next_offenses = before.preview_appeal("ann", appealed.posts, later).next_offenses
@@ -108,7 +142,8 @@ test "an appeal changes just what its preview said, and nothing for the worse" (
     old_rung = rung_of_next_offense(before, category, later)
     new_rung = rung_of_next_offense(after, category, later)
     if next_offenses.first_where(each => each.category == category) is some(change) {
-      expect old_rung == change.before and new_rung == change.after and change.after < change.before
+      expect old_rung == change.before and new_rung == change.after
+      expect change.after < change.before or falls_sooner(change)
     } else {
       expect old_rung == new_rung
     }

@@ -1,8 +1,8 @@
 // Puts the reports into words, for the command's output.
 import printf
 import ./block { End }
-import ./policy { Feature, Sanction }
-import ./report { AppealEffect, Blocked, IncidentReport, Status }
+import ./policy { Feature, Rung, Sanction }
+import ./report { AppealEffect, Blocked, IncidentReport, NextRungChange, Status }
 
 pub fn status_text(status: Status) -> Text {
   var lines: List<Text> = ["{status.member}, as of {time_text(status.at)}"]
@@ -70,13 +70,23 @@ fn effect_lines(effect: AppealEffect) -> List<Text> {
     lines.push("post {change.post} would be on rung {change.after}, instead of {change.before}")
   }
 
-  for change in effect.next_offenses {
-    lines.push(
-      "the next {change.category} offense would be on rung {change.after}, instead of {change.before}"
-    )
+  lines + effect.next_offenses.map(change => next_rung_change_text(change))
+}
+
+fn next_rung_change_text(change: NextRungChange) -> Text {
+  // If neither rung would ever fall, there's nothing to compare but the rungs.
+  (after, before) = if change.after_until is none and change.before_until is none {
+    ("{change.after}", "{change.before}")
+  } else {
+    (rung_text(change.after, change.after_until), rung_text(change.before, change.before_until))
   }
 
-  lines
+  "the next {change.category} offense would be on rung {after}, instead of {before}"
+}
+
+fn rung_text(rung: Rung, until: Moment?) -> Text {
+  if until is some(time) { return "{rung} until {time_text(time)}" }
+  if rung == 1 { "1" } else { "{rung} indefinitely" }
 }
 
 fn end_text(end: End) -> Text {

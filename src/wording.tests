@@ -1,4 +1,4 @@
-import ./samples { day, ledger_of, removed, three_strikes, warned }
+import ./samples { day, expiring_policy, ledger_of, removed, three_strikes, warned }
 
 test "a status in words" {
   expect status_text(ledger_of(three_strikes()[..3]).status("ann", day(2))) == """
@@ -36,6 +36,24 @@ test "a permanent block, and an appeal that would shorten it" {
       uploads would be restored at once
 
     """
+}
+
+test "a preview says until when the next offense would be on its rung" {
+  log = three_strikes()[..4]
+    + [removed("x", day(4), "abuse"), warned(["x"], day(4))]
+    + [removed("y", day(5), "abuse"), warned(["y"], day(5))]
+  (post, line) = each(
+    (
+      "a",
+      "spam offense would be on rung 2 until 2026-02-02T00:00:00Z, instead of 3 until 2026-04-03T00:00:00Z",
+    ),
+    ("y", "abuse offense would be on rung 2 until 2027-01-05T00:00:00Z, instead of 2 indefinitely"),
+    ("x y", "abuse offense would be on rung 1, instead of 2"),
+    ("a b", "spam offense would be on rung 1, instead of 3 until 2026-04-03T00:00:00Z"),
+  )
+  posts = post.words().map(word => Text(word))
+  effect = ledger_of(log, expiring_policy()).preview_appeal("ann", posts, day(6))
+  expect appeal_text("ann", posts, day(6), effect).ends_with("\n  the next {line}\n")
 }
 
 test "a name can't forge a line" {
