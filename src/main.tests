@@ -41,6 +41,26 @@ test "status as JSON, with the log on standard input" with scenarios {
   })
 }
 
+test "expiries and next offenses as JSON, with no expiry in the sanction" with scenarios {
+  with_tool(() => {
+    scenarios.write_file("expiring", expiring_policy_json())
+    told = run_command("status expiring log ann --json --at 2026-03-11T00:00:00Z").stdout
+    expect told.contains(
+      `"rung":2,"sanction":{"posting":"1d"},"imposed_at":"2026-03-03T12:00:00.000Z",`
+        + `"warned_at":"2026-03-03T12:05:00.000Z","expires_at":"2026-06-01T08:00:00.000Z",`
+    )
+    expect told.contains(
+      `[{"category":"spam","before":3,"after":2,"before_until":"2026-06-01T08:00:00.000Z",`
+        + `"after_until":"2026-03-31T09:04:00.000Z"}]`
+    )
+    expect told.contains(
+      `],"next_offenses":[{"category":"spam","rung":3,"until":"2026-06-01T08:00:00.000Z"}]}`
+    )
+    expect run_command("status policy log ann --json --at 2026-03-11T00:00:00Z").stdout
+      .contains(`],"next_offenses":[{"category":"spam","rung":3,"until":null}]}`)
+  })
+}
+
 test "appeal previews any set of a member's posts" with scenarios {
   with_tool(() => {
     expect run_command("appeal policy log ann p1 --at 2026-03-11T00:00:00Z").stdout

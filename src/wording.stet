@@ -8,9 +8,15 @@ pub fn status_text(status: Status) -> Text {
   var lines: List<Text> = ["{status.member}, as of {time_text(status.at)}"]
   if status.blocked.is_empty() { lines.push("  Nothing is blocked.") }
   for blocked in status.blocked { lines.push("  {blocked_text(blocked)}") }
+  for next in status.next_offenses {
+    lines.push(
+      "  The next {next.category} offense would be on rung {rung_text(next.rung, next.until)}."
+    )
+  }
+
   for index, incident in status.incidents {
     lines.push("")
-    lines.append(incident_lines(index + 1, incident))
+    lines.append(incident_lines(index + 1, incident, status.at))
   }
 
   printable(lines)
@@ -27,7 +33,7 @@ fn blocked_text(blocked: Blocked) -> Text {
   "{text} (shortened on appeal; in full, {end_text(blocked.full_term_until)})"
 }
 
-fn incident_lines(number: Int, incident: IncidentReport) -> List<Text> {
+fn incident_lines(number: Int, incident: IncidentReport, now: Moment) -> List<Text> {
   warning = if incident.warned_at is some(at) {
     "delivered {time_text(at)}"
   } else {
@@ -39,9 +45,15 @@ fn incident_lines(number: Int, incident: IncidentReport) -> List<Text> {
     "    Posts: {incident.posts.join(", ")}",
     "    Sanction: {sanction_text(incident.sanction)}",
     "    Warning: {warning}",
+    "    Strike: {expiry_text(incident.expires_at, now)}",
     "    If overturned:",
   ]
   lines + effect_lines(incident.if_overturned).map(line => "      {line}")
+}
+
+fn expiry_text(expires_at: Moment?, now: Moment) -> Text {
+  time = expires_at else return "never expires"
+  if time <= now { "expired {time_text(time)}" } else { "expires {time_text(time)}" }
 }
 
 fn sanction_text(sanction: Sanction) -> Text {

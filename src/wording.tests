@@ -4,11 +4,13 @@ test "a status in words" {
   expect status_text(ledger_of(three_strikes()[..3]).status("ann", day(2))) == """
     ann, as of 2026-01-03T00:00:00Z
       posting: blocked until 2026-01-04T00:00:00Z
+      The next spam offense would be on rung 2 indefinitely.
 
       Incident 1: spam, rung 1, ruled 2026-01-01T00:00:00Z
         Posts: a
         Sanction: a warning only
         Warning: delivered 2026-01-02T00:00:00Z
+        Strike: never expires
         If overturned:
           posting would be restored at once
           post b would be on rung 1, instead of 2
@@ -18,6 +20,7 @@ test "a status in words" {
         Posts: b
         Sanction: no posting for 1d
         Warning: not yet delivered
+        Strike: never expires
         If overturned:
           posting would be restored at once
 
@@ -36,6 +39,19 @@ test "a permanent block, and an appeal that would shorten it" {
       uploads would be restored at once
 
     """
+}
+
+test "a status says when a strike expires, and from that very moment that it has" {
+  ledger = ledger_of(three_strikes()[..2], expiring_policy())
+  before = status_text(ledger.status("ann", day(30) - 1us))
+  expect before.contains(
+    "\n  The next spam offense would be on rung 2 until 2026-01-31T00:00:00Z.\n"
+  )
+  expect before.contains("\n    Strike: expires 2026-01-31T00:00:00Z\n")
+
+  after = status_text(ledger.status("ann", day(30)))
+  expect after.contains("\n    Strike: expired 2026-01-31T00:00:00Z\n")
+  expect not after.contains("next spam offense")
 }
 
 test "a preview says until when the next offense would be on its rung" {
