@@ -2,7 +2,9 @@
 import time
 import ./block { End }
 import ./events { Event, Removed }
-import ./policy { Feature, Policy }
+import ./ledger { Ledger }
+import ./policy { Feature, Policy, Step }
+import ./random_logs { Forum, random_forum }
 import ./report { AppealEffect, BlockChange, NextOffense, NextRungChange, RungChange, Status }
 import ./samples { expiring_policy, granted, ledger_of, sample_policy, warned }
 
@@ -175,4 +177,38 @@ test "next offenses are in the policy's order, and leave out a strike that has h
     NextOffense { category: "spam", rung: 2, until: on("02-01 09:00") },
     NextOffense { category: "abuse", rung: 2, until: on("2027-01-01 09:00") },
   ]
+}
+
+fn Status.rungs_by_post(self) -> Map<Text, Int> {
+  Map.of_pairs(@incidents.flat_map(each => each.posts.map(post => (post, Int(each.rung)))))
+}
+
+test "many random forums have a post that's on a lower rung because a strike had expired" {
+  spared = List.filled_by(40, seed => random_forum(u64(seed))).count(forum => {
+    var lasting = copy forum.policy.ladders
+    for _, edit ladder in lasting {
+      ladder = ladder.map(step => Step { sanction: step.sanction })
+    }
+
+    now = forum.log[forum.log.size - 1].at()
+    ledger_of(forum.log, forum.policy).status("ann", now).rungs_by_post()
+      != ledger_of(forum.log, Policy { ..forum.policy, ladders: lasting })
+        .status("ann", now)
+        .rungs_by_post()
+  })
+
+  expect spared >= 8
+}
+
+test "neither time nor any event but a granted appeal moves a post" (seed: u64) {
+  Forum { policy, log } = random_forum(seed)
+  var ledger = Ledger(policy), known = Map<Text, Int>()
+  for event in log {
+    ledger.record(event)
+    rungs = ledger.status("ann", event.at()).rungs_by_post()
+    is_granted = event is :appeal(appeal) and appeal.outcome is :granted
+    if not is_granted { expect known.all((post, rung) => rungs.get(post) == rung) }
+    expect ledger.status("ann", event.at() + 1000h).rungs_by_post() == rungs
+    known = rungs
+  }
 }

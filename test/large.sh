@@ -33,6 +33,13 @@ generate 1000 1 > log.jsonl
 expect_count 998 'spam, rung 3'
 expect_count 1000 'no block would change'
 
+# Every strike expires before the next post is made, and no two are ever in force together.
+echo '{"burst_window": "10m", "ladders": {"spam": [{"expires_after": "1h"}, {"posting": "1d"}]}}' \
+  > expiring.json
+"$PROGRAM" status expiring.json log.jsonl > out
+expect_count 1000 'spam, rung 1'
+expect_count 1000 'Strike: expired'
+
 # Every line is listed twice and has the same time, so any of them could be the one that's repeated.
 generate 150000 50000 | sed 's/[0-9-]*T[0-9]*:00:00Z/2020-01-01T00:00:00Z/g' > once.jsonl
 cat once.jsonl once.jsonl > log.jsonl

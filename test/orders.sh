@@ -7,6 +7,10 @@ set -u
 posts=400000
 echo '{"burst_window": "10m", "ladders": {"spam": [{}, {"posting": "1d"}]}}' > policy.json
 
+# No strike expires within the log, but each outlasts the one before, so none makes another needless.
+echo '{"burst_window": "10m", "ladders": {"spam": [{"expires_after": "500y"}, {"posting": "1d"}]}}' \
+  > expiring.json
+
 # Prints a log of posts that were made an hour apart. All are removed, $1 posts on from the last one
 # each time, and then they're warned about, $2 posts on each time.
 generate() {
@@ -30,9 +34,11 @@ generate() {
 # This takes a second or two, and minutes if the time grows with the square of the record.
 expect_quick_preview() {
   generate "$1" "$2" > log.jsonl
-  timeout 40 "$PROGRAM" appeal policy.json log.jsonl bot p0 --at 2100-01-01T00:00:00Z > out \
-    || { echo "steps $1 and $2: exit code $? (124 is too slow)"; exit 1; }
-  grep -qF 'no block would change' out || { echo "steps $1 and $2: $(cat out)"; exit 1; }
+  for policy in policy.json expiring.json; do
+    timeout 40 "$PROGRAM" appeal "$policy" log.jsonl bot p0 --at 2100-01-01T00:00:00Z > out \
+      || { echo "$policy, steps $1 and $2: exit code $? (124 is too slow)"; exit 1; }
+    grep -qF 'no block would change' out || { echo "$policy, steps $1 and $2: $(cat out)"; exit 1; }
+  done
 }
 
 oldest_first=1
