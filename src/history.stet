@@ -73,6 +73,12 @@ pub type History {
   claim every incident in @incidents {
     incident.last_posted_at - incident.first_posted_at <= @policy.burst_window
   }
+  // It ends with one of its own posts.
+  claim every at, incident in @incidents {
+    any _, ruling in @rulings {
+      ruling.incident == at and ruling.removal.posted_at == incident.last_posted_at
+    }
+  }
   // No burst is split needlessly: two incidents on one rung are too far apart to be one.
   claim every later in 0..@incidents.size {
     every earlier in 0..later {
@@ -224,6 +230,14 @@ spec fn is_rung_for(
     })
 }
 
+// Says whether the category has a strike on this rung or a higher one, which has been warned about
+// and hasn't expired by that time.
+spec fn History.has_live_strike(self, category: Str, lowest: Int, time: Moment) -> Bool {
+  any _, strike in @rulings {
+    strike.removal.category == category and strike.rung >= lowest and is_live(strike, time, @policy)
+  }
+}
+
 pub spec fn History.facts(self) -> List<Fact> {
   @rulings.values().map(ruling => Fact { removal: ruling.removal, warned_at: ruling.warned_at })
 }
@@ -250,6 +264,22 @@ pub proof fn facts_decide_the_ladder(a: History, b: History) {
   prove offenses(a.rulings.values()) == offenses(b.rulings.values())
 }
 
+// Each post is in the other history too, on a rung that's no lower, with a strike that's no
+// shorter.
+pub spec fn History.is_no_harsher_than(self, other: History) -> Bool {
+  opaque
+  every post, ruling in @rulings {
+    other.rulings.get(post) is some(was) and ruling.rung <= was.rung and every time: Moment {
+      if has_expired(was, time, other.policy) { has_expired(ruling, time, @policy) }
+    }
+  }
+}
+
+// Each post in the earlier history is still on the same rung.
+pub spec fn History.keeps_rungs_of(self, earlier: History) -> Bool {
+  every post, ruling in earlier.rulings { @rulings.get(post)?.rung == ruling.rung }
+}
+
 pub spec fn History.has_no_removal_after(self, now: Moment) -> Bool {
   every _, ruling in @rulings { ruling.removal.removed_at <= now }
 }
@@ -259,10 +289,10 @@ pub fn History.new(take policy: Frozen<Policy>) -> History {
 }
 
 // When the strike for a post on this rung expires.
-fn History.expiry(self, category: Str, rung: Rung, posted_at: Moment) -> End {
-  proved require @policy.ladders.get(category) is some(ladder) and rung <= ladder.size
+fn expiry_of(policy: Policy, category: Str, rung: Rung, posted_at: Moment) -> End {
+  proved require policy.ladders.get(category) is some(ladder) and rung <= ladder.size
 
-  length = @policy.ladders[category][rung - 1].expires_after else return :permanent
+  length = policy.ladders[category][rung - 1].expires_after else return :permanent
   :at(posted_at + length)
 }
 
@@ -277,7 +307,7 @@ pub fn History.expires_at(self, index: Size) -> Moment? {
   }
 
   incident = @incidents[index]
-  @expiry(incident.category, incident.rung, incident.last_posted_at).moment()
+  expiry_of(@policy, incident.category, incident.rung, incident.last_posted_at).moment()
 }
 
 // One rung above the highest of the category's warnings that count. The top rung repeats.
@@ -290,7 +320,9 @@ fn History.rung_above(self, category: Str, counts: fn(Warnings) -> Bool) -> Rung
     none
   })
 
-  if rungs.max() is some(highest) { min(highest + 1, @policy.ladders[category].size) } else { 1 }
+  highest = rungs.max() else return 1
+  top = @policy.ladders[category].size
+  if highest < top { highest + 1 } else { top }
 }
 
 fn History.rung_for(self, removal: Removal) -> Rung {
@@ -307,6 +339,9 @@ pub fn History.next_rung(self, category: Str, now: Moment) -> Rung {
   require @policy.ladders.has(category)
 
   claim never panics
+  claim result <= @policy.ladders[category].size
+  claim result == 1 or @has_live_strike(category, result - 1, now)
+  claim result == @policy.ladders[category].size or not @has_live_strike(category, result, now)
   claim every removal: Removal {
     if removal.category == category and every _, earlier in @rulings {
       earlier.removal.category != category
@@ -340,10 +375,29 @@ pub fn History.next_rung_until(self, category: Str, now: Moment) -> Moment? {
 
   // The top rung is held up by its own strikes, as well as by those on the rung below.
   var until = End.at(now)
-  for listed in @warnings {
+  for at, listed in @warnings {
+    invariant every time: Moment {
+      if time >= now {
+        is_running(until, time) == any each in @warnings[..at] {
+          each.category == category and each.rung >= rung - 1 and is_running(each.last_expiry, time)
+        }
+      }
+    }
+
     if listed.category == category and listed.rung >= rung - 1 {
       until = later_of(until, listed.last_expiry)
     }
+  }
+
+  prove every time: Moment {
+    if time >= now {
+      is_running(until, time) == @has_live_strike(category, rung - 1, time)
+    }
+  }
+
+  prove is_running(until, now)
+  prove every time: Moment {
+    if time >= now { @next_rung(category, time) <= rung }
   }
 
   until.moment()
@@ -455,6 +509,7 @@ pub fn History.warn(edit self, post: Str, delivered_at: Moment, category: Text? 
 
   claim @facts() == with_warning((old self).facts(), [post], category, delivered_at)
   claim every other: Text { @rulings.has(other) == (old @rulings).has(other) }
+  claim @keeps_rungs_of(old self)
 
   edit ruling = @rulings[post]
   if ruling.warned_at is not none { return }
@@ -462,7 +517,7 @@ pub fn History.warn(edit self, post: Str, delivered_at: Moment, category: Text? 
   ruling.warned_at = delivered_at
 
   Ruling { removal, rung, .. } = ruling
-  expiry = @expiry(removal.category, rung, removal.posted_at)
+  expiry = expiry_of(@policy, removal.category, rung, removal.posted_at)
 
   // However quickly a warning arrives, the rest of its own burst doesn't count as ignoring it.
   span = Span { after: max(delivered_at, removal.posted_at + @policy.burst_window), end: expiry }
@@ -491,6 +546,7 @@ pub fn History.without(self, posts: Set<Text>) -> History {
   }
 
   claim result.facts() == @facts().filter(fact => not posts.has(fact.removal.post))
+  claim result.is_no_harsher_than(self) by { fewer_rulings_are_no_harsher(result, self) }
 
   // A warning can be replayed early, since it only applies to posts made after its delivery.
   var rebuilt = History(@policy)

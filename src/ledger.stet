@@ -8,7 +8,7 @@ import ./events { Appeal, Event, Posts, Removed, Warned }
 import ./facts {
   Fact, after_event, facts_are_logged, logs_removal, logs_warning, standing, standing_after,
 }
-import ./history { Incident, Removal, Ruling, facts_decide_the_ladder }
+import ./history { Incident, Removal, Ruling, facts_decide_the_ladder, has_expired }
 import ./member { Member, is_within_terms }
 import ./never_made { appeal_erases, erased }
 import ./policy { Feature, Policy }
@@ -91,6 +91,7 @@ pub fn Ledger.record(edit self, event: Event) {
     @facts_of(event.member()) == after_event((old self).facts_of(event.member()), event)
   }
 
+  claim if succeeds { @has_rungs_after(old self, event) }
   claim if succeeds { @has_blocks_after(old self, event) }
   claim if succeeds { @has_credits_after(old self, event) }
   claim if succeeds { @has_noted(old self, event) }

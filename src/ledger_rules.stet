@@ -57,6 +57,17 @@ spec fn Ledger.is_valid(self, event: Event) -> Bool {
   }
 }
 
+// Only a granted appeal moves a post, and it never moves one up or makes its strike last longer.
+spec fn Ledger.has_rungs_after(self, before: Ledger, event: Event) -> Bool {
+  was = before.members.get(event.member()) else return true
+  member = @members.get(event.member()) else return false
+  if event is :appeal(appeal) and appeal.outcome is :granted {
+    member.history.is_no_harsher_than(was.history)
+  } else {
+    member.history.keeps_rungs_of(was.history)
+  }
+}
+
 // What an accepted event does to its member's blocks. A granted appeal credits the time served. A
 // removal that opens an incident adds its terms in full. Nothing else changes a block or that time.
 spec fn Ledger.has_blocks_after(self, before: Ledger, event: Event) -> Bool {

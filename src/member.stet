@@ -190,6 +190,7 @@ pub fn Member.remove_post(edit self, take removal: Removal) {
   claim @history.facts()
     == (old @history).facts() + [Fact { removal: old removal, warned_at: none }]
   claim identical(@history.policy, (old @history).policy)
+  claim @history.keeps_rungs_of(old @history)
 
   // If the post opens an incident, its sanction is imposed in full. Nothing else is, and no block
   // is cut short.
@@ -261,12 +262,14 @@ pub fn Member.warn(edit self, posts: [Text], category: Text?, now: Moment) {
 
   claim @history.facts() == with_warning((old @history).facts(), posts, category, now)
   claim identical(@history.policy, (old @history).policy)
+  claim @history.keeps_rungs_of(old @history)
   claim @blocks == old @blocks and identical(@credits, old @credits)
   claim @updated_at == now and identical(@overturned, old @overturned)
 
   @updated_at = now
   for at, post in posts {
     invariant @history.facts() == with_warning((old @history).facts(), posts[..at], category, now)
+    invariant @history.keeps_rungs_of(old @history)
 
     if @history.rulings.has(post) { @history.warn(post, now, category) }
   }
@@ -287,6 +290,9 @@ pub fn Member.overturn(edit self, posts: [Text], now: Moment) {
   claim every post: Text {
     @overturned.has(post) == ((old @overturned).has(post) or posts.has(post))
   }
+
+  // No other post moves up, and no strike lasts longer.
+  claim @history.is_no_harsher_than(old @history)
 
   // The time already served is credited.
   claim @has_credit_from(old self, now)

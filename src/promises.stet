@@ -23,7 +23,7 @@ pub fn recorded(policy: Policy, log: [Event]) -> Ledger {
 
 // A post is never above the first rung unless the log has a warning that reached its member
 // strictly before the time at which the log says that it was made. That warning gives the post's
-// own category, or none.
+// own category, or none, and its strike hadn't expired by that time.
 pub proof fn no_escalation_before_a_warning(policy: Policy, log: [Event], name: Str, post: Str) {
   claim if recorded(policy, log) returns ledger
       and ledger.members.get(name) is some(member)
@@ -36,6 +36,7 @@ pub proof fn no_escalation_before_a_warning(policy: Policy, log: [Event], name: 
           and earlier.warned_at is some(delivered)
           and logs_warning(log, name, earlier.removal, delivered)
           and delivered < ruling.removal.posted_at
+          and not has_expired(earlier, ruling.removal.posted_at, policy)
       }
   }
 

@@ -30,3 +30,61 @@ proof fn slots_are_near(a: Moment, b: Moment, window: BurstWindow) {
     slot_of(b, window) - 1 <= slot_of(a, window) <= slot_of(b, window) + 1
   }
 }
+
+spec fn is_part_of(part: History, whole: History) -> Bool {
+  identical(part.policy, whole.policy) and every post, ruling in part.rulings {
+    whole.rulings.get(post) is some(was)
+      and ruling.removal == was.removal
+      and ruling.warned_at == was.warned_at
+  }
+}
+
+proof fn fewer_rulings_are_no_harsher(fewer: History, whole: History) {
+  require is_part_of(fewer, whole)
+
+  claim fewer.is_no_harsher_than(whole) by { unfold fewer.is_no_harsher_than(whole) }
+
+  prove every post, ruling in fewer.rulings {
+    ruling.rung <= whole.rulings[post].rung and every time: Moment {
+      if has_expired(whole.rulings[post], time, whole.policy) {
+        has_expired(ruling, time, fewer.policy)
+      }
+    }
+  } by {
+    no_higher(fewer, whole, post)
+    expires_no_later(ruling, whole.rulings[post], whole.policy)
+  }
+}
+
+// The warning that puts a post on its rung is about an earlier post. That one was no lower before,
+// so its strike was no shorter, and the warning was ignored then too.
+proof fn no_higher(fewer: History, whole: History, post: Text) {
+  require is_part_of(fewer, whole), fewer.rulings.has(post)
+  decreases fewer.rulings[post].removal.posted_at.micros() + (1 << 59)
+
+  claim fewer.rulings[post].rung <= whole.rulings[post].rung
+
+  removal = fewer.rulings[post].removal
+  prove every other, earlier in fewer.rulings {
+    if ignores(removal, earlier, fewer.policy) {
+      earlier.rung <= whole.rulings[other].rung
+        and ignores(removal, whole.rulings[other], whole.policy)
+    }
+  } by {
+    no_higher(fewer, whole, other)
+    expires_no_later(earlier, whole.rulings[other], whole.policy)
+  }
+}
+
+proof fn expires_no_later(lower: Ruling, higher: Ruling, policy: Policy) {
+  require lower.removal == higher.removal, lower.rung <= higher.rung
+  decreases higher.rung - lower.rung
+
+  claim every time: Moment {
+    if has_expired(higher, time, policy) { has_expired(lower, time, policy) }
+  }
+
+  if lower.rung < higher.rung {
+    expires_no_later(lower, Ruling { ..higher, rung: higher.rung - 1 }, policy)
+  }
+}
