@@ -515,8 +515,12 @@ pub fn History.warn(edit self, post: Str, delivered_at: Moment, category: Text? 
   if ruling.warned_at is not none { return }
   if category is some(named) and named != ruling.removal.category { return }
   ruling.warned_at = delivered_at
-
   Ruling { removal, rung, .. } = ruling
+
+  // Every removed post was made before this warning, so none of them ignores it.
+  prove every _, each in @rulings { not ignores(each.removal, @rulings[post], @policy) }
+  prove every _, each in @rulings { is_rung_for(each.removal, each.rung, @rulings, @policy) }
+
   expiry = expiry_of(@policy, removal.category, rung, removal.posted_at)
 
   // However quickly a warning arrives, the rest of its own burst doesn't count as ignoring it.

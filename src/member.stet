@@ -271,6 +271,9 @@ pub fn Member.warn(edit self, posts: [Text], category: Text?, now: Moment) {
     invariant @history.facts() == with_warning((old @history).facts(), posts[..at], category, now)
     invariant @history.keeps_rungs_of(old @history)
 
+    // So warning about the posts one at a time is the same as warning about them all.
+    prove with_warning(@history.facts(), [post], category, now)
+      == with_warning((old @history).facts(), posts[..at + 1], category, now)
     if @history.rulings.has(post) { @history.warn(post, now, category) }
   }
 }
@@ -338,6 +341,7 @@ pub fn Member.after_appeal(self, posts: [Text], now: Moment) -> Member {
   require now >= @updated_at and not posts.is_empty()
 
   claim never panics
+  claim terminates
 
   var winner = copy self
   winner.overturn(posts, now)
