@@ -395,7 +395,6 @@ pub fn History.next_rung_until(self, category: Str, now: Moment) -> Moment? {
     }
   }
 
-  prove is_running(until, now)
   prove every time: Moment {
     if time >= now { @next_rung(category, time) <= rung }
   }

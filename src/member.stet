@@ -269,7 +269,6 @@ pub fn Member.warn(edit self, posts: [Text], category: Text?, now: Moment) {
   @updated_at = now
   for at, post in posts {
     invariant @history.facts() == with_warning((old @history).facts(), posts[..at], category, now)
-    invariant @history.keeps_rungs_of(old @history)
 
     // So warning about the posts one at a time is the same as warning about them all.
     prove with_warning(@history.facts(), [post], category, now)

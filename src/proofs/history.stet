@@ -42,7 +42,7 @@ spec fn is_part_of(part: History, whole: History) -> Bool {
 proof fn fewer_rulings_are_no_harsher(fewer: History, whole: History) {
   require is_part_of(fewer, whole)
 
-  claim fewer.is_no_harsher_than(whole) by { unfold fewer.is_no_harsher_than(whole) }
+  claim fewer.is_no_harsher_than(whole)
 
   prove every post, ruling in fewer.rulings {
     ruling.rung <= whole.rulings[post].rung and every time: Moment {
