@@ -12,9 +12,10 @@ change. `strikes` is a small command that drives it.
     tmp/main status example/policy.json example/log.jsonl --json
     tmp/main appeal example/policy.json example/log.jsonl ann p3 --at 2026-03-11T00:00:00Z
 
-`status` shows one member, or all: their blocks, their incidents, the warnings that they're still
-owed, and what overturning each incident would change. `appeal` previews an appeal against any of a
-member's posts. The last example prints this, since ann has already served a day for p3:
+`status` shows one member, or all: their blocks, the rung of their next offense, their incidents and
+when those expire, the warnings that they're still owed, and what overturning each incident would
+change. `appeal` previews an appeal against any of a member's posts. The last example prints this,
+since ann has already served a day for p3:
 
     If ann won an appeal against p3 at 2026-03-11T00:00:00Z:
       posting would be blocked until 2026-03-11T12:00:00Z, instead of until 2026-03-12T12:00:00Z
@@ -28,6 +29,22 @@ for a wrong command line or a file that can't be read, and 3 if output was lost.
 `uploads`, such as `"12h"`, `"7d"` or `"permanent"`. The rung `{}` is only a warning.
 
     {"burst_window": "10m", "ladders": {"spam": [{}, {"posting": "1d"}, {"posting": "permanent"}]}}
+
+A rung may also give `expires_after`, as in `{"posting": "1d", "expires_after": "90d"}`. Without it,
+that rung's strikes never expire. It has to be a length above zero, and a policy is refused if a rung's
+strikes would expire sooner than a lower rung's. **Adding expiry, like any edit of the policy, applies
+to the whole log.** So it can lower the rungs of old posts, and lift the blocks that those brought.
+
+**Where a member stands** is in these fields of the JSON, and of the library's answers.
+
+| Field | What it says |
+|-|-|
+| An incident's `expires_at` | The latest expiry of its posts, or null for never |
+| A status's `next_offenses` | The `category`, `rung` and `until` of each next offense that's above rung 1, in the policy's order |
+| A preview's `next_offenses` | The `category`, `before`, `after`, `before_until` and `after_until` of each whose rung or `until` would change |
+
+`until` is when that rung would first fall if nothing more were logged. It's null if it never would,
+and so on rung 1.
 
 **A log** has a JSON object on each line, as in example/log.jsonl. Each has a `type`, the RFC 3339 time
 that it happened `at`, and a `member`.
@@ -80,16 +97,23 @@ test "a removal blocks posting, and an appeal would restore it" {
 
 ## How it decides
 
+- **Strikes.** Each removed post is a strike, which expires its own rung's `expires_after` after the
+  post was made. An expired strike stays on the record, is sanctioned in full, and can still be warned
+  about and appealed.
 - **Rungs.** A post ignores a warning about an earlier post in its category if it was made after the
-  warning was delivered, and more than `burst_window` after that post. It goes one rung above the
-  highest warning that it ignores, or else on rung 1. The top rung repeats.
+  warning was delivered, more than `burst_window` after that post, and before that post's strike
+  expired. It goes one rung above the highest warning that it ignores, or else on rung 1. The top rung
+  repeats.
+- **The next offense** in a category is one rung above the highest strike that has been warned about
+  and hasn't expired. The top rung repeats.
 - **Incidents.** A removed post joins the latest incident of its category and rung in which all the
   posts would be within `burst_window` of each other. Otherwise it opens a new one, whose sanction
   starts at that removal.
 - **Blocks.** Restrictions run side by side, so a feature is blocked until the latest of their ends.
 - **Appeals.** Rungs and incidents are recomputed without the overturned rulings, and the rest keep
-  their original times. A block then ends when the last remaining term does, less its credit, and
-  never later than it would have.
+  their original times. Each strike lasts as long as its new rung says, so a later post may drop too.
+  A block then ends when the last remaining term does, less its credit, and never later than it would
+  have.
 - **Credit.** For each feature, an appeal credits the time that the member was blocked beyond what the
   remaining terms have called for so far, apart from any that's been credited already. That comes off
   the end of each term that's running, and never off one for a post that's removed later.
@@ -106,7 +130,10 @@ These hold of a `Ledger`, for every policy and every sequence of events.
   posting, removal and the first warning that counts.
 - **Rungs.** Every post is on just the rung that "Rungs" says. So it's above rung 1 only if the log has
   a warning that was delivered before the post was made, about a ruling in its category that stands,
-  and that warning gives no other category.
+  and that warning gives no other category. That ruling's strike hadn't expired when the post was made.
+- **Expiry.** Nothing but a granted appeal changes the rung of a removed post. An appeal never moves a
+  post up, or makes a strike last longer. An expiry ends no block, as "Blocks" below holds with expiry
+  or without.
 - **Incidents.** A removed post counts against one member, and is in exactly one incident, the one that
   "Incidents" says. No incident is longer than the burst window, and no two on the same rung of a ladder
   would fit in one.
@@ -120,8 +147,9 @@ These hold of a `Ledger`, for every policy and every sequence of events.
 - **Credit.** A granted appeal earns just the credit that "Credit" says, and ends each block just as
   "Appeals" says. Overlapping terms count once. No credit comes off the term for a post that's removed
   after the appeal that earned it.
-- **Previews.** `preview_appeal` lists just the blocks, rungs and next rungs that granting the appeal
-  at that time would change.
+- **Previews.** `preview_appeal` lists just the blocks, rungs and next offenses that granting the
+  appeal at that time would change. Each next offense is on just the rung that "The next offense" says,
+  and its `until` is just when that would first fall.
 - **Members.** A member's rungs, incidents and sanctions depend only on the policy, and on their own
   standing rulings and the order in which those were made. An event about one member leaves every
   other's rulings and blocks as they were. It can only take or free the name of a post, which decides
@@ -139,11 +167,12 @@ and src/log_file.stet.
 
 The proofs begin with a `Policy` and `Event`s, and stop at `blocked_until` and `preview_appeal`.
 
-- **A status** is put together by unproved code. On random policies and logs, its blocks, full terms
-  and incidents are compared with a slow model that counts blocked hours, and its previews with appeals
-  that are really granted. The logs have denied appeals, and posts that are removed again. The model
-  also checks `blocked_until` in every hour, and which of a sanction's terms is for which feature, a
-  lookup that the claims share with the code.
+- **A status** is put together by unproved code. On random policies and logs, its blocks, full terms,
+  incidents, expiries and next offenses are compared with a slow model that counts hours, and its
+  previews with appeals that are really granted. The logs have denied appeals, and posts that are
+  removed again, and the ladders have expiry on all, some or none of their rungs. The model also checks
+  `blocked_until` in every hour, and which of a sanction's terms is for which feature, a lookup that the
+  claims share with the code.
 - **Appeals,** on the same logs. A log without its overturned rulings, and the warnings about them, is
   accepted. Overturning a ruling that blocks nothing and affects no other post changes no block.
 - **Replaying a log file,** which sorts its lines and leaves out the later ones, is compared with
@@ -156,8 +185,9 @@ The proofs begin with a `Policy` and `Event`s, and stop at `blocked_until` and `
 Outside `record` and `blocked_until`, overflow and indexes that aren't proved safe are checked at run
 time.
 
-A log of a million events for 100,000 members takes about 3 seconds and 700 MB. `blocked_until` takes
+A log of a million events for 100,000 members takes about 3 seconds and 760 MB. `blocked_until` takes
 constant time. Each appeal, granted or previewed, goes through all of its member's removed posts, and
 a status previews one for each incident. So a status takes about half a second for 1,000 incidents of
-one post each, 4 seconds for 3,000, and 10 seconds for 20,000 posts in 1,800 incidents. To overturn
-many rulings, name them in one appeal.
+one post each, 6 seconds for 3,000, and 10 seconds for 20,000 posts in 1,800 incidents, with expiry or
+without. If overturning any of 1,000 incidents would move every later post, it takes about a second. To
+overturn many rulings, name them in one appeal.

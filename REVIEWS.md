@@ -30,7 +30,8 @@ All three have been fixed.
 
 ### For the owner to decide
 Each of these followed README.md or NOTES.md, and could still hurt someone. The owner has since decided
-that 1, 3, 5 and 6 stay as they are, and that 2 and 4 are bugs.
+that 1, 3, 5 and 6 stay as they are, and that 2 and 4 are bugs. Later, a policy was allowed to let
+strikes expire, which answers the second half of 5.
 
 1. **Winning an appeal can cost credit later.** Every ruling costs 7 days. Posts x and t, in different
    categories, are removed on day 0, and y, from x's burst, on day 20. When x is overturned on day 30,
