@@ -1,9 +1,14 @@
 # Notes
 
 ## Open questions
-1. **Should a burst stay one incident if a strike expires in the middle of it?** It doesn't, since the
-   strike counts against the earlier posts and mustn't count against the later ones. So the later ones
-   are a new incident on a lower rung, with a sanction of its own.
+1. **Should a warning that gave a post's old category count on its new ladder?** The ticket has a moved
+   post keep its warning, but rule 8 forbids this. So the warning is still shown as delivered, and
+   moves nobody up there. A later warning with the new category, or none, counts from its own delivery.
+2. **Should a move raise the posts that are already in the new category?** Working the rungs out afresh
+   can, but rule 13 forbids it. So a moved post's warning only counts against the posts that are moved
+   with it, or that are removed or moved into that category afterward.
+3. **Should a move to a category with longer strikes lengthen the strike?** Rule 13 forbids that too. So
+   a moved strike expires when it would have on its old rung, if that's sooner.
 
 ## Rules that must always hold
 1. A post that I made before a warning was delivered never counts as ignoring that warning.
@@ -22,6 +27,9 @@
 11. A strike that had expired when I made a post never counts against that post.
 12. A strike's expiring never ends a block, or changes the rung of a post that I'd already made.
 13. Winning an appeal never moves another post of mine up the ladder, or makes a strike last longer.
+14. A moved post of mine stays removed, and is in exactly one incident, in its new category.
+15. Once a post is moved, it counts for nothing on its old category's ladder.
+16. The time that I served under the old category is credited.
 
 ## Other rules that a user would notice
 - A burst is one member's posts in one category, all made within the policy's `burst_window` of each
@@ -37,6 +45,8 @@
   their rulings stands, and one that arrives after they're all overturned counts for nothing.
 - If a warning about an earlier incident arrives in the middle of a burst, the posts after it are a
   new incident, on the next rung.
+- If a strike expires in the middle of a burst, the later posts are a new incident on a lower rung, with
+  a sanction of its own.
 - Only an appeal changes a sanction that has been imposed. So a run of posts that's longer than the
   burst window is divided in the order that they were removed. Their rungs don't depend on that order.
 - A feature can be used again at the very moment that its block ends.
@@ -50,6 +60,9 @@
 - Credit stays with its feature, but crosses categories. It can't shorten a permanent term. It still
   comes off the other terms beside one, and off that one if a later appeal gives it an end.
 - Credit that has paid off a term doesn't come back if that term is overturned too.
+- An appeal that's granted in part is won, so rules 4, 5 and 13 hold for it. A move to a harsher
+  sanction starts no block and lengthens none, though the moved post itself can be on a higher rung.
+- A later appeal can lower the rung that a moved post had in its old category, and so shorten its strike.
 - A denied appeal changes nothing, and can be made again. An appeal against a ruling that's already
   overturned is refused.
 - A post can't be removed twice, unless its ruling was overturned in between. If both rulings are in one
