@@ -1,18 +1,29 @@
 // The rulings that stand against one member, and the incidents that they make up.
 part proofs/history
 
-import ./block { End, is_later, is_running, later_of }
+import ./block { End, is_running }
 import ./bursts { Offense, fits, grouping, grouping_grows }
 import ./facts { Fact, with_warning }
 import ./policy { BurstWindow, Policy, Rung, Sanction }
-import ./spans { Span, Spans }
+import ./strikes { Place, Strike, Warnings }
 
 // A moderator's decision to remove a post.
 pub data Removal { post: Text, category: Text, posted_at: Moment, removed_at: Moment }
 
 // A removal that stands. `incident` is a position in the history's incidents, and `warned_at` is
 // when a warning about this post was first delivered.
-pub data Ruling { removal: Removal, rung: Rung, incident: Size, warned_at: Moment? = none }
+pub data Ruling {
+  removal: Removal,
+  rung: Rung,
+  expiry: End,
+  incident: Size,
+  warned_at: Moment? = none,
+}
+
+fn Ruling.strike(self) -> Strike {
+  place = Place { category: @removal.category, rung: @rung }
+  Strike { place, posted_at: @removal.posted_at, expiry: @expiry, warned_at: @warned_at }
+}
 
 // A burst of posts. Its sanction is imposed once, when the first of them to be removed opens it.
 pub data Incident {
@@ -25,22 +36,13 @@ pub data Incident {
   last_posted_at: Moment,
 }
 
-// The delivered warnings about the strikes on one rung of a ladder. Expired ones are kept, since a
-// post that was made in time can be removed at any later date.
-data Warnings {
-  category: Text,
-  rung: Rung,
-  in_force: Spans,   // When a post would ignore one of them.
-  last_expiry: End,  // When the last of their strikes expires.
-}
-
 pub type History {
   pub readonly policy: Frozen<Policy>,
   pub readonly rulings: Map<Text, Ruling>,  // By post, in the order of removal.
   pub readonly incidents: List<Incident>,
   // The incidents whose opening post was made in each slot, so that few are tried for a new post.
   incidents_by_slot: Map<Int, List<Size>>,
-  warnings: List<Warnings>,
+  warnings: Warnings,
 }
   // Each removed post belongs to one incident, of its own category, rung and time.
   claim every post, ruling in @rulings {
@@ -122,32 +124,24 @@ pub type History {
   }
   // Each post is on just the rung that the warnings which it ignored call for.
   claim every _, ruling in @rulings { is_rung_for(ruling.removal, ruling.rung, @rulings, @policy) }
-  // The listed warnings are just those that were delivered.
-  claim every listed in @warnings {
-    every time: Moment {
-      if listed.in_force.holds(time) {
-        any _, ruling in @rulings {
-          is_about(listed, ruling) and is_in_force(ruling, time, @policy)
-        }
-      }
-    }
-  }
-  claim every listed in @warnings {
-    every time: Moment {
-      if is_running(listed.last_expiry, time) {
-        any _, ruling in @rulings { is_about(listed, ruling) and is_live(ruling, time, @policy) }
-      }
-    }
-  }
   claim every _, ruling in @rulings {
-    ruling.warned_at is none or any listed in @warnings { includes(listed, ruling, @policy) }
+    every time: Moment {
+      is_running(ruling.expiry, time) == not has_expired(ruling, time, @policy)
+    }
   }
-  // Each rung is listed at most once, so finding a post's rung costs little more in a long history
-  // than in a short one.
-  claim every later in 0..@warnings.size {
-    every earlier in 0..later {
-      @warnings[earlier].category != @warnings[later].category
-        or @warnings[earlier].rung != @warnings[later].rung
+  // The listed warnings are just those that were delivered.
+  claim every place: Place {
+    every time: Moment {
+      @warnings.has_live(place, time) == any _, ruling in @rulings {
+        ruling.strike().place == place and ruling.strike().is_live(time)
+      }
+    }
+  }
+  claim every place: Place {
+    every time: Moment {
+      @warnings.has_in_force(place, time) == any _, ruling in @rulings {
+        ruling.strike().place == place and ruling.strike().is_in_force(time, @policy.burst_window)
+      }
     }
   }
 
@@ -200,17 +194,6 @@ spec fn is_in_force(earlier: Ruling, time: Moment, policy: Policy) -> Bool {
 // force.
 spec fn ignores(removal: Removal, earlier: Ruling, policy: Policy) -> Bool {
   earlier.removal.category == removal.category and is_in_force(earlier, removal.posted_at, policy)
-}
-
-spec fn is_about(listed: Warnings, ruling: Ruling) -> Bool {
-  listed.category == ruling.removal.category and listed.rung == ruling.rung
-}
-
-spec fn includes(listed: Warnings, ruling: Ruling, policy: Policy) -> Bool {
-  is_about(listed, ruling) and every time: Moment {
-    (listed.in_force.holds(time) or not is_in_force(ruling, time, policy))
-      and (is_running(listed.last_expiry, time) or has_expired(ruling, time, policy))
-  }
 }
 
 // A post is one rung above the highest warning that it ignores, and the top rung repeats.
@@ -285,7 +268,7 @@ pub spec fn History.has_no_removal_after(self, now: Moment) -> Bool {
 }
 
 pub fn History.new(take policy: Frozen<Policy>) -> History {
-  History { policy, rulings: Map(), incidents: [], incidents_by_slot: Map(), warnings: [] }
+  History { policy, rulings: Map(), incidents: [], incidents_by_slot: Map(), warnings: Warnings() }
 }
 
 // When the strike for a post on this rung expires.
@@ -310,19 +293,13 @@ pub fn History.expires_at(self, index: Size) -> Moment? {
   expiry_of(@policy, incident.category, incident.rung, incident.last_posted_at).moment()
 }
 
-// One rung above the highest of the category's warnings that count. The top rung repeats.
-fn History.rung_above(self, category: Str, counts: fn(Warnings) -> Bool) -> Rung {
+// One rung above the highest warning that counts, if any does. The top rung repeats.
+fn History.rung_above(self, category: Str, highest: Rung?) -> Rung {
   require @policy.ladders.has(category)
 
-  rungs = @warnings.filter_map(listed => if listed.category == category and counts(listed) {
-    listed.rung
-  } else {
-    none
-  })
-
-  highest = rungs.max() else return 1
+  below = highest else return 1
   top = @policy.ladders[category].size
-  if highest < top { highest + 1 } else { top }
+  if below < top { below + 1 } else { top }
 }
 
 fn History.rung_for(self, removal: Removal) -> Rung {
@@ -330,7 +307,7 @@ fn History.rung_for(self, removal: Removal) -> Rung {
 
   claim is_rung_for(removal, result, @rulings, @policy)
 
-  @rung_above(removal.category, listed => listed.in_force.has(removal.posted_at))
+  @rung_above(removal.category, @warnings.highest_ignored(removal.category, removal.posted_at))
 }
 
 // The rung of an offense that ignores every warning delivered so far, unless its strike has expired
@@ -351,7 +328,7 @@ pub fn History.next_rung(self, category: Str, now: Moment) -> Rung {
     }
   }
 
-  @rung_above(category, listed => is_later(listed.last_expiry, :at(now)))
+  @rung_above(category, @warnings.highest_live(category, now))
 }
 
 // When the next rung would first fall if nothing more were logged, or none if it never would.
@@ -374,21 +351,7 @@ pub fn History.next_rung_until(self, category: Str, now: Moment) -> Moment? {
   if rung == 1 { return none }
 
   // The top rung is held up by its own strikes, as well as by those on the rung below.
-  var until = End.at(now)
-  for at, listed in @warnings {
-    invariant every time: Moment {
-      if time >= now {
-        is_running(until, time) == any each in @warnings[..at] {
-          each.category == category and each.rung >= rung - 1 and is_running(each.last_expiry, time)
-        }
-      }
-    }
-
-    if listed.category == category and listed.rung >= rung - 1 {
-      until = later_of(until, listed.last_expiry)
-    }
-  }
-
+  until = @warnings.last_expiry(category, rung - 1, now)
   prove every time: Moment {
     if time >= now {
       is_running(until, time) == @has_live_strike(category, rung - 1, time)
@@ -467,6 +430,7 @@ pub fn History.add(edit self, take removal: Removal) -> Sanction? {
 
   post = removal.post
   rung = @rung_for(removal)
+  expiry = expiry_of(@policy, removal.category, rung, removal.posted_at)
   spec before = offenses(@rulings.values())
   spec offense = Offense { removal, rung }
   spec expected = grouping(before, @policy).with_offense(offense, @policy)
@@ -475,7 +439,7 @@ pub fn History.add(edit self, take removal: Removal) -> Sanction? {
     edit incident = @incidents[at]
     incident.first_posted_at = min(incident.first_posted_at, removal.posted_at)
     incident.last_posted_at = max(incident.last_posted_at, removal.posted_at)
-    @rulings[post] = Ruling { removal, rung, incident: at }
+    @rulings[post] = Ruling { removal, rung, expiry, incident: at }
     prove offenses(@rulings.values()) == before + [offense]
     prove @incidents == expected.incidents
     return none
@@ -494,7 +458,7 @@ pub fn History.add(edit self, take removal: Removal) -> Sanction? {
     last_posted_at: removal.posted_at,
   })
 
-  @rulings[post] = Ruling { removal, rung, incident: @incidents.size - 1 }
+  @rulings[post] = Ruling { removal, rung, expiry, incident: @incidents.size - 1 }
   prove offenses(@rulings.values()) == before + [offense]
   prove @incidents == expected.incidents
   sanction
@@ -514,26 +478,11 @@ pub fn History.warn(edit self, post: Str, delivered_at: Moment, category: Text? 
   if ruling.warned_at is not none { return }
   if category is some(named) and named != ruling.removal.category { return }
   ruling.warned_at = delivered_at
-  Ruling { removal, rung, .. } = ruling
+  @warnings.add(ruling.strike(), @policy.burst_window)
 
   // Every removed post was made before this warning, so none of them ignores it.
   prove every _, each in @rulings { not ignores(each.removal, @rulings[post], @policy) }
   prove every _, each in @rulings { is_rung_for(each.removal, each.rung, @rulings, @policy) }
-
-  expiry = expiry_of(@policy, removal.category, rung, removal.posted_at)
-
-  // However quickly a warning arrives, the rest of its own burst doesn't count as ignoring it.
-  span = Span { after: max(delivered_at, removal.posted_at + @policy.burst_window), end: expiry }
-  found =
-    @warnings.find_where(listed => listed.rung == rung and listed.category == removal.category)
-  if found is some(at) {
-    @warnings[at].in_force.add(span)
-    @warnings[at].last_expiry = later_of(@warnings[at].last_expiry, expiry)
-  } else {
-    var in_force = Spans()
-    in_force.add(span)
-    @warnings.push(Warnings { category: removal.category, rung, in_force, last_expiry: expiry })
-  }
 }
 
 // The history as it would be if these posts had never been removed. A warning about them goes too,

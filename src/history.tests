@@ -132,7 +132,7 @@ test "a backlog of warnings that's delivered newest first leaves a short list af
   var history = empty_history()
   for number in 0..100 { history.remove("{number}", 1h * number) }
   for number in 0..100 { history.warn("{99 - number}", at(200h + 1s * number)) }
-  expect history.without(Set.of(["0"])).warnings.size == 1
+  expect history.without(Set.of(["0"])).warnings.groups.size == 1
 }
 
 // Spam's strikes last 30, 90 and 180 days. The first post is made at the start, and warned about.

@@ -1,0 +1,121 @@
+// A member's strikes, and the warnings that have been delivered about them.
+import ./block { End, is_later, is_running, later_of }
+import ./policy { Rung }
+import ./spans { Span, Spans }
+
+pub data Place { category: Text, rung: Rung }
+
+// A post on a ladder. `warned_at` is when the first warning that counts there was delivered.
+pub data Strike { place: Place, posted_at: Moment, expiry: End, warned_at: Moment? }
+
+// The strike has been warned about, and hasn't expired by that time.
+pub spec fn Strike.is_live(self, time: Moment) -> Bool {
+  @warned_at is not none and is_running(@expiry, time)
+}
+
+// A warning is in force after it's delivered, from the end of its own post's burst, until its
+// strike expires.
+pub spec fn Strike.is_in_force(self, time: Moment, burst_window: Duration) -> Bool {
+  @warned_at is some(delivered)
+    and delivered < time
+    and @posted_at + burst_window < time
+    and is_running(@expiry, time)
+}
+
+// The delivered warnings about the strikes in one place.
+pub data Group {
+  place: Place,
+  in_force: Spans,   // When a post would ignore one of them.
+  last_expiry: End,  // When the last of their strikes expires.
+}
+
+// Expired strikes are kept, since a post that was made in time can be removed at any later date.
+pub type Warnings { pub readonly groups: List<Group> }
+  // Each place is listed at most once, so finding a post's rung costs little more in a long history
+  // than in a short one.
+  claim every later in 0..@groups.size {
+    every earlier in 0..later { @groups[earlier].place != @groups[later].place }
+  }
+
+pub spec fn Warnings.has_live(self, place: Place, time: Moment) -> Bool {
+  any group in @groups { group.place == place and is_running(group.last_expiry, time) }
+}
+
+pub spec fn Warnings.has_in_force(self, place: Place, time: Moment) -> Bool {
+  any group in @groups { group.place == place and group.in_force.holds(time) }
+}
+
+pub fn Warnings.new() -> Warnings { Warnings { groups: [] } }
+
+// A strike that hasn't been warned about is passed over.
+pub fn Warnings.add(edit self, strike: Strike, burst_window: Duration) {
+  claim every place: Place {
+    every time: Moment {
+      @has_live(place, time)
+        == ((old self).has_live(place, time) or (strike.place == place and strike.is_live(time)))
+    }
+  }
+
+  claim every place: Place {
+    every time: Moment {
+      @has_in_force(place, time)
+        == ((old self).has_in_force(place, time)
+          or (strike.place == place and strike.is_in_force(time, burst_window)))
+    }
+  }
+
+  delivered_at = strike.warned_at else return
+
+  // However quickly a warning arrives, the rest of its own burst doesn't count as ignoring it.
+  span = Span { after: max(delivered_at, strike.posted_at + burst_window), end: strike.expiry }
+  if @groups.find_where(group => group.place == strike.place) is some(at) {
+    @groups[at].in_force.add(span)
+    @groups[at].last_expiry = later_of(@groups[at].last_expiry, strike.expiry)
+  } else {
+    var in_force = Spans()
+    in_force.add(span)
+    @groups.push(Group { place: strike.place, in_force, last_expiry: strike.expiry })
+  }
+}
+
+fn Warnings.highest(self, category: Str, counts: fn(Group) -> Bool) -> Rung? {
+  rungs = @groups.filter_map(group => if group.place.category == category and counts(group) {
+    group.place.rung
+  } else {
+    none
+  })
+
+  rungs.max()
+}
+
+// The highest rung whose warning is ignored by a post that's made at that time.
+pub fn Warnings.highest_ignored(self, category: Str, posted_at: Moment) -> Rung? {
+  @highest(category, group => group.in_force.has(posted_at))
+}
+
+// The highest rung with a strike that hasn't expired.
+pub fn Warnings.highest_live(self, category: Str, now: Moment) -> Rung? {
+  @highest(category, group => is_later(group.last_expiry, :at(now)))
+}
+
+// When the last strike on this rung or a higher one expires, or now if they all have.
+pub fn Warnings.last_expiry(self, category: Str, lowest: Int, now: Moment) -> End {
+  var until = End.at(now)
+  for at, group in @groups {
+    invariant every time: Moment {
+      if time >= now {
+        is_running(until, time) == any each in @groups[..at] {
+          each.place.category == category
+            and each.place.rung >= lowest
+            and is_running(each.last_expiry, time)
+        }
+      }
+    }
+
+    if group.place.category == category and group.place.rung >= lowest {
+      until = later_of(until, group.last_expiry)
+    }
+  }
+
+  until
+}
