@@ -1,31 +1,12 @@
 // Strikes that expire, from a log to what its member is told.
-import time
 import ./block { End }
-import ./events { Event, Removed }
+import ./events { Event }
 import ./ledger { Ledger }
 import ./policy { Feature, Policy, Step }
 import ./random_logs { Forum, random_forum }
 import ./report { AppealEffect, BlockChange, NextOffense, NextRungChange, RungChange, Status }
-import ./samples { expiring_policy, granted, ledger_of, sample_policy, warned }
-
-// Reads a time such as "03-01 09:00", which is in 2026 unless it begins with a year.
-fn on(text: Str) -> Moment {
-  dated = if text.size == "03-01 09:00".size { "2026-{text}" } else { "{text}" }
-  time.parse(dated.replace(" ", "T") + ":00Z") else panic("it's a time")
-}
-
-fn removal(post: Str, category: Str, posted_at: Moment, at: Moment) -> Event {
-  :removed(Removed { at, member: "ann", post, category, posted_at })
-}
-
-// A post that's removed an hour after it's made, and warned about an hour after that.
-fn strike(post: Str, category: Str, made: Str, removed_at: Moment? = none) -> List<Event> {
-  at = removed_at else (on(made) + 1h)
-  [removal(post, category, on(made), at), warned([post], at + 1h)]
-}
-
-fn status_on(now: Str, log: [Event], policy: Policy = expiring_policy()) -> Status {
-  ledger_of(log, policy).status("ann", on(now))
+import ./samples {
+  expiring_policy, granted, ledger_of, on, removal, sample_policy, status_on, strike, warned,
 }
 
 fn Status.rungs(self) -> List<Int> { @incidents.map(each => Int(each.rung)) }

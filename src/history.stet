@@ -485,6 +485,13 @@ pub fn History.warn(edit self, post: Str, delivered_at: Moment, category: Text? 
   prove every _, each in @rulings { is_rung_for(each.removal, each.rung, @rulings, @policy) }
 }
 
+// Adds a ruling from another history, and works out its rung and incident afresh. Its warning can
+// be replayed early, since that only applies to posts made after its delivery.
+fn History.replay(edit self, ruling: Ruling) {
+  _ = @add(ruling.removal)
+  if ruling.warned_at is some(delivered_at) { @warn(ruling.removal.post, delivered_at) }
+}
+
 // The history as it would be if these posts had never been removed. A warning about them goes too,
 // though one that also named another post still counts for that one.
 pub fn History.without(self, posts: Set<Text>) -> History {
@@ -500,7 +507,6 @@ pub fn History.without(self, posts: Set<Text>) -> History {
   claim result.facts() == @facts().filter(fact => not posts.has(fact.removal.post))
   claim result.is_no_harsher_than(self) by { fewer_rulings_are_no_harsher(result, self) }
 
-  // A warning can be replayed early, since it only applies to posts made after its delivery.
   var rebuilt = History(@policy)
   for at in 0..@rulings.size {
     invariant every kept: Text {
@@ -523,10 +529,25 @@ pub fn History.without(self, posts: Set<Text>) -> History {
 
     spec before = rebuilt.facts()
     prove every other in before { other.removal.post != post }
-    _ = rebuilt.add(ruling.removal)
-    if ruling.warned_at is some(delivered_at) { rebuilt.warn(post, delivered_at) }
+    rebuilt.replay(ruling)
     prove rebuilt.facts() == before + [fact]
   }
 
   rebuilt
+}
+
+// The history with the rulings on these posts in another category.
+pub fn History.with_moved(self, posts: Set<Text>, category: Str) -> History {
+  require @policy.ladders.has(category)
+
+  var rebuilt = History(@policy)
+  for post, ruling in @rulings {
+    if posts.has(post) { rebuilt.replay(ruling.moved(category)) } else { rebuilt.replay(ruling) }
+  }
+
+  rebuilt
+}
+
+fn Ruling.moved(self, category: Str) -> Ruling {
+  Ruling { ..self, removal: Removal { ..@removal, category } }
 }

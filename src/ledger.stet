@@ -58,6 +58,7 @@ pub type Refusal =
   | already_removed(post: Text)
   | never_removed(member: Text, post: Text)
   | already_overturned(post: Text)
+  | already_in_category(post: Text, category: Text)
   | held_back(hold: Hold)
 
 pub Refusal is Shown {
@@ -69,6 +70,7 @@ pub Refusal is Shown {
       :already_removed(post) => "post {post} is already removed"
       :never_removed(member, post) => "no post {post} by {member} has been removed"
       :already_overturned(post) => "the ruling on post {post} is already overturned"
+      :already_in_category(post, category) => "post {post} is already in the category {category}"
       :held_back(hold) => hold.text()
     }
   }
@@ -167,7 +169,7 @@ pub fn Ledger.status(self, member: Str, now: Moment) -> Status {
   report.status(member, found, now)
 }
 
-// Says what would change if an appeal against the rulings on these posts were granted now.
+// Says what would change if an appeal against the rulings on these posts were granted in full now.
 pub fn Ledger.preview_appeal(self, member: Str, posts: Posts, now: Moment) -> AppealEffect {
   claim succeeds
     == (@can_answer(member, now) and every post in posts { stands(@members, member, post) })
@@ -247,6 +249,10 @@ fn Ledger.record_appeal(edit self, appeal: Appeal) {
 
   @check_appealable(appeal.member, appeal.posts)
   if appeal.outcome is :denied { return }
+  if appeal.outcome is :granted_in_part(move) {
+    @check_movable(appeal.member, appeal.posts, move.category)
+    return @members[appeal.member].overturn(appeal.posts, appeal.at, move.category)
+  }
 
   for at, post in appeal.posts {
     invariant every each: Text {
@@ -265,6 +271,17 @@ fn Ledger.check_appealable(self, name: Str, posts: Posts) {
 
   for post in posts {
     if not @is_standing(name, post) { fail Refusal.already_overturned(post) }
+  }
+}
+
+fn Ledger.check_movable(self, name: Str, posts: Posts, category: Str) {
+  proved require every post in posts { stands(@members, name, post) }
+
+  if not @policy.ladders.has(category) { fail Refusal.unknown_category(category) }
+  for post in posts {
+    if @members[name].history.rulings[post].removal.category == category {
+      fail Refusal.already_in_category(post, category)
+    }
   }
 }
 

@@ -194,6 +194,74 @@ test "status for all gives each held member's earliest refused line, in order of
   })
 }
 
+const abusive_p1 =
+  `{"type": "removed", "at": "2026-03-01T10:00:00Z", "member": "ann", "post": "p1",`
+    + ` "category": "abuse", "posted_at": "2026-03-01T09:00:00Z"}`
+    + "\n"
+    + `{"type": "warned", "at": "2026-03-01T11:00:00Z", "member": "ann", "posts": ["p1"]}`
+
+const p1_to_spam =
+  `{"type": "appeal", "at": "2026-03-02T10:00:00Z", "member": "ann", "posts": ["p1"],`
+    + ` "outcome": "granted_in_part", "category": "spam"}`
+
+// Ann's status, when these lines follow the two about her abusive p1.
+fn status_after(lines: [Text]) -> CommandResult {
+  scenarios.write_file("expiring", expiring_policy_json())
+  input = "{abusive_p1}\n{lines.join("\n")}"
+  run_command("status expiring - ann --at 2026-03-06T00:00:00Z", input)
+}
+
+test "a line moves a post, and is passed over if it's listed twice" with scenarios {
+  with_tool(() => {
+    told = status_after([p1_to_spam])
+    expect told.exit_code == 0
+    expect told.stdout.contains("Incident 1: spam, rung 1, ruled 2026-03-01T10:00:00Z\n")
+    expect status_after([p1_to_spam, p1_to_spam]) == told
+  })
+}
+
+test "a move that's refused holds its member back, and is no repeat of one to another category"
+    with scenarios {
+  with_tool(() => {
+    to_scam = p1_to_spam.replace("spam", "scam")
+    removed_again = abusive_p1.lines()[0].replace("03-01T10", "03-05T10")
+    cases: List<(List<Text>, Text)> = [
+      ([to_scam], "3 of the log: the policy has no ladder for scam"),
+      (
+        [p1_to_spam.replace("spam", "abuse")],
+        "3 of the log: post p1 is already in the category abuse",
+      ),
+      ([p1_to_spam, to_scam], "4 of the log: the policy has no ladder for scam"),
+      ([p1_to_spam, removed_again], "4 of the log: post p1 is already removed"),
+    ]
+    for (lines, problem) in cases {
+      expect status_after(lines)
+        == CommandResult { exit_code: 1, stderr: "strikes: ann is held back by line {problem}\n" }
+    }
+  })
+}
+
+test "a move with no category refuses the whole log" with scenarios {
+  with_tool(() => {
+    for (field, problem) in [("", "is needed"), (`, "category": null`, "is null")] {
+      expect status_after([p1_to_spam.replace(`, "category": "spam"`, field)])
+        == CommandResult { exit_code: 1, stderr: "strikes: -: line 3: \"category\": {problem}\n" }
+    }
+  })
+}
+
+test "any other outcome ignores a category, even in telling a repeat" with scenarios {
+  with_tool(() => {
+    in_full = p1_to_spam.replace("granted_in_part", "granted")
+    for category in [`"spam"`, `"scam"`, "null", "7"] {
+      line = in_full.replace(`"spam"`, category)
+      expect status_after([line, in_full])
+        == CommandResult { stdout: "ann, as of 2026-03-06T00:00:00Z\n  Nothing is blocked.\n" }
+      expect status_after([line.replace("granted", "denied")]) == status_after([])
+    }
+  })
+}
+
 test "a line that's cut off refuses the whole log" with scenarios {
   with_tool(() => {
     extend_log([`{"type": "removed", "member": "bob"`])

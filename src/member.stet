@@ -11,7 +11,7 @@ import ./terms {
 pub type Member {
   pub readonly history: History,
   pub readonly updated_at: Moment,
-  pub readonly overturned: Set<Text>,  // Every post that has won an appeal.
+  pub readonly overturned: Set<Text>,  // Every post that has won an appeal, in full or in part.
   blocks: [Block; 3],                  // By Feature.
   credits: [Credits; 3],               // By Feature.
 }
@@ -277,9 +277,11 @@ pub fn Member.warn(edit self, posts: [Text], category: Text?, now: Moment) {
   }
 }
 
-// Grants an appeal against the rulings on these posts.
-pub fn Member.overturn(edit self, posts: [Text], now: Moment) {
+// Grants an appeal against the rulings on these posts. If it moves them to a category, they stand
+// there instead.
+pub fn Member.overturn(edit self, posts: [Text], now: Moment, moves_to: Text? = none) {
   require now >= @updated_at and not posts.is_empty()
+  require if moves_to is some(category) { @history.policy.ladders.has(category) }
 
   // Those rulings are gone, and no other is.
   claim every post: Text {
@@ -312,7 +314,12 @@ pub fn Member.overturn(edit self, posts: [Text], now: Moment) {
   // From here on, a block may end before its terms do.
   prove @overturned.has(posts[0]) and not @overturned.is_empty()
 
-  @history = @history.without(Set.of(posts))
+  @history = if moves_to is some(category) {
+    @history.with_moved(Set.of(posts), category)
+  } else {
+    @history.without(Set.of(posts))
+  }
+
   for at, feature in Feature.all {
     // Each block that's done is over, or no longer than it was.
     invariant every each: Feature {
@@ -335,7 +342,7 @@ pub fn Member.overturn(edit self, posts: [Text], now: Moment) {
   }
 }
 
-// The member as they'd be if that appeal were granted.
+// The member as they'd be if that appeal were granted in full.
 pub fn Member.after_appeal(self, posts: [Text], now: Moment) -> Member {
   require now >= @updated_at and not posts.is_empty()
 

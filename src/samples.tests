@@ -1,7 +1,9 @@
 // What the tests of several modules share.
-import ./events { Appeal, Event, Posts, Removed, Warned }
+import time as times
+import ./events { Appeal, Event, Move, Posts, Removed, Warned }
 import ./ledger { Ledger, recorded }
 import ./policy { Policy }
+import ./report { Status }
 
 pub const policy_json = `{"burst_window": "10m", "ladders": {`
   + `"spam": [{}, {"posting": "1d"}, {"posting": "7d", "messaging": "7d"}],`
@@ -45,6 +47,10 @@ pub fn granted(take posts: Posts, time: Moment, member: Str = "ann") -> Event {
   :appeal(Appeal { at: time, member, posts, outcome: :granted })
 }
 
+pub fn moved(take posts: Posts, category: Str, time: Moment, member: Str = "ann") -> Event {
+  :appeal(Appeal { at: time, member, posts, outcome: :granted_in_part(Move { category }) })
+}
+
 pub fn denied(take posts: Posts, time: Moment, member: Str = "ann") -> Event {
   :appeal(Appeal { at: time, member, posts, outcome: :denied })
 }
@@ -61,3 +67,23 @@ pub fn three_strikes() -> List<Event> {
 }
 
 pub fn ledger_of(log: [Event], policy: Policy = sample_policy()) -> Ledger { recorded(policy, log) }
+
+// Reads a time such as "03-01 09:00", which is in 2026 unless it begins with a year.
+pub fn on(text: Str) -> Moment {
+  dated = if text.size == "03-01 09:00".size { "2026-{text}" } else { "{text}" }
+  times.parse(dated.replace(" ", "T") + ":00Z") else panic("it's a time")
+}
+
+pub fn removal(post: Str, category: Str, posted_at: Moment, at: Moment) -> Event {
+  :removed(Removed { at, member: "ann", post, category, posted_at })
+}
+
+// A post that's removed an hour after it's made, and warned about an hour after that.
+pub fn strike(post: Str, category: Str, made: Str, removed_at: Moment? = none) -> List<Event> {
+  at = removed_at else (on(made) + 1h)
+  [removal(post, category, on(made), at), warned([post], at + 1h)]
+}
+
+pub fn status_on(now: Str, log: [Event], policy: Policy = expiring_policy()) -> Status {
+  ledger_of(log, policy).status("ann", on(now))
+}

@@ -1,0 +1,109 @@
+// Appeals that move a post to another category, from a log to what its member is told.
+import ./block { End }
+import ./events { Event }
+import ./policy { Feature }
+import ./report { Blocked, IncidentReport, NextOffense, Status }
+import ./samples {
+  expiring_policy, granted, ledger_of, moved, on, removal, status_on, strike, warned_for,
+}
+
+fn Status.places(self) -> List<Text> {
+  @incidents.map(each => "{each.posts.join(" ")}: {each.category} {each.rung}")
+}
+
+fn Status.expiries(self) -> List<Moment?> { @incidents.map(each => each.expires_at) }
+fn Status.blocks(self) -> List<(Feature, End)> { @blocked.map(each => (each.feature, each.until)) }
+
+fn abusive_p1() -> List<Event> { strike("p1", "abuse", "03-01 09:00") }
+fn p1_to_spam() -> List<Event> { [moved(["p1"], "spam", on("03-02 10:00"))] }
+
+test "a moved post keeps its times and its warning, and takes its new category's sanction" {
+  expect status_on("03-02 09:59", abusive_p1()).blocks() == [(:posting, :at(on("03-03 10:00")))]
+
+  told = status_on("03-02 10:00", abusive_p1() + p1_to_spam())
+  expect told.blocked.is_empty() and told.places() == ["p1: spam 1"]
+  expect told.incidents[0].imposed_at == on("03-01 10:00")
+  expect told.incidents[0].warned_at == on("03-01 11:00")
+  expect told.expiries() == [on("03-31 09:00")]
+  expect told.next_offenses == [NextOffense { category: "spam", rung: 2, until: on("03-31 09:00") }]
+}
+
+test "a moved post doesn't count against a later one in its old category" {
+  log = abusive_p1() + p1_to_spam() + strike("p2", "abuse", "03-10 09:00")
+  told = status_on("03-10 11:00", log)
+  expect told.places() == ["p1: spam 1", "p2: abuse 1"]
+  expect told.blocks() == [(:posting, :at(on("03-12 10:00")))]
+}
+
+test "a moved post ignores the warnings in its new category" {
+  log = strike("s1", "spam", "02-20 09:00") + abusive_p1()
+  expect status_on("03-01 16:00", log).blocks() == [(:posting, :at(on("03-03 10:00")))]
+
+  told = status_on("03-01 16:00", log + [moved(["p1"], "spam", on("03-01 16:00"))])
+  expect told.places() == ["s1: spam 1", "p1: spam 2"]
+  expect told.expiries()[1] == on("05-30 09:00")
+  expect told.blocks() == [(:posting, :at(on("03-02 10:00")))]
+}
+
+test "a move lowers the posts that it leaves behind, and the time served is credited" {
+  log = abusive_p1() + strike("p2", "abuse", "03-01 21:00")
+  expect status_on("03-02 10:00", log).blocks()[0] == (:posting, :permanent)
+
+  told = status_on("03-02 10:00", log + p1_to_spam())
+  expect told.places() == ["p1: spam 1", "p2: abuse 1"]
+  expect told.blocked == [
+    Blocked {
+      feature: :posting,
+      until: :at(on("03-03 10:00")),
+      full_term_until: :at(on("03-03 22:00")),
+    },
+  ]
+}
+
+test "moved posts join a burst in their new category" {
+  burst = strike("s1", "spam", "03-01 08:56") + abusive_p1() + strike("p2", "abuse", "03-01 09:04")
+  log = burst.sorted_by(event => event.at()) + [moved(["p1", "p2"], "spam", on("03-02 10:00"))]
+  told = status_on("03-02 10:00", log)
+  expect told.places() == ["s1 p1 p2: spam 1"] and told.blocked.is_empty()
+  expect told.incidents[0].imposed_at == on("03-01 09:56")
+  expect told.expiries() == [on("03-31 09:04")]
+}
+
+test "a warning that was owed before a move is still owed" {
+  log = abusive_p1()[..1] + p1_to_spam()
+  owed = status_on("03-02 10:00", log)
+  expect owed.incidents[0].warned_at is none and owed.next_offenses.is_empty()
+
+  told = status_on("03-03 09:00", log + [warned_for("spam", ["p1"], on("03-03 09:00"))])
+  expect told.next_offenses == [NextOffense { category: "spam", rung: 2, until: on("03-31 09:00") }]
+}
+
+test "a moved post can be appealed again, but is still removed until then" {
+  log = abusive_p1() + p1_to_spam()
+  now = on("03-05 09:00")
+  expect status_on("03-05 09:00", log + [granted(["p1"], now)]).incidents.is_empty()
+  expect status_on("03-05 09:00", log + [moved(["p1"], "abuse", now)]).places() == ["p1: abuse 1"]
+
+  var ledger = ledger_of(log, expiring_policy())
+  expect ledger.record(removal("p1", "spam", on("03-01 09:00"), now)) fails :already_removed("p1")
+}
+
+test "a move to a harsher sanction starts no block" {
+  log = strike("s1", "spam", "03-01 09:00") + [moved(["s1"], "abuse", on("03-01 12:00"))]
+  told = status_on("03-01 12:00", log)
+  expect told.places() == ["s1: abuse 1"] and told.blocked.is_empty()
+}
+
+test "a move needs a category of the policy, and rulings that stand in other categories" {
+  now = on("03-05 09:00")
+  log = abusive_p1()
+    + strike("s1", "spam", "03-02 09:00")
+    + strike("p2", "abuse", "03-03 09:00")
+    + [granted(["p2"], now)]
+  var ledger = ledger_of(log)
+  expect ledger.record(moved(["p1"], "scam", now)) fails :unknown_category("scam")
+  expect ledger.record(moved(["p1", "s1"], "spam", now)) fails :already_in_category("s1", "spam")
+  expect ledger.record(moved(["p1", "p2"], "spam", now)) fails :already_overturned("p2")
+  expect ledger.record(moved(["p1"], "spam", now, "bob")) fails :never_removed("bob", "p1")
+  expect ledger == ledger_of(log)
+}
