@@ -5,7 +5,7 @@ import ./block { End, is_running }
 import ./bursts { Offense, fits, grouping, grouping_grows }
 import ./facts { Fact, with_warning }
 import ./policy { BurstWindow, Policy, Rung, Sanction }
-import ./strikes { Place, Strike, Warnings }
+import ./strikes { Place, Stay, Strike, Warnings }
 
 // A moderator's decision to remove a post.
 pub data Removal { post: Text, category: Text, posted_at: Moment, removed_at: Moment }
@@ -14,6 +14,7 @@ pub data Removal { post: Text, category: Text, posted_at: Moment, removed_at: Mo
 // when a warning about this post was first delivered.
 pub data Ruling {
   removal: Removal,
+  stay: Stay,
   rung: Rung,
   expiry: End,
   incident: Size,
@@ -21,7 +22,7 @@ pub data Ruling {
 }
 
 fn Ruling.strike(self) -> Strike {
-  place = Place { category: @removal.category, rung: @rung }
+  place = Place { category: @removal.category, stay: @stay, rung: @rung }
   Strike { place, posted_at: @removal.posted_at, expiry: @expiry, warned_at: @warned_at }
 }
 
@@ -40,6 +41,7 @@ pub type History {
   pub readonly policy: Frozen<Policy>,
   pub readonly rulings: Map<Text, Ruling>,  // By post, in the order of removal.
   pub readonly incidents: List<Incident>,
+  pub readonly moves: List<Moment>,  // When each appeal that moved posts was granted.
   // The incidents whose opening post was made in each slot, so that few are tried for a new post.
   incidents_by_slot: Map<Int, List<Size>>,
   warnings: Warnings,
@@ -123,7 +125,9 @@ pub type History {
     }
   }
   // Each post is on just the rung that the warnings which it ignored call for.
-  claim every _, ruling in @rulings { is_rung_for(ruling.removal, ruling.rung, @rulings, @policy) }
+  claim every _, ruling in @rulings {
+    is_rung_for(ruling.removal, ruling.stay, ruling.rung, @rulings, @policy)
+  }
   claim every _, ruling in @rulings {
     every time: Moment {
       is_running(ruling.expiry, time) == not has_expired(ruling, time, @policy)
@@ -191,14 +195,17 @@ spec fn is_in_force(earlier: Ruling, time: Moment, policy: Policy) -> Bool {
 }
 
 // A post ignores the warning about an earlier one in its category if it's made while that's in
-// force.
-spec fn ignores(removal: Removal, earlier: Ruling, policy: Policy) -> Bool {
-  earlier.removal.category == removal.category and is_in_force(earlier, removal.posted_at, policy)
+// force, unless that one was moved into the category after it.
+spec fn ignores(removal: Removal, stay: Stay, earlier: Ruling, policy: Policy) -> Bool {
+  earlier.removal.category == removal.category
+    and not (earlier.stay.is_moved and earlier.stay.since > stay.since)
+    and is_in_force(earlier, removal.posted_at, policy)
 }
 
 // A post is one rung above the highest warning that it ignores, and the top rung repeats.
 spec fn is_rung_for(
   removal: Removal,
+  stay: Stay,
   rung: Int,
   rulings: Map<Text, Ruling>,
   policy: Policy,
@@ -206,10 +213,10 @@ spec fn is_rung_for(
   ladder = policy.ladders.get(removal.category) else return false
   1 <= rung <= ladder.size
     and (every _, earlier in rulings {
-      if ignores(removal, earlier, policy) { rung >= min(earlier.rung + 1, ladder.size) }
+      if ignores(removal, stay, earlier, policy) { rung >= min(earlier.rung + 1, ladder.size) }
     })
     and (rung == 1 or any _, earlier in rulings {
-      ignores(removal, earlier, policy) and rung <= earlier.rung + 1
+      ignores(removal, stay, earlier, policy) and rung <= earlier.rung + 1
     })
 }
 
@@ -267,8 +274,15 @@ pub spec fn History.has_no_removal_after(self, now: Moment) -> Bool {
   every _, ruling in @rulings { ruling.removal.removed_at <= now }
 }
 
-pub fn History.new(take policy: Frozen<Policy>) -> History {
-  History { policy, rulings: Map(), incidents: [], incidents_by_slot: Map(), warnings: Warnings() }
+pub fn History.new(take policy: Frozen<Policy>, take moves: List<Moment> = []) -> History {
+  History {
+    policy,
+    rulings: Map(),
+    incidents: [],
+    moves,
+    incidents_by_slot: Map(),
+    warnings: Warnings(),
+  }
 }
 
 // When the strike for a post on this rung expires.
@@ -302,12 +316,15 @@ fn History.rung_above(self, category: Str, highest: Rung?) -> Rung {
   if below < top { below + 1 } else { top }
 }
 
-fn History.rung_for(self, removal: Removal) -> Rung {
+fn History.rung_for(self, removal: Removal, stay: Stay) -> Rung {
   require @policy.ladders.has(removal.category)
 
-  claim is_rung_for(removal, result, @rulings, @policy)
+  claim is_rung_for(removal, stay, result, @rulings, @policy)
 
-  @rung_above(removal.category, @warnings.highest_ignored(removal.category, removal.posted_at))
+  @rung_above(
+    removal.category,
+    @warnings.highest_ignored(removal.category, stay, removal.posted_at),
+  )
 }
 
 // The rung of an offense that ignores every warning delivered so far, unless its strike has expired
@@ -319,12 +336,13 @@ pub fn History.next_rung(self, category: Str, now: Moment) -> Rung {
   claim result <= @policy.ladders[category].size
   claim result == 1 or @has_live_strike(category, result - 1, now)
   claim result == @policy.ladders[category].size or not @has_live_strike(category, result, now)
+  spec stay = Stay { since: @moves.size }
   claim every removal: Removal {
     if removal.category == category and every _, earlier in @rulings {
       earlier.removal.category != category
-        or ignores(removal, earlier, @policy) == is_live(earlier, now, @policy)
+        or ignores(removal, stay, earlier, @policy) == is_live(earlier, now, @policy)
     } {
-      is_rung_for(removal, result, @rulings, @policy)
+      is_rung_for(removal, stay, result, @rulings, @policy)
     }
   }
 
@@ -399,6 +417,10 @@ fn History.find_burst(self, removal: Removal, rung: Rung) -> Size? {
 
 // Puts a removed post in an incident. If that's a new incident, returns its sanction.
 pub fn History.add(edit self, take removal: Removal) -> Sanction? {
+  @add_ruling(removal, Stay { since: @moves.size })
+}
+
+fn History.add_ruling(edit self, take removal: Removal, stay: Stay) -> Sanction? {
   require not @rulings.has(removal.post)
   require @policy.ladders.has(removal.category)
   proved require removal.posted_at <= removal.removed_at
@@ -429,7 +451,7 @@ pub fn History.add(edit self, take removal: Removal) -> Sanction? {
   }
 
   post = removal.post
-  rung = @rung_for(removal)
+  rung = @rung_for(removal, stay)
   expiry = expiry_of(@policy, removal.category, rung, removal.posted_at)
   spec before = offenses(@rulings.values())
   spec offense = Offense { removal, rung }
@@ -439,7 +461,7 @@ pub fn History.add(edit self, take removal: Removal) -> Sanction? {
     edit incident = @incidents[at]
     incident.first_posted_at = min(incident.first_posted_at, removal.posted_at)
     incident.last_posted_at = max(incident.last_posted_at, removal.posted_at)
-    @rulings[post] = Ruling { removal, rung, expiry, incident: at }
+    @rulings[post] = Ruling { removal, stay, rung, expiry, incident: at }
     prove offenses(@rulings.values()) == before + [offense]
     prove @incidents == expected.incidents
     return none
@@ -458,7 +480,7 @@ pub fn History.add(edit self, take removal: Removal) -> Sanction? {
     last_posted_at: removal.posted_at,
   })
 
-  @rulings[post] = Ruling { removal, rung, expiry, incident: @incidents.size - 1 }
+  @rulings[post] = Ruling { removal, stay, rung, expiry, incident: @incidents.size - 1 }
   prove offenses(@rulings.values()) == before + [offense]
   prove @incidents == expected.incidents
   sanction
@@ -481,14 +503,19 @@ pub fn History.warn(edit self, post: Str, delivered_at: Moment, category: Text? 
   @warnings.add(ruling.strike(), @policy.burst_window)
 
   // Every removed post was made before this warning, so none of them ignores it.
-  prove every _, each in @rulings { not ignores(each.removal, @rulings[post], @policy) }
-  prove every _, each in @rulings { is_rung_for(each.removal, each.rung, @rulings, @policy) }
+  prove every _, each in @rulings {
+    not ignores(each.removal, each.stay, @rulings[post], @policy)
+  }
+
+  prove every _, each in @rulings {
+    is_rung_for(each.removal, each.stay, each.rung, @rulings, @policy)
+  }
 }
 
 // Adds a ruling from another history, and works out its rung and incident afresh. Its warning can
 // be replayed early, since that only applies to posts made after its delivery.
 fn History.replay(edit self, ruling: Ruling) {
-  _ = @add(ruling.removal)
+  _ = @add_ruling(ruling.removal, ruling.stay)
   if ruling.warned_at is some(delivered_at) { @warn(ruling.removal.post, delivered_at) }
 }
 
@@ -507,7 +534,7 @@ pub fn History.without(self, posts: Set<Text>) -> History {
   claim result.facts() == @facts().filter(fact => not posts.has(fact.removal.post))
   claim result.is_no_harsher_than(self) by { fewer_rulings_are_no_harsher(result, self) }
 
-  var rebuilt = History(@policy)
+  var rebuilt = History(@policy, @moves)
   for at in 0..@rulings.size {
     invariant every kept: Text {
       rebuilt.rulings.has(kept)
@@ -537,17 +564,25 @@ pub fn History.without(self, posts: Set<Text>) -> History {
 }
 
 // The history with the rulings on these posts in another category.
-pub fn History.with_moved(self, posts: Set<Text>, category: Str) -> History {
+pub fn History.with_moved(self, posts: Set<Text>, category: Str, now: Moment) -> History {
   require @policy.ladders.has(category)
 
-  var rebuilt = History(@policy)
+  var rebuilt = History(@policy, @moves + [now])
   for post, ruling in @rulings {
-    if posts.has(post) { rebuilt.replay(ruling.moved(category)) } else { rebuilt.replay(ruling) }
+    if posts.has(post) {
+      rebuilt.replay(ruling.moved(category, rebuilt.moves.size))
+    } else {
+      rebuilt.replay(ruling)
+    }
   }
 
   rebuilt
 }
 
-fn Ruling.moved(self, category: Str) -> Ruling {
-  Ruling { ..self, removal: Removal { ..@removal, category } }
+fn Ruling.moved(self, category: Str, number: Size) -> Ruling {
+  Ruling {
+    ..self,
+    removal: Removal { ..@removal, category },
+    stay: Stay { since: number, is_moved: true },
+  }
 }

@@ -315,7 +315,7 @@ pub fn Member.overturn(edit self, posts: [Text], now: Moment, moves_to: Text? = 
   prove @overturned.has(posts[0]) and not @overturned.is_empty()
 
   @history = if moves_to is some(category) {
-    @history.with_moved(Set.of(posts), category)
+    @history.with_moved(Set.of(posts), category, now)
   } else {
     @history.without(Set.of(posts))
   }

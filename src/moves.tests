@@ -107,3 +107,43 @@ test "a move needs a category of the policy, and rulings that stand in other cat
   expect ledger.record(moved(["p1"], "spam", now, "bob")) fails :never_removed("bob", "p1")
   expect ledger == ledger_of(log)
 }
+
+test "a move doesn't raise a post that's already in the new category, then or later" {
+  log = abusive_p1() + strike("s1", "spam", "03-01 21:00") + p1_to_spam()
+  told = status_on("03-02 10:00", log)
+  expect told.places() == ["p1: spam 1", "s1: spam 1"]
+  expect told.expiries() == [on("03-31 09:00"), on("03-31 21:00")]
+
+  other_appeal = strike("p2", "abuse", "03-03 09:00") + [granted(["p2"], on("03-04 09:00"))]
+  expect status_on("03-04 09:00", log + other_appeal).places() == told.places()
+}
+
+test "a moved post counts against one that's removed after the move, even at that very time" {
+  late = [removal("s1", "spam", on("03-01 21:00"), on("03-02 10:00"))]
+  expect status_on("03-02 10:00", abusive_p1() + p1_to_spam() + late).places()
+    == ["p1: spam 1", "s1: spam 2"]
+  expect status_on("03-02 10:00", abusive_p1() + late + p1_to_spam()).places()
+    == ["p1: spam 1", "s1: spam 1"]
+}
+
+test "a moved post counts against one that's moved with it or after it, and not before it" {
+  log = abusive_p1() + strike("p2", "abuse", "03-01 21:00")
+  p2_to_spam = [moved(["p2"], "spam", on("03-02 10:00"))]
+  together: List<Event> = [moved(["p2", "p1"], "spam", on("03-02 10:00"))]
+  for moves in [together, p1_to_spam() + p2_to_spam] {
+    expect status_on("03-02 10:00", log + moves).places() == ["p1: spam 1", "p2: spam 2"]
+  }
+
+  expect status_on("03-02 10:00", log + p2_to_spam + p1_to_spam()).places()
+    == ["p1: spam 1", "p2: spam 1"]
+}
+
+test "a moved post doesn't hold another on a rung that an overturned ruling put it on" {
+  log = strike("s1", "spam", "02-20 09:00")
+    + abusive_p1()
+    + strike("s2", "spam", "03-01 21:00")
+    + p1_to_spam()
+  expect status_on("03-02 10:00", log).places() == ["s1: spam 1", "p1: spam 2", "s2: spam 2"]
+  expect status_on("03-02 11:00", log + [granted(["s1"], on("03-02 11:00"))]).places()
+    == ["p1: spam 1", "s2: spam 1"]
+}

@@ -3,7 +3,15 @@ import ./block { End, is_later, is_running, later_of }
 import ./policy { Rung }
 import ./spans { Span, Spans }
 
-pub data Place { category: Text, rung: Rung }
+// A post's time in one category. A member's moves are numbered from 1, and `since` is the latest
+// that there had been when the post arrived, which is its own if it was moved there.
+pub data Stay { since: Size, is_moved: Bool = false }
+
+// Says whether a warning about a post with this stay can count against a post with the other. If it
+// could count against one that was there before it was moved in, an appeal would raise that post.
+pub fn Stay.bears_on(self, other: Stay) -> Bool { not @is_moved or @since <= other.since }
+
+pub data Place { category: Text, stay: Stay, rung: Rung }
 
 // A post on a ladder. `warned_at` is when the first warning that counts there was delivered.
 pub data Strike { place: Place, posted_at: Moment, expiry: End, warned_at: Moment? }
@@ -89,8 +97,8 @@ fn Warnings.highest(self, category: Str, counts: fn(Group) -> Bool) -> Rung? {
 }
 
 // The highest rung whose warning is ignored by a post that's made at that time.
-pub fn Warnings.highest_ignored(self, category: Str, posted_at: Moment) -> Rung? {
-  @highest(category, group => group.in_force.has(posted_at))
+pub fn Warnings.highest_ignored(self, category: Str, stay: Stay, posted_at: Moment) -> Rung? {
+  @highest(category, group => group.place.stay.bears_on(stay) and group.in_force.has(posted_at))
 }
 
 // The highest rung with a strike that hasn't expired.

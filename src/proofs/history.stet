@@ -66,9 +66,9 @@ proof fn no_higher(fewer: History, whole: History, post: Text) {
 
   removal = fewer.rulings[post].removal
   prove every other, earlier in fewer.rulings {
-    if ignores(removal, earlier, fewer.policy) {
+    if ignores(removal, fewer.rulings[post].stay, earlier, fewer.policy) {
       earlier.rung <= whole.rulings[other].rung
-        and ignores(removal, whole.rulings[other], whole.policy)
+        and ignores(removal, fewer.rulings[post].stay, whole.rulings[other], whole.policy)
     }
   } by {
     no_higher(fewer, whole, other)
