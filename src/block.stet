@@ -45,6 +45,10 @@ pub fn later_of(a: End, b: End) -> End {
   if is_later(a, b) { a } else { b }
 }
 
+pub fn earlier_of(a: End, b: End) -> End {
+  if is_later(a, b) { b } else { a }
+}
+
 // Says whether a block with this end, if there is one, is still running at that time.
 pub spec fn is_running(end: End?, time: Moment) -> Bool {
   match end {

@@ -1,7 +1,7 @@
 // The rulings that stand against one member, and the incidents that they make up.
 part proofs/history
 
-import ./block { End, is_running }
+import ./block { End, earlier_of, is_running, later_of }
 import ./bursts { Offense, fits, grouping, grouping_grows }
 import ./facts { Fact, with_warning }
 import ./policy { BurstWindow, Policy, Rung, Sanction }
@@ -19,6 +19,10 @@ pub data Ruling {
   expiry: End,
   incident: Size,
   warned_at: Moment? = none,
+  // The post's strikes in the categories that it was moved out of, oldest first. Each strike ends
+  // no later than the one before. They're worked out again after every appeal, or how long this one
+  // lasts could depend on a ruling that has been overturned.
+  former: List<Strike> = [],
 }
 
 fn Ruling.strike(self) -> Strike {
@@ -172,8 +176,13 @@ spec fn is_grouped(rulings: [Ruling], incidents: [Incident], policy: Policy) -> 
     and rulings.map(ruling => Int(ruling.incident)) == grouped.positions
 }
 
-// A strike lasts for its own rung's length, from when its post was made.
+// A strike lasts for its own rung's length, from when its post was made. If the post was moved, it
+// also ends with the strike that it replaced.
 pub spec fn has_expired(strike: Ruling, time: Moment, policy: Policy) -> Bool {
+  if strike.former.last() is some(replaced) and not is_running(replaced.expiry, time) {
+    return true
+  }
+
   policy.ladders.get(strike.removal.category) is some(ladder)
     and ladder.get(strike.rung - 1) is some(step)
     and step.expires_after is some(length)
@@ -303,8 +312,12 @@ pub fn History.expires_at(self, index: Size) -> Moment? {
     }
   }
 
-  incident = @incidents[index]
-  expiry_of(@policy, incident.category, incident.rung, incident.last_posted_at).moment()
+  var last = @rulings[@incidents[index].opened_by].expiry
+  for _, ruling in @rulings {
+    if ruling.incident == index { last = later_of(last, ruling.expiry) }
+  }
+
+  last.moment()
 }
 
 // One rung above the highest warning that counts, if any does. The top rung repeats.
@@ -512,10 +525,27 @@ pub fn History.warn(edit self, post: Str, delivered_at: Moment, category: Text? 
   }
 }
 
+// Gives a post that hasn't been warned about the next of its former strikes, with its rung and its
+// expiry worked out afresh.
+fn History.add_former(edit self, post: Str, strike: Strike) {
+  require @rulings.has(post), @policy.ladders.has(strike.place.category)
+
+  Place { category, stay, .. } = strike.place
+  rung = @rung_above(category, @warnings.highest_ignored(category, stay, strike.posted_at))
+  edit ruling = @rulings[post]
+  limit = ruling.former.last()?.expiry else End.permanent
+  expiry = earlier_of(expiry_of(@policy, category, rung, strike.posted_at), limit)
+  judged = Strike { ..strike, place: Place { category, stay, rung }, expiry }
+  @warnings.add(judged, @policy.burst_window)
+  ruling.former.push(judged)
+  ruling.expiry = earlier_of(ruling.expiry, expiry)
+}
+
 // Adds a ruling from another history, and works out its rung and incident afresh. Its warning can
 // be replayed early, since that only applies to posts made after its delivery.
 fn History.replay(edit self, ruling: Ruling) {
   _ = @add_ruling(ruling.removal, ruling.stay)
+  for strike in ruling.former { @add_former(ruling.removal.post, strike) }
   if ruling.warned_at is some(delivered_at) { @warn(ruling.removal.post, delivered_at) }
 }
 
@@ -567,7 +597,7 @@ pub fn History.without(self, posts: Set<Text>) -> History {
 pub fn History.with_moved(self, posts: Set<Text>, category: Str, now: Moment) -> History {
   require @policy.ladders.has(category)
 
-  var rebuilt = History(@policy, @moves + [now])
+  var rebuilt = History(@policy, (copy @moves) + [now])
   for post, ruling in @rulings {
     if posts.has(post) {
       rebuilt.replay(ruling.moved(category, rebuilt.moves.size))
@@ -580,9 +610,12 @@ pub fn History.with_moved(self, posts: Set<Text>, category: Str, now: Moment) ->
 }
 
 fn Ruling.moved(self, category: Str, number: Size) -> Ruling {
+  var replaced = @strike()
+  replaced.place.stay.until = number
   Ruling {
     ..self,
     removal: Removal { ..@removal, category },
     stay: Stay { since: number, is_moved: true },
+    former: @former + [replaced],
   }
 }

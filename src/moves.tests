@@ -2,7 +2,7 @@
 import ./block { End }
 import ./events { Event }
 import ./policy { Feature }
-import ./report { Blocked, IncidentReport, NextOffense, Status }
+import ./report { Blocked, NextOffense, Status }
 import ./samples {
   expiring_policy, granted, ledger_of, moved, on, removal, status_on, strike, warned_for,
 }
@@ -146,4 +146,50 @@ test "a moved post doesn't hold another on a rung that an overturned ruling put 
   expect status_on("03-02 10:00", log).places() == ["s1: spam 1", "p1: spam 2", "s2: spam 2"]
   expect status_on("03-02 11:00", log + [granted(["s1"], on("03-02 11:00"))]).places()
     == ["p1: spam 1", "s2: spam 1"]
+}
+
+test "a move doesn't lengthen a strike, and nor does moving it back" {
+  log = strike("s1", "spam", "03-01 09:00") + [moved(["s1"], "abuse", on("03-02 10:00"))]
+  told = status_on("03-02 10:00", log)
+  expect told.expiries() == [on("03-31 09:00")]
+  expect told.next_offenses
+    == [NextOffense { category: "abuse", rung: 2, until: on("03-31 09:00") }]
+  expect status_on("03-31 11:00", log + strike("p2", "abuse", "03-31 09:00")).places()
+    == ["s1: abuse 1", "p2: abuse 1"]
+
+  there_and_back = abusive_p1() + p1_to_spam() + [moved(["p1"], "abuse", on("03-03 10:00"))]
+  expect status_on("03-03 10:00", there_and_back).expiries() == [on("03-31 09:00")]
+}
+
+test "an incident expires with the last of its strikes, which needn't be its last post's" {
+  burst = abusive_p1() + strike("s1", "spam", "03-01 09:04")
+  log = burst.sorted_by(event => event.at()) + [moved(["s1"], "abuse", on("03-02 10:00"))]
+  told = status_on("03-02 10:00", log)
+  expect told.places() == ["p1 s1: abuse 1"] and told.expiries() == [on("2027-03-01 09:00")]
+}
+
+fn two_spam_posts() -> List<Event> {
+  strike("s1", "spam", "01-01 09:00") + strike("s2", "spam", "01-20 09:00")
+}
+
+test "posts that are moved together keep their expiries, on a ladder that's the same" {
+  var policy = expiring_policy()
+  policy.ladders["ads"] = policy.ladders["spam"]
+  told = status_on(
+    "01-25 09:00",
+    two_spam_posts() + [moved(["s1", "s2"], "ads", on("01-25 09:00"))],
+    policy,
+  )
+  expect told.places() == ["s1: ads 1", "s2: ads 2"]
+  expect told.expiries() == [on("01-31 09:00"), on("04-20 09:00")]
+}
+
+test "how long a moved strike lasts doesn't depend on a ruling that's overturned later" {
+  log = two_spam_posts() + [moved(["s2"], "abuse", on("01-25 09:00"))]
+  expect status_on("01-25 09:00", log).expiries() == [on("01-31 09:00"), on("04-20 09:00")]
+
+  later = [granted(["s1"], on("01-26 09:00"))] + abusive_p1()
+  told = status_on("03-01 11:00", log + later)
+  expect told.places() == ["s2: abuse 1", "p1: abuse 1"]
+  expect told.expiries()[0] == on("02-19 09:00")
 }

@@ -3,13 +3,19 @@ import ./block { End, is_later, is_running, later_of }
 import ./policy { Rung }
 import ./spans { Span, Spans }
 
-// A post's time in one category. A member's moves are numbered from 1, and `since` is the latest
-// that there had been when the post arrived, which is its own if it was moved there.
-pub data Stay { since: Size, is_moved: Bool = false }
+// A post's time in one category. A member's moves are numbered from 1. `since` is the latest that
+// there had been when the post arrived, which is its own if it was moved there, and `until` is the
+// one that took it away.
+pub data Stay { since: Size, is_moved: Bool = false, until: Size? = none }
 
-// Says whether a warning about a post with this stay can count against a post with the other. If it
-// could count against one that was there before it was moved in, an appeal would raise that post.
-pub fn Stay.bears_on(self, other: Stay) -> Bool { not @is_moved or @since <= other.since }
+// Says whether a warning about a post with this stay can count against a post with the other. It
+// can't if it was moved in later, since that appeal would raise the other post, or if it left
+// sooner.
+pub fn Stay.bears_on(self, other: Stay) -> Bool {
+  if @is_moved and @since > other.since { return false }
+  left = @until else return true
+  other.until is some(other_left) and other_left <= left
+}
 
 pub data Place { category: Text, stay: Stay, rung: Rung }
 
@@ -101,9 +107,12 @@ pub fn Warnings.highest_ignored(self, category: Str, stay: Stay, posted_at: Mome
   @highest(category, group => group.place.stay.bears_on(stay) and group.in_force.has(posted_at))
 }
 
-// The highest rung with a strike that hasn't expired.
+// The highest rung with a strike that's still in the category, and hasn't expired.
 pub fn Warnings.highest_live(self, category: Str, now: Moment) -> Rung? {
-  @highest(category, group => is_later(group.last_expiry, :at(now)))
+  @highest(
+    category,
+    group => group.place.stay.until is none and is_later(group.last_expiry, :at(now)),
+  )
 }
 
 // When the last strike on this rung or a higher one expires, or now if they all have.
@@ -114,13 +123,15 @@ pub fn Warnings.last_expiry(self, category: Str, lowest: Int, now: Moment) -> En
       if time >= now {
         is_running(until, time) == any each in @groups[..at] {
           each.place.category == category
+            and each.place.stay.until is none
             and each.place.rung >= lowest
             and is_running(each.last_expiry, time)
         }
       }
     }
 
-    if group.place.category == category and group.place.rung >= lowest {
+    place = group.place
+    if place.category == category and place.stay.until is none and place.rung >= lowest {
       until = later_of(until, group.last_expiry)
     }
   }
