@@ -10,19 +10,25 @@ import ./strikes { Place, Stay, Strike, Warnings }
 // A moderator's decision to remove a post.
 pub data Removal { post: Text, category: Text, posted_at: Moment, removed_at: Moment }
 
-// A removal that stands. `incident` is a position in the history's incidents, and `warned_at` is
-// when a warning about this post was first delivered.
+// A removal that stands, in the category that it's in now. `incident` is a position in the
+// history's incidents.
 pub data Ruling {
   removal: Removal,
   stay: Stay,
   rung: Rung,
   expiry: End,
   incident: Size,
-  warned_at: Moment? = none,
+  warned_at: Moment? = none,             // The first warning that counts in this category.
+  warned_in_general_at: Moment? = none,  // The first that gave no category, and so counts in any.
   // The post's strikes in the categories that it was moved out of, oldest first. Each strike ends
   // no later than the one before. They're worked out again after every appeal, or how long this one
   // lasts could depend on a ruling that has been overturned.
   former: List<Strike> = [],
+}
+
+// When a warning about the post was first delivered, whichever category it was in.
+pub fn Ruling.first_warned_at(self) -> Moment? {
+  @former.filter_map(strike => strike.warned_at).min() else @warned_at
 }
 
 fn Ruling.strike(self) -> Strike {
@@ -510,6 +516,10 @@ pub fn History.warn(edit self, post: Str, delivered_at: Moment, category: Text? 
   claim @keeps_rungs_of(old self)
 
   edit ruling = @rulings[post]
+  if category is none and ruling.warned_in_general_at is none {
+    ruling.warned_in_general_at = delivered_at
+  }
+
   if ruling.warned_at is not none { return }
   if category is some(named) and named != ruling.removal.category { return }
   ruling.warned_at = delivered_at
@@ -544,9 +554,11 @@ fn History.add_former(edit self, post: Str, strike: Strike) {
 // Adds a ruling from another history, and works out its rung and incident afresh. Its warning can
 // be replayed early, since that only applies to posts made after its delivery.
 fn History.replay(edit self, ruling: Ruling) {
+  Removal { post, category, .. } = ruling.removal
   _ = @add_ruling(ruling.removal, ruling.stay)
-  for strike in ruling.former { @add_former(ruling.removal.post, strike) }
-  if ruling.warned_at is some(delivered_at) { @warn(ruling.removal.post, delivered_at) }
+  for strike in ruling.former { @add_former(post, strike) }
+  if ruling.warned_at is some(delivered_at) { @warn(post, delivered_at, category) }
+  if ruling.warned_in_general_at is some(delivered_at) { @warn(post, delivered_at) }
 }
 
 // The history as it would be if these posts had never been removed. A warning about them goes too,
@@ -597,7 +609,9 @@ pub fn History.without(self, posts: Set<Text>) -> History {
 pub fn History.with_moved(self, posts: Set<Text>, category: Str, now: Moment) -> History {
   require @policy.ladders.has(category)
 
-  var rebuilt = History(@policy, (copy @moves) + [now])
+  var moves = copy @moves
+  moves.push(now)
+  var rebuilt = History(@policy, moves)
   for post, ruling in @rulings {
     if posts.has(post) {
       rebuilt.replay(ruling.moved(category, rebuilt.moves.size))
@@ -609,13 +623,16 @@ pub fn History.with_moved(self, posts: Set<Text>, category: Str, now: Moment) ->
   rebuilt
 }
 
+// A warning that gave a category only counts there, even if the post leaves and comes back.
 fn Ruling.moved(self, category: Str, number: Size) -> Ruling {
   var replaced = @strike()
   replaced.place.stay.until = number
+  last_time_there = @former.last_where(strike => strike.place.category == category)
   Ruling {
     ..self,
     removal: Removal { ..@removal, category },
     stay: Stay { since: number, is_moved: true },
+    warned_at: last_time_there?.warned_at else @warned_in_general_at,
     former: @former + [replaced],
   }
 }

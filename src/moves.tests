@@ -4,7 +4,7 @@ import ./events { Event }
 import ./policy { Feature }
 import ./report { Blocked, NextOffense, Status }
 import ./samples {
-  expiring_policy, granted, ledger_of, moved, on, removal, status_on, strike, warned_for,
+  expiring_policy, granted, ledger_of, moved, on, removal, status_on, strike, warned, warned_for,
 }
 
 fn Status.places(self) -> List<Text> {
@@ -192,4 +192,42 @@ test "how long a moved strike lasts doesn't depend on a ruling that's overturned
   told = status_on("03-01 11:00", log + later)
   expect told.places() == ["s2: abuse 1", "p1: abuse 1"]
   expect told.expiries()[0] == on("02-19 09:00")
+}
+
+fn warned_for_abuse() -> List<Event> {
+  abusive_p1()[..1] + [warned_for("abuse", ["p1"], on("03-01 11:00"))]
+}
+
+test "a warning that gave the old category is still delivered, but doesn't count in the new one" {
+  log = warned_for_abuse() + p1_to_spam()
+  told = status_on("03-02 10:00", log)
+  expect told.incidents[0].warned_at == on("03-01 11:00") and told.next_offenses.is_empty()
+  expect status_on("03-10 11:00", log + strike("s1", "spam", "03-10 09:00")).places()
+    == ["p1: spam 1", "s1: spam 1"]
+}
+
+test "a later warning counts in the new category, from its own delivery" {
+  delivered = on("03-03 09:00")
+  log = warned_for_abuse()
+    + p1_to_spam()
+    + [each(warned_for("spam", ["p1"], delivered), warned(["p1"], delivered))]
+    + [removal("s1", "spam", on("03-02 12:00"), on("03-04 09:00"))]
+    + strike("s2", "spam", "03-10 09:00")
+  told = status_on("03-10 11:00", log)
+  expect told.places() == ["p1: spam 1", "s1: spam 1", "s2: spam 2"]
+  expect told.incidents[0].warned_at == on("03-01 11:00")
+}
+
+test "a reminder that gave no category counts after a move, and the first warning after a move back" {
+  reminded = warned_for_abuse() + [warned(["p1"], on("03-01 12:00"))] + p1_to_spam()
+  expect status_on("03-02 10:00", reminded).next_offenses.map(each => each.category) == ["spam"]
+
+  back = warned_for_abuse() + p1_to_spam() + [moved(["p1"], "abuse", on("03-03 10:00"))]
+  expect status_on("03-03 10:00", back).next_offenses.map(each => each.category) == ["abuse"]
+}
+
+test "a warning that gives the old category counts for nothing if it arrives after the move" {
+  log = abusive_p1()[..1] + p1_to_spam() + [warned_for("abuse", ["p1"], on("03-03 09:00"))]
+  told = status_on("03-03 09:00", log)
+  expect told.incidents[0].warned_at is none and told.next_offenses.is_empty()
 }

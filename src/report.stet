@@ -75,7 +75,7 @@ pub fn status(name: Str, member: Member, now: Moment) -> Status {
       rung: incident.rung,
       sanction: incident.sanction,
       imposed_at: incident.imposed_at,
-      warned_at: posts.filter_map(post => member.history.rulings[post].warned_at).min(),
+      warned_at: posts.filter_map(post => member.history.rulings[post].first_warned_at()).min(),
       expires_at: member.history.expires_at(index),
       if_overturned: appeal_effect(member, posts, now),
     })
