@@ -2,7 +2,7 @@
 import ./block { End }
 import ./events { Event }
 import ./ledger { Ledger }
-import ./policy { Feature, Policy, Step }
+import ./policy { Feature }
 import ./random_logs { Forum, random_forum }
 import ./report { AppealEffect, BlockChange, NextOffense, NextRungChange, RungChange, Status }
 import ./samples {
@@ -166,16 +166,9 @@ fn Status.rungs_by_post(self) -> Map<Text, Int> {
 
 test "many random forums have a post that's on a lower rung because a strike had expired" {
   spared = List.filled_by(40, seed => random_forum(u64(seed))).count(forum => {
-    var lasting = copy forum.policy.ladders
-    for _, edit ladder in lasting {
-      ladder = ladder.map(step => Step { sanction: step.sanction })
-    }
-
     now = forum.log[forum.log.size - 1].at()
     ledger_of(forum.log, forum.policy).status("ann", now).rungs_by_post()
-      != ledger_of(forum.log, Policy { ..forum.policy, ladders: lasting })
-        .status("ann", now)
-        .rungs_by_post()
+      != ledger_of(forum.log, forum.without_expiry().policy).status("ann", now).rungs_by_post()
   })
 
   expect spared >= 8
@@ -187,7 +180,7 @@ test "neither time nor any event but a granted appeal moves a post" (seed: u64) 
   for event in log {
     ledger.record(event)
     rungs = ledger.status("ann", event.at()).rungs_by_post()
-    is_granted = event is :appeal(appeal) and appeal.outcome is :granted
+    is_granted = event is :appeal(appeal) and appeal.outcome is not :denied
     if not is_granted { expect known.all((post, rung) => rungs.get(post) == rung) }
     expect ledger.status("ann", event.at() + 1000h).rungs_by_post() == rungs
     known = rungs

@@ -576,7 +576,7 @@ pub fn History.without(self, posts: Set<Text>) -> History {
   claim result.facts() == @facts().filter(fact => not posts.has(fact.removal.post))
   claim result.is_no_harsher_than(self) by { fewer_rulings_are_no_harsher(result, self) }
 
-  var rebuilt = History(@policy, @moves)
+  var rebuilt = History(@policy, copy @moves)
   for at in 0..@rulings.size {
     invariant every kept: Text {
       rebuilt.rulings.has(kept)

@@ -264,7 +264,10 @@ test "a member's status is the same under another name, with nobody else in the 
 }
 
 test "warnings that are about other categories have no say in a ladder" (seed: u64) {
-  Forum { policy, log } = random_forum(seed)
+  // A moved strike can end when it would have on its old rung, which those warnings do have a say
+  // in.
+  Forum { policy, log } =
+    each(random_forum(seed, has_moves: false), random_forum(seed).without_expiry())
   category = each("spam", "abuse")
   relevant = log.filter(
     event => not (event is :warned(warning)
@@ -295,8 +298,14 @@ fn wins_appeal(log: [Event], member: Str, post: Str) -> Bool {
   )
 }
 
-// The log with no appeals, and no trace of the rulings that they overturned. A post that was
-// removed again keeps that later ruling, and the warnings that came after it.
+fn never_overturned(posts: Posts, member: Str, kept: [Event], later: [Event]) -> Posts? {
+  Posts.of(
+    posts.filter(post => is_removed(kept, member, post) and not wins_appeal(later, member, post))
+  )
+}
+
+// The log with no appeals but moves, and no trace of the rulings that were overturned. A post that
+// was removed again keeps that later ruling, and the warnings and moves that came after it.
 fn without_overturned(log: [Event]) -> List<Event> {
   var kept = List<Event>()
   for index, event in log {
@@ -304,13 +313,13 @@ fn without_overturned(log: [Event]) -> List<Event> {
     later = log[index..]
     match event {
       :removed(removal) => if not wins_appeal(later, member, removal.post) { kept.push(event) }
-      :warned(warning) => {
-        standing = warning.posts.filter(
-          post => is_removed(kept, member, post) and not wins_appeal(later, member, post)
-        )
-        if Posts.of(standing) is some(posts) { kept.push(:warned(Warned { ..warning, posts })) }
+      :warned(warning) => if never_overturned(warning.posts, member, kept, later) is some(posts) {
+        kept.push(:warned(Warned { ..warning, posts }))
       }
-      :appeal(_) => {}
+      :appeal(appeal) => if appeal.outcome is :granted_in_part(_)
+          and never_overturned(appeal.posts, member, kept, later) is some(posts) {
+        kept.push(:appeal(Appeal { ..appeal, posts }))
+      }
     }
   }
 
@@ -320,7 +329,7 @@ fn without_overturned(log: [Event]) -> List<Event> {
 test "appeals leave the ladder as if the rulings had never been made, and block no more" (
   seed: u64,
 ) {
-  forum = random_forum(seed)
+  forum = random_forum(seed, has_moves: false)
   now = forum.log[forum.log.size - 1].at()
   appealed = ledger_of(forum.log, forum.policy)
   never_made = ledger_of(without_overturned(forum.log), forum.policy)
@@ -337,6 +346,21 @@ test "appeals leave the ladder as if the rulings had never been made, and block 
       expect never_made.blocked_until(name, feature, now) is some(limit)
         and not is_later(end, limit)
     }
+  }
+}
+
+test "they leave it so among moves too, and block no more than its terms do" (seed: u64) {
+  Forum { policy, log } = random_forum(seed)
+  now = log[log.size - 1].at()
+  name = each("ann", "bob")
+  told = ledger_of(log, policy).status(name, now)
+  never_made = ledger_of(without_overturned(log), policy)
+  twin = never_made.status(name, now)
+  expect told.incidents.map(each => IncidentReport { ..each, if_overturned: no_preview })
+    == twin.incidents.map(each => IncidentReport { ..each, if_overturned: no_preview })
+  expect told.next_offenses == twin.next_offenses
+  for blocked in told.blocked {
+    expect not is_later(blocked.until, never_made.members[name].full_term_end(blocked.feature))
   }
 }
 
@@ -361,7 +385,7 @@ test "a ruling that blocks nothing changes no block by being overturned" (seed: 
 // Ann's part of a random forum, with one rung on each ladder and each post in a burst of its own.
 // So an appeal takes away the terms for its own posts, and changes no other.
 fn forum_of_fixed_terms(seed: u64) -> Forum {
-  Forum { policy, log } = random_forum(seed)
+  Forum { policy, log } = random_forum(seed, has_moves: false)
   ladders = Map.of_pairs(policy.ladders.map((category, ladder) => (category, Ladder([ladder[0]]))))
   var events = log.filter(event => event.member() == "ann")
   for index, edit event in events {

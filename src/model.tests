@@ -9,13 +9,30 @@ import ./report { AppealEffect, Blocked, IncidentReport, NextOffense }
 // This is after every random event, term and expiry, so only what's permanent lasts until then.
 const horizon = 200
 
+// A post's time in a category, by the numbers of the events that began and ended it.
+pub data Spell { category: Text, began: Int, ended: Int = Int.max_value() }
+
+// A warning that named a post, and gave its category at the time or none.
+pub data Notice { hour: Int, category: Text? }
+
 pub data Post {
   id: Text,
-  category: Text,
+  spells: List<Spell>,
   posted: Int,
   removed: Int,
-  warned: Int? = none,
+  notices: List<Notice> = [],
   appeals_before: Int,
+}
+
+fn Post.spell(self) -> Spell { @spells[@spells.size - 1] }
+fn Post.category(self) -> Text { @spell().category }
+
+// The post as it was in one of its spells.
+fn Post.during(self, index: Int) -> Post { Post { ..self, spells: copy @spells[..index + 1] } }
+
+// The hour of the first warning that counts in the post's category.
+fn Post.warned(self) -> Int? {
+  @notices.first_where(notice => (notice.category else @category()) == @category())?.hour
 }
 
 // The hours that an appeal credited, by feature.
@@ -25,24 +42,36 @@ pub type Model {
   policy: Policy,
   posts: List<Post> = [],
   blocked_hours: List<Set<Int>> = [Set(), Set(), Set()],
-  credits: List<Credit> = [],  // One for each granted appeal.
+  credits: List<Credit> = [],  // One for each appeal that was won.
+  event_count: Int = 0,
 }
 
 pub fn Model.new(take policy: Policy) -> Model { Model { policy } }
 
 fn hours(time: Moment) -> Int { (time - hour(0)) / 1h }
 
-// The hour in which a post's strike expires, if it's on this rung.
+// The hour in which a post's strike expires, if it's on this rung. A move never makes that later.
 fn Model.expiry(self, post: Post, rung: Int) -> Int {
-  length = @policy.ladders[post.category][rung - 1].expires_after else return horizon
-  post.posted + length / 1h
+  length = @policy.ladders[post.category()][rung - 1].expires_after
+  in_full = length.map(each => post.posted + each / 1h) else horizon
+  if post.spells.size == 1 { return in_full }
+  unmoved = post.during(post.spells.size - 2)
+  min(in_full, @expiry(unmoved, @rung(unmoved)))
 }
 
+// Only a post that was in the category for the whole of this one's spell counts against it.
 pub fn Model.rung(self, post: Post) -> Int {
   var rung = 1
-  for other in @posts {
-    if other.category == post.category
-        and other.warned is some(warned)
+  own = post.spell()
+  for candidate in @posts {
+    index = candidate.spells.find_where(
+      spell => spell.category == own.category
+        and spell.began <= own.began
+        and own.ended <= spell.ended
+    ) else continue
+
+    other = candidate.during(index)
+    if other.warned() is some(warned)
         and warned < post.posted
         and post.posted - other.posted > @policy.burst_window / 1h {
       earlier = @rung(other)
@@ -50,7 +79,7 @@ pub fn Model.rung(self, post: Post) -> Int {
     }
   }
 
-  min(rung, @policy.ladders[post.category].size)
+  min(rung, @policy.ladders[own.category].size)
 }
 
 pub fn Model.incidents(self) -> List<List<Post>> {
@@ -58,7 +87,7 @@ pub fn Model.incidents(self) -> List<List<Post>> {
   for post in @posts {
     fitting = groups.find_last_where(
       group => group.all(
-        other => other.category == post.category
+        other => other.category() == post.category()
           and (other.posted - post.posted).abs() <= @policy.burst_window / 1h
           and @rung(other) == @rung(post)
       )
@@ -71,7 +100,7 @@ pub fn Model.incidents(self) -> List<List<Post>> {
 
 // The hours for which the incident that this post opened blocks a feature.
 fn Model.sentence(self, post: Post, feature: Feature) -> List<Int> {
-  sanction = @policy.ladders[post.category][@rung(post) - 1].sanction
+  sanction = @policy.ladders[post.category()][@rung(post) - 1].sanction
   term: Term = [sanction.posting, sanction.messaging, sanction.uploads][Int(feature)] else return []
   end = if term is :lasts(length) { post.removed + length / 1h } else { horizon }
   List.filled_by(end - post.removed, offset => post.removed + offset)
@@ -116,11 +145,12 @@ fn Model.relieve(edit self, now: Int) {
 }
 
 pub fn Model.record(edit self, event: Event) {
+  @event_count += 1
   match event {
     :removed(removed) => {
       post = Post {
         id: removed.post,
-        category: removed.category,
+        spells: [Spell { category: removed.category, began: @event_count }],
         posted: hours(removed.posted_at),
         removed: hours(removed.at),
         appeals_before: @credits.size,
@@ -136,11 +166,22 @@ pub fn Model.record(edit self, event: Event) {
     }
     :warned(warned) => for edit post in @posts {
       is_about_post =
-        warned.posts.has(post.id) and (warned.category else post.category) == post.category
-      if is_about_post and post.warned is none { post.warned = hours(warned.at) }
+        warned.posts.has(post.id) and (warned.category else post.category()) == post.category()
+      if is_about_post {
+        post.notices.push(Notice { hour: hours(warned.at), category: warned.category })
+      }
     }
-    :appeal(appeal) => if appeal.outcome is :granted {
-      @posts.retain(post => not appeal.posts.has(post.id))
+    :appeal(appeal) => {
+      match appeal.outcome {
+        :denied => return
+        :granted => @posts.retain(post => not appeal.posts.has(post.id))
+        :granted_in_part(move) => for edit post in @posts {
+          if not appeal.posts.has(post.id) { continue }
+          post.spells[post.spells.size - 1].ended = @event_count
+          post.spells.push(Spell { category: move.category, began: @event_count })
+        }
+      }
+
       @relieve(hours(appeal.at))
     }
   }
@@ -172,7 +213,7 @@ fn moment_of(number: Int) -> Moment? {
 pub fn Model.next_offenses(self, now: Moment) -> List<NextOffense> {
   @policy.ladders.filter_map((category, ladder) => {
     strikes = @posts
-      .filter(post => post.category == category and post.warned is not none)
+      .filter(post => post.category() == category and post.warned() is not none)
       .map(post => (@rung(post), @expiry(post, @rung(post))))
     rungs = List.filled_by(horizon - hours(now), offset => {
       unexpired = strikes.filter(((_, expiry)) => hours(now) + offset < expiry)
@@ -190,12 +231,12 @@ pub const no_preview = AppealEffect { blocks: [], other_posts: [], next_offenses
 
 pub fn Model.incident_reports(self) -> List<IncidentReport> {
   @incidents().map(group => IncidentReport {
-    category: group[0].category,
+    category: group[0].category(),
     posts: group.map(post => post.id),
     rung: @rung(group[0]),
-    sanction: @policy.ladders[group[0].category][@rung(group[0]) - 1].sanction,
+    sanction: @policy.ladders[group[0].category()][@rung(group[0]) - 1].sanction,
     imposed_at: hour(group[0].removed),
-    warned_at: group.filter_map(post => post.warned).min().map(first => hour(first)),
+    warned_at: group.filter_map(post => post.notices.first()?.hour).min().map(first => hour(first)),
     expires_at: moment_of(group.map(post => @expiry(post, @rung(post))).max() else horizon),
     if_overturned: no_preview,
   })

@@ -1,8 +1,11 @@
 // Appeals that move a post to another category, from a log to what its member is told.
-import ./block { End }
-import ./events { Event }
-import ./policy { Feature }
-import ./report { Blocked, NextOffense, Status }
+import ./block { End, is_later }
+import ./events { Appeal, Event, Removed }
+import ./model { no_preview }
+import ./ledger { Ledger }
+import ./policy { Feature, Policy }
+import ./random_logs { Forum, other_category, random_forum }
+import ./report { Blocked, IncidentReport, NextOffense, Status }
 import ./samples {
   expiring_policy, granted, ledger_of, moved, on, removal, status_on, strike, warned, warned_for,
 }
@@ -230,4 +233,99 @@ test "a warning that gives the old category counts for nothing if it arrives aft
   log = abusive_p1()[..1] + p1_to_spam() + [warned_for("abuse", ["p1"], on("03-03 09:00"))]
   told = status_on("03-03 09:00", log)
   expect told.incidents[0].warned_at is none and told.next_offenses.is_empty()
+}
+
+fn Status.incident_of(self, post: Str) -> IncidentReport {
+  @incidents.first_where(each => each.posts.has(post)) else panic("it's removed")
+}
+
+test "a move keeps every post in one incident, and makes nothing worse but its own posts' rungs" (
+  seed: u64,
+) {
+  Forum { policy, log } = random_forum(seed)
+  var ledger = Ledger(policy)
+  for event in log {
+    before = copy ledger
+    ledger.record(event)
+    :appeal(Appeal { at, member, posts, outcome: :granted_in_part(move) }) = event else continue
+    was = before.status(member, at)
+    told = ledger.status(member, at)
+    expect told.incidents.flat_map(each => each.posts).sorted()
+      == was.incidents.flat_map(each => each.posts).sorted()
+    for old_incident in was.incidents {
+      for post in old_incident.posts {
+        incident = told.incident_of(post)
+        if posts.has(post) {
+          expect incident.category == move.category
+        } else {
+          expect incident.category == old_incident.category and incident.rung <= old_incident.rung
+        }
+      }
+    }
+
+    for blocked in told.blocked {
+      expect before.blocked_until(member, blocked.feature, at) is some(end)
+        and not is_later(blocked.until, end)
+    }
+  }
+}
+
+fn Status.ladder(self, category: Str) -> (List<IncidentReport>, List<NextOffense>) {
+  incidents = @incidents.filter(each => each.category == category)
+  (
+    incidents.map(each => IncidentReport { ..each, if_overturned: no_preview }),
+    @next_offenses.filter(each => each.category == category),
+  )
+}
+
+test "a move leaves the old ladder just as overturning the post would" (seed: u64) {
+  Forum { policy, log } = random_forum(seed, has_moves: false)
+  now = log[log.size - 1].at()
+  for incident in ledger_of(log, policy).status("ann", now).incidents {
+    IncidentReport { category, posts, .. } = incident
+    move = moved(posts, other_category(category), now)
+    expect ledger_of(log + [move], policy).status("ann", now).ladder(category)
+      == ledger_of(log + [granted(posts, now)], policy).status("ann", now).ladder(category)
+  }
+}
+
+// Says whether no strike lasts longer than it did, and no other post is higher.
+fn keeps_the_rules(status: Status, before: Status, moved_post: Str) -> Bool {
+  status.incidents.all(incident => incident.posts.all(post => {
+    was = before.incident_of(post)
+    (post == moved_post or incident.rung <= was.rung)
+      and (was.expires_at is none
+        or (incident.expires_at is some(at) and was.expires_at is some(limit) and at <= limit))
+  }))
+}
+
+test "where no rule forbids it, a move gives the ladders of a log that had the right category" (
+  seed: u64,
+) {
+  forum = random_forum(seed, has_moves: false)
+
+  // With no burst window, an incident's expiry is that of each of its posts.
+  policy = Policy { ..forum.policy, burst_window: 0s }
+  log = forum.log.map(event => if event is :warned(warning) {
+    warned(warning.posts, warning.at, warning.member)
+  } else {
+    event
+  })
+
+  now = log[log.size - 1].at()
+  before = ledger_of(log, policy).status("ann", now)
+  for incident in before.incidents {
+    post = incident.posts[0]
+    category = other_category(incident.category)
+    right_log = log.map(event => if event is :removed(removed) and removed.post == post {
+      Event.removed(Removed { ..removed, category })
+    } else {
+      event
+    })
+
+    expected = ledger_of(right_log, policy).status("ann", now)
+    if not keeps_the_rules(expected, before, post) { continue }
+    told = ledger_of(log + [moved([post], category, now)], policy).status("ann", now)
+    for each in ["spam", "abuse"] { expect told.ladder(each) == expected.ladder(each) }
+  }
 }

@@ -2,7 +2,7 @@
 import random
 import ./events { Appeal, Event, Posts, Removed, Warned }
 import ./policy { Ladder, Length, Policy, Sanction, Step, Term }
-import ./samples { at, denied, granted, warned, warned_for }
+import ./samples { at, denied, granted, moved, warned, warned_for }
 
 pub const names: List<Text> = ["ann", "bob"]
 const categories: List<Text> = ["spam", "abuse"]
@@ -44,7 +44,11 @@ fn some_of(edit rng: random.Rng, posts: [Text]) -> Posts {
   List.filled_by(1 + rng.below(2), _ => posts[rng.below(posts.size)])
 }
 
-pub fn random_forum(seed: u64) -> Forum {
+pub fn other_category(category: Str) -> Text {
+  if category == "spam" { "abuse" } else { "spam" }
+}
+
+pub fn random_forum(seed: u64, has_moves: Bool = true) -> Forum {
   var rng = random.new(seed)
   ladders = Map.of(categories, category => (category, random_ladder(edit rng)))
   policy = Policy { burst_window: 1h * rng.below(5), ladders }
@@ -52,12 +56,13 @@ pub fn random_forum(seed: u64) -> Forum {
   var log = List<Event>(), now = 0
   var ever_removed = Map<Text, List<Text>>(), standing = Map<Text, List<Text>>()
   var restored = List<Text>()  // These can be removed again, even as another member's.
-  for number in 0..40 {
+  var category_of = Map<Text, Text>()
+  for number in 0..if has_moves { 46 } else { 40 } {
     now += rng.below(4)
     member = pick(edit rng, names)
     edit all_posts = ever_removed.get_or_insert(member, [])
     edit open_posts = standing.get_or_insert(member, [])
-    roll = rng.below(11)
+    roll = rng.below(if has_moves { 13 } else { 11 })
     if roll < 5 or open_posts.is_empty() {
       is_repeat = not restored.is_empty() and rng.below(3) == 0
       post = if is_repeat { restored.remove(rng.below(restored.size)) } else { "p{number}" }
@@ -66,6 +71,7 @@ pub fn random_forum(seed: u64) -> Forum {
       log.push(:removed(Removed { at: hour(now), member, post, category, posted_at }))
       all_posts.push(post)
       open_posts.push(post)
+      category_of[post] = category
     } else if roll < 8 {
       posts = some_of(edit rng, all_posts.last_items(4))
       if rng.below(2) == 0 {
@@ -78,12 +84,27 @@ pub fn random_forum(seed: u64) -> Forum {
       open_posts.retain(post => not posts.has(post))
       for post in posts { _ = restored.push_unique(post) }
       log.push(granted(posts, hour(now), member))
-    } else {
+    } else if roll == 10 {
       log.push(denied(some_of(edit rng, open_posts), hour(now), member))
+    } else {
+      chosen = some_of(edit rng, open_posts)
+      category = other_category(category_of[chosen[0]])
+      posts = chosen.filter(post => category_of[post] != category)
+      for post in posts { category_of[post] = category }
+      log.push(moved(posts, category, hour(now), member))
     }
   }
 
   Forum { policy, log }
+}
+
+pub fn Forum.without_expiry(self) -> Forum {
+  var lasting = copy self
+  for _, edit ladder in lasting.policy.ladders {
+    ladder = ladder.map(step => Step { sanction: step.sanction })
+  }
+
+  lasting
 }
 
 // The event as it would be for this member, in a forum that names posts as in `ann/p1`.
@@ -103,7 +124,11 @@ fn with_slip(edit rng: random.Rng, event: Event) -> Event {
   match event {
     :removed(removed) => :removed(Removed { ..removed, at, category })
     :warned(warning) => :warned(Warned { ..warning, at, category })
-    :appeal(appeal) => :appeal(Appeal { ..appeal, at })
+    :appeal(appeal) => if appeal.outcome is :granted_in_part(_) {
+      moved(appeal.posts, category, at, appeal.member)
+    } else {
+      :appeal(Appeal { ..appeal, at })
+    }
   }
 }
 
@@ -139,4 +164,19 @@ fn removes_a_post_again(log: [Event]) -> Bool {
 test "most random logs have a denied appeal, and a post that's removed again" {
   logs = List.filled_by(20, seed => random_forum(u64(seed)).log)
   expect logs.count(log => has_denied_appeal(log) and removes_a_post_again(log)) > 10
+}
+
+test "most random logs move a post more than once" {
+  logs = List.filled_by(20, seed => random_forum(u64(seed)).log)
+  expect logs.count(log => {
+    posts = log.flat_map(
+      event => if event is :appeal(appeal) and appeal.outcome is :granted_in_part(_) {
+        Set.of(appeal.posts).keys()
+      } else {
+        []
+      }
+    )
+
+    Set.of(posts).size < posts.size
+  }) > 10
 }
