@@ -40,6 +40,21 @@ echo '{"burst_window": "10m", "ladders": {"spam": [{"expires_after": "1h"}, {"po
 expect_count 1000 'spam, rung 1'
 expect_count 1000 'Strike: expired'
 
+# Appeals move one post in ten to another category, each as soon as it has been warned about.
+echo '{"burst_window": "10m", "ladders": {"spam": [{}, {"posting": "1d"}], "ads": [{}, {}]}}' > moves.json
+with_moves() {
+  sed '/"warned".*0"]/{p;s/"warned"/"appeal","outcome":"granted_in_part","category":"ads"/;}'
+}
+
+generate 1000 1 | with_moves > log.jsonl
+"$PROGRAM" status moves.json log.jsonl > out
+expect_count 99 'ads, rung 2'
+expect_count 899 'spam, rung 2'
+
+generate 150000 50000 | with_moves > log.jsonl
+"$PROGRAM" status moves.json log.jsonl > out
+expect_count 10000 'ads, rung 2'
+
 # Every line is listed twice and has the same time, so any of them could be the one that's repeated.
 generate 150000 50000 | sed 's/[0-9-]*T[0-9]*:00:00Z/2020-01-01T00:00:00Z/g' > once.jsonl
 cat once.jsonl once.jsonl > log.jsonl
