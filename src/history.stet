@@ -1,10 +1,11 @@
 // The rulings that stand against one member, and the incidents that they make up.
 part proofs/history
 
-import ./block { End, earlier_of, is_running, later_of }
+import ./alike { are_alike }
+import ./block { End, earlier_of, is_later, is_running, later_of }
 import ./bursts { Offense, fits, grouping, grouping_grows }
-import ./facts { Fact, with_warning }
-import ./policy { BurstWindow, Policy, Rung, Sanction }
+import ./facts { Fact, Spell, with_warning }
+import ./policy { BurstWindow, Ladder, Policy, Rung, Sanction }
 import ./strikes { Place, Stay, Strike, Warnings }
 
 // A moderator's decision to remove a post.
@@ -62,15 +63,7 @@ pub type History {
       and ruling.incident < @incidents.size
       and covers(@incidents[ruling.incident], ruling)
   }
-  // A post is made, then removed, and then warned about.
-  claim every _, ruling in @rulings {
-    ruling.removal.posted_at <= ruling.removal.removed_at
-      and if ruling.warned_at is some(delivered) {
-        ruling.removal.removed_at <= delivered
-      } else {
-        true
-      }
-  }
+  claim every _, ruling in @rulings { is_well_formed(ruling, @moves.size, @policy) }
   // Rulings are in the order of their removal.
   claim every later in 0..@rulings.size {
     every earlier in 0..later {
@@ -143,21 +136,91 @@ pub type History {
       is_running(ruling.expiry, time) == not has_expired(ruling, time, @policy)
     }
   }
+  // A post's former strikes follow the same rules as its present one.
+  claim every _, ruling in @rulings { has_judged_strikes(ruling, @warnings, @policy) }
   // The listed warnings are just those that were delivered.
-  claim every place: Place {
+  claim are_listed(@rulings, @warnings, @policy.burst_window)
+
+spec fn are_listed(rulings: Map<Text, Ruling>, warnings: Warnings, window: Duration) -> Bool {
+  opaque
+  every place: Place {
     every time: Moment {
-      @warnings.has_live(place, time) == any _, ruling in @rulings {
-        ruling.strike().place == place and ruling.strike().is_live(time)
-      }
+      warnings.has_live(place, time) == (any _, ruling in rulings { ruling.has_live(place, time) })
+        and warnings.has_in_force(place, time)
+          == any _, ruling in rulings { ruling.has_in_force(place, time, window) }
     }
   }
-  claim every place: Place {
-    every time: Moment {
-      @warnings.has_in_force(place, time) == any _, ruling in @rulings {
-        ruling.strike().place == place and ruling.strike().is_in_force(time, @policy.burst_window)
-      }
+}
+
+spec fn Ruling.has_live(self, place: Place, time: Moment) -> Bool {
+  opaque
+  (@strike().place == place and @strike().is_live(time))
+    or any strike in @former { strike.place == place and strike.is_live(time) }
+}
+
+spec fn Ruling.has_in_force(self, place: Place, time: Moment, window: Duration) -> Bool {
+  opaque
+  (@strike().place == place and @strike().is_in_force(time, window))
+    or any strike in @former { strike.place == place and strike.is_in_force(time, window) }
+}
+
+// A post is made, then removed, and then warned about. It has left each of its former categories.
+spec fn is_well_formed(ruling: Ruling, moves: Int, policy: Policy) -> Bool {
+  Ruling { removal, stay, warned_at, warned_in_general_at, former, .. } = ruling
+  removal.posted_at <= removal.removed_at
+    and is_after_removal(warned_at, removal)
+    and is_after_removal(warned_in_general_at, removal)
+    and (warned_in_general_at is none or warned_at is not none)
+    and policy.ladders.has(removal.category)
+    and stay.since <= moves
+    and stay.until is none
+    and every strike in former { is_former(strike, removal, moves, policy) }
+}
+
+spec fn is_former(strike: Strike, removal: Removal, moves: Int, policy: Policy) -> Bool {
+  strike.posted_at == removal.posted_at
+    and is_after_removal(strike.warned_at, removal)
+    and policy.ladders.has(strike.place.category)
+    and strike.place.stay.since <= moves
+    and strike.place.stay.until is some(left)
+    and left <= moves
+}
+
+spec fn is_after_removal(warned_at: Moment?, removal: Removal) -> Bool {
+  if warned_at is some(delivered) { removal.removed_at <= delivered } else { true }
+}
+
+spec fn has_judged_strikes(ruling: Ruling, warnings: Warnings, policy: Policy) -> Bool {
+  opaque
+  is_judged(ruling.strike(), ruling.former.last(), warnings, policy)
+    and every at, strike in ruling.former {
+      is_judged(strike, ruling.former.get(at - 1), warnings, policy)
     }
+}
+
+// The strike is one rung above the highest listed warning that its post ignored. It lasts for that
+// rung's length, or until the strike that it replaced ends.
+spec fn is_judged(strike: Strike, replaced: Strike?, warnings: Warnings, policy: Policy) -> Bool {
+  opaque
+  Place { category, stay, rung } = strike.place
+  ladder = policy.ladders.get(category) else return false
+  step = ladder.get(rung - 1) else return false
+  in_full = if step.expires_after is some(length) {
+    End.at(strike.posted_at + length)
+  } else {
+    End.permanent
   }
+
+  strike.expiry == earlier_of(in_full, replaced?.expiry else End.permanent)
+    and (every other: Place {
+      if warnings.is_ignored(other, category, stay, strike.posted_at) {
+        rung >= min(other.rung + 1, ladder.size)
+      }
+    })
+    and (rung == 1 or any other: Place {
+      warnings.is_ignored(other, category, stay, strike.posted_at) and rung <= other.rung + 1
+    })
+}
 
 spec fn covers(incident: Incident, ruling: Ruling) -> Bool {
   incident.category == ruling.removal.category
@@ -243,40 +306,69 @@ spec fn History.has_live_strike(self, category: Str, lowest: Int, time: Moment) 
   }
 }
 
-pub spec fn History.facts(self) -> List<Fact> {
-  @rulings.values().map(ruling => Fact { removal: ruling.removal, warned_at: ruling.warned_at })
+spec fn spell_of(strike: Strike) -> Spell {
+  Place { category, stay, .. } = strike.place
+  until: Int? = if stay.until is some(left) { some(left) } else { none }
+  Spell { category, since: stay.since, is_moved: stay.is_moved, until, warned_at: strike.warned_at }
 }
 
-// The same rulings in the same order, on the same rungs, and in the same incidents with the same
-// sanctions.
+spec fn Ruling.fact(self) -> Fact {
+  Fact {
+    removal: @removal,
+    since: @stay.since,
+    is_moved: @stay.is_moved,
+    warned_at: @warned_at,
+    warned_in_general_at: @warned_in_general_at,
+    former: @former.map(strike => spell_of(strike)),
+  }
+}
+
+pub spec fn History.facts(self) -> List<Fact> { @rulings.values().map(ruling => ruling.fact()) }
+
+// The rulings as they stand, leaving out the moves that brought them there.
+pub spec fn History.present_rulings(self) -> List<Ruling> {
+  @rulings.values().map(ruling => Ruling { ..ruling, stay: Stay { since: 0 }, former: [] })
+}
+
+// The same rulings in the same order, on the same rungs with the same expiries, and in the same
+// incidents with the same sanctions.
 pub spec fn History.has_same_ladder(self, other: History) -> Bool {
-  @rulings.values() == other.rulings.values() and @incidents == other.incidents
+  @present_rulings() == other.present_rulings() and @incidents == other.incidents
 }
 
 // Nothing but the standing rulings has any say in the ladder. So it makes no difference whether
 // there were others, which have been overturned.
 pub proof fn facts_decide_the_ladder(a: History, b: History) {
-  require identical(a.policy, b.policy), a.facts() == b.facts()
+  require identical(a.policy, b.policy), are_alike(a.facts(), b.facts())
 
   claim a.has_same_ladder(b)
 
+  alike_histories_rest_on_each_other(a, b)
   prove every at in 0..a.rulings.size {
     a.rulings.value_at(at).rung == b.rulings.value_at(at).rung
+      and a.rulings.value_at(at).expiry == b.rulings.value_at(at).expiry
   } by {
-    same_rung(a, b, at)
+    post = a.rulings.key_at(at)
+    prove a.facts()[at].removal == b.facts()[at].removal
+      and a.facts()[at].former.size == b.facts()[at].former.size
+    prove b.rulings.key_at(at) == post
+    no_harsher(a, b, post, a.rulings[post].former.size)
+    no_harsher(b, a, post, a.rulings[post].former.size)
   }
 
   prove offenses(a.rulings.values()) == offenses(b.rulings.values())
 }
 
-// Each post is in the other history too, on a rung that's no lower, with a strike that's no
-// shorter.
+// Each post is in the other history too, with a strike that's no shorter. If it's in the same
+// category there, its rung is no lower.
 pub spec fn History.is_no_harsher_than(self, other: History) -> Bool {
   opaque
   every post, ruling in @rulings {
-    other.rulings.get(post) is some(was) and ruling.rung <= was.rung and every time: Moment {
-      if has_expired(was, time, other.policy) { has_expired(ruling, time, @policy) }
-    }
+    other.rulings.get(post) is some(was)
+      and (ruling.rung <= was.rung or ruling.removal.category != was.removal.category)
+      and every time: Moment {
+        if has_expired(was, time, other.policy) { has_expired(ruling, time, @policy) }
+      }
   }
 }
 
@@ -320,6 +412,11 @@ pub fn History.expires_at(self, index: Size) -> Moment? {
 
   var last = @rulings[@incidents[index].opened_by].expiry
   for _, ruling in @rulings {
+    invariant any _, each in @rulings { each.incident == index and each.expiry == last }
+    invariant every name, each in @rulings {
+      _rest.has(name) or each.incident != index or not is_later(each.expiry, last)
+    }
+
     if ruling.incident == index { last = later_of(last, ruling.expiry) }
   }
 
@@ -337,9 +434,11 @@ fn History.rung_above(self, category: Str, highest: Rung?) -> Rung {
 
 fn History.rung_for(self, removal: Removal, stay: Stay) -> Rung {
   require @policy.ladders.has(removal.category)
+  proved require stay.until is none
 
   claim is_rung_for(removal, stay, result, @rulings, @policy)
 
+  proof present_strikes_are_listed(self)
   @rung_above(
     removal.category,
     @warnings.highest_ignored(removal.category, stay, removal.posted_at),
@@ -365,6 +464,7 @@ pub fn History.next_rung(self, category: Str, now: Moment) -> Rung {
     }
   }
 
+  proof present_strikes_are_listed(self)
   @rung_above(category, @warnings.highest_live(category, now))
 }
 
@@ -389,6 +489,7 @@ pub fn History.next_rung_until(self, category: Str, now: Moment) -> Moment? {
 
   // The top rung is held up by its own strikes, as well as by those on the rung below.
   until = @warnings.last_expiry(category, rung - 1, now)
+  proof present_strikes_are_listed(self)
   prove every time: Moment {
     if time >= now {
       is_running(until, time) == @has_live_strike(category, rung - 1, time)
@@ -436,6 +537,11 @@ fn History.find_burst(self, removal: Removal, rung: Rung) -> Size? {
 
 // Puts a removed post in an incident. If that's a new incident, returns its sanction.
 pub fn History.add(edit self, take removal: Removal) -> Sanction? {
+  require not @rulings.has(removal.post)
+  require @policy.ladders.has(removal.category)
+  proved require removal.posted_at <= removal.removed_at
+  proved require @has_no_removal_after(removal.removed_at)
+
   @add_ruling(removal, Stay { since: @moves.size })
 }
 
@@ -444,14 +550,17 @@ fn History.add_ruling(edit self, take removal: Removal, stay: Stay) -> Sanction?
   require @policy.ladders.has(removal.category)
   proved require removal.posted_at <= removal.removed_at
   proved require @has_no_removal_after(removal.removed_at)
+  proved require stay.since <= @moves.size and stay.until is none
 
   // The post is kept, and no other post moves.
-  claim @rulings.get((old removal).post) is some(ruling) and ruling.removal == old removal
+  spec fact = Fact { removal: old removal, since: stay.since, is_moved: stay.is_moved }
+  claim @rulings.get((old removal).post) is some(ruling) and ruling.fact() == fact
   claim every other: Text {
     other == (old removal).post or @rulings.get(other) == (old @rulings).get(other)
   }
 
-  claim @facts() == (old self).facts() + [Fact { removal: old removal, warned_at: none }]
+  claim @rulings.keys() == (old @rulings).keys() + [(old removal).post]
+  claim @facts() == (old self).facts() + [fact]
 
   // There's a sanction for each new incident, and for nothing else.
   claim @incidents.size == old @incidents.size + if result is none { 0 } else { 1 }
@@ -472,6 +581,12 @@ fn History.add_ruling(edit self, take removal: Removal, stay: Stay) -> Sanction?
   post = removal.post
   rung = @rung_for(removal, stay)
   expiry = expiry_of(@policy, removal.category, rung, removal.posted_at)
+  prove is_judged(
+    Ruling { removal, stay, rung, expiry, incident: 0 }.strike(),
+    none,
+    @warnings,
+    @policy,
+  )
   spec before = offenses(@rulings.values())
   spec offense = Offense { removal, rung }
   spec expected = grouping(before, @policy).with_offense(offense, @policy)
@@ -483,6 +598,7 @@ fn History.add_ruling(edit self, take removal: Removal, stay: Stay) -> Sanction?
     @rulings[post] = Ruling { removal, stay, rung, expiry, incident: at }
     prove offenses(@rulings.values()) == before + [offense]
     prove @incidents == expected.incidents
+    proof an_unwarned_ruling_changes_nothing(old self, @rulings, fact.removal.post)
     return none
   }
 
@@ -502,6 +618,7 @@ fn History.add_ruling(edit self, take removal: Removal, stay: Stay) -> Sanction?
   @rulings[post] = Ruling { removal, stay, rung, expiry, incident: @incidents.size - 1 }
   prove offenses(@rulings.values()) == before + [offense]
   prove @incidents == expected.incidents
+  proof an_unwarned_ruling_changes_nothing(old self, @rulings, fact.removal.post)
   sanction
 }
 
@@ -512,7 +629,13 @@ pub fn History.warn(edit self, post: Str, delivered_at: Moment, category: Text? 
   proved require @has_no_removal_after(delivered_at)
 
   claim @facts() == with_warning((old self).facts(), [post], category, delivered_at)
-  claim every other: Text { @rulings.has(other) == (old @rulings).has(other) }
+  claim @rulings.keys() == (old @rulings).keys()
+  claim every other: Text {
+    other == post or @rulings.get(other) == (old @rulings).get(other)
+  }
+
+  claim @rulings.get(post) is some(ruling)
+    and ruling.fact() == (old @rulings)[post].fact().warned([post], category, delivered_at)
   claim @keeps_rungs_of(old self)
 
   edit ruling = @rulings[post]
@@ -520,25 +643,30 @@ pub fn History.warn(edit self, post: Str, delivered_at: Moment, category: Text? 
     ruling.warned_in_general_at = delivered_at
   }
 
-  if ruling.warned_at is not none { return }
-  if category is some(named) and named != ruling.removal.category { return }
-  ruling.warned_at = delivered_at
-  @warnings.add(ruling.strike(), @policy.burst_window)
-
-  // Every removed post was made before this warning, so none of them ignores it.
-  prove every _, each in @rulings {
-    not ignores(each.removal, each.stay, @rulings[post], @policy)
+  if ruling.warned_at is none and (category is none or category == ruling.removal.category) {
+    ruling.warned_at = delivered_at
+    @warnings.add(ruling.strike(), @policy.burst_window)
   }
 
-  prove every _, each in @rulings {
-    is_rung_for(each.removal, each.stay, each.rung, @rulings, @policy)
-  }
+  proof a_warning_moves_no_post(old self, @rulings, @warnings, post, delivered_at)
 }
 
 // Gives a post that hasn't been warned about the next of its former strikes, with its rung and its
 // expiry worked out afresh.
 fn History.add_former(edit self, post: Str, strike: Strike) {
-  require @rulings.has(post), @policy.ladders.has(strike.place.category)
+  proved require @rulings.get(post) is some(ruling)
+    and ruling.warned_at is none
+    and is_former(strike, ruling.removal, @moves.size, @policy)
+    and @has_no_removal_after(ruling.removal.removed_at)
+
+  spec was = (old @rulings)[post].fact()
+  claim @rulings.keys() == (old @rulings).keys()
+  claim every other: Text {
+    other == post or @rulings.get(other) == (old @rulings).get(other)
+  }
+
+  claim @rulings.get(post) is some(ruling)
+    and ruling.fact() == Fact { ..was, former: was.former + [spell_of(strike)] }
 
   Place { category, stay, .. } = strike.place
   rung = @rung_above(category, @warnings.highest_ignored(category, stay, strike.posted_at))
@@ -546,32 +674,60 @@ fn History.add_former(edit self, post: Str, strike: Strike) {
   limit = ruling.former.last()?.expiry else End.permanent
   expiry = earlier_of(expiry_of(@policy, category, rung, strike.posted_at), limit)
   judged = Strike { ..strike, place: Place { category, stay, rung }, expiry }
+  spec added = judged
+  prove is_judged(added, ruling.former.last(), @warnings, @policy)
   @warnings.add(judged, @policy.burst_window)
   ruling.former.push(judged)
   ruling.expiry = earlier_of(ruling.expiry, expiry)
+  proof a_former_strike_moves_no_post(old self, @rulings, @warnings, post, added)
 }
 
 // Adds a ruling from another history, and works out its rung and incident afresh. Its warning can
 // be replayed early, since that only applies to posts made after its delivery.
 fn History.replay(edit self, ruling: Ruling) {
+  proved require is_well_formed(ruling, @moves.size, @policy)
+  proved require not @rulings.has(ruling.removal.post)
+  proved require @has_no_removal_after(ruling.removal.removed_at)
+
+  claim @facts() == (old self).facts() + [ruling.fact()]
+  claim @rulings.get(ruling.removal.post) is some(added) and added.fact() == ruling.fact()
+  claim every other: Text {
+    other == ruling.removal.post or @rulings.get(other) == (old @rulings).get(other)
+  }
+
   Removal { post, category, .. } = ruling.removal
   _ = @add_ruling(ruling.removal, ruling.stay)
-  for strike in ruling.former { @add_former(post, strike) }
+  for at, strike in ruling.former {
+    invariant @rulings.keys() == (old @rulings).keys() + [post]
+    invariant every other: Text {
+      other == post or @rulings.get(other) == (old @rulings).get(other)
+    }
+
+    invariant @rulings.get(post) is some(added)
+      and added.fact() == Fact {
+        ..ruling.fact(),
+        warned_at: none,
+        warned_in_general_at: none,
+        former: ruling.fact().former[..at],
+      }
+
+    @add_former(post, strike)
+  }
+
   if ruling.warned_at is some(delivered_at) { @warn(post, delivered_at, category) }
   if ruling.warned_in_general_at is some(delivered_at) { @warn(post, delivered_at) }
+  proof facts_grow(self, old self, post)
 }
 
 // The history as it would be if these posts had never been removed. A warning about them goes too,
 // though one that also named another post still counts for that one.
 pub fn History.without(self, posts: Set<Text>) -> History {
-  claim identical(result.policy, @policy)
+  claim identical(result.policy, @policy) and result.moves == @moves
   claim every post: Text {
     result.rulings.has(post) == (@rulings.has(post) and not posts.has(post))
   }
 
-  claim every post, ruling in result.rulings {
-    ruling.removal == @rulings[post].removal and ruling.warned_at == @rulings[post].warned_at
-  }
+  claim every post, ruling in result.rulings { ruling.fact() == @rulings[post].fact() }
 
   claim result.facts() == @facts().filter(fact => not posts.has(fact.removal.post))
   claim result.is_no_harsher_than(self) by { fewer_rulings_are_no_harsher(result, self) }
@@ -583,36 +739,63 @@ pub fn History.without(self, posts: Set<Text>) -> History {
         == (@rulings.position(kept) is some(position) and position < at and not posts.has(kept))
     }
 
-    invariant every post, ruling in rebuilt.rulings {
-      ruling.removal == @rulings[post].removal and ruling.warned_at == @rulings[post].warned_at
-    }
+    invariant every post, ruling in rebuilt.rulings { ruling.fact() == @rulings[post].fact() }
 
     invariant rebuilt.facts() == @facts()[..at].filter(fact => not posts.has(fact.removal.post))
 
     post = @rulings.key_at(at)
     ruling = @rulings.value_at(at)
     prove every kept: Text { (@rulings.position(kept) == at) == (kept == post) }
-    spec fact = Fact { removal: ruling.removal, warned_at: ruling.warned_at }
+    spec fact = ruling.fact()
     prove @facts()[..at + 1] == @facts()[..at] + [fact]
     if posts.has(post) { continue }
 
-    spec before = rebuilt.facts()
-    prove every other in before { other.removal.post != post }
     rebuilt.replay(ruling)
-    prove rebuilt.facts() == before + [fact]
   }
 
   rebuilt
 }
 
+spec fn after_move(fact: Fact, posts: Set<Text>, category: Text, number: Int) -> Fact {
+  if posts.has(fact.removal.post) { fact.moved(category, number) } else { fact }
+}
+
 // The history with the rulings on these posts in another category.
 pub fn History.with_moved(self, posts: Set<Text>, category: Str, now: Moment) -> History {
   require @policy.ladders.has(category)
+  proved require every post, ruling in @rulings {
+    if posts.has(post) { ruling.removal.category != category }
+  }
+
+  spec number = @moves.size + 1
+  claim identical(result.policy, @policy) and result.moves.size == number
+  claim every post: Text { result.rulings.has(post) == @rulings.has(post) }
+  claim every post, ruling in result.rulings {
+    ruling.fact() == after_move(@rulings[post].fact(), posts, category, number)
+  }
+
+  claim result.facts() == @facts().map(fact => after_move(fact, posts, category, number))
+  claim result.is_no_harsher_than(self) by { a_move_is_no_harsher(result, self, posts, category) }
 
   var moves = copy @moves
   moves.push(now)
   var rebuilt = History(@policy, moves)
-  for post, ruling in @rulings {
+  for at in 0..@rulings.size {
+    invariant every kept: Text {
+      rebuilt.rulings.has(kept) == (@rulings.position(kept) is some(position) and position < at)
+    }
+
+    invariant every post, ruling in rebuilt.rulings {
+      ruling.fact() == after_move(@rulings[post].fact(), posts, category, number)
+    }
+
+    invariant rebuilt.facts()
+      == @facts()[..at].map(fact => after_move(fact, posts, category, number))
+
+    post = @rulings.key_at(at)
+    ruling = @rulings.value_at(at)
+    prove every kept: Text { (@rulings.position(kept) == at) == (kept == post) }
+    prove @facts()[..at + 1] == @facts()[..at] + [ruling.fact()]
     if posts.has(post) {
       rebuilt.replay(ruling.moved(category, rebuilt.moves.size))
     } else {
@@ -625,6 +808,10 @@ pub fn History.with_moved(self, posts: Set<Text>, category: Str, now: Moment) ->
 
 // A warning that gave a category only counts there, even if the post leaves and comes back.
 fn Ruling.moved(self, category: Str, number: Size) -> Ruling {
+  proved require @stay.until is none
+
+  claim result.fact() == @fact().moved(category, number)
+
   var replaced = @strike()
   replaced.place.stay.until = number
   last_time_there = @former.last_where(strike => strike.place.category == category)

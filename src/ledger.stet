@@ -2,11 +2,13 @@
 // about its members. It reads no clock and no file.
 part ledger_rules, promises
 
+import ./alike { are_alike }
 import ./block { End, is_running }
 import ./credits { Credits }
 import ./events { Appeal, Event, Posts, Removed, Warned }
 import ./facts {
-  Fact, after_event, facts_are_logged, logs_removal, logs_warning, standing, standing_after,
+  Fact, after_event, facts_are_logged, is_move, logs_removal, logs_warning, moves_in, standing,
+  standing_after,
 }
 import ./history { Incident, Removal, Ruling, facts_decide_the_ladder, has_expired }
 import ./member { Member, is_within_terms }
@@ -90,7 +92,21 @@ pub fn Ledger.record(edit self, event: Event) {
 
   // An accepted event takes effect, with the very times that it gives.
   claim if succeeds {
-    @facts_of(event.member()) == after_event((old self).facts_of(event.member()), event)
+    @facts_of(event.member()) == after_event(
+      (old self).facts_of(event.member()),
+      event,
+      (old self).moves_of(event.member()),
+    )
+  }
+
+  claim if succeeds {
+    @moves_of(event.member())
+      == (old self).moves_of(event.member()) + if is_move(event) { 1 } else { 0 }
+  }
+
+  // A post that's moved stays removed, in its new category.
+  claim if succeeds and event is :appeal(appeal) and appeal.outcome is :granted_in_part(move) {
+    every post in appeal.posts { stands_in(@members, appeal.member, post, move.category) }
   }
 
   claim if succeeds { @has_rungs_after(old self, event) }
@@ -99,7 +115,7 @@ pub fn Ledger.record(edit self, event: Event) {
   claim if succeeds { @has_noted(old self, event) }
   claim identical(@policy, old @policy) and identical(@holds, old @holds)
 
-  // A granted appeal leaves its member just as its preview supposed.
+  // An appeal that's granted in full leaves its member just as its preview supposed.
   claim if succeeds and event is :appeal(appeal) and appeal.outcome is :granted {
     identical(
       @members[appeal.member],
@@ -241,7 +257,7 @@ fn Ledger.record_appeal(edit self, appeal: Appeal) {
 
   claim never panics
 
-  // No ruling stands against a post that wins its appeal.
+  // No ruling stands against a post that wins its appeal in full.
   claim if succeeds and appeal.outcome is :granted {
     @members.get(appeal.member) is some(member)
       and every post in appeal.posts { not member.history.rulings.has(post) }
@@ -276,6 +292,8 @@ fn Ledger.check_appealable(self, name: Str, posts: Posts) {
 
 fn Ledger.check_movable(self, name: Str, posts: Posts, category: Str) {
   proved require every post in posts { stands(@members, name, post) }
+
+  claim succeeds == @can_move(name, posts, category)
 
   if not @policy.ladders.has(category) { fail Refusal.unknown_category(category) }
   for post in posts {

@@ -5,8 +5,12 @@ pub spec fn Ledger.facts_of(self, name: Str) -> List<Fact> {
   if @members.get(name) is some(member) { member.history.facts() } else { [] }
 }
 
+pub spec fn Ledger.moves_of(self, name: Str) -> Int {
+  if @members.get(name) is some(member) { member.history.moves.size } else { 0 }
+}
+
 spec fn Ledger.rulings_of(self, name: Str) -> List<Ruling> {
-  if @members.get(name) is some(member) { member.history.rulings.values() } else { [] }
+  if @members.get(name) is some(member) { member.history.present_rulings() } else { [] }
 }
 
 spec fn Ledger.incidents_of(self, name: Str) -> List<Incident> {
@@ -27,6 +31,12 @@ spec fn Ledger.credits_of(self, name: Str, feature: Feature) -> Credits {
 
 spec fn stands(members: Map<Text, Member>, name: Str, post: Str) -> Bool {
   members.get(name) is some(member) and member.history.rulings.has(post)
+}
+
+spec fn stands_in(members: Map<Text, Member>, name: Str, post: Str, category: Str) -> Bool {
+  members.get(name) is some(member)
+    and member.history.rulings.get(post) is some(ruling)
+    and ruling.removal.category == category
 }
 
 spec fn was_overturned(members: Map<Text, Member>, name: Str, post: Str) -> Bool {
@@ -53,15 +63,26 @@ spec fn Ledger.is_valid(self, event: Event) -> Bool {
         stands(@members, warned.member, post) or was_overturned(@members, warned.member, post)
       }
     }
-    :appeal(appeal) => every post in appeal.posts { stands(@members, appeal.member, post) }
+    :appeal(appeal) => (every post in appeal.posts { stands(@members, appeal.member, post) })
+      and if appeal.outcome is :granted_in_part(move) {
+        @can_move(appeal.member, appeal.posts, move.category)
+      } else {
+        true
+      }
   }
 }
 
-// Only a granted appeal moves a post, and it never moves one up or makes its strike last longer.
+spec fn Ledger.can_move(self, name: Str, posts: [Text], category: Str) -> Bool {
+  @policy.ladders.has(category)
+    and every post in posts { not stands_in(@members, name, post, category) }
+}
+
+// Only an appeal that's granted, in full or in part, changes a post's rung. It never raises one
+// that stays in its category, or makes any strike last longer.
 spec fn Ledger.has_rungs_after(self, before: Ledger, event: Event) -> Bool {
   was = before.members.get(event.member()) else return true
   member = @members.get(event.member()) else return false
-  if event is :appeal(appeal) and appeal.outcome is :granted {
+  if event is :appeal(appeal) and appeal.outcome is not :denied {
     member.history.is_no_harsher_than(was.history)
   } else {
     member.history.keeps_rungs_of(was.history)
@@ -73,7 +94,7 @@ spec fn Ledger.has_rungs_after(self, before: Ledger, event: Event) -> Bool {
 spec fn Ledger.has_blocks_after(self, before: Ledger, event: Event) -> Bool {
   name = event.member()
   now = event.at()
-  if event is :appeal(appeal) and appeal.outcome is :granted {
+  if event is :appeal(appeal) and appeal.outcome is not :denied {
     return before.members.get(name) is some(was)
       and @members.get(name) is some(member)
       and member.has_credit_from(was, now)
@@ -101,7 +122,7 @@ spec fn Ledger.has_credits_after(self, before: Ledger, event: Event) -> Bool {
     match event {
       :removed(removed) => credits.leaves_out(removed.post, earlier)
       :warned(_) => identical(credits, earlier)
-      :appeal(appeal) => appeal.outcome is :granted or identical(credits, earlier)
+      :appeal(appeal) => appeal.outcome is not :denied or identical(credits, earlier)
     }
   }
 }

@@ -1,7 +1,7 @@
 // Replays a moderation log that has one event in JSON on each line.
 import json
 import ./events { Event }
-import ./facts { standing }
+import ./facts { moves_in, standing }
 import ./ledger { Hold, Ledger }
 import ./policy { Policy }
 
@@ -45,6 +45,8 @@ fn record_lines(take policy: Policy, lines: [Line]) -> Ledger {
     }
 
     invariant accounts_for(ledger, lines[..index], kept)
+
+    invariant every name: Text { ledger.moves_of(name) == moves_in(kept, name) }
 
     // Every line since the last refusal was accepted.
     invariant 0 <= after_refusal <= index

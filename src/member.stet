@@ -1,7 +1,7 @@
 // One member: the rulings against them, and the blocks that they're serving.
 import ./block { Block, End, is_later, is_running }
 import ./credits { Credits }
-import ./facts { Fact, with_warning, without_posts }
+import ./facts { Fact, with_move, with_warning, without_posts }
 import ./history { History, Incident, Removal }
 import ./policy { Feature, Policy }
 import ./terms {
@@ -124,7 +124,7 @@ spec fn is_credited(
 }
 
 pub fn Member.new(take policy: Frozen<Policy>, now: Moment) -> Member {
-  claim identical(result.history.policy, old policy)
+  claim identical(result.history.policy, old policy) and result.history.moves.is_empty()
   claim every feature: Feature {
     result.served(feature, now) == 0
       and not result.is_blocked(feature, now)
@@ -188,8 +188,9 @@ pub fn Member.remove_post(edit self, take removal: Removal) {
   }
 
   claim @history.facts()
-    == (old @history).facts() + [Fact { removal: old removal, warned_at: none }]
+    == (old @history).facts() + [Fact { removal: old removal, since: @history.moves.size }]
   claim identical(@history.policy, (old @history).policy)
+  claim @history.moves == (old @history).moves
   claim @history.keeps_rungs_of(old @history)
 
   // If the post opens an incident, its sanction is imposed in full. Nothing else is, and no block
@@ -262,6 +263,7 @@ pub fn Member.warn(edit self, posts: [Text], category: Text?, now: Moment) {
 
   claim @history.facts() == with_warning((old @history).facts(), posts, category, now)
   claim identical(@history.policy, (old @history).policy)
+  claim @history.moves == (old @history).moves
   claim @history.keeps_rungs_of(old @history)
   claim @blocks == old @blocks and identical(@credits, old @credits)
   claim @updated_at == now and identical(@overturned, old @overturned)
@@ -282,13 +284,32 @@ pub fn Member.warn(edit self, posts: [Text], category: Text?, now: Moment) {
 pub fn Member.overturn(edit self, posts: [Text], now: Moment, moves_to: Text? = none) {
   require now >= @updated_at and not posts.is_empty()
   require if moves_to is some(category) { @history.policy.ladders.has(category) }
-
-  // Those rulings are gone, and no other is.
-  claim every post: Text {
-    @history.rulings.has(post) == ((old @history).rulings.has(post) and not posts.has(post))
+  proved require if moves_to is some(category) {
+    every post, ruling in @history.rulings {
+      if posts.has(post) { ruling.removal.category != category }
+    }
   }
 
-  claim @history.facts() == without_posts((old @history).facts(), posts)
+  // Those rulings are gone or moved, and no other is.
+  claim every post: Text {
+    @history.rulings.has(post)
+      == ((old @history).rulings.has(post) and (moves_to is not none or not posts.has(post)))
+  }
+
+  claim @history.moves.size == (old @history).moves.size + if moves_to is none { 0 } else { 1 }
+  claim @history.facts()
+    == if moves_to is some(category) {
+      with_move((old @history).facts(), posts, category, @history.moves.size)
+    } else {
+      without_posts((old @history).facts(), posts)
+    }
+
+  claim if moves_to is some(category) {
+    every post, ruling in @history.rulings {
+      if posts.has(post) { ruling.removal.category == category }
+    }
+  }
+
   claim identical(@history.policy, (old @history).policy)
   claim @updated_at == now
   claim every post: Text {

@@ -13,6 +13,8 @@ pub fn recorded(policy: Policy, log: [Event]) -> Ledger {
     // The ledger holds just the rulings that the log so far leaves standing.
     invariant every name: Text { ledger.facts_of(name) == standing(log[..at], name) }
 
+    invariant every name: Text { ledger.moves_of(name) == moves_in(log[..at], name) }
+
     // So the lemma `standing_after` applies.
     prove log[..at + 1] == log[..at] + [event]
     ledger.record(event)
@@ -34,7 +36,7 @@ pub proof fn no_escalation_before_a_warning(policy: Policy, log: [Event], name: 
       and any _, earlier in member.history.rulings {
         earlier.removal.category == ruling.removal.category
           and earlier.warned_at is some(delivered)
-          and logs_warning(log, name, earlier.removal, delivered)
+          and logs_warning(log, name, earlier.removal.post, ruling.removal.category, delivered)
           and delivered < ruling.removal.posted_at
           and not has_expired(earlier, ruling.removal.posted_at, policy)
       }
@@ -49,7 +51,9 @@ pub proof fn no_escalation_before_a_warning(policy: Policy, log: [Event], name: 
     }
 
     prove every _, each in member.history.rulings {
-      if each.warned_at is some(at) { logs_warning(log, name, each.removal, at) }
+      if each.warned_at is some(at) {
+        logs_warning(log, name, each.removal.post, each.removal.category, at)
+      }
     }
   }
 }
@@ -57,7 +61,7 @@ pub proof fn no_escalation_before_a_warning(policy: Policy, log: [Event], name: 
 // Two members with the same standing rulings are on the same rungs, and have the same incidents and
 // sanctions, whatever their names and whatever else is in their forums.
 pub proof fn same_conduct_same_ladder(a: Ledger, a_name: Str, b: Ledger, b_name: Str) {
-  require identical(a.policy, b.policy), a.facts_of(a_name) == b.facts_of(b_name)
+  require identical(a.policy, b.policy), are_alike(a.facts_of(a_name), b.facts_of(b_name))
 
   claim a.rulings_of(a_name) == b.rulings_of(b_name)
   claim a.incidents_of(a_name) == b.incidents_of(b_name)

@@ -19,6 +19,8 @@ pub fn Stay.bears_on(self, other: Stay) -> Bool {
 
 pub data Place { category: Text, stay: Stay, rung: Rung }
 
+pub fn Place.is_now_in(self, name: Str) -> Bool { @stay.until is none and @category == name }
+
 // A post on a ladder. `warned_at` is when the first warning that counts there was delivered.
 pub data Strike { place: Place, posted_at: Moment, expiry: End, warned_at: Moment? }
 
@@ -52,31 +54,45 @@ pub type Warnings { pub readonly groups: List<Group> }
   }
 
 pub spec fn Warnings.has_live(self, place: Place, time: Moment) -> Bool {
+  opaque
   any group in @groups { group.place == place and is_running(group.last_expiry, time) }
 }
 
 pub spec fn Warnings.has_in_force(self, place: Place, time: Moment) -> Bool {
+  opaque
   any group in @groups { group.place == place and group.in_force.holds(time) }
+}
+
+// Says whether a post that's made at that time ignores a warning about a strike in this place.
+pub spec fn Warnings.is_ignored(
+  self,
+  place: Place,
+  category: Str,
+  stay: Stay,
+  posted_at: Moment,
+) -> Bool {
+  place.category == category and place.stay.bears_on(stay) and @has_in_force(place, posted_at)
+}
+
+// Says whether these are the earlier warnings, and any about this strike.
+pub spec fn Warnings.adds(self, strike: Strike, earlier: Warnings, burst_window: Duration) -> Bool {
+  every place: Place {
+    every time: Moment {
+      is_its_own = strike.place == place
+      @has_live(place, time)
+          == (earlier.has_live(place, time) or (is_its_own and strike.is_live(time)))
+        and @has_in_force(place, time)
+          == (earlier.has_in_force(place, time)
+            or (is_its_own and strike.is_in_force(time, burst_window)))
+    }
+  }
 }
 
 pub fn Warnings.new() -> Warnings { Warnings { groups: [] } }
 
 // A strike that hasn't been warned about is passed over.
 pub fn Warnings.add(edit self, strike: Strike, burst_window: Duration) {
-  claim every place: Place {
-    every time: Moment {
-      @has_live(place, time)
-        == ((old self).has_live(place, time) or (strike.place == place and strike.is_live(time)))
-    }
-  }
-
-  claim every place: Place {
-    every time: Moment {
-      @has_in_force(place, time)
-        == ((old self).has_in_force(place, time)
-          or (strike.place == place and strike.is_in_force(time, burst_window)))
-    }
-  }
+  claim @adds(strike, old self, burst_window)
 
   delivered_at = strike.warned_at else return
 
@@ -104,11 +120,33 @@ fn Warnings.highest(self, category: Str, counts: fn(Group) -> Bool) -> Rung? {
 
 // The highest rung whose warning is ignored by a post that's made at that time.
 pub fn Warnings.highest_ignored(self, category: Str, stay: Stay, posted_at: Moment) -> Rung? {
+  claim every place: Place {
+    if @is_ignored(place, category, stay, posted_at) { result is some(top) and place.rung <= top }
+  }
+
+  claim if result is some(top) {
+    any place: Place {
+      @is_ignored(place, category, stay, posted_at) and place.rung == top
+    }
+  }
+
   @highest(category, group => group.place.stay.bears_on(stay) and group.in_force.has(posted_at))
 }
 
 // The highest rung with a strike that's still in the category, and hasn't expired.
 pub fn Warnings.highest_live(self, category: Str, now: Moment) -> Rung? {
+  claim every place: Place {
+    if place.is_now_in(category) and @has_live(place, now) {
+      result is some(top) and place.rung <= top
+    }
+  }
+
+  claim if result is some(top) {
+    any place: Place {
+      place.is_now_in(category) and @has_live(place, now) and place.rung == top
+    }
+  }
+
   @highest(
     category,
     group => group.place.stay.until is none and is_later(group.last_expiry, :at(now)),
@@ -117,21 +155,28 @@ pub fn Warnings.highest_live(self, category: Str, now: Moment) -> Rung? {
 
 // When the last strike on this rung or a higher one expires, or now if they all have.
 pub fn Warnings.last_expiry(self, category: Str, lowest: Int, now: Moment) -> End {
+  claim not is_later(:at(now), result)
+  claim every time: Moment {
+    if time >= now {
+      is_running(result, time) == any place: Place {
+        place.is_now_in(category) and place.rung >= lowest and @has_live(place, time)
+      }
+    }
+  }
+
   var until = End.at(now)
   for at, group in @groups {
     invariant every time: Moment {
       if time >= now {
         is_running(until, time) == any each in @groups[..at] {
-          each.place.category == category
-            and each.place.stay.until is none
+          each.place.is_now_in(category)
             and each.place.rung >= lowest
             and is_running(each.last_expiry, time)
         }
       }
     }
 
-    place = group.place
-    if place.category == category and place.stay.until is none and place.rung >= lowest {
+    if group.place.is_now_in(category) and group.place.rung >= lowest {
       until = later_of(until, group.last_expiry)
     }
   }
