@@ -1,9 +1,7 @@
 // When two members' facts differ only in how their moves are numbered, as they do once a move has
 // been erased from a log. It's only for claims.
 import ./events { Event }
-import ./facts {
-  Fact, after_event, is_move, moves_in, standing, with_move, with_warning, without_posts,
-}
+import ./facts { Fact, after_event, moves_in, standing, without_posts }
 
 spec fn is_same_post(a: Fact, b: Fact) -> Bool {
   a.removal == b.removal
@@ -48,6 +46,7 @@ pub proof fn standing_is_numbered(log: [Event], member: Str) {
   if log.size > 0 { standing_is_numbered(log[..log.size - 1], member) }
 }
 
+// A new move's number is above all the others on both sides, so it doesn't matter what it is.
 pub proof fn stay_alike(a: [Fact], a_moves: Int, b: [Fact], b_moves: Int, event: Event) {
   require are_alike(a, b)
   require every fact in a { is_numbered(fact, a_moves) }
@@ -55,15 +54,7 @@ pub proof fn stay_alike(a: [Fact], a_moves: Int, b: [Fact], b_moves: Int, event:
 
   claim are_alike(after_event(a, event, a_moves), after_event(b, event, b_moves))
 
-  match event {
-    :removed(_) => {}
-    :warned(_) => {}
-    :appeal(appeal) => match appeal.outcome {
-      :granted => same_are_kept(a, b, appeal.posts)
-      :granted_in_part(move) => {}
-      :denied => {}
-    }
-  }
+  if event is :appeal(appeal) and appeal.outcome is :granted { same_are_kept(a, b, appeal.posts) }
 }
 
 proof fn same_are_kept(a: [Fact], b: [Fact], posts: [Text]) {
@@ -79,7 +70,6 @@ proof fn same_are_kept(a: [Fact], b: [Fact], posts: [Text]) {
 
   if a.size > 0 {
     last = a.size - 1
-    prove a == a[..last] + [a[last]] and b == b[..last] + [b[last]]
     same_are_kept(a[..last], b[..last], posts)
   }
 }

@@ -267,7 +267,16 @@ fn Ledger.record_appeal(edit self, appeal: Appeal) {
   if appeal.outcome is :denied { return }
   if appeal.outcome is :granted_in_part(move) {
     @check_movable(appeal.member, appeal.posts, move.category)
-    return @members[appeal.member].overturn(appeal.posts, appeal.at, move.category)
+    @members[appeal.member].overturn(appeal.posts, appeal.at, move.category)
+
+    // The same posts are removed as before.
+    prove every name: Text {
+      every post: Text {
+        stands(@members, name, post) == stands(old @members, name, post)
+      }
+    }
+
+    return
   }
 
   for at, post in appeal.posts {

@@ -52,6 +52,7 @@ proof fn both_go_on(a: [Event], b: [Event], event: Event, member: Str) {
 
   claim are_alike(standing(a + [event], member), standing(b + [event], member))
 
+  // Neither log's facts mention a move that's yet to come.
   standing_is_numbered(a, member)
   standing_is_numbered(b, member)
   stay_alike(

@@ -86,7 +86,6 @@ proof fn an_unwarned_ruling_changes_nothing(
   }
 
   unfold are_listed(before.rulings, before.warnings, before.policy.burst_window)
-  unfold are_listed(rulings, before.warnings, before.policy.burst_window)
 }
 
 proof fn rung_stays(
@@ -154,32 +153,6 @@ proof fn stay_judged(ruling: Ruling, before: Warnings, warnings: Warnings, polic
   }
 
   claim has_judged_strikes(ruling, warnings, policy)
-
-  unfold has_judged_strikes(ruling, before, policy)
-  stays_judged(ruling.strike(), ruling.former.last(), before, warnings, policy)
-  prove every at, strike in ruling.former {
-    is_judged(strike, ruling.former.get(at - 1), warnings, policy)
-  } by {
-    stays_judged(strike, ruling.former.get(at - 1), before, warnings, policy)
-  }
-}
-
-proof fn stays_judged(
-  strike: Strike,
-  replaced: Strike?,
-  before: Warnings,
-  warnings: Warnings,
-  policy: Policy,
-) {
-  require is_judged(strike, replaced, before, policy)
-  require every place: Place {
-    warnings.has_in_force(place, strike.posted_at) == before.has_in_force(place, strike.posted_at)
-  }
-
-  claim is_judged(strike, replaced, warnings, policy)
-
-  unfold is_judged(strike, replaced, before, policy)
-  unfold is_judged(strike, replaced, warnings, policy)
 }
 
 // The ruling on this post gains a strike, or a warning about one, and so does the list.
@@ -213,7 +186,6 @@ proof fn stay_listed(
   prove every name, ruling in before.rulings { name == post or rulings.get(name) == ruling }
 
   unfold are_listed(before.rulings, before.warnings, before.policy.burst_window)
-  unfold are_listed(rulings, warnings, before.policy.burst_window)
 }
 
 // Every removed post was made before the warning, so none of them ignores it.
@@ -250,7 +222,6 @@ proof fn a_warning_moves_no_post(
   prove has_judged_strikes(ruling, before.warnings, before.policy) by {
     unfold has_judged_strikes(was, before.warnings, before.policy)
     unfold is_judged(was.strike(), was.former.last(), before.warnings, before.policy)
-    unfold is_judged(ruling.strike(), ruling.former.last(), before.warnings, before.policy)
   }
 
   prove every _, each in rulings { has_judged_strikes(each, warnings, before.policy) } by {
@@ -290,11 +261,8 @@ proof fn a_former_strike_moves_no_post(
   stay_listed(before, rulings, warnings, post, strike)
   ruling = rulings[post]
   was = before.rulings[post]
-  unfold is_judged(strike, was.former.last(), before.warnings, before.policy)
   prove has_judged_strikes(ruling, before.warnings, before.policy) by {
     unfold has_judged_strikes(was, before.warnings, before.policy)
-    unfold is_judged(was.strike(), was.former.last(), before.warnings, before.policy)
-    unfold is_judged(ruling.strike(), ruling.former.last(), before.warnings, before.policy)
   }
 
   prove every _, each in rulings { has_judged_strikes(each, warnings, before.policy) } by {
@@ -595,18 +563,6 @@ proof fn ends_no_later(history: History, other: History, post: Text, at: Int) {
   if at > 0 { ends_no_later(history, other, post, at - 1) }
   strike_is_judged(history, post, at)
   strike_is_judged(other, post, at)
-  unfold is_judged(
-    strike_at(history.rulings[post], at),
-    history.rulings[post].former.get(at - 1),
-    history.warnings,
-    history.policy,
-  )
-  unfold is_judged(
-    strike_at(other.rulings[post], at),
-    other.rulings[post].former.get(at - 1),
-    other.warnings,
-    other.policy,
-  )
   lower = strike_at(history.rulings[post], at).place
   higher = strike_at(other.rulings[post], at).place
   lasts_no_longer(other.policy.ladders[higher.category], lower.rung, higher.rung)
