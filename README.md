@@ -14,8 +14,8 @@ change. `strikes` is a small command that drives it.
 
 `status` shows one member, or all: their blocks, the rung of their next offense, their incidents and
 when those expire, the warnings that they're still owed, and what overturning each incident would
-change. `appeal` previews an appeal against any of a member's posts. The last example prints this,
-since ann has already served a day for p3:
+change. `appeal` previews an appeal against any of a member's posts. A preview supposes that it's
+granted in full. The last example prints this, since ann has already served a day for p3:
 
     If ann won an appeal against p3 at 2026-03-11T00:00:00Z:
       posting would be blocked until 2026-03-11T12:00:00Z, instead of until 2026-03-12T12:00:00Z
@@ -53,7 +53,17 @@ that it happened `at`, and a `member`.
 |-|-|
 | `removed` | `post`, `category`, `posted_at` |
 | `warned` | `posts`, which the delivered warning was about, and optionally a `category` |
-| `appeal` | `posts`, and an `outcome` of `granted` or `denied` |
+| `appeal` | `posts`, and an `outcome` of `granted`, `denied`, or `granted_in_part` with a `category` |
+
+**An appeal that's granted in part** moves its posts to the right category. They stay removed, and can
+be warned about and appealed again.
+
+    {"type": "appeal", "at": "2026-03-02T10:00:00Z", "member": "ann", "posts": ["p1"], "outcome": "granted_in_part", "category": "spam"}
+
+The line is refused if the policy doesn't have that category, or if any of the posts has no standing
+ruling against the member or is already in it. If the `category` is missing or null, the line isn't well
+formed. The other outcomes ignore that field. In the library, this outcome is
+`:granted_in_part(Move { category })`.
 
 A warning that gives a `category` counts only for those of its posts whose ruling stands in that
 category when it's delivered. The warning for its other posts is still owed. A category that the policy
@@ -114,6 +124,11 @@ test "a removal blocks posting, and an appeal would restore it" {
   their original times. Each strike lasts as long as its new rung says, so a later post may drop too.
   A block then ends when the last remaining term does, less its credit, and never later than it would
   have.
+- **Moves.** A moved post keeps its times, its place in the order of removal, and its warning. It counts
+  for nothing on its old ladder, and all is recomputed as after any other appeal. Three limits keep the
+  rules in NOTES.md. A warning that gave a category only counts in that one. The post doesn't count
+  against those that were in its new category before the move. And its strike expires when it would have
+  on its old rung, if that's sooner.
 - **Credit.** For each feature, an appeal credits the time that the member was blocked beyond what the
   remaining terms have called for so far, apart from any that's been credited already. That comes off
   the end of each term that's running, and never off one for a post that's removed later.
@@ -125,35 +140,40 @@ These hold of a `Ledger`, for every policy and every sequence of events.
 - **Events.** An event is accepted just if it's in time order for its member, and is either the removal
   of a post that has been made and isn't already removed, in a category that the policy has, or a
   warning about posts of theirs that were removed, with such a category or none, or an appeal against
-  rulings of theirs that stand. Any other is refused and changes nothing, and so does a denied appeal.
-  A member's rulings are just those that the log leaves standing, with the times that it gives for
-  posting, removal and the first warning that counts.
-- **Rungs.** Every post is on just the rung that "Rungs" says. So it's above rung 1 only if the log has
-  a warning that was delivered before the post was made, about a ruling in its category that stands,
-  and that warning gives no other category. That ruling's strike hadn't expired when the post was made.
-- **Expiry.** Nothing but a granted appeal changes the rung of a removed post. An appeal never moves a
-  post up, or makes a strike last longer. An expiry ends no block, as "Blocks" below holds with expiry
-  or without.
+  rulings of theirs that stand. A move also needs a category that the policy has, and that none of its
+  posts is in. Any other event is refused and changes nothing, and so does a denied appeal. A member's
+  rulings are just those that the log leaves standing, in the categories where it leaves them, with the
+  times that it gives for posting, removal and the first warning that counts.
+- **Rungs.** Every post is on just the rung that "Rungs" and "Moves" say. So it's above rung 1 only if
+  the log has a warning that was delivered before the post was made, about a ruling that now stands in
+  its category, and that warning gives no other category. That ruling's strike hadn't expired when the
+  post was made.
+- **Expiry.** Nothing but an appeal that's won changes the rung of a removed post. An appeal never raises
+  a post that stays in its category, or makes any strike last longer. An expiry ends no block, as
+  "Blocks" below holds with expiry or without.
+- **Moves.** A moved post stays removed, in its new category, and "Incidents" and "Credit" below hold
+  for a move too. Only the posts that are now in a category count toward its rungs and its next offense.
 - **Incidents.** A removed post counts against one member, and is in exactly one incident, the one that
   "Incidents" says. No incident is longer than the burst window, and no two on the same rung of a ladder
   would fit in one.
 - **Blocks.** A new incident's sanction is imposed in full, and nothing else starts or lengthens a
   block. A feature is blocked only while the term of a standing incident is running, and for all of
   that time unless the member has won an appeal. `blocked_until` says just when that ends.
-- **Appeals.** After an appeal is granted, the rungs, incidents and sanctions are those from the same
-  log without the overturned rulings, if that log is accepted too. Blocks can end sooner than in that
-  log, by credit or because an appeal never starts or lengthens one. A later appeal can earn less
-  credit than it would have there (see NOTES.md).
-- **Credit.** A granted appeal earns just the credit that "Credit" says, and ends each block just as
-  "Appeals" says. Overlapping terms count once. No credit comes off the term for a post that's removed
-  after the appeal that earned it.
+- **Appeals.** After an appeal is granted in full, the rungs, expiries, incidents and sanctions are
+  those from the same log without the overturned rulings, if that log is accepted too. Blocks can end
+  sooner than in that log, by credit or because an appeal never starts or lengthens one. A later appeal
+  can earn less credit than it would have there, and a moved post can serve more of its new term (see
+  NOTES.md).
+- **Credit.** An appeal that's granted, in full or in part, earns just the credit that "Credit" says, and
+  ends each block just as "Appeals" says. Overlapping terms count once. No credit comes off the term for
+  a post that's removed after the appeal that earned it.
 - **Previews.** `preview_appeal` lists just the blocks, rungs and next offenses that granting the
-  appeal at that time would change. Each next offense is on just the rung that "The next offense" says,
-  and its `until` is just when that would first fall.
+  appeal in full at that time would change. Each next offense is on just the rung that "The next
+  offense" says, and its `until` is just when that would first fall.
 - **Members.** A member's rungs, incidents and sanctions depend only on the policy, and on their own
-  standing rulings and the order in which those were made. An event about one member leaves every
-  other's rulings and blocks as they were. It can only take or free the name of a post, which decides
-  whether another's removal under that name is accepted.
+  standing rulings and the order in which those were made and moved. An event about one member leaves
+  every other's rulings and blocks as they were. It can only take or free the name of a post, which
+  decides whether another's removal under that name is accepted.
 - **Refused lines.** Once a log's lines are read and sorted, each is recorded, is the same as one that
   was, or is about a member who's held back. A member is only held back by a line that names them.
   `blocked_until`, `status` and `preview_appeal` are refused for that member, and no event lifts that.
@@ -169,12 +189,14 @@ The proofs begin with a `Policy` and `Event`s, and stop at `blocked_until` and `
 
 - **A status** is put together by unproved code. On random policies and logs, its blocks, full terms,
   incidents, expiries and next offenses are compared with a slow model that counts hours, and its
-  previews with appeals that are really granted. The logs have denied appeals, and posts that are
+  previews with appeals that are really granted. The logs have denied appeals, moves, and posts that are
   removed again, and the ladders have expiry on all, some or none of their rungs. The model also checks
-  `blocked_until` in every hour, and which of a sanction's terms is for which feature, a lookup that the
-  claims share with the code.
+  `blocked_until` in every hour, the warning that's shown for a moved post, and which of a sanction's
+  terms is for which feature, a lookup that the claims share with the code.
 - **Appeals,** on the same logs. A log without its overturned rulings, and the warnings about them, is
   accepted. Overturning a ruling that blocks nothing and affects no other post changes no block.
+- **A member's first move** leaves the old ladder just as overturning its posts would. If it's of one
+  post, and none of the three limits applies, both ladders are those of a log that had the right category.
 - **Replaying a log file,** which sorts its lines and leaves out the later ones, is compared with
   recording the same events. On logs with repeated, altered and moved lines, each member's answer, or
   the line that holds them back, is compared with recording their own lines alone. So it's only tested
@@ -185,9 +207,10 @@ The proofs begin with a `Policy` and `Event`s, and stop at `blocked_until` and `
 Outside `record` and `blocked_until`, overflow and indexes that aren't proved safe are checked at run
 time.
 
-A log of a million events for 100,000 members takes about 3 seconds and 760 MB. `blocked_until` takes
+A log of a million events for 100,000 members takes about 3 seconds and 880 MB. `blocked_until` takes
 constant time. Each appeal, granted or previewed, goes through all of its member's removed posts, and
 a status previews one for each incident. So a status takes about half a second for 1,000 incidents of
 one post each, 6 seconds for 3,000, and 10 seconds for 20,000 posts in 1,800 incidents, with expiry or
-without. If overturning any of 1,000 incidents would move every later post, it takes about a second. To
-overturn many rulings, name them in one appeal.
+without. If overturning any of 1,000 incidents would move every later post, it takes about a second. Each
+separate move slows its member's later appeals, so with 1,000 posts, a status takes about a second after
+100 moves, and 11 seconds after 1,000. To overturn or move many rulings, name them in one appeal.

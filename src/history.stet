@@ -131,6 +131,7 @@ pub type History {
   claim every _, ruling in @rulings {
     is_rung_for(ruling.removal, ruling.stay, ruling.rung, @rulings, @policy)
   }
+  // A ruling's expiry is just when its strike expires.
   claim every _, ruling in @rulings {
     every time: Moment {
       is_running(ruling.expiry, time) == not has_expired(ruling, time, @policy)
@@ -622,8 +623,8 @@ fn History.add_ruling(edit self, take removal: Removal, stay: Stay) -> Sanction?
   sanction
 }
 
-// Records that a warning about a post was delivered. A reminder changes nothing, and nor does a
-// warning that gives another category than the ruling's.
+// Records that a warning about a post was delivered. A reminder only matters after a move, and a
+// warning that gives another category than the ruling's changes nothing.
 pub fn History.warn(edit self, post: Str, delivered_at: Moment, category: Text? = none) {
   require @rulings.has(post)
   proved require @has_no_removal_after(delivered_at)
