@@ -263,6 +263,10 @@ fn Ledger.record_appeal(edit self, appeal: Appeal) {
       and every post in appeal.posts { not member.history.rulings.has(post) }
   }
 
+  claim if succeeds and appeal.outcome is :granted_in_part(move) {
+    every post in appeal.posts { stands_in(@members, appeal.member, post, move.category) }
+  }
+
   @check_appealable(appeal.member, appeal.posts)
   if appeal.outcome is :denied { return }
   if appeal.outcome is :granted_in_part(move) {
@@ -289,6 +293,15 @@ fn Ledger.record_appeal(edit self, appeal: Appeal) {
   }
 
   @members[appeal.member].overturn(appeal.posts, appeal.at)
+
+  // Every other post is still removed.
+  prove every name: Text {
+    every post: Text {
+      if stands(old @members, name, post) and not appeal.posts.has(post) {
+        stands(@members, name, post)
+      }
+    }
+  }
 }
 
 fn Ledger.check_appealable(self, name: Str, posts: Posts) {
