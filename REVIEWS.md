@@ -51,3 +51,72 @@ strikes expire, which answers the second half of 5.
 6. **One very long record slows the answers for everyone.** A status for a bot with 20,000 posts in
    1,800 incidents took 9 seconds, and can't be had without its previews. Replaying 10,000 appeals for
    one member took 7 seconds, against 0.02 for one appeal that names all of the posts.
+
+## 2027-01-07, review after expiry and moves
+I read the code and its claims, and tried each open question in NOTES.md through the built command. On
+65,000 random records, I compared the blocks after an appeal with those from a log that never had the
+ruling, and the answers with those from a log that has every line twice. I also tried odd, repeated and
+shuffled fields in appeals and policies, fractions of a second, the ends of time through the library,
+and long records with many moves. Repeated lines, policies and printing held up.
+
+The policy below is example/policy.json, with `expires_after` of `30d`, `90d` and `180d` on spam's
+rungs, and `365d` on abuse's first. Times are UTC in 2026, and the posts are ann's. Unless a case gives
+other times, a post is made at 09:00, removed at 10:00 and warned about at 11:00 with no category, and
+an appeal is decided at 10:00.
+
+### Bugs
+1. **A ruling that's overturned can leave a member blocked for good.** Abusive a1 is on 1 March, and
+   spam s1 on 10 March. s1 is moved to abuse on 11 March, and nothing is blocked. a2 is wrongly removed
+   as abuse on 20 March, and that's overturned in full on 21 March.
+   - Right: nothing is blocked, as in the same log without a2. No remaining restriction depends on an
+     overturned ruling (SPEC.md, rule 3), and a member never has to serve time that a recomputation
+     adds (NOTES.md). Unlike in open question 4, she was free until the wrong ruling was made.
+   - Seen: "posting: blocked permanently", and uploads until 9 April.
+   - It happens with no move too. Abusive a1, a2 and a3 are made on 1 March at 08:00, 09:00 and 09:02,
+     and never warned about. They're removed at 10:00, at 11:00, and on 2 March at 10:00. a2 is
+     overturned on 2 March at 11:00, which leaves posting blocked until 3 March at 11:00. Abusive a4 is
+     then made at 11:00, removed at 12:00 and overturned at 13:00. The block should end as it would
+     have, but it ends on 4 March at 10:00.
+2. **A moved post can still count on its old ladder, and bring a permanent block.** Spam s1 is on
+   1 March, and spam s2 on 5 March. s2 is moved to abuse on 8 March, and s1 on 9 March. Abusive a1 is
+   on 30 April.
+   - Right: a1 is on rung 1, and posting is blocked until 2 May. Once s1 is moved it counts for nothing
+     on the spam ladder (rule 15), so s2's old rung is 1, and its strike expires on 4 April. That's the
+     answer if s1 is overturned on 9 March instead, or if the two moves come in the other order.
+   - Seen: s2 keeps rung 2's 90 days, until 3 June. So a1 is on rung 2, and posting is blocked
+     permanently. The status says that overturning s1, which expired on 31 March, would lower a1. It's
+     the same if s1 goes to a third category. Open question 3 lets the old category's warnings have a
+     say, but doesn't mention those about posts that have left it.
+3. **Moving a large burst with a line for each post takes minutes, and delays everyone's answers.** A
+   bot's 3,000 posts in ten minutes are removed as abuse, with one warning that names them all. 3,000
+   appeal lines then move one post each to spam. The status that's asked for is bob's, who has one post.
+   - Right: seconds. It takes 1.1 if those lines are granted in full, and 0.02 if one line moves them all.
+   - Seen: 111 seconds. README.md warns that separate moves are slow, but gives only 11 seconds for
+     1,000 incidents. With 2,000, each moved by itself, their member's status took 105.
+4. **An unknown field in a move can refuse the whole log.** This one is minor. A `granted_in_part` line
+   also has `"note": {"a": 1, "a": 2}`.
+   - Right: the post is moved, since unknown fields are ignored in a log (NOTES.md). The same field is
+     ignored in a removal, and in an appeal that's granted or denied.
+   - Seen: "line 3: has a duplicate key in an object", exit code 1, and no answers.
+
+### For the owner to decide
+Each of these follows README.md or NOTES.md, and could still hurt someone.
+
+1. **A forum that gives its warnings a category, as README.md advises, loses them in a move** (open
+   question 1). Abusive p1 on 1 March is moved to spam, and spam on 10 March is on rung 1, where it would
+   be on rung 2 had the warning given no category. The status says "delivered", so the forum can't tell
+   that another warning is needed. If p1 joins a spam incident whose warning was still owed, that one
+   is shown as delivered too. Should a warning that doesn't count be shown as owed?
+2. **A move can split a burst, and bring a block.** Abusive p1 is on 1 March. Spam s1 and s2 are made on
+   10 March at 09:00 and 09:02, and removed at 10:00 and 13:00. They're one incident, with only a
+   warning. But if p1 is moved to spam at 12:00, s2 is a second incident, on rung 2, and costs a day of
+   posting. So she's worse off for having won, though she made no post afterward (open question 2).
+3. **A move to a harsher category can lift that category's block.** Spam s1 is on 1 March. Abusive a1,
+   made two minutes later, is removed on 5 March and costs 2 days. An hour into those, s1 is moved to
+   abuse. The incident now dates from 1 March, so nothing is blocked. Should she serve the rest?
+4. **A move that's made by mistake can't be undone.** Abusive a1 and a2, on 1 and 5 March, bring a
+   permanent block. a2 is moved to spam, and back an hour later. Nothing is blocked, and its strike
+   expires on 4 April instead of never. Likewise, spam that's found to be abuse counts for 30 days and
+   not 365 (open question 3).
+5. **The order of two appeals decides whether a block is lifted** (open question 4). That case behaves as
+   NOTES.md says, and costs up to a day here. Bug 1 shows that the same kind of block can be permanent.
