@@ -135,50 +135,59 @@ test "a removal blocks posting, and an appeal would restore it" {
 
 ## What's proved
 
-These hold of a `Ledger`, for every policy and every sequence of events.
+These hold of a `Ledger`, for every policy and every sequence of events. A name in quotes is a rule under
+"How it decides".
 
-- **Events.** An event is accepted just if it's in time order for its member, and is either the removal
-  of a post that has been made and isn't already removed, in a category that the policy has, or a
-  warning about posts of theirs that were removed, with such a category or none, or an appeal against
-  rulings of theirs that stand. A move also needs a category that the policy has, and that none of its
-  posts is in. Any other event is refused and changes nothing, and so does a denied appeal. A member's
-  rulings are just those that the log leaves standing, in the categories where it leaves them, with the
-  times that it gives for posting, removal and the first warning that counts.
-- **Rungs.** Every post is on just the rung that "Rungs" and "Moves" say. So it's above rung 1 only if
-  the log has a warning that was delivered before the post was made, about a ruling that now stands in
-  its category, and that warning gives no other category. That ruling's strike hadn't expired when the
-  post was made.
-- **Expiry.** Nothing but an appeal that's won changes the rung of a removed post. An appeal never raises
-  a post that stays in its category, or makes any strike last longer. An expiry ends no block, as
-  "Blocks" below holds with expiry or without.
-- **Moves.** A moved post stays removed, in its new category, and "Incidents" and "Credit" below hold
-  for a move too. Only the posts that are now in a category count toward its rungs and its next offense.
-- **Incidents.** A removed post counts against one member, and is in exactly one incident, the one that
-  "Incidents" says. No incident is longer than the burst window, and no two on the same rung of a ladder
-  would fit in one.
-- **Blocks.** A new incident's sanction is imposed in full, and nothing else starts or lengthens a
-  block. A feature is blocked only while the term of a standing incident is running, and for all of
-  that time unless the member has won an appeal. `blocked_until` says just when that ends.
+- **Events.** An event is accepted just if it's in time order for its member, any category that it gives
+  is in the policy, and it's one of these:
+  - the removal of a post that has been made, and isn't already removed
+  - a warning about posts of theirs that were removed
+  - an appeal against rulings of theirs that stand, which moves no post to the category that it's in.
+
+  A refused event changes nothing, and nor does a denied appeal. A member's rulings are just those that
+  the accepted events leave standing, with the categories and times that those give.
+- **Rungs.** Every post is on just the rung that "Rungs" and the three limits in "Moves" say. So it's
+  above rung 1 only if a warning was delivered before it was made, about a ruling that now stands in its
+  category. That warning gave no other category, and that strike hadn't expired when the post was made.
+- **Expiry.** Only an appeal that's won changes the rung of a removed post. An appeal never raises a post
+  that stays in its category, or makes any strike last longer. An expiry ends no block.
+- **Moves.** A moved post stays removed, in its new category. Its warning no longer raises a post that's
+  in its old category, or the next offense there. It isn't proved to count for nothing there: see the
+  second gap below.
+- **Incidents.** A removed post, moved or not, counts against one member, and is in exactly one incident,
+  the one that "Incidents" says. No incident is longer than the burst window, and no two on the same rung
+  of a ladder would fit in one.
+- **Blocks.** When a removal opens an incident, its sanction is imposed in full. Nothing else starts or
+  lengthens a block, even an appeal that leaves an incident with a harsher sanction. A feature is blocked
+  only while the term of a standing incident is running, and for all of that time unless the member has
+  won an appeal. `blocked_until` says just when the block ends.
 - **Appeals.** After an appeal is granted in full, the rungs, expiries, incidents and sanctions are
-  those from the same log without the overturned rulings, if that log is accepted too. Blocks can end
-  sooner than in that log, by credit or because an appeal never starts or lengthens one. A later appeal
-  can earn less credit than it would have there, and a moved post can serve more of its new term (see
-  NOTES.md).
+  those from the same log without the overturned rulings, if that log is accepted too. The blocks
+  needn't be. They can end sooner than in that log, or later: see the first gap below.
 - **Credit.** An appeal that's granted, in full or in part, earns just the credit that "Credit" says, and
   ends each block just as "Appeals" says. Overlapping terms count once. No credit comes off the term for
   a post that's removed after the appeal that earned it.
 - **Previews.** `preview_appeal` lists just the blocks, rungs and next offenses that granting the
   appeal in full at that time would change. Each next offense is on just the rung that "The next
   offense" says, and its `until` is just when that would first fall.
-- **Members.** A member's rungs, incidents and sanctions depend only on the policy, and on their own
-  standing rulings and the order in which those were made and moved. An event about one member leaves
-  every other's rulings and blocks as they were. It can only take or free the name of a post, which
-  decides whether another's removal under that name is accepted.
-- **Refused lines.** Once a log's lines are read and sorted, each is recorded, is the same as one that
-  was, or is about a member who's held back. A member is only held back by a line that names them.
-  `blocked_until`, `status` and `preview_appeal` are refused for that member, and no event lifts that.
-  The first two answer anyone else, unless the time is before that member's latest event.
+- **Members.** A member's rungs, incidents and sanctions depend only on the policy, their own standing
+  rulings, the warnings about those, and the order in which those were made and moved. An event about
+  one member leaves every other's rulings and blocks as they were. It can only take or free the name of
+  a post, which decides whether another's removal under that name is accepted.
+- **Refused lines.** A member is only held back by a line that names them. `blocked_until`, `status` and
+  `preview_appeal` are then refused for that member, and no event lifts that. The first two answer
+  anyone else, unless the time is before that member's latest event.
 - `record` and `blocked_until` never panic, short of running out of memory.
+
+**Two gaps** are known, and REVIEWS.md has an example of each.
+
+1. **A block can outlast the ruling that brought it.** An appeal, such as a move to a harsher category,
+   can leave a term that the member doesn't have to serve. If another ruling blocks that feature and is
+   then overturned, its block can stay until that term ends, even permanently. Such a term also uses up
+   a later appeal's credit.
+2. **A moved post can still count against one that left the same category before it.** The post that
+   left first keeps the longer strike from its old rung, and so can raise a later post in its new
+   category.
 
 The claims are on `Ledger` and the types below it, and those about whole logs are in src/promises.stet
 and src/log_file.stet.
@@ -200,7 +209,8 @@ The proofs begin with a `Policy` and `Event`s, and stop at `blocked_until` and `
 - **Replaying a log file,** which sorts its lines and leaves out the later ones, is compared with
   recording the same events. On logs with repeated, altered and moved lines, each member's answer, or
   the line that holds them back, is compared with recording their own lines alone. So it's only tested
-  that a member is held back by nothing but their first refused line that isn't a repeat.
+  that no warning or appeal is skipped, and that a member is held back just by their first refused line
+  that isn't a repeat.
 - **Examples** test reading the policy and the log, the reason that's given for a refusal, the wording
   and the command.
 
