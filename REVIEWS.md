@@ -120,3 +120,60 @@ Each of these follows README.md or NOTES.md, and could still hurt someone.
    not 365 (open question 3).
 5. **The order of two appeals decides whether a block is lifted** (open question 4). That case behaves as
    NOTES.md says, and costs up to a day here. Bug 1 shows that the same kind of block can be permanent.
+
+## 2027-01-07, second review after expiry and moves
+I read the code and the earlier tickets, and looked where the last review didn't. On 70,000 random
+records, I compared the built command's answers for pairs of logs. Between them, those had an appeal won
+and not made, one appeal and two, a move and the right category from the start, spam warnings and none,
+and a log once and twice over. I also tried adding the library to another project, names that look like
+options, odd text in unknown fields, line endings, closed streams, and long records with 50 categories,
+100 rungs, a burst window of zero or a year, or one post that's moved 1,000 times.
+
+Reading, printing and speed held up, except that a byte order mark on an otherwise blank line refuses
+the log. The last review's bugs are still open, and aren't repeated here. The policy and the times are
+as in that review.
+
+### Bugs
+1. **A warning about spam can move a member up the abuse ladder, and bring a permanent block.** Spam s1
+   is on 1 March, and its warning gives the category `spam`. Spam s2 is on 5 March, and is moved to abuse
+   on 8 March. Abusive a1 is on 30 April.
+   - Right: a1 is on the same rung with s1's warning as without it. A warning that says it's about one
+     category never moves me up another's ladder (NOTES.md, rule 8), and README.md says that a move
+     keeps that rule.
+   - Seen: without that one line, a1 is on rung 1, and posting is blocked until 2 May. With it, a1 is on
+     rung 2, and posting is blocked permanently. Open question 3 says that such a warning can affect how
+     long s2's strike lasts, but not that this breaks rule 8. Unlike in the last review's bug 2, s1
+     never leaves spam.
+2. **No other project can add the library.** In a project from `stet new forum tool`, run
+   `stet add DIR forum/strikes`, where DIR is a clone of this one.
+   - Right: it's added, and the forum's code can import `Ledger`. SPEC.md asks for a library, and
+     README.md says to start with that type.
+   - Seen: "The source has no `strikes.stet`", and likewise under the name `forum/ledger`. Adding DIR/src
+     gives "None of the source's modules is marked `pub module`, so nothing in it could be imported."
+     An import by path is refused as `outside-package`. A forum has to write its code in this project,
+     or copy the files by hand.
+
+### For the owner to decide
+Each of these follows README.md or NOTES.md, and could still hurt someone.
+
+1. **Winning an appeal can get one burst punished twice.** Abusive a1 and a2 are made on 1 March at 09:00
+   and 09:02, and never warned about. a1 is removed at 10:00, and ann serves its 2 days. It's overturned
+   on 4 March, and a2 is removed an hour later. Posting is then blocked until 6 March at 11:00, with no
+   credit. Had she not appealed, or had a2 been removed an hour before the appeal, nothing would be
+   blocked. Credit is dropped so that it can't be saved for a later offense, but a2 isn't one. Should
+   rules 4 and 5 cover a post from the same burst that's removed afterward?
+2. **A post that's removed after a move can escape a permanent block.** Abusive a1 is on 1 March. Spam s1
+   is on 10 March, and is moved to abuse at 12:00, which starts no block. Abusive a2, made at 09:02 that
+   day, is removed at 13:00, and joins s1's incident. The status gives its sanction as "no posting
+   permanently", and says "Nothing is blocked." Without the move, a2 blocks posting permanently. Should a
+   new removal impose a sanction that its incident never did?
+3. **A line that's delivered twice can erase a later ruling, in silence.** Spam p1 is on 1 March. On
+   2 March at 10:00 it's overturned, and removed again as abuse at that very time, as a tool might log a
+   change of category. Posting is blocked until 4 March. If the appeal's line is then listed again, the
+   abuse ruling is overturned too: there's no incident and no block, and the exit code is 0. The owner
+   has ruled that such a repeat is an event of its own, but NOTES.md only shows it restoring a removal.
+4. **The order of two moves at one moment decides the next sanction** (open question 2). Abusive a1 and
+   a2 are on 1 and 5 March, and both are moved to spam on 5 March at 12:00. If one line names both, or
+   a1's line is first, the next spam offense is on rung 3 until 3 June, and costs 7 days. If a2's line is
+   first, it's on rung 2 until 4 April, and costs 1. README.md advises one line for speed, and doesn't
+   say that it can be the harsher way.
