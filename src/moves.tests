@@ -197,6 +197,18 @@ test "how long a moved strike lasts doesn't depend on a ruling that's overturned
   expect told.expiries()[0] == on("02-19 09:00")
 }
 
+test "a warning in the category that a post has left doesn't make its strike last longer" {
+  s1 = strike("s1", "spam", "03-01 09:00")
+  s2 = strike("s2", "spam", "03-05 09:00") + [moved(["s2"], "abuse", on("03-08 10:00"))]
+  warned_for_spam = s1[..1] + [warned_for("spam", ["s1"], on("03-01 11:00"))] + s2
+  both_moved = s1 + s2 + [moved(["s1"], "abuse", on("03-09 10:00"))]
+  log = each(warned_for_spam, both_moved) + strike("a1", "abuse", "04-30 09:00")
+  told = status_on("04-30 11:00", log)
+  expect told.incident_of("s2").expires_at == on("04-04 09:00")
+  expect told.incident_of("a1").rung == 1
+  expect told.blocks() == [(:posting, :at(on("05-02 10:00")))]
+}
+
 fn warned_for_abuse() -> List<Event> {
   abusive_p1()[..1] + [warned_for("abuse", ["p1"], on("03-01 11:00"))]
 }
