@@ -264,10 +264,8 @@ test "a member's status is the same under another name, with nobody else in the 
 }
 
 test "warnings that are about other categories have no say in a ladder" (seed: u64) {
-  // A moved strike can end when it would have on its old rung, which those warnings do have a say
-  // in.
-  Forum { policy, log } =
-    each(random_forum(seed, has_moves: false), random_forum(seed).without_expiry())
+  forum = random_forum(seed, has_moves: each(false, true))
+  Forum { policy, log } = each(forum, forum.without_expiry())
   category = each("spam", "abuse")
   relevant = log.filter(
     event => not (event is :warned(warning)
@@ -280,7 +278,10 @@ test "warnings that are about other categories have no say in a ladder" (seed: u
     now = member.updated_at
     expect member.history.next_rung(category, now) == history.next_rung(category, now)
     for post, ruling in member.history.rulings {
-      if ruling.removal.category == category { expect ruling.rung == history.rulings[post].rung }
+      if ruling.removal.category == category {
+        expect ruling.rung == history.rulings[post].rung
+        expect ruling.expiry == history.rulings[post].expiry
+      }
     }
   }
 }

@@ -9,8 +9,8 @@ import ./report { AppealEffect, Blocked, IncidentReport, NextOffense }
 // This is after every random event, term and expiry, so only what's permanent lasts until then.
 const horizon = 200
 
-// A post's time in a category, by the numbers of the events that began and ended it.
-pub data Spell { category: Text, began: Int, ended: Int = Int.max_value() }
+// A post's time in a category, with the number of the event that began it.
+pub data Spell { category: Text, began: Int }
 
 // A warning that named a post, and gave its category at the time or none.
 pub data Notice { hour: Int, category: Text? }
@@ -26,9 +26,6 @@ pub data Post {
 
 fn Post.spell(self) -> Spell { @spells[@spells.size - 1] }
 fn Post.category(self) -> Text { @spell().category }
-
-// The post as it was in one of its spells.
-fn Post.during(self, index: Int) -> Post { Post { ..self, spells: copy @spells[..index + 1] } }
 
 // The hour of the first warning that counts in the post's category.
 fn Post.warned(self) -> Int? {
@@ -50,28 +47,26 @@ pub fn Model.new(take policy: Policy) -> Model { Model { policy } }
 
 fn hours(time: Moment) -> Int { (time - hour(0)) / 1h }
 
-// The hour in which a post's strike expires, if it's on this rung. A move never makes that later.
-fn Model.expiry(self, post: Post, rung: Int) -> Int {
-  length = @policy.ladders[post.category()][rung - 1].expires_after
-  in_full = length.map(each => post.posted + each / 1h) else horizon
-  if post.spells.size == 1 { return in_full }
-  unmoved = post.during(post.spells.size - 2)
-  min(in_full, @expiry(unmoved, @rung(unmoved)))
+// The hour in which the post's strike would expire on this rung of this ladder.
+fn Model.expiry_on(self, post: Post, category: Str, rung: Int) -> Int {
+  length = @policy.ladders[category][rung - 1].expires_after else return horizon
+  post.posted + length / 1h
 }
 
-// Only a post that was in the category for the whole of this one's spell counts against it.
+// A strike lasts no longer than a first one in any category that its post has left.
+fn Model.expiry(self, post: Post, rung: Int) -> Int {
+  limits = post.spells[..post.spells.size - 1].map(left => @expiry_on(post, left.category, 1))
+  min(@expiry_on(post, post.category(), rung), limits.min() else horizon)
+}
+
+// Only a post that's in the category, and came to it no later, counts against this one.
 pub fn Model.rung(self, post: Post) -> Int {
   var rung = 1
   own = post.spell()
-  for candidate in @posts {
-    index = candidate.spells.find_where(
-      spell => spell.category == own.category
-        and spell.began <= own.began
-        and own.ended <= spell.ended
-    ) else continue
-
-    other = candidate.during(index)
-    if other.warned() is some(warned)
+  for other in @posts {
+    if other.category() == own.category
+        and other.spell().began <= own.began
+        and other.warned() is some(warned)
         and warned < post.posted
         and post.posted - other.posted > @policy.burst_window / 1h {
       earlier = @rung(other)
@@ -177,7 +172,6 @@ pub fn Model.record(edit self, event: Event) {
         :granted => @posts.retain(post => not appeal.posts.has(post.id))
         :granted_in_part(move) => for edit post in @posts {
           if not appeal.posts.has(post.id) { continue }
-          post.spells[post.spells.size - 1].ended = @event_count
           post.spells.push(Spell { category: move.category, began: @event_count })
         }
       }

@@ -1,6 +1,6 @@
 // Appeals that move a post to another category, from a log to what its member is told.
 import ./block { End, is_later }
-import ./events { Appeal, Event, Removed }
+import ./events { Appeal, Event, Posts, Removed }
 import ./model { no_preview }
 import ./ledger { Ledger }
 import ./policy { Feature, Policy }
@@ -299,6 +299,17 @@ test "a move leaves the old ladder just as overturning the post would" (seed: u6
     expect ledger_of(log + [move], policy).status("ann", now).ladder(category)
       == ledger_of(log + [granted(posts, now)], policy).status("ann", now).ladder(category)
   }
+}
+
+test "overturning every ruling in one category changes nothing on the other's ladder" (seed: u64) {
+  Forum { policy, log } = random_forum(seed)
+  now = log[log.size - 1].at()
+  category = each("spam", "abuse")
+  before = ledger_of(log, policy).status("ann", now)
+  others = before.incidents.filter(each => each.category != category).flat_map(each => each.posts)
+  appeal = granted(Posts.of(others) else return, now)
+  expect ledger_of(log + [appeal], policy).status("ann", now).ladder(category)
+    == before.ladder(category)
 }
 
 // Says whether no strike lasts longer than it did, and no other post is higher.
