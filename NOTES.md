@@ -7,10 +7,7 @@
 2. **Should a move raise the posts that are already in the new category?** Working the rungs out afresh
    can, but rule 13 forbids it. So a moved post's warning only counts against the posts that are moved
    with it, or that are removed or moved into that category afterward.
-3. **Should a move to a category with longer strikes lengthen the strike?** Rule 13 forbids that too. So
-   a moved strike expires when it would have on its old rung, if that's sooner. That rung came from
-   the old category's warnings, so they can still have a say in how long the strike lasts.
-4. **Should a later appeal lift a block that a moved post's new category calls for?** A spam post on
+3. **Should a later appeal lift a block that a moved post's new category calls for?** A spam post on
    rung 2 is moved to abuse, and keeps its 1 day, though abuse costs 2. If the first spam post is then
    overturned, the block stays, since the abuse ruling calls for it by itself. But had the appeals come
    in the other order, there would be no block, as a move never starts one.
@@ -35,6 +32,7 @@
 14. A moved post of mine stays removed, and is in exactly one incident, in its new category.
 15. Once a post is moved, it counts for nothing on its old category's ladder.
 16. The time that I served under the old category is credited.
+17. Warnings and rulings in a category that my post has left never decide how long its strike lasts.
 
 ## Other rules that a user would notice
 - A burst is one member's posts in one category, all made within the policy's `burst_window` of each
@@ -67,8 +65,6 @@
 - Credit that has paid off a term doesn't come back if that term is overturned too.
 - An appeal that's granted in part is won, so rules 4, 5 and 13 hold for it. A move to a harsher
   sanction starts no block and lengthens none, though the moved post itself can be on a higher rung.
-- Overturning or moving another post can lower the rung that a moved post would have in its old
-  category, and so shorten its strike. Moving a post back doesn't undo what the first move took off.
 - A denied appeal changes nothing, and can be made again. An appeal against a ruling that's already
   overturned is refused.
 - A post can't be removed twice, unless its ruling was overturned in between. If both rulings are in one

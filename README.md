@@ -127,8 +127,8 @@ test "a removal blocks posting, and an appeal would restore it" {
 - **Moves.** A moved post keeps its times, its place in the order of removal, and its warning. It counts
   for nothing on its old ladder, and all is recomputed as after any other appeal. Three limits keep the
   rules in NOTES.md. A warning that gave a category only counts in that one. The post doesn't count
-  against those that were in its new category before the move. And its strike expires when it would have
-  on its old rung, if that's sooner.
+  against those that were in its new category before the move. And its strike expires when a rung 1
+  strike would in any category that it has left, if that's sooner than its new rung says.
 - **Credit.** For each feature, an appeal credits the time that the member was blocked beyond what the
   remaining terms have called for so far, apart from any that's been credited already. That comes off
   the end of each term that's running, and never off one for a post that's removed later.
@@ -152,8 +152,8 @@ These hold of a `Ledger`, for every policy and every sequence of events. A name 
 - **Expiry.** Only an appeal that's won changes the rung of a removed post. An appeal never raises a post
   that stays in its category, or makes any strike last longer. An expiry ends no block.
 - **Moves.** A moved post stays removed, in its new category. Its warning no longer raises a post that's
-  in its old category, or the next offense there. It isn't proved to count for nothing there: see the
-  second gap below.
+  in its old category, or the next offense there. Its strike expires just when "Moves" says, so no warning
+  or ruling in a category that it has left has a say in that.
 - **Incidents.** A removed post, moved or not, counts against one member, and is in exactly one incident,
   the one that "Incidents" says. No incident is longer than the burst window, and no two on the same rung
   of a ladder would fit in one.
@@ -163,7 +163,7 @@ These hold of a `Ledger`, for every policy and every sequence of events. A name 
   won an appeal. `blocked_until` says just when the block ends.
 - **Appeals.** After an appeal is granted in full, the rungs, expiries, incidents and sanctions are
   those from the same log without the overturned rulings, if that log is accepted too. The blocks
-  needn't be. They can end sooner than in that log, or later: see the first gap below.
+  needn't be. They can end sooner than in that log, or later: see the gap below.
 - **Credit.** An appeal that's granted, in full or in part, earns just the credit that "Credit" says, and
   ends each block just as "Appeals" says. Overlapping terms count once. No credit comes off the term for
   a post that's removed after the appeal that earned it.
@@ -179,15 +179,10 @@ These hold of a `Ledger`, for every policy and every sequence of events. A name 
   anyone else, unless the time is before that member's latest event.
 - `record` and `blocked_until` never panic, short of running out of memory.
 
-**Two gaps** are known, and REVIEWS.md has an example of each.
-
-1. **A block can outlast the ruling that brought it.** An appeal, such as a move to a harsher category,
-   can leave a term that the member doesn't have to serve. If another ruling blocks that feature and is
-   then overturned, its block can stay until that term ends, even permanently. Such a term also uses up
-   a later appeal's credit.
-2. **A moved post can still count against one that left the same category before it.** The post that
-   left first keeps the longer strike from its old rung, and so can raise a later post in its new
-   category.
+**One gap** is known, and REVIEWS.md has an example. **A block can outlast the ruling that brought it.**
+An appeal, such as a move to a harsher category, can leave a term that the member doesn't have to serve.
+If another ruling blocks that feature and is then overturned, its block can stay until that term ends,
+even permanently. Such a term also uses up a later appeal's credit.
 
 The claims are on `Ledger` and the types below it, and those about whole logs are in src/promises.stet
 and src/log_file.stet.

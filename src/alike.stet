@@ -7,40 +7,19 @@ spec fn is_same_post(a: Fact, b: Fact) -> Bool {
   a.removal == b.removal
     and a.warned_at == b.warned_at
     and a.warned_in_general_at == b.warned_in_general_at
-    and a.former.size == b.former.size
-    and every at in 0..a.former.size {
-      a.former[at].category == b.former[at].category
-        and a.former[at].warned_at == b.former[at].warned_at
-    }
-}
-
-// Each spell of the first post bears on the same spells of the second, on both sides.
-spec fn bear_alike(a_first: Fact, a_second: Fact, b_first: Fact, b_second: Fact) -> Bool {
-  every k in 0..=a_first.former.size {
-    every l in 0..=a_second.former.size {
-      a_first.spell_at(k).bears_on(a_second.spell_at(l))
-        == b_first.spell_at(k).bears_on(b_second.spell_at(l))
-    }
-  }
+    and a.former == b.former
 }
 
 pub spec fn are_alike(a: [Fact], b: [Fact]) -> Bool {
   a.size == b.size
     and (every i in 0..a.size { is_same_post(a[i], b[i]) })
     and every i in 0..a.size {
-      every j in 0..a.size { bear_alike(a[i], a[j], b[i], b[j]) }
+      every j in 0..a.size { a[i].bears_on(a[j]) == b[i].bears_on(b[j]) }
     }
 }
 
-// The fact mentions no move after this one.
-pub spec fn is_numbered(fact: Fact, moves: Int) -> Bool {
-  fact.since <= moves and every spell in fact.former {
-    spell.since <= moves and spell.until is some(left) and left <= moves
-  }
-}
-
 pub proof fn standing_is_numbered(log: [Event], member: Str) {
-  claim every fact in standing(log, member) { is_numbered(fact, moves_in(log, member)) }
+  claim every fact in standing(log, member) { fact.since <= moves_in(log, member) }
 
   unfold standing(log, member)
   if log.size > 0 { standing_is_numbered(log[..log.size - 1], member) }
@@ -49,8 +28,8 @@ pub proof fn standing_is_numbered(log: [Event], member: Str) {
 // A new move's number is above all the others on both sides, so it doesn't matter what it is.
 pub proof fn stay_alike(a: [Fact], a_moves: Int, b: [Fact], b_moves: Int, event: Event) {
   require are_alike(a, b)
-  require every fact in a { is_numbered(fact, a_moves) }
-  require every fact in b { is_numbered(fact, b_moves) }
+  require every fact in a { fact.since <= a_moves }
+  require every fact in b { fact.since <= b_moves }
 
   claim are_alike(after_event(a, event, a_moves), after_event(b, event, b_moves))
 

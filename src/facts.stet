@@ -3,18 +3,8 @@
 import ./events { Event, Removed }
 import ./history { Removal }
 
-// A post's time in one category, by the numbers of the member's moves, and the first warning that
-// counted there.
-pub spec data Spell { category: Text, since: Int, is_moved: Bool, until: Int?, warned_at: Moment? }
-
-// The post wasn't moved into its category after the other arrived, and didn't leave before it.
-pub spec fn Spell.bears_on(self, other: Spell) -> Bool {
-  not (@is_moved and @since > other.since) and match (@until, other.until) {
-    (none, _) => true
-    (some(_), none) => false
-    (some(left), some(other_left)) => other_left <= left
-  }
-}
+// A category that a post has left, and the first warning that counted there.
+pub spec data Spell { category: Text, warned_at: Moment? }
 
 // A removal that stands, with the category that it's in now. `warned_at` is the first warning that
 // counts there, and `warned_in_general_at` is the first that gave no category.
@@ -27,18 +17,8 @@ pub spec data Fact {
   former: List<Spell> = [],
 }
 
-pub spec fn Fact.spell(self) -> Spell {
-  Spell {
-    category: @removal.category,
-    since: @since,
-    is_moved: @is_moved,
-    until: none,
-    warned_at: @warned_at,
-  }
-}
-
-// The spells are counted from 0, and the present one is the last.
-pub spec fn Fact.spell_at(self, at: Int) -> Spell { @former.get(at) else @spell() }
+// The post wasn't moved into its category after the other arrived.
+pub spec fn Fact.bears_on(self, other: Fact) -> Bool { not (@is_moved and @since > other.since) }
 
 pub spec fn Fact.warned(self, posts: [Text], category: Text?, at: Moment) -> Fact {
   if not posts.has(@removal.post) { return self }
@@ -63,7 +43,7 @@ pub spec fn Fact.moved(self, category: Text, number: Int) -> Fact {
     warned_at: @former.last_where(spell => spell.category == category)?.warned_at
       else @warned_in_general_at,
     warned_in_general_at: @warned_in_general_at,
-    former: @former + [Spell { ..@spell(), until: number }],
+    former: @former + [Spell { category: @removal.category, warned_at: @warned_at }],
   }
 }
 

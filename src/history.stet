@@ -21,15 +21,15 @@ pub data Ruling {
   incident: Size,
   warned_at: Moment? = none,             // The first warning that counts in this category.
   warned_in_general_at: Moment? = none,  // The first that gave no category, and so counts in any.
-  // The post's strikes in the categories that it was moved out of, oldest first. Each strike ends
-  // no later than the one before. They're worked out again after every appeal, or how long this one
-  // lasts could depend on a ruling that has been overturned.
-  former: List<Strike> = [],
+  former: List<PastStay> = [],           // Oldest first.
 }
+
+// A category that a post was moved out of, and the first warning that counted there.
+pub data PastStay { category: Text, warned_at: Moment? }
 
 // When a warning about the post was first delivered, whichever category it was in.
 pub fn Ruling.first_warned_at(self) -> Moment? {
-  @former.filter_map(strike => strike.warned_at).min() else @warned_at
+  @former.filter_map(past => past.warned_at).min() else @warned_at
 }
 
 fn Ruling.strike(self) -> Strike {
@@ -137,8 +137,6 @@ pub type History {
       is_running(ruling.expiry, time) == not has_expired(ruling, time, @policy)
     }
   }
-  // A post's former strikes follow the same rules as its present one.
-  claim every _, ruling in @rulings { has_judged_strikes(ruling, @warnings, @policy) }
   // The listed warnings are just those that were delivered.
   claim are_listed(@rulings, @warnings, @policy.burst_window)
 
@@ -146,26 +144,17 @@ spec fn are_listed(rulings: Map<Text, Ruling>, warnings: Warnings, window: Durat
   opaque
   every place: Place {
     every time: Moment {
-      warnings.has_live(place, time) == (any _, ruling in rulings { ruling.has_live(place, time) })
-        and warnings.has_in_force(place, time)
-          == any _, ruling in rulings { ruling.has_in_force(place, time, window) }
+      warnings.has_live(place, time) == (any _, ruling in rulings {
+        ruling.strike().place == place and ruling.strike().is_live(time)
+      })
+        and warnings.has_in_force(place, time) == any _, ruling in rulings {
+          ruling.strike().place == place and ruling.strike().is_in_force(time, window)
+        }
     }
   }
 }
 
-spec fn Ruling.has_live(self, place: Place, time: Moment) -> Bool {
-  opaque
-  (@strike().place == place and @strike().is_live(time))
-    or any strike in @former { strike.place == place and strike.is_live(time) }
-}
-
-spec fn Ruling.has_in_force(self, place: Place, time: Moment, window: Duration) -> Bool {
-  opaque
-  (@strike().place == place and @strike().is_in_force(time, window))
-    or any strike in @former { strike.place == place and strike.is_in_force(time, window) }
-}
-
-// A post is made, then removed, and then warned about. It has left each of its former categories.
+// A post is made, then removed, and then warned about.
 spec fn is_well_formed(ruling: Ruling, moves: Int, policy: Policy) -> Bool {
   Ruling { removal, stay, warned_at, warned_in_general_at, former, .. } = ruling
   removal.posted_at <= removal.removed_at
@@ -174,53 +163,15 @@ spec fn is_well_formed(ruling: Ruling, moves: Int, policy: Policy) -> Bool {
     and (warned_in_general_at is none or warned_at is not none)
     and policy.ladders.has(removal.category)
     and stay.since <= moves
-    and stay.until is none
-    and every strike in former { is_former(strike, removal, moves, policy) }
+    and every past in former { is_former(past, removal, policy) }
 }
 
-spec fn is_former(strike: Strike, removal: Removal, moves: Int, policy: Policy) -> Bool {
-  strike.posted_at == removal.posted_at
-    and is_after_removal(strike.warned_at, removal)
-    and policy.ladders.has(strike.place.category)
-    and strike.place.stay.since <= moves
-    and strike.place.stay.until is some(left)
-    and left <= moves
+spec fn is_former(past: PastStay, removal: Removal, policy: Policy) -> Bool {
+  is_after_removal(past.warned_at, removal) and policy.ladders.has(past.category)
 }
 
 spec fn is_after_removal(warned_at: Moment?, removal: Removal) -> Bool {
   if warned_at is some(delivered) { removal.removed_at <= delivered } else { true }
-}
-
-spec fn has_judged_strikes(ruling: Ruling, warnings: Warnings, policy: Policy) -> Bool {
-  opaque
-  is_judged(ruling.strike(), ruling.former.last(), warnings, policy)
-    and every at, strike in ruling.former {
-      is_judged(strike, ruling.former.get(at - 1), warnings, policy)
-    }
-}
-
-// The strike is one rung above the highest listed warning that its post ignored. It lasts for that
-// rung's length, or until the strike that it replaced ends.
-spec fn is_judged(strike: Strike, replaced: Strike?, warnings: Warnings, policy: Policy) -> Bool {
-  opaque
-  Place { category, stay, rung } = strike.place
-  ladder = policy.ladders.get(category) else return false
-  step = ladder.get(rung - 1) else return false
-  in_full = if step.expires_after is some(length) {
-    End.at(strike.posted_at + length)
-  } else {
-    End.permanent
-  }
-
-  strike.expiry == earlier_of(in_full, replaced?.expiry else End.permanent)
-    and (every other: Place {
-      if warnings.is_ignored(other, category, stay, strike.posted_at) {
-        rung >= min(other.rung + 1, ladder.size)
-      }
-    })
-    and (rung == 1 or any other: Place {
-      warnings.is_ignored(other, category, stay, strike.posted_at) and rung <= other.rung + 1
-    })
 }
 
 spec fn covers(incident: Incident, ruling: Ruling) -> Bool {
@@ -246,17 +197,26 @@ spec fn is_grouped(rulings: [Ruling], incidents: [Incident], policy: Policy) -> 
     and rulings.map(ruling => Int(ruling.incident)) == grouped.positions
 }
 
-// A strike lasts for its own rung's length, from when its post was made. If the post was moved, it
-// also ends with the strike that it replaced.
-pub spec fn has_expired(strike: Ruling, time: Moment, policy: Policy) -> Bool {
-  if strike.former.last() is some(replaced) and not is_running(replaced.expiry, time) {
-    return true
-  }
-
-  policy.ladders.get(strike.removal.category) is some(ladder)
-    and ladder.get(strike.rung - 1) is some(step)
+// Says whether this rung's length has passed by that time, since the post was made.
+spec fn has_run_out(
+  category: Str,
+  rung: Int,
+  posted_at: Moment,
+  time: Moment,
+  policy: Policy,
+) -> Bool {
+  policy.ladders.get(category) is some(ladder)
+    and ladder.get(rung - 1) is some(step)
     and step.expires_after is some(length)
-    and strike.removal.posted_at + length <= time
+    and posted_at + length <= time
+}
+
+// A strike lasts for its own rung's length, and no longer than the first rung's in any category
+// that its post has left.
+pub spec fn has_expired(strike: Ruling, time: Moment, policy: Policy) -> Bool {
+  Removal { category, posted_at, .. } = strike.removal
+  has_run_out(category, strike.rung, posted_at, time, policy)
+    or any past in strike.former { has_run_out(past.category, 1, posted_at, time, policy) }
 }
 
 // The strike has been warned about, and hasn't expired by that time.
@@ -307,10 +267,8 @@ spec fn History.has_live_strike(self, category: Str, lowest: Int, time: Moment) 
   }
 }
 
-spec fn spell_of(strike: Strike) -> Spell {
-  Place { category, stay, .. } = strike.place
-  until: Int? = if stay.until is some(left) { some(left) } else { none }
-  Spell { category, since: stay.since, is_moved: stay.is_moved, until, warned_at: strike.warned_at }
+spec fn spells_of(former: [PastStay]) -> List<Spell> {
+  former.map(past => Spell { category: past.category, warned_at: past.warned_at })
 }
 
 spec fn Ruling.fact(self) -> Fact {
@@ -320,7 +278,7 @@ spec fn Ruling.fact(self) -> Fact {
     is_moved: @stay.is_moved,
     warned_at: @warned_at,
     warned_in_general_at: @warned_in_general_at,
-    former: @former.map(strike => spell_of(strike)),
+    former: spells_of(@former),
   }
 }
 
@@ -351,10 +309,9 @@ pub proof fn facts_decide_the_ladder(a: History, b: History) {
   } by {
     post = a.rulings.key_at(at)
     prove a.facts()[at].removal == b.facts()[at].removal
-      and a.facts()[at].former.size == b.facts()[at].former.size
     prove b.rulings.key_at(at) == post
-    no_harsher(a, b, post, a.rulings[post].former.size)
-    no_harsher(b, a, post, a.rulings[post].former.size)
+    no_harsher(a, b, post)
+    no_harsher(b, a, post)
   }
 
   prove offenses(a.rulings.values()) == offenses(b.rulings.values())
@@ -401,6 +358,36 @@ fn expiry_of(policy: Policy, category: Str, rung: Rung, posted_at: Moment) -> En
   :at(posted_at + length)
 }
 
+// A moved strike lasts no longer than a first one would in any category that its post has left. So
+// no move lengthens it, and nothing else in those categories has a say.
+fn History.expiry_for(self, removal: Removal, rung: Rung, former: [PastStay]) -> End {
+  proved require @policy.ladders.get(removal.category) is some(ladder) and rung <= ladder.size
+  proved require every past in former { @policy.ladders.has(past.category) }
+
+  claim every time: Moment {
+    is_running(result, time)
+      == not (has_run_out(removal.category, rung, removal.posted_at, time, @policy)
+        or any past in former {
+          has_run_out(past.category, 1, removal.posted_at, time, @policy)
+        })
+  }
+
+  var expiry = expiry_of(@policy, removal.category, rung, removal.posted_at)
+  for at, left in former {
+    invariant every time: Moment {
+      is_running(expiry, time)
+        == not (has_run_out(removal.category, rung, removal.posted_at, time, @policy)
+          or any past in former[..at] {
+            has_run_out(past.category, 1, removal.posted_at, time, @policy)
+          })
+    }
+
+    expiry = earlier_of(expiry, expiry_of(@policy, left.category, 1, removal.posted_at))
+  }
+
+  expiry
+}
+
 // When the last of an incident's strikes expires, or none if they never do.
 pub fn History.expires_at(self, index: Size) -> Moment? {
   require index < @incidents.size
@@ -435,11 +422,10 @@ fn History.rung_above(self, category: Str, highest: Rung?) -> Rung {
 
 fn History.rung_for(self, removal: Removal, stay: Stay) -> Rung {
   require @policy.ladders.has(removal.category)
-  proved require stay.until is none
 
   claim is_rung_for(removal, stay, result, @rulings, @policy)
 
-  proof present_strikes_are_listed(self)
+  proof strikes_are_listed(self)
   @rung_above(
     removal.category,
     @warnings.highest_ignored(removal.category, stay, removal.posted_at),
@@ -465,7 +451,7 @@ pub fn History.next_rung(self, category: Str, now: Moment) -> Rung {
     }
   }
 
-  proof present_strikes_are_listed(self)
+  proof strikes_are_listed(self)
   @rung_above(category, @warnings.highest_live(category, now))
 }
 
@@ -490,7 +476,7 @@ pub fn History.next_rung_until(self, category: Str, now: Moment) -> Moment? {
 
   // The top rung is held up by its own strikes, as well as by those on the rung below.
   until = @warnings.last_expiry(category, rung - 1, now)
-  proof present_strikes_are_listed(self)
+  proof strikes_are_listed(self)
   prove every time: Moment {
     if time >= now {
       is_running(until, time) == @has_live_strike(category, rung - 1, time)
@@ -543,18 +529,30 @@ pub fn History.add(edit self, take removal: Removal) -> Sanction? {
   proved require removal.posted_at <= removal.removed_at
   proved require @has_no_removal_after(removal.removed_at)
 
-  @add_ruling(removal, Stay { since: @moves.size })
+  @add_ruling(removal, Stay { since: @moves.size }, [])
 }
 
-fn History.add_ruling(edit self, take removal: Removal, stay: Stay) -> Sanction? {
+fn History.add_ruling(
+  edit self,
+  take removal: Removal,
+  stay: Stay,
+  former: [PastStay],
+) -> Sanction? {
   require not @rulings.has(removal.post)
   require @policy.ladders.has(removal.category)
   proved require removal.posted_at <= removal.removed_at
   proved require @has_no_removal_after(removal.removed_at)
-  proved require stay.since <= @moves.size and stay.until is none
+  proved require stay.since <= @moves.size
+  proved require every past in former { is_former(past, removal, @policy) }
 
   // The post is kept, and no other post moves.
-  spec fact = Fact { removal: old removal, since: stay.since, is_moved: stay.is_moved }
+  spec fact = Fact {
+    removal: old removal,
+    since: stay.since,
+    is_moved: stay.is_moved,
+    former: spells_of(former),
+  }
+
   claim @rulings.get((old removal).post) is some(ruling) and ruling.fact() == fact
   claim every other: Text {
     other == (old removal).post or @rulings.get(other) == (old @rulings).get(other)
@@ -581,13 +579,7 @@ fn History.add_ruling(edit self, take removal: Removal, stay: Stay) -> Sanction?
 
   post = removal.post
   rung = @rung_for(removal, stay)
-  expiry = expiry_of(@policy, removal.category, rung, removal.posted_at)
-  prove is_judged(
-    Ruling { removal, stay, rung, expiry, incident: 0 }.strike(),
-    none,
-    @warnings,
-    @policy,
-  )
+  expiry = @expiry_for(removal, rung, former)
   spec before = offenses(@rulings.values())
   spec offense = Offense { removal, rung }
   spec expected = grouping(before, @policy).with_offense(offense, @policy)
@@ -596,7 +588,7 @@ fn History.add_ruling(edit self, take removal: Removal, stay: Stay) -> Sanction?
     edit incident = @incidents[at]
     incident.first_posted_at = min(incident.first_posted_at, removal.posted_at)
     incident.last_posted_at = max(incident.last_posted_at, removal.posted_at)
-    @rulings[post] = Ruling { removal, stay, rung, expiry, incident: at }
+    @rulings[post] = Ruling { removal, stay, rung, expiry, incident: at, former }
     prove offenses(@rulings.values()) == before + [offense]
     prove @incidents == expected.incidents
     proof an_unwarned_ruling_changes_nothing(old self, @rulings, fact.removal.post)
@@ -616,7 +608,7 @@ fn History.add_ruling(edit self, take removal: Removal, stay: Stay) -> Sanction?
     last_posted_at: removal.posted_at,
   })
 
-  @rulings[post] = Ruling { removal, stay, rung, expiry, incident: @incidents.size - 1 }
+  @rulings[post] = Ruling { removal, stay, rung, expiry, incident: @incidents.size - 1, former }
   prove offenses(@rulings.values()) == before + [offense]
   prove @incidents == expected.incidents
   proof an_unwarned_ruling_changes_nothing(old self, @rulings, fact.removal.post)
@@ -652,37 +644,6 @@ pub fn History.warn(edit self, post: Str, delivered_at: Moment, category: Text? 
   proof a_warning_moves_no_post(old self, @rulings, @warnings, post, delivered_at)
 }
 
-// Gives a post that hasn't been warned about the next of its former strikes, with its rung and its
-// expiry worked out afresh.
-fn History.add_former(edit self, post: Str, strike: Strike) {
-  proved require @rulings.get(post) is some(ruling)
-    and ruling.warned_at is none
-    and is_former(strike, ruling.removal, @moves.size, @policy)
-    and @has_no_removal_after(ruling.removal.removed_at)
-
-  spec was = (old @rulings)[post].fact()
-  claim @rulings.keys() == (old @rulings).keys()
-  claim every other: Text {
-    other == post or @rulings.get(other) == (old @rulings).get(other)
-  }
-
-  claim @rulings.get(post) is some(ruling)
-    and ruling.fact() == Fact { ..was, former: was.former + [spell_of(strike)] }
-
-  Place { category, stay, .. } = strike.place
-  rung = @rung_above(category, @warnings.highest_ignored(category, stay, strike.posted_at))
-  edit ruling = @rulings[post]
-  limit = ruling.former.last()?.expiry else End.permanent
-  expiry = earlier_of(expiry_of(@policy, category, rung, strike.posted_at), limit)
-  judged = Strike { ..strike, place: Place { category, stay, rung }, expiry }
-  spec added = judged
-  prove is_judged(added, ruling.former.last(), @warnings, @policy)
-  @warnings.add(judged, @policy.burst_window)
-  ruling.former.push(judged)
-  ruling.expiry = earlier_of(ruling.expiry, expiry)
-  proof a_former_strike_moves_no_post(old self, @rulings, @warnings, post, added)
-}
-
 // Adds a ruling from another history, and works out its rung and incident afresh. Its warning can
 // be replayed early, since that only applies to posts made after its delivery.
 fn History.replay(edit self, ruling: Ruling) {
@@ -697,24 +658,7 @@ fn History.replay(edit self, ruling: Ruling) {
   }
 
   Removal { post, category, .. } = ruling.removal
-  _ = @add_ruling(ruling.removal, ruling.stay)
-  for at, strike in ruling.former {
-    invariant @rulings.keys() == (old @rulings).keys() + [post]
-    invariant every other: Text {
-      other == post or @rulings.get(other) == (old @rulings).get(other)
-    }
-
-    invariant @rulings.get(post) is some(added)
-      and added.fact() == Fact {
-        ..ruling.fact(),
-        warned_at: none,
-        warned_in_general_at: none,
-        former: ruling.fact().former[..at],
-      }
-
-    @add_former(post, strike)
-  }
-
+  _ = @add_ruling(ruling.removal, ruling.stay, ruling.former)
   if ruling.warned_at is some(delivered_at) { @warn(post, delivered_at, category) }
   if ruling.warned_in_general_at is some(delivered_at) { @warn(post, delivered_at) }
   proof facts_grow(self, old self, post)
@@ -809,18 +753,14 @@ pub fn History.with_moved(self, posts: Set<Text>, category: Str, now: Moment) ->
 
 // A warning that gave a category only counts there, even if the post leaves and comes back.
 fn Ruling.moved(self, category: Str, number: Size) -> Ruling {
-  proved require @stay.until is none
-
   claim result.fact() == @fact().moved(category, number)
 
-  var replaced = @strike()
-  replaced.place.stay.until = number
-  last_time_there = @former.last_where(strike => strike.place.category == category)
+  last_time_there = @former.last_where(past => past.category == category)
   Ruling {
     ..self,
     removal: Removal { ..@removal, category },
     stay: Stay { since: number, is_moved: true },
     warned_at: last_time_there?.warned_at else @warned_in_general_at,
-    former: @former + [replaced],
+    former: @former + [PastStay { category: @removal.category, warned_at: @warned_at }],
   }
 }

@@ -175,7 +175,7 @@ fn two_spam_posts() -> List<Event> {
   strike("s1", "spam", "01-01 09:00") + strike("s2", "spam", "01-20 09:00")
 }
 
-test "posts that are moved together keep their expiries, on a ladder that's the same" {
+test "a moved strike lasts no longer than a first one in its old category, even on the same ladder" {
   var policy = expiring_policy()
   policy.ladders["ads"] = policy.ladders["spam"]
   told = status_on(
@@ -184,12 +184,12 @@ test "posts that are moved together keep their expiries, on a ladder that's the 
     policy,
   )
   expect told.places() == ["s1: ads 1", "s2: ads 2"]
-  expect told.expiries() == [on("01-31 09:00"), on("04-20 09:00")]
+  expect told.expiries() == [on("01-31 09:00"), on("02-19 09:00")]
 }
 
 test "how long a moved strike lasts doesn't depend on a ruling that's overturned later" {
   log = two_spam_posts() + [moved(["s2"], "abuse", on("01-25 09:00"))]
-  expect status_on("01-25 09:00", log).expiries() == [on("01-31 09:00"), on("04-20 09:00")]
+  expect status_on("01-25 09:00", log).expiries() == [on("01-31 09:00"), on("02-19 09:00")]
 
   later = [granted(["s1"], on("01-26 09:00"))] + abusive_p1()
   told = status_on("03-01 11:00", log + later)
@@ -322,6 +322,11 @@ fn keeps_the_rules(status: Status, before: Status, moved_post: Str) -> Bool {
   }))
 }
 
+fn posted_at(post: Str, log: [Event]) -> Moment {
+  removals = log.filter_map(event => if event is :removed(removed) { removed } else { none })
+  removals.last_where(removed => removed.post == post)?.posted_at else panic("it's removed")
+}
+
 test "where no rule forbids it, a move gives the ladders of a log that had the right category" (
   seed: u64,
 ) {
@@ -348,6 +353,13 @@ test "where no rule forbids it, a move gives the ladders of a log that had the r
 
     expected = ledger_of(right_log, policy).status("ann", now)
     if not keeps_the_rules(expected, before, post) { continue }
+
+    // Nor may the moved strike outlast a first one in its old category.
+    if policy.ladders[incident.category][0].expires_after is some(length) {
+      limit = posted_at(post, log) + length
+      if expected.incident_of(post).expires_at.map(at => at > limit) else true { continue }
+    }
+
     told = ledger_of(log + [moved([post], category, now)], policy).status("ann", now)
     for each in ["spam", "abuse"] { expect told.ladder(each) == expected.ladder(each) }
   }

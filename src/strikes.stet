@@ -4,22 +4,14 @@ import ./policy { Rung }
 import ./spans { Span, Spans }
 
 // A post's time in one category. A member's moves are numbered from 1. `since` is the latest that
-// there had been when the post arrived, which is its own if it was moved there, and `until` is the
-// one that took it away.
-pub data Stay { since: Size, is_moved: Bool = false, until: Size? = none }
+// there had been when the post arrived, which is its own if it was moved there.
+pub data Stay { since: Size, is_moved: Bool = false }
 
 // Says whether a warning about a post with this stay can count against a post with the other. It
-// can't if it was moved in later, since that appeal would raise the other post, or if it left
-// sooner.
-pub fn Stay.bears_on(self, other: Stay) -> Bool {
-  if @is_moved and @since > other.since { return false }
-  left = @until else return true
-  other.until is some(other_left) and other_left <= left
-}
+// can't if it was moved in later, since that appeal would raise the other post.
+pub fn Stay.bears_on(self, other: Stay) -> Bool { not @is_moved or @since <= other.since }
 
 pub data Place { category: Text, stay: Stay, rung: Rung }
-
-pub fn Place.is_now_in(self, name: Str) -> Bool { @stay.until is none and @category == name }
 
 // A post on a ladder. `warned_at` is when the first warning that counts there was delivered.
 pub data Strike { place: Place, posted_at: Moment, expiry: End, warned_at: Moment? }
@@ -133,24 +125,21 @@ pub fn Warnings.highest_ignored(self, category: Str, stay: Stay, posted_at: Mome
   @highest(category, group => group.place.stay.bears_on(stay) and group.in_force.has(posted_at))
 }
 
-// The highest rung with a strike that's still in the category, and hasn't expired.
+// The highest rung with a strike that has been warned about, and hasn't expired.
 pub fn Warnings.highest_live(self, category: Str, now: Moment) -> Rung? {
   claim every place: Place {
-    if place.is_now_in(category) and @has_live(place, now) {
+    if place.category == category and @has_live(place, now) {
       result is some(top) and place.rung <= top
     }
   }
 
   claim if result is some(top) {
     any place: Place {
-      place.is_now_in(category) and @has_live(place, now) and place.rung == top
+      place.category == category and @has_live(place, now) and place.rung == top
     }
   }
 
-  @highest(
-    category,
-    group => group.place.stay.until is none and is_later(group.last_expiry, :at(now)),
-  )
+  @highest(category, group => is_later(group.last_expiry, :at(now)))
 }
 
 // When the last strike on this rung or a higher one expires, or now if they all have.
@@ -159,7 +148,7 @@ pub fn Warnings.last_expiry(self, category: Str, lowest: Int, now: Moment) -> En
   claim every time: Moment {
     if time >= now {
       is_running(result, time) == any place: Place {
-        place.is_now_in(category) and place.rung >= lowest and @has_live(place, time)
+        place.category == category and place.rung >= lowest and @has_live(place, time)
       }
     }
   }
@@ -169,14 +158,14 @@ pub fn Warnings.last_expiry(self, category: Str, lowest: Int, now: Moment) -> En
     invariant every time: Moment {
       if time >= now {
         is_running(until, time) == any each in @groups[..at] {
-          each.place.is_now_in(category)
+          each.place.category == category
             and each.place.rung >= lowest
             and is_running(each.last_expiry, time)
         }
       }
     }
 
-    if group.place.is_now_in(category) and group.place.rung >= lowest {
+    if group.place.category == category and group.place.rung >= lowest {
       until = later_of(until, group.last_expiry)
     }
   }
