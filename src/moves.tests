@@ -9,6 +9,7 @@ import ./report { Blocked, IncidentReport, NextOffense, Status }
 import ./samples {
   expiring_policy, granted, ledger_of, moved, on, removal, status_on, strike, warned, warned_for,
 }
+import ./wording { status_text }
 
 fn Status.places(self) -> List<Text> {
   @incidents.map(each => "{each.posts.join(" ")}: {each.category} {each.rung}")
@@ -213,10 +214,11 @@ fn warned_for_abuse() -> List<Event> {
   abusive_p1()[..1] + [warned_for("abuse", ["p1"], on("03-01 11:00"))]
 }
 
-test "a warning that gave the old category is still delivered, but doesn't count in the new one" {
+test "a warning that gave the old category doesn't count in the new one, so another is owed" {
   log = warned_for_abuse() + p1_to_spam()
   told = status_on("03-02 10:00", log)
-  expect told.incidents[0].warned_at == on("03-01 11:00") and told.next_offenses.is_empty()
+  expect told.incidents[0].warned_at is none and told.next_offenses.is_empty()
+  expect status_text(told).contains("\n    Warning: not yet delivered\n")
   expect status_on("03-10 11:00", log + strike("s1", "spam", "03-10 09:00")).places()
     == ["p1: spam 1", "s1: spam 1"]
 }
@@ -230,15 +232,17 @@ test "a later warning counts in the new category, from its own delivery" {
     + strike("s2", "spam", "03-10 09:00")
   told = status_on("03-10 11:00", log)
   expect told.places() == ["p1: spam 1", "s1: spam 1", "s2: spam 2"]
-  expect told.incidents[0].warned_at == on("03-01 11:00")
+  expect told.incidents[0].warned_at == delivered
 }
 
 test "a reminder that gave no category counts after a move, and the first warning after a move back" {
   reminded = warned_for_abuse() + [warned(["p1"], on("03-01 12:00"))] + p1_to_spam()
   expect status_on("03-02 10:00", reminded).next_offenses.map(each => each.category) == ["spam"]
+  expect status_on("03-02 10:00", reminded).incidents[0].warned_at == on("03-01 12:00")
 
   back = warned_for_abuse() + p1_to_spam() + [moved(["p1"], "abuse", on("03-03 10:00"))]
   expect status_on("03-03 10:00", back).next_offenses.map(each => each.category) == ["abuse"]
+  expect status_on("03-03 10:00", back).incidents[0].warned_at == on("03-01 11:00")
 }
 
 test "a warning that gives the old category counts for nothing if it arrives after the move" {
