@@ -230,7 +230,7 @@ pub fn Model.incident_reports(self) -> List<IncidentReport> {
     rung: @rung(group[0]),
     sanction: @policy.ladders[group[0].category()][@rung(group[0]) - 1].sanction,
     imposed_at: hour(group[0].removed),
-    warned_at: group.filter_map(post => post.notices.first()?.hour).min().map(first => hour(first)),
+    warned_at: group.filter_map(post => post.warned()).min().map(first => hour(first)),
     expires_at: moment_of(group.map(post => @expiry(post, @rung(post))).max() else horizon),
     if_overturned: no_preview,
   })

@@ -286,6 +286,26 @@ test "a move keeps every post in one incident, and makes nothing worse but its o
   }
 }
 
+test "a warning is only shown as delivered if it gave its incident's category, or none" (
+  seed: u64,
+) {
+  Forum { policy, log } = random_forum(seed)
+  var ledger = Ledger(policy)
+  for event in log {
+    ledger.record(event)
+    for incident in ledger.status(event.member(), event.at()).incidents {
+      delivered = incident.warned_at else continue
+      expect log.any(
+        each => each is :warned(warning)
+          and warning.at == delivered
+          and warning.member == event.member()
+          and warning.posts.any(post => incident.posts.has(post))
+          and (warning.category is none or warning.category == incident.category)
+      )
+    }
+  }
+}
+
 fn Status.ladder(self, category: Str) -> (List<IncidentReport>, List<NextOffense>) {
   incidents = @incidents.filter(each => each.category == category)
   (
