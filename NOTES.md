@@ -2,7 +2,7 @@
 
 ## Open questions
 1. **Should a warning that gave a post's old category count on its new ladder?** The ticket has a moved
-   post keep its warning, but rule 8 forbids this. So the warning is still shown as delivered, and
+   post keep its warning, but rule 8 forbids this. So the warning isn't shown as delivered, and
    moves nobody up there. A later warning with the new category, or none, counts from its own delivery.
 2. **Should a move raise the posts that are already in the new category?** Working the rungs out afresh
    can, but rule 13 forbids it. So a moved post's warning only counts against the posts that are moved
@@ -33,6 +33,7 @@
 15. Once a post is moved, it counts for nothing on its old category's ladder.
 16. The time that I served under the old category is credited.
 17. Warnings and rulings in a category that my post has left never decide how long its strike lasts.
+18. An incident's warning is only shown as delivered if it gave that incident's category, or none.
 
 ## Other rules that a user would notice
 - A burst is one member's posts in one category, all made within the policy's `burst_window` of each

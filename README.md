@@ -39,6 +39,7 @@ to the whole log.** So it can lower the rungs of old posts, and lift the blocks 
 
 | Field | What it says |
 |-|-|
+| An incident's `warned_at` | The first delivery of a warning that counts in its present category, or null while one is owed |
 | An incident's `expires_at` | The latest expiry of its posts, or null for never |
 | A status's `next_offenses` | The `category`, `rung` and `until` of each next offense that's above rung 1, in the policy's order |
 | A preview's `next_offenses` | The `category`, `before`, `after`, `before_until` and `after_until` of each whose rung or `until` would change |

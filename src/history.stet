@@ -27,11 +27,6 @@ pub data Ruling {
 // A category that a post was moved out of, and the first warning that counted there.
 pub data PastStay { category: Text, warned_at: Moment? }
 
-// When a warning about the post was first delivered, whichever category it was in.
-pub fn Ruling.first_warned_at(self) -> Moment? {
-  @former.filter_map(past => past.warned_at).min() else @warned_at
-}
-
 fn Ruling.strike(self) -> Strike {
   place = Place { category: @removal.category, stay: @stay, rung: @rung }
   Strike { place, posted_at: @removal.posted_at, expiry: @expiry, warned_at: @warned_at }

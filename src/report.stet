@@ -24,7 +24,7 @@ pub data IncidentReport {
   rung: Rung,
   sanction: Sanction,
   imposed_at: Moment,
-  warned_at: Moment?,           // While this is none, the forum owes the member a warning.
+  warned_at: Moment?,           // The first warning that counts here. Until then, one is owed.
   expires_at: Moment?,          // The latest expiry of these posts' strikes, or none for never.
   if_overturned: AppealEffect,  // That is, if the rulings on all of these posts were.
 }
@@ -75,7 +75,7 @@ pub fn status(name: Str, member: Member, now: Moment) -> Status {
       rung: incident.rung,
       sanction: incident.sanction,
       imposed_at: incident.imposed_at,
-      warned_at: posts.filter_map(post => member.history.rulings[post].first_warned_at()).min(),
+      warned_at: posts.filter_map(post => member.history.rulings[post].warned_at).min(),
       expires_at: member.history.expires_at(index),
       if_overturned: appeal_effect(member, posts, now),
     })
