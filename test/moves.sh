@@ -1,0 +1,53 @@
+#!/bin/sh
+# Runs the built program, $PROGRAM, on a bot whose posts are moved with a line for each.
+set -e
+set -u
+
+cat > policy.json <<'END'
+{"burst_window": "10m", "ladders": {
+  "spam": [{"expires_after": "30d"}, {"posting": "1d", "expires_after": "90d"},
+           {"posting": "7d", "messaging": "7d", "expires_after": "180d"}],
+  "abuse": [{"posting": "2d", "expires_after": "365d"}, {"posting": "permanent", "uploads": "30d"}]}}
+END
+
+lines='
+  function event(type, at) { printf "{\"type\":\"%s\",\"at\":\"%s\",\"member\":\"ann\",", type, at }
+  function removed(post, posted_at, at) {
+    event("removed", at)
+    printf "\"post\":\"a%d\",\"category\":\"abuse\",\"posted_at\":\"%s\"}\n", post, posted_at
+  }
+  function warned(first, last, at) {
+    event("warned", at)
+    printf "\"posts\":[\"a%d\"", first
+    while (first < last) printf ",\"a%d\"", ++first
+    print "]}"
+  }
+  function moved(post, at) {
+    event("appeal", at)
+    printf "\"posts\":[\"a%d\"],\"outcome\":\"granted_in_part\",\"category\":\"spam\"}\n", post
+  }'
+
+# Ann's 3,000 abusive posts are one burst, with one warning. A line for each moves it to spam.
+burst() {
+  awk "$lines"' BEGIN {
+    for (i = 0; i < 3000; i++) {
+      removed(i, sprintf("2026-03-01T09:%02d:%02dZ", i / 360, i / 6 % 60), "2026-03-01T10:00:00Z")
+    }
+    warned(0, 2999, "2026-03-01T11:00:00Z")
+    for (i = 0; i < 3000; i++) moved(i, "2026-03-02T09:00:00Z")
+  }'
+}
+
+bob='{"type":"removed","at":"2026-03-01T10:00:00Z","member":"bob","post":"b1","category":"abuse",'
+bob=$bob'"posted_at":"2026-03-01T09:00:00Z"}'
+
+# This takes a few seconds, and minutes if each move slows the next. The limit allows for a slow
+# machine.
+expect_quick_answer_for_bob() {
+  { "$@"; echo "$bob"; } > log.jsonl
+  timeout 30 "$PROGRAM" status policy.json log.jsonl bob --at 2026-03-03T09:00:00Z > out \
+    || { echo "$*: exit code $? (124 is too slow)"; exit 1; }
+  grep -qF 'posting: blocked until 2026-03-03T10:00:00Z' out || { echo "$*: $(cat out)"; exit 1; }
+}
+
+expect_quick_answer_for_bob burst
