@@ -39,10 +39,13 @@ pub data Group {
 
 // Expired strikes are kept, since a post that was made in time can be removed at any later date.
 pub type Warnings { pub readonly groups: List<Group> }
-  // Each place is listed at most once, so finding a post's rung costs little more in a long history
-  // than in a short one.
+  // Each rung of a ladder is listed at most once, so finding a post's rung costs little more in a
+  // long history than in a short one, however many moves it has had.
   claim every later in 0..@groups.size {
-    every earlier in 0..later { @groups[earlier].place != @groups[later].place }
+    every earlier in 0..later {
+      @groups[earlier].place.category != @groups[later].place.category
+        or @groups[earlier].place.rung != @groups[later].place.rung
+    }
   }
 
 pub spec fn Warnings.has_live(self, place: Place, time: Moment) -> Bool {

@@ -38,6 +38,22 @@ burst() {
   }'
 }
 
+# Her 2,000 posts are an hour apart. They're removed and warned about, $1 posts on from the last one
+# each time, and then moved, $2 posts on each time.
+long_record() {
+  awk -v removal_step="$1" -v move_step="$2" "$lines"'
+    function hour(i) { return sprintf("2025-%02d-%02dT%02d:00:00Z", 1 + i / 672, 1 + i / 24 % 28, i % 24) }
+    BEGIN {
+      for (i = 0; i < 2000; i++) {
+        post = (i + 1) * removal_step % 2001
+        at = hour(removal_step == 1 ? post : 2001 + i)
+        removed(post, hour(post), at)
+        warned(post, post, at)
+      }
+      for (i = 0; i < 2000; i++) moved((i + 1) * move_step % 2001, "2026-03-02T09:00:00Z")
+    }'
+}
+
 bob='{"type":"removed","at":"2026-03-01T10:00:00Z","member":"bob","post":"b1","category":"abuse",'
 bob=$bob'"posted_at":"2026-03-01T09:00:00Z"}'
 
@@ -51,3 +67,11 @@ expect_quick_answer_for_bob() {
 }
 
 expect_quick_answer_for_bob burst
+
+oldest_first=1
+newest_first=2000
+scattered=1237
+
+expect_quick_answer_for_bob long_record "$oldest_first" "$oldest_first"
+expect_quick_answer_for_bob long_record "$oldest_first" "$newest_first"
+expect_quick_answer_for_bob long_record "$newest_first" "$scattered"
