@@ -28,8 +28,14 @@ pub data Ruling {
 pub data PastStay { category: Text, warned_at: Moment? }
 
 fn Ruling.strike(self) -> Strike {
-  place = Place { category: @removal.category, stay: @stay, rung: @rung }
-  Strike { place, posted_at: @removal.posted_at, expiry: @expiry, warned_at: @warned_at }
+  place = Place { category: @removal.category, rung: @rung }
+  Strike {
+    place,
+    stay: @stay,
+    posted_at: @removal.posted_at,
+    expiry: @expiry,
+    warned_at: @warned_at,
+  }
 }
 
 // A burst of posts. Its sanction is imposed once, when the first of them to be removed opens it.
@@ -142,8 +148,10 @@ spec fn are_listed(rulings: Map<Text, Ruling>, warnings: Warnings, window: Durat
       warnings.has_live(place, time) == (any _, ruling in rulings {
         ruling.strike().place == place and ruling.strike().is_live(time)
       })
-        and warnings.has_in_force(place, time) == any _, ruling in rulings {
-          ruling.strike().place == place and ruling.strike().is_in_force(time, window)
+        and every stay: Stay {
+          warnings.is_ignored(place, stay, time) == any _, ruling in rulings {
+            ruling.strike().place == place and ruling.strike().is_ignored(stay, time, window)
+          }
         }
     }
   }

@@ -1,5 +1,6 @@
 // A member's strikes, and the warnings that have been delivered about them.
 import ./block { End, is_later, is_running, later_of }
+import ./numbered_spans { NumberedSpans }
 import ./policy { Rung }
 import ./spans { Span, Spans }
 
@@ -9,12 +10,12 @@ pub data Stay { since: Size, is_moved: Bool = false }
 
 // Says whether a warning about a post with this stay can count against a post with the other. It
 // can't if it was moved in later, since that appeal would raise the other post.
-pub fn Stay.bears_on(self, other: Stay) -> Bool { not @is_moved or @since <= other.since }
+pub spec fn Stay.bears_on(self, other: Stay) -> Bool { not @is_moved or @since <= other.since }
 
-pub data Place { category: Text, stay: Stay, rung: Rung }
+pub data Place { category: Text, rung: Rung }
 
 // A post on a ladder. `warned_at` is when the first warning that counts there was delivered.
-pub data Strike { place: Place, posted_at: Moment, expiry: End, warned_at: Moment? }
+pub data Strike { place: Place, stay: Stay, posted_at: Moment, expiry: End, warned_at: Moment? }
 
 // The strike has been warned about, and hasn't expired by that time.
 pub spec fn Strike.is_live(self, time: Moment) -> Bool {
@@ -22,9 +23,10 @@ pub spec fn Strike.is_live(self, time: Moment) -> Bool {
 }
 
 // A warning is in force after it's delivered, from the end of its own post's burst, until its
-// strike expires.
-pub spec fn Strike.is_in_force(self, time: Moment, burst_window: Duration) -> Bool {
-  @warned_at is some(delivered)
+// strike expires. A post that's made then ignores it, if it bears on that post.
+pub spec fn Strike.is_ignored(self, stay: Stay, time: Moment, burst_window: Duration) -> Bool {
+  @stay.bears_on(stay)
+    and @warned_at is some(delivered)
     and delivered < time
     and @posted_at + burst_window < time
     and is_running(@expiry, time)
@@ -33,8 +35,13 @@ pub spec fn Strike.is_in_force(self, time: Moment, burst_window: Duration) -> Bo
 // The delivered warnings about the strikes in one place.
 pub data Group {
   place: Place,
-  in_force: Spans,   // When a post would ignore one of them.
-  last_expiry: End,  // When the last of their strikes expires.
+  in_force: Spans,                // When a post would ignore one, of those that weren't moved here.
+  moved_in_force: NumberedSpans,  // The same for the others, by the move that brought them.
+  last_expiry: End,               // When the last of their strikes expires.
+}
+
+spec fn Group.is_ignored(self, stay: Stay, time: Moment) -> Bool {
+  @in_force.holds(time) or @moved_in_force.holds(time, stay.since)
 }
 
 // Expired strikes are kept, since a post that was made in time can be removed at any later date.
@@ -42,10 +49,7 @@ pub type Warnings { pub readonly groups: List<Group> }
   // Each rung of a ladder is listed at most once, so finding a post's rung costs little more in a
   // long history than in a short one, however many moves it has had.
   claim every later in 0..@groups.size {
-    every earlier in 0..later {
-      @groups[earlier].place.category != @groups[later].place.category
-        or @groups[earlier].place.rung != @groups[later].place.rung
-    }
+    every earlier in 0..later { @groups[earlier].place != @groups[later].place }
   }
 
 pub spec fn Warnings.has_live(self, place: Place, time: Moment) -> Bool {
@@ -53,20 +57,10 @@ pub spec fn Warnings.has_live(self, place: Place, time: Moment) -> Bool {
   any group in @groups { group.place == place and is_running(group.last_expiry, time) }
 }
 
-pub spec fn Warnings.has_in_force(self, place: Place, time: Moment) -> Bool {
+// Says whether a post with this stay, made at that time, ignores a warning about a strike there.
+pub spec fn Warnings.is_ignored(self, place: Place, stay: Stay, time: Moment) -> Bool {
   opaque
-  any group in @groups { group.place == place and group.in_force.holds(time) }
-}
-
-// Says whether a post that's made at that time ignores a warning about a strike in this place.
-pub spec fn Warnings.is_ignored(
-  self,
-  place: Place,
-  category: Str,
-  stay: Stay,
-  posted_at: Moment,
-) -> Bool {
-  place.category == category and place.stay.bears_on(stay) and @has_in_force(place, posted_at)
+  any group in @groups { group.place == place and group.is_ignored(stay, time) }
 }
 
 // Says whether these are the earlier warnings, and any about this strike.
@@ -76,9 +70,11 @@ pub spec fn Warnings.adds(self, strike: Strike, earlier: Warnings, burst_window:
       is_its_own = strike.place == place
       @has_live(place, time)
           == (earlier.has_live(place, time) or (is_its_own and strike.is_live(time)))
-        and @has_in_force(place, time)
-          == (earlier.has_in_force(place, time)
-            or (is_its_own and strike.is_in_force(time, burst_window)))
+        and every stay: Stay {
+          @is_ignored(place, stay, time)
+            == (earlier.is_ignored(place, stay, time)
+              or (is_its_own and strike.is_ignored(stay, time, burst_window)))
+        }
     }
   }
 }
@@ -91,15 +87,24 @@ pub fn Warnings.add(edit self, strike: Strike, burst_window: Duration) {
 
   delivered_at = strike.warned_at else return
 
+  at = @groups.find_where(group => group.place == strike.place) else @groups.size
+  if at == @groups.size {
+    @groups.push(Group {
+      place: strike.place,
+      in_force: Spans(),
+      moved_in_force: NumberedSpans(),
+      last_expiry: strike.expiry,
+    })
+  }
+
   // However quickly a warning arrives, the rest of its own burst doesn't count as ignoring it.
   span = Span { after: max(delivered_at, strike.posted_at + burst_window), end: strike.expiry }
-  if @groups.find_where(group => group.place == strike.place) is some(at) {
-    @groups[at].in_force.add(span)
-    @groups[at].last_expiry = later_of(@groups[at].last_expiry, strike.expiry)
+  edit group = @groups[at]
+  group.last_expiry = later_of(group.last_expiry, strike.expiry)
+  if strike.stay.is_moved {
+    group.moved_in_force.add(span, strike.stay.since)
   } else {
-    var in_force = Spans()
-    in_force.add(span)
-    @groups.push(Group { place: strike.place, in_force, last_expiry: strike.expiry })
+    group.in_force.add(span)
   }
 }
 
@@ -116,16 +121,21 @@ fn Warnings.highest(self, category: Str, counts: fn(Group) -> Bool) -> Rung? {
 // The highest rung whose warning is ignored by a post that's made at that time.
 pub fn Warnings.highest_ignored(self, category: Str, stay: Stay, posted_at: Moment) -> Rung? {
   claim every place: Place {
-    if @is_ignored(place, category, stay, posted_at) { result is some(top) and place.rung <= top }
+    if place.category == category and @is_ignored(place, stay, posted_at) {
+      result is some(top) and place.rung <= top
+    }
   }
 
   claim if result is some(top) {
     any place: Place {
-      @is_ignored(place, category, stay, posted_at) and place.rung == top
+      place.category == category and @is_ignored(place, stay, posted_at) and place.rung == top
     }
   }
 
-  @highest(category, group => group.place.stay.bears_on(stay) and group.in_force.has(posted_at))
+  @highest(
+    category,
+    group => group.in_force.has(posted_at) or group.moved_in_force.has(posted_at, stay.since),
+  )
 }
 
 // The highest rung with a strike that has been warned about, and hasn't expired.

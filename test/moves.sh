@@ -31,7 +31,7 @@ lines='
 burst() {
   awk "$lines"' BEGIN {
     for (i = 0; i < 3000; i++) {
-      removed(i, sprintf("2026-03-01T09:%02d:%02dZ", i / 360, i / 6 % 60), "2026-03-01T10:00:00Z")
+      removed(i, sprintf("2026-03-01T09:%02d:%02d.%dZ", i / 360, i / 6 % 60, i % 6), "2026-03-01T10:00:00Z")
     }
     warned(0, 2999, "2026-03-01T11:00:00Z")
     for (i = 0; i < 3000; i++) moved(i, "2026-03-02T09:00:00Z")

@@ -18,8 +18,10 @@ proof fn strikes_are_listed(history: History) {
 
   claim every _, ruling in history.rulings {
     every time: Moment {
-      if is_in_force(ruling, time, history.policy) {
-        history.warnings.has_in_force(ruling.strike().place, time)
+      every stay: Stay {
+        if ruling.stay.bears_on(stay) and is_in_force(ruling, time, history.policy) {
+          history.warnings.is_ignored(ruling.strike().place, stay, time)
+        }
       }
     }
   }
@@ -36,9 +38,13 @@ proof fn strikes_are_listed(history: History) {
 
   claim every place: Place {
     every time: Moment {
-      if history.warnings.has_in_force(place, time) {
-        any _, ruling in history.rulings {
-          ruling.strike().place == place and is_in_force(ruling, time, history.policy)
+      every stay: Stay {
+        if history.warnings.is_ignored(place, stay, time) {
+          any _, ruling in history.rulings {
+            ruling.strike().place == place
+              and ruling.stay.bears_on(stay)
+              and is_in_force(ruling, time, history.policy)
+          }
         }
       }
     }
