@@ -1,0 +1,71 @@
+// What's left of a member's blocks once a ruling is overturned, from a log to what they're told.
+import ./block { End }
+import ./events { Event }
+import ./policy { Feature }
+import ./report { BlockChange, Blocked, Status }
+import ./samples { expiring_policy, granted, ledger_of, moved, on, removal, status_on, strike }
+
+fn Status.blocks(self) -> List<(Feature, End)> { @blocked.map(each => (each.feature, each.until)) }
+
+// As abuse, s1 is on rung 2, whose block is permanent. But a move starts no block.
+fn s1_found_abusive(decided: Str = "03-10 12:00") -> List<Event> {
+  strike("a1", "abuse", "03-01 09:00")
+    + strike("s1", "spam", "03-10 09:00")
+    + [moved(["s1"], "abuse", on(decided))]
+}
+
+test "a block ends with the ruling that brought it, though a moved post has as long a term" {
+  events =
+    s1_found_abusive(each("03-10 12:00", "03-20 12:00")) + strike("a2", "abuse", "03-20 09:00")
+  log = events.sorted_by(event => event.at())
+  now = on("03-21 10:00")
+  expect ledger_of(log, expiring_policy()).preview_appeal("ann", ["a2"], now).blocks == [
+    BlockChange { feature: :posting, before: :permanent, after: none },
+    BlockChange { feature: :uploads, before: :at(on("04-19 10:00")), after: none },
+  ]
+  expect status_on("03-21 10:00", log + [granted(["a2"], now)]).blocked.is_empty()
+}
+
+test "a ruling that's made and overturned doesn't bring back what an appeal had spared" {
+  log: List<Event> = [
+    removal("a1", "abuse", on("03-01 08:00"), on("03-01 10:00")),
+    removal("a2", "abuse", on("03-01 09:00"), on("03-01 11:00")),
+    removal("a3", "abuse", on("03-01 09:02"), on("03-02 10:00")),
+    granted(["a2"], on("03-02 11:00")),
+  ]
+  a4 = [
+    removal("a4", "abuse", on("03-02 11:00"), on("03-02 12:00")),
+    granted(["a4"], on("03-02 13:00")),
+  ]
+  expect status_on("03-02 13:00", each(log, log + a4)).blocked == [
+    Blocked {
+      feature: :posting,
+      until: :at(on("03-03 11:00")),
+      full_term_until: :at(on("03-04 10:00")),
+    },
+  ]
+}
+
+test "a block that a move kept ends with the ruling that brought it, in either order" {
+  log = strike("s1", "spam", "03-01 09:00") + strike("s2", "spam", "03-03 09:00")
+  move_first = log + [moved(["s2"], "abuse", on("03-03 15:00"))]
+  expect status_on("03-03 15:00", move_first).blocks() == [(:posting, :at(on("03-04 10:00")))]
+
+  both = each(
+    move_first + [granted(["s1"], on("03-03 20:00"))],
+    log + [granted(["s1"], on("03-03 15:00")), moved(["s2"], "abuse", on("03-03 20:00"))],
+  )
+  expect status_on("03-03 20:00", both).blocked.is_empty()
+}
+
+// The second costs a day, and the third a week, until the second is overturned.
+fn spam_in_april() -> List<Event> {
+  strike("s2", "spam", "04-01 09:00")
+    + strike("s3", "spam", "04-05 09:00")
+    + strike("s4", "spam", "04-10 09:00")
+    + [granted(["s3"], on("04-10 13:00"))]
+}
+
+test "a term that was spared uses up no later credit" {
+  expect status_on("04-10 13:00", s1_found_abusive() + spam_in_april()).blocked.is_empty()
+}
