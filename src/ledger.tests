@@ -1,7 +1,7 @@
 import ./block { earliest, is_later, latest }
 import ./model { Model, no_preview }
 import ./policy { Ladder, Sanction, Step }
-import ./random_logs { Forum, hour, names, random_forum }
+import ./random_logs { Forum, hour, names, random_forum, without_overturned }
 import ./report { IncidentReport }
 import ./samples { day, denied, granted, ledger_of, removed, three_strikes, warned, warned_for }
 
@@ -284,47 +284,6 @@ test "warnings that are about other categories have no say in a ladder" (seed: u
       }
     }
   }
-}
-
-fn is_removed(log: [Event], member: Str, post: Str) -> Bool {
-  log.any(event => event is :removed(removal) and removal.member == member and removal.post == post)
-}
-
-fn wins_appeal(log: [Event], member: Str, post: Str) -> Bool {
-  log.any(
-    event => event is :appeal(appeal)
-      and appeal.outcome is :granted
-      and appeal.member == member
-      and appeal.posts.has(post)
-  )
-}
-
-fn never_overturned(posts: Posts, member: Str, kept: [Event], later: [Event]) -> Posts? {
-  Posts.of(
-    posts.filter(post => is_removed(kept, member, post) and not wins_appeal(later, member, post))
-  )
-}
-
-// The log with no appeals but moves, and no trace of the rulings that were overturned. A post that
-// was removed again keeps that later ruling, and the warnings and moves that came after it.
-fn without_overturned(log: [Event]) -> List<Event> {
-  var kept = List<Event>()
-  for index, event in log {
-    member = event.member()
-    later = log[index..]
-    match event {
-      :removed(removal) => if not wins_appeal(later, member, removal.post) { kept.push(event) }
-      :warned(warning) => if never_overturned(warning.posts, member, kept, later) is some(posts) {
-        kept.push(:warned(Warned { ..warning, posts }))
-      }
-      :appeal(appeal) => if appeal.outcome is :granted_in_part(_)
-          and never_overturned(appeal.posts, member, kept, later) is some(posts) {
-        kept.push(:appeal(Appeal { ..appeal, posts }))
-      }
-    }
-  }
-
-  kept
 }
 
 test "appeals leave the ladder as if the rulings had never been made, and block no more" (

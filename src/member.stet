@@ -22,6 +22,12 @@ pub type Member {
   claim every feature: Feature {
     is_justified(@blocks[Int(feature)].end, feature, @history.incidents, @updated_at)
   }
+  // No term calls for time that the member doesn't have to serve, so none can keep a later block
+  // running or use up later credit.
+  claim every feature: Feature {
+    at = Int(feature)
+    ends_as_called_for(@blocks[at].end, @history.incidents, @credits[at], feature, @updated_at)
+  }
   // Until the member wins an appeal, a feature is blocked just while an incident's term is running.
   claim every feature: Feature {
     if @overturned.is_empty() {

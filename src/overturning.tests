@@ -1,9 +1,13 @@
 // What's left of a member's blocks once a ruling is overturned, from a log to what they're told.
-import ./block { End }
-import ./events { Event }
+import ./block { End, is_later }
+import ./events { Appeal, Event }
+import ./ledger { Ledger }
 import ./policy { Feature }
+import ./random_logs { Forum, random_forum, without_overturned }
 import ./report { BlockChange, Blocked, Status }
-import ./samples { expiring_policy, granted, ledger_of, moved, on, removal, status_on, strike }
+import ./samples {
+  expiring_policy, granted, ledger_of, moved, on, removal, removed, status_on, strike, warned,
+}
 
 fn Status.blocks(self) -> List<(Feature, End)> { @blocked.map(each => (each.feature, each.until)) }
 
@@ -68,4 +72,55 @@ fn spam_in_april() -> List<Event> {
 
 test "a term that was spared uses up no later credit" {
   expect status_on("04-10 13:00", s1_found_abusive() + spam_in_april()).blocked.is_empty()
+}
+
+// Says whether none of the member's blocks ends later than it does in the other ledger.
+fn blocks_no_longer(ledger: Ledger, other: Ledger, member: Str, now: Moment) -> Bool {
+  for feature in Feature.all {
+    end = ledger.blocked_until(member, feature, now) else continue
+    if is_later(end, other.blocked_until(member, feature, now) else :at(now)) { return false }
+  }
+
+  true
+}
+
+test "a full grant leaves no block longer than in the log without any overturned ruling" (
+  seed: u64,
+) {
+  Forum { policy, log } = random_forum(seed)
+  var ledger = Ledger(policy)
+  for index, event in log {
+    ledger.record(event)
+    :appeal(Appeal { at, member, outcome: :granted, .. }) = event else continue
+    never_made = ledger_of(without_overturned(log[..=index]), policy)
+    expect blocks_no_longer(ledger, never_made, member, at)
+  }
+}
+
+fn is_won(event: Event) -> Bool { event is :appeal(appeal) and appeal.outcome is not :denied }
+
+test "a ruling that's made and overturned between two won appeals leaves no block longer" (
+  seed: u64,
+) {
+  Forum { policy, log } = random_forum(seed)
+  category = each("spam", "abuse")
+  var plain = Ledger(policy)
+  for index, event in log {
+    plain.record(event)
+    member = event.member()
+    var mistaken = copy plain, unmistaken = copy plain, now = event.at()
+    mistaken.record(removed("mistake", now, category, member))
+    mistaken.record(warned(["mistake"], now, member))
+
+    // It's overturned after a few more events.
+    for later in log[index + 1..].first_items(index % 5) {
+      if later.member() == member and is_won(later) { break }
+      mistaken.record(later)
+      unmistaken.record(later)
+      now = later.at()
+    }
+
+    mistaken.record(granted(["mistake"], now, member))
+    expect blocks_no_longer(mistaken, unmistaken, member, now)
+  }
 }

@@ -152,6 +152,47 @@ pub fn untidy_forum(seed: u64) -> Forum {
   Forum { policy: tidy.policy, log: log.map(event => for_member(event, event.member())) }
 }
 
+fn is_removed(log: [Event], member: Str, post: Str) -> Bool {
+  log.any(event => event is :removed(removal) and removal.member == member and removal.post == post)
+}
+
+fn wins_appeal(log: [Event], member: Str, post: Str) -> Bool {
+  log.any(
+    event => event is :appeal(appeal)
+      and appeal.outcome is :granted
+      and appeal.member == member
+      and appeal.posts.has(post)
+  )
+}
+
+fn never_overturned(posts: Posts, member: Str, kept: [Event], later: [Event]) -> Posts? {
+  Posts.of(
+    posts.filter(post => is_removed(kept, member, post) and not wins_appeal(later, member, post))
+  )
+}
+
+// The log with no appeals but moves, and no trace of the rulings that were overturned. A post that
+// was removed again keeps that later ruling, and the warnings and moves that came after it.
+pub fn without_overturned(log: [Event]) -> List<Event> {
+  var kept = List<Event>()
+  for index, event in log {
+    member = event.member()
+    later = log[index..]
+    match event {
+      :removed(removal) => if not wins_appeal(later, member, removal.post) { kept.push(event) }
+      :warned(warning) => if never_overturned(warning.posts, member, kept, later) is some(posts) {
+        kept.push(:warned(Warned { ..warning, posts }))
+      }
+      :appeal(appeal) => if appeal.outcome is :granted_in_part(_)
+          and never_overturned(appeal.posts, member, kept, later) is some(posts) {
+        kept.push(:appeal(Appeal { ..appeal, posts }))
+      }
+    }
+  }
+
+  kept
+}
+
 fn has_denied_appeal(log: [Event]) -> Bool {
   log.any(event => event is :appeal(appeal) and appeal.outcome is :denied)
 }
