@@ -111,22 +111,42 @@ spec fn is_credited(
   opaque
   if now < old_block.since or now < block.since { return false }
 
-  // The credit is the time served that the remaining terms didn't call for, and that no earlier
-  // appeal has credited.
-  uncredited = old_block.served_by(now).micros() - old_credits.total().micros()
-  credit = max(uncredited - time_called_for(remaining, old_credits, feature, now), 0)
+  credit = credit_earned(old_block, old_credits, remaining, feature, now)
+  block.served_by(now) == old_block.served_by(now) and any credited: Credits {
+    credited.adds(credit, old_credits, now)
+      and ends_in_time(block.end, old_block.end, remaining, credited, feature, now)
+      and any posts: List<Text> { credits.spares(posts, block.end, credited) }
+  }
+}
 
-  // The feature stays blocked just while it would have been, and a remaining term calls for that.
-  ends_in_time = every time: Moment {
+// The time served that the remaining terms didn't call for, and that no earlier appeal has
+// credited.
+spec fn credit_earned(
+  block: Block,
+  credits: Credits,
+  remaining: [Incident],
+  feature: Feature,
+  now: Moment,
+) -> Int {
+  uncredited = block.served_by(max(now, block.since)).micros() - credits.total().micros()
+  max(uncredited - time_called_for(remaining, credits, feature, now), 0)
+}
+
+// The feature stays blocked just while it would have been, and a remaining term calls for that.
+spec fn ends_in_time(
+  end: End,
+  old_end: End,
+  remaining: [Incident],
+  credits: Credits,
+  feature: Feature,
+  now: Moment,
+) -> Bool {
+  every time: Moment {
     if time >= now {
-      is_running(block.end, time)
-        == (is_running(old_block.end, time) and is_called_for(remaining, credits, feature, time))
+      is_running(end, time)
+        == (is_running(old_end, time) and is_called_for(remaining, credits, feature, time))
     }
   }
-
-  credits.adds(credit, old_credits, now)
-    and ends_in_time
-    and block.served_by(now) == old_block.served_by(now)
 }
 
 pub fn Member.new(take policy: Frozen<Policy>, now: Moment) -> Member {
@@ -341,12 +361,13 @@ pub fn Member.overturn(edit self, posts: [Text], now: Moment, moves_to: Text? = 
   // From here on, a block may end before its terms do.
   prove @overturned.has(posts[0]) and not @overturned.is_empty()
 
-  @history = if moves_to is some(category) {
+  after = if moves_to is some(category) {
     @history.with_moved(Set.of(posts), category, now)
   } else {
     @history.without(Set.of(posts))
   }
 
+  before = replace(edit @history, after)
   for at, feature in Feature.all {
     // Each block that's done is over, or no longer than it was.
     invariant every each: Feature {
@@ -359,13 +380,14 @@ pub fn Member.overturn(edit self, posts: [Text], now: Moment, moves_to: Text? = 
           and credits.has_none_after(now)
           and (not is_later(block.end, :at(now)) or not is_later(block.end, was.end))
           and is_justified(block.end, each, @history.incidents, now)
+          and ends_as_called_for(block.end, @history.incidents, credits, each, now)
           and is_credited(was, old_credits, block, credits, @history.incidents, each, now)
       } else {
         block == was and identical(credits, old_credits)
       }
     }
 
-    recompute(edit @blocks[at], edit @credits[at], @history.incidents, feature, now)
+    relieve(edit @blocks[at], edit @credits[at], before, @history, posts, feature, now)
   }
 }
 
@@ -379,6 +401,75 @@ pub fn Member.after_appeal(self, posts: [Text], now: Moment) -> Member {
   var winner = copy self
   winner.overturn(posts, now)
   winner
+}
+
+// Does to one feature what an appeal against these posts does, when it turns one history into the
+// other.
+fn relieve(
+  edit block: Block,
+  edit credits: Credits,
+  before: History,
+  after: History,
+  posts: [Text],
+  feature: Feature,
+  now: Moment,
+) {
+  require now >= block.since
+  proved require after.has_no_removal_after(now), credits.has_none_after(now)
+
+  claim block.since == now and credits.has_none_after(now)
+  claim not is_later(block.end, :at(now)) or not is_later(block.end, (old block).end)
+  claim is_justified(block.end, feature, after.incidents, now)
+  claim ends_as_called_for(block.end, after.incidents, credits, feature, now)
+  claim is_credited(old block, old credits, block, credits, after.incidents, feature, now)
+
+  recompute(edit block, edit credits, after.incidents, feature, now)
+  spare_the_rest(edit credits, before, after, posts, feature, block.end)
+}
+
+// Whatever a term called for beyond the block's end, before the appeal or after it, is gone for
+// good.
+fn spare_the_rest(
+  edit credits: Credits,
+  before: History,
+  after: History,
+  appealed: [Text],
+  feature: Feature,
+  end: End,
+) {
+  claim any posts: List<Text> { credits.spares(posts, end, old credits) }
+  claim every time: Moment {
+    is_running(end, time) or not is_called_for(after.incidents, credits, feature, time)
+  }
+
+  :at(from) = end else return
+
+  // A moved post can join an incident that was spared before it came.
+  moved = appealed.filter(
+    post => after.rulings.get(post) is some(ruling)
+      and outlasts(after.incidents[ruling.incident], post, credits, feature, end)
+  )
+  posts = moved + cut_short(before, credits, feature, end) + cut_short(after, credits, feature, end)
+  credits.spare(posts, from)
+}
+
+// The posts of each incident whose term runs past that end. Any of them may come to open it.
+fn cut_short(history: History, credits: Credits, feature: Feature, end: End) -> List<Text> {
+  claim every incident in history.incidents {
+    if outlasts(incident, incident.opened_by, credits, feature, end) {
+      result.has(incident.opened_by)
+    }
+  }
+
+  is_cut = history.incidents.map(each => outlasts(each, each.opened_by, credits, feature, end))
+  history.rulings.filter_map((post, ruling) => if is_cut[ruling.incident] { post } else { none })
+}
+
+// Says whether the incident's term runs past that end, less what has been taken off for this post.
+fn outlasts(incident: Incident, post: Str, credits: Credits, feature: Feature, end: End) -> Bool {
+  term = incident.sanction.term(feature) else return false
+  in_full = End.of(term, incident.imposed_at)
+  is_later(in_full, end) and is_later(credits.shorten(in_full, post), end)
 }
 
 // Credits the time served beyond what the incidents that remain after an appeal have called for,
@@ -396,7 +487,13 @@ fn recompute(
   claim block.since == now and credits.has_none_after(now)
   claim not is_later(block.end, :at(now)) or not is_later(block.end, (old block).end)
   claim is_justified(block.end, feature, remaining, now)
-  claim is_credited(old block, old credits, block, credits, remaining, feature, now)
+  claim block.served_by(now) == (old block).served_by(now)
+  claim credits.adds(
+    credit_earned(old block, old credits, remaining, feature, now),
+    old credits,
+    now,
+  )
+  claim ends_in_time(block.end, (old block).end, remaining, credits, feature, now)
 
   due = deserved_block(remaining, credits, feature, now).served_by(now)
   credits.raise_to(block.served_by(now) - due, now)

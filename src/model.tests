@@ -1,7 +1,7 @@
 // A slow model of one member, written from the rules in README.md. It keeps no rungs or incidents,
 // and lists every hour in which a feature is blocked. It calls none of the library's logic.
 import ./block { End }
-import ./events { Event }
+import ./events { Appeal, Event }
 import ./policy { Feature, Policy, Term }
 import ./random_logs { hour }
 import ./report { AppealEffect, Blocked, IncidentReport, NextOffense }
@@ -32,14 +32,15 @@ fn Post.warned(self) -> Int? {
   @notices.first_where(notice => (notice.category else @category()) == @category())?.hour
 }
 
-// The hours that an appeal credited, by feature.
-data Credit { granted: Int, hours: List<Int> }
+// What an appeal took off the terms for one feature: the hours that it credited, and all from the
+// hour `free` on for the posts that it spared.
+data Relief { granted: Int, credit: Int, spared: List<Text> = [], free: Int = horizon }
 
 pub type Model {
   policy: Policy,
   posts: List<Post> = [],
   blocked_hours: List<Set<Int>> = [Set(), Set(), Set()],
-  credits: List<Credit> = [],  // One for each appeal that was won.
+  reliefs: List<List<Relief>> = [[], [], []],  // One for each appeal that was won.
   event_count: Int = 0,
 }
 
@@ -105,38 +106,59 @@ fn Model.deserved_hours(self, feature: Feature) -> Set<Int> {
   Set.of(@incidents().flat_map(group => @sentence(group[0], feature)))
 }
 
-// Each appeal since the post's removal takes its credit off the end of what's left to serve.
-fn Model.credited_sentence(self, post: Post, feature: Feature) -> List<Int> {
-  var sentence = @sentence(post, feature)
-  if sentence.has(horizon - 1) { return sentence }
-
-  for credit in @credits[post.appeals_before..] {
-    for _ in 0..credit.hours[Int(feature)] {
-      if sentence.last() is some(last) and last >= credit.granted { _ = sentence.pop() }
+// Each appeal since the post's removal takes its credit off the end of what's left to serve, and
+// then any hours that it spared.
+fn Model.relieved(self, take sentence: List<Int>, post: Post, feature: Feature) -> List<Int> {
+  for relief in @reliefs[Int(feature)][post.appeals_before..] {
+    if sentence.last() != horizon - 1 {
+      for _ in 0..relief.credit {
+        if sentence.last() is some(last) and last >= relief.granted { _ = sentence.pop() }
+      }
     }
+
+    if relief.spared.has(post.id) { sentence.retain(each => each < relief.free) }
   }
 
   sentence
 }
 
 fn Model.hours_called_for(self, feature: Feature) -> Set<Int> {
-  Set.of(@incidents().flat_map(group => @credited_sentence(group[0], feature)))
+  Set.of(@incidents().flat_map(group => @relieved(@sentence(group[0], feature), group[0], feature)))
 }
 
 // Credits the hours that were served, not called for and not yet credited. Then frees the member
-// from every hour that's no longer called for.
-fn Model.relieve(edit self, now: Int) {
-  earned = Feature.all.map(feature => {
-    served = @blocked_hours[Int(feature)].count(each => each < now)
-    due = @hours_called_for(feature).count(each => each < now)
-    max(served - due - @credits.sum(credit => credit.hours[Int(feature)]), 0)
-  })
+// from every hour that's no longer called for, and spares the posts whose terms would go on.
+fn Model.relieve(edit self, appeal: Appeal, before: Model, feature: Feature) {
+  now = hours(appeal.at)
+  at = Int(feature)
+  served = @blocked_hours[at].count(each => each < now)
+  due = @hours_called_for(feature).count(each => each < now)
+  credit = max(served - due - @reliefs[at].sum(relief => relief.credit), 0)
+  @reliefs[at].push(Relief { granted: now, credit })
 
-  @credits.push(Credit { granted: now, hours: earned })
-  for feature in Feature.all {
-    called_for = @hours_called_for(feature)
-    @blocked_hours[Int(feature)].retain(each => each < now or called_for.has(each))
+  called_for = @hours_called_for(feature)
+  @blocked_hours[at].retain(each => each < now or called_for.has(each))
+
+  free = first_free_hour(@blocked_hours[at], now)
+  var spared = List<Text>()
+  for model in [before, self] {
+    for group in model.incidents() {
+      sentence = model.sentence(group[0], feature)
+      if @relieved(sentence, group[0], feature).any(each => each >= free) {
+        spared.append(group.map(post => post.id))
+      }
+    }
   }
+
+  for group in @incidents() {
+    for post in group.filter(each => appeal.posts.has(each.id)) {
+      if @relieved(@sentence(group[0], feature), post, feature).any(each => each >= free) {
+        spared.push(post.id)
+      }
+    }
+  }
+
+  @reliefs[at][@reliefs[at].size - 1] = Relief { granted: now, credit, spared, free }
 }
 
 pub fn Model.record(edit self, event: Event) {
@@ -148,7 +170,7 @@ pub fn Model.record(edit self, event: Event) {
         spells: [Spell { category: removed.category, began: @event_count }],
         posted: hours(removed.posted_at),
         removed: hours(removed.at),
-        appeals_before: @credits.size,
+        appeals_before: @reliefs[0].size,
       }
 
       @posts.push(post)
@@ -167,6 +189,7 @@ pub fn Model.record(edit self, event: Event) {
       }
     }
     :appeal(appeal) => {
+      before = copy self
       match appeal.outcome {
         :denied => return
         :granted => @posts.retain(post => not appeal.posts.has(post.id))
@@ -176,14 +199,19 @@ pub fn Model.record(edit self, event: Event) {
         }
       }
 
-      @relieve(hours(appeal.at))
+      for feature in Feature.all { @relieve(appeal, before, feature) }
     }
   }
 }
 
-fn end_of(blocked_hours: Set<Int>, now: Moment) -> End? {
-  var free = hours(now)
+fn first_free_hour(blocked_hours: Set<Int>, now: Int) -> Int {
+  var free = now
   while blocked_hours.has(free) { free += 1 }
+  free
+}
+
+fn end_of(blocked_hours: Set<Int>, now: Moment) -> End? {
+  free = first_free_hour(blocked_hours, hours(now))
   if free == horizon { :permanent } else if free == hours(now) { none } else { :at(hour(free)) }
 }
 

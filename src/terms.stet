@@ -19,7 +19,7 @@ pub spec fn is_restricted(incidents: [Incident], feature: Feature, time: Moment)
 }
 
 // Says whether the incident's term is still running at that time, when the credit that has been
-// earned since it was imposed counts as served.
+// earned since it was imposed counts as served, and hasn't been spared.
 pub spec fn calls_for(
   incident: Incident,
   credits: Credits,
@@ -28,6 +28,7 @@ pub spec fn calls_for(
 ) -> Bool {
   incident.imposed_at <= time
     and restricts(incident, feature, time + credits.earned_for(incident.opened_by, time))
+    and not credits.is_spared(incident.opened_by, time)
 }
 
 pub spec fn is_called_for(
