@@ -25,7 +25,18 @@ pub data Ruling {
 }
 
 // A category that a post was moved out of, and the first warning that counted there.
-pub data PastStay { category: Text, warned_at: Moment? }
+pub data PastStay { category: Text, stay: Stay, warned_at: Moment? }
+
+// An appeal that moved rulings, and those of its posts that are still removed.
+pub data Moved { number: Size, at: Moment, posts: List<Text> }
+
+// The number of moves that the member had had when the post was removed.
+pub fn Ruling.moves_before(self) -> Size { (@former.first()?.stay else @stay).since }
+
+pub fn Ruling.was_removed_before(self, move: Moved) -> Bool {
+  @removal.removed_at < move.at
+    or (@removal.removed_at == move.at and @moves_before() < move.number)
+}
 
 fn Ruling.strike(self) -> Strike {
   place = Place { category: @removal.category, rung: @rung }
@@ -65,6 +76,7 @@ pub type History {
       and covers(@incidents[ruling.incident], ruling)
   }
   claim every _, ruling in @rulings { is_well_formed(ruling, @moves.size, @policy) }
+  claim are_in_order(@moves)
   // Rulings are in the order of their removal.
   claim every later in 0..@rulings.size {
     every earlier in 0..later {
@@ -141,6 +153,12 @@ pub type History {
   // The listed warnings are just those that were delivered.
   claim are_listed(@rulings, @warnings, @policy.burst_window)
 
+spec fn are_in_order(times: [Moment]) -> Bool {
+  every later in 0..times.size {
+    every earlier in 0..later { times[earlier] <= times[later] }
+  }
+}
+
 spec fn are_listed(rulings: Map<Text, Ruling>, warnings: Warnings, window: Duration) -> Bool {
   opaque
   every place: Place {
@@ -166,11 +184,13 @@ spec fn is_well_formed(ruling: Ruling, moves: Int, policy: Policy) -> Bool {
     and (warned_in_general_at is none or warned_at is not none)
     and policy.ladders.has(removal.category)
     and stay.since <= moves
-    and every past in former { is_former(past, removal, policy) }
+    and every past in former { is_former(past, removal, moves, policy) }
 }
 
-spec fn is_former(past: PastStay, removal: Removal, policy: Policy) -> Bool {
-  is_after_removal(past.warned_at, removal) and policy.ladders.has(past.category)
+spec fn is_former(past: PastStay, removal: Removal, moves: Int, policy: Policy) -> Bool {
+  is_after_removal(past.warned_at, removal)
+    and past.stay.since <= moves
+    and policy.ladders.has(past.category)
 }
 
 spec fn is_after_removal(warned_at: Moment?, removal: Removal) -> Bool {
@@ -342,7 +362,13 @@ pub spec fn History.has_no_removal_after(self, now: Moment) -> Bool {
   every _, ruling in @rulings { ruling.removal.removed_at <= now }
 }
 
+pub spec fn History.has_nothing_after(self, now: Moment) -> Bool {
+  @has_no_removal_after(now) and every at in @moves { at <= now }
+}
+
 pub fn History.new(take policy: Frozen<Policy>, take moves: List<Moment> = []) -> History {
+  proved require are_in_order(moves)
+
   History {
     policy,
     rulings: Map(),
@@ -546,7 +572,7 @@ fn History.add_ruling(
   proved require removal.posted_at <= removal.removed_at
   proved require @has_no_removal_after(removal.removed_at)
   proved require stay.since <= @moves.size
-  proved require every past in former { is_former(past, removal, @policy) }
+  proved require every past in former { is_former(past, removal, @moves.size, @policy) }
 
   // The post is kept, and no other post moves.
   spec fact = Fact {
@@ -649,7 +675,7 @@ pub fn History.warn(edit self, post: Str, delivered_at: Moment, category: Text? 
 
 // Adds a ruling from another history, and works out its rung and incident afresh. Its warning can
 // be replayed early, since that only applies to posts made after its delivery.
-fn History.replay(edit self, ruling: Ruling) {
+fn History.replay(edit self, ruling: Ruling) -> Sanction? {
   proved require is_well_formed(ruling, @moves.size, @policy)
   proved require not @rulings.has(ruling.removal.post)
   proved require @has_no_removal_after(ruling.removal.removed_at)
@@ -661,10 +687,11 @@ fn History.replay(edit self, ruling: Ruling) {
   }
 
   Removal { post, category, .. } = ruling.removal
-  _ = @add_ruling(ruling.removal, ruling.stay, ruling.former)
+  sanction = @add_ruling(ruling.removal, ruling.stay, ruling.former)
   if ruling.warned_at is some(delivered_at) { @warn(post, delivered_at, category) }
   if ruling.warned_in_general_at is some(delivered_at) { @warn(post, delivered_at) }
   proof facts_grow(self, old self, post)
+  sanction
 }
 
 // The history as it would be if these posts had never been removed. A warning about them goes too,
@@ -698,7 +725,7 @@ pub fn History.without(self, posts: Set<Text>) -> History {
     prove @facts()[..at + 1] == @facts()[..at] + [fact]
     if posts.has(post) { continue }
 
-    rebuilt.replay(ruling)
+    _ = rebuilt.replay(ruling)
   }
 
   rebuilt
@@ -715,8 +742,10 @@ pub fn History.with_moved(self, posts: Set<Text>, category: Str, now: Moment) ->
     if posts.has(post) { ruling.removal.category != category }
   }
 
+  proved require every at in @moves { at <= now }
+
   spec number = @moves.size + 1
-  claim identical(result.policy, @policy) and result.moves.size == number
+  claim identical(result.policy, @policy) and result.moves == @moves + [now]
   claim every post: Text { result.rulings.has(post) == @rulings.has(post) }
   claim every post, ruling in result.rulings {
     ruling.fact() == after_move(@rulings[post].fact(), posts, category, number)
@@ -745,9 +774,9 @@ pub fn History.with_moved(self, posts: Set<Text>, category: Str, now: Moment) ->
     prove every kept: Text { (@rulings.position(kept) == at) == (kept == post) }
     prove @facts()[..at + 1] == @facts()[..at] + [ruling.fact()]
     if posts.has(post) {
-      rebuilt.replay(ruling.moved(category, rebuilt.moves.size))
+      _ = rebuilt.replay(ruling.moved(category, rebuilt.moves.size))
     } else {
-      rebuilt.replay(ruling)
+      _ = rebuilt.replay(ruling)
     }
   }
 
@@ -764,6 +793,106 @@ fn Ruling.moved(self, category: Str, number: Size) -> Ruling {
     removal: Removal { ..@removal, category },
     stay: Stay { since: number, is_moved: true },
     warned_at: last_time_there?.warned_at else @warned_in_general_at,
-    former: @former + [PastStay { category: @removal.category, warned_at: @warned_at }],
+    former: @former
+      + [PastStay { category: @removal.category, stay: @stay, warned_at: @warned_at }],
+  }
+}
+
+pub spec fn History.has_moved_post(self) -> Bool {
+  any _, ruling in @rulings { not ruling.former.is_empty() }
+}
+
+pub spec fn are_in_time_order(moves: [Moved], now: Moment) -> Bool {
+  every later in 0..moves.size {
+    moves[later].at <= now and every earlier in 0..later { moves[earlier].at <= moves[later].at }
+  }
+}
+
+// The moves of the rulings that stand, in order.
+pub fn History.standing_moves(self) -> List<Moved> {
+  claim @has_moved_post() or result.is_empty()
+  claim every now: Moment {
+    if @has_nothing_after(now) { are_in_time_order(result, now) }
+  }
+
+  var posts_by_number = List.filled(@moves.size + 1, List<Text>())
+  for post, ruling in @rulings {
+    invariant posts_by_number.size == @moves.size + 1
+    invariant @has_moved_post() or every posts in posts_by_number { posts.is_empty() }
+
+    if ruling.former.is_empty() { continue }
+    for past in ruling.former[1..] { posts_by_number[past.stay.since].push(post) }
+    posts_by_number[ruling.stay.since].push(post)
+  }
+
+  var moves = List<Moved>()
+  for index, at in @moves {
+    invariant @has_moved_post() or moves.is_empty()
+    invariant every move in moves {
+      @moves.has(move.at) and every later in @moves[index..] { move.at <= later }
+    }
+
+    invariant every later in 0..moves.size {
+      every earlier in 0..later { moves[earlier].at <= moves[later].at }
+    }
+
+    posts = posts_by_number[index + 1]
+    if not posts.is_empty() { moves.push(Moved { number: index + 1, at, posts }) }
+  }
+
+  moves
+}
+
+// This history has the first of the other's removals, though maybe in other categories.
+pub spec fn History.begins(self, whole: History) -> Bool {
+  identical(@policy, whole.policy)
+    and @moves == whole.moves
+    and @rulings.size <= whole.rulings.size
+    and every at in 0..@rulings.size {
+      @rulings.key_at(at) == whole.rulings.key_at(at)
+        and @rulings.value_at(at).removal.removed_at
+          == whole.rulings.value_at(at).removal.removed_at
+    }
+}
+
+// The history of only this many rulings, each where it was after that many moves.
+pub fn History.as_of(self, rulings: Size, moves: Size) -> History {
+  proved require rulings <= @rulings.size
+
+  claim result.begins(self) and result.rulings.size == rulings
+
+  var past = History(@policy, copy @moves)
+  for at in 0..rulings {
+    invariant past.begins(self) and past.rulings.size == at
+
+    _ = past.catch_up(self, moves)
+  }
+
+  past
+}
+
+// Adds the next of the whole history's rulings, where it was after that many moves. If it opens an
+// incident, returns its sanction.
+pub fn History.catch_up(edit self, whole: History, moves: Size) -> Sanction? {
+  proved require @begins(whole) and @rulings.size < whole.rulings.size
+
+  claim @begins(whole) and @rulings.size == old @rulings.size + 1
+
+  @replay(whole.rulings.value_at(@rulings.size).as_of(moves))
+}
+
+// The ruling before any move with a higher number. Its rung and expiry are yet to be worked out.
+fn Ruling.as_of(self, moves: Size) -> Ruling {
+  if @former.is_empty() or @stay.since <= moves { return self }
+
+  at = @former.find_last_where(past => past.stay.since <= moves) else 0
+  PastStay { category, stay, warned_at } = @former[at]
+  Ruling {
+    ..self,
+    removal: Removal { ..@removal, category },
+    stay,
+    warned_at,
+    warned_in_general_at: none,
+    former: copy @former[..at],
   }
 }

@@ -127,13 +127,18 @@ spec fn Ledger.has_credits_after(self, before: Ledger, event: Event) -> Bool {
   }
 }
 
-// What an accepted event does to the two other things that decide whether the next one is valid.
+// What an accepted event does to the two other things that decide whether the next one is valid,
+// and to whether a ruling has ever been overturned in full.
 spec fn Ledger.has_noted(self, before: Ledger, event: Event) -> Bool {
   if event is :appeal(appeal) and appeal.outcome is :denied { return identical(self, before) }
   member = @members.get(event.member()) else return false
-  member.updated_at == event.at() and every post: Text {
-    member.overturned.has(post)
-      == (was_overturned(before.members, event.member(), post)
-        or (event is :appeal(appeal) and appeal.posts.has(post)))
-  }
+  had_won = before.members.get(event.member())?.has_won_in_full else false
+  wins = event is :appeal(appeal) and appeal.outcome is :granted
+  member.updated_at == event.at()
+    and member.has_won_in_full == (had_won or wins)
+    and every post: Text {
+      member.overturned.has(post)
+        == (was_overturned(before.members, event.member(), post)
+          or (event is :appeal(appeal) and appeal.posts.has(post)))
+    }
 }

@@ -1,9 +1,11 @@
 // One member: the rulings against them, and the blocks that they're serving.
-import ./block { Block, End, is_later, is_running }
+part never_overturned
+
+import ./block { Block, End, earlier_of, earliest, is_later, is_running }
 import ./credits { Credits }
 import ./facts { Fact, with_move, with_warning, without_posts }
-import ./history { History, Incident, Removal }
-import ./policy { Feature, Policy }
+import ./history { History, Incident, Moved, Removal, are_in_time_order }
+import ./policy { Feature, Policy, Term }
 import ./terms {
   counts_a_run, is_called_for, is_restricted, moments, restricts, same_past, time_called_for,
 }
@@ -12,12 +14,15 @@ pub type Member {
   pub readonly history: History,
   pub readonly updated_at: Moment,
   pub readonly overturned: Set<Text>,  // Every post that has won an appeal, in full or in part.
-  blocks: [Block; 3],                  // By Feature.
-  credits: [Credits; 3],               // By Feature.
+  pub readonly has_won_in_full: Bool,
+  blocks: [Block; 3],     // By Feature.
+  credits: [Credits; 3],  // By Feature.
+  replays: [Replay?; 3],  // By Feature, if one has been made since the last full grant.
 }
   claim every feature: Feature { @credits[Int(feature)].has_none_after(@updated_at) }
   claim every feature: Feature { @blocks[Int(feature)].since <= @updated_at }
-  claim @history.has_no_removal_after(@updated_at)
+  claim @history.has_nothing_after(@updated_at)
+  claim every replay in @replays { is_up_to(replay, @updated_at) }
   // A block never runs past what an incident in the history calls for.
   claim every feature: Feature {
     is_justified(@blocks[Int(feature)].end, feature, @history.incidents, @updated_at)
@@ -92,7 +97,8 @@ pub spec fn Member.has_credit_from(self, before: Member, now: Moment) -> Bool {
       before.credits[at],
       @blocks[at],
       @credits[at],
-      @history.incidents,
+      @history,
+      @has_won_in_full,
       feature,
       now,
     )
@@ -104,17 +110,23 @@ spec fn is_credited(
   old_credits: Credits,
   block: Block,
   credits: Credits,
-  remaining: [Incident],
+  history: History,
+  has_won_in_full: Bool,
   feature: Feature,
   now: Moment,
 ) -> Bool {
   opaque
   if now < old_block.since or now < block.since { return false }
 
-  credit = credit_earned(old_block, old_credits, remaining, feature, now)
+  // After a move, the log without the overturned rulings may have lifted the block sooner.
+  may_end_sooner = has_won_in_full and history.has_moved_post()
+  credit = credit_earned(old_block, old_credits, history.incidents, feature, now)
   block.served_by(now) == old_block.served_by(now) and any credited: Credits {
     credited.adds(credit, old_credits, now)
-      and ends_in_time(block.end, old_block.end, remaining, credited, feature, now)
+      and (any end: End {
+        ends_in_time(end, old_block.end, history.incidents, credited, feature, now)
+          and (block.end == end or (may_end_sooner and is_later(end, block.end)))
+      })
       and any posts: List<Text> { credits.spares(posts, block.end, credited) }
   }
 }
@@ -161,8 +173,10 @@ pub fn Member.new(take policy: Frozen<Policy>, now: Moment) -> Member {
     history: History(policy),
     updated_at: now,
     overturned: Set(),
+    has_won_in_full: false,
     blocks: [Block(now); 3],
     credits: [Credits(), Credits(), Credits()],
+    replays: [none, none, none],
   }
 }
 
@@ -246,7 +260,15 @@ pub fn Member.remove_post(edit self, take removal: Removal) {
   @updated_at = now
   for edit credits in @credits { credits.note_removal(removal.post) }
 
-  sanction = @history.add(removal) else return
+  post = removal.post
+  opened = @history.add(removal)
+  for at, feature in Feature.all {
+    invariant every replay in @replays { is_up_to(replay, now) }
+
+    if edit @replays[at] is some(replay) { replay.remove_post(post, opened?.term(feature), now) }
+  }
+
+  sanction = opened else return
 
   // The terms that run from now on are the earlier ones, and the new incident's.
   prove every feature: Feature {
@@ -337,7 +359,7 @@ pub fn Member.overturn(edit self, posts: [Text], now: Moment, moves_to: Text? = 
   }
 
   claim identical(@history.policy, (old @history).policy)
-  claim @updated_at == now
+  claim @updated_at == now and @has_won_in_full == (old @has_won_in_full or moves_to is none)
   claim every post: Text {
     @overturned.has(post) == ((old @overturned).has(post) or posts.has(post))
   }
@@ -368,7 +390,14 @@ pub fn Member.overturn(edit self, posts: [Text], now: Moment, moves_to: Text? = 
   }
 
   before = replace(edit @history, after)
+  if moves_to is none {
+    @has_won_in_full = true
+    @replays = [none, none, none]
+  }
+
   for at, feature in Feature.all {
+    invariant every replay in @replays { is_up_to(replay, now) }
+
     // Each block that's done is over, or no longer than it was.
     invariant every each: Feature {
       block = @blocks[Int(each)]
@@ -381,13 +410,27 @@ pub fn Member.overturn(edit self, posts: [Text], now: Moment, moves_to: Text? = 
           and (not is_later(block.end, :at(now)) or not is_later(block.end, was.end))
           and is_justified(block.end, each, @history.incidents, now)
           and ends_as_called_for(block.end, @history.incidents, credits, each, now)
-          and is_credited(was, old_credits, block, credits, @history.incidents, each, now)
+          and is_credited(was, old_credits, block, credits, @history, @has_won_in_full, each, now)
       } else {
         block == was and identical(credits, old_credits)
       }
     }
 
-    relieve(edit @blocks[at], edit @credits[at], before, @history, posts, feature, now)
+    if edit @replays[at] is some(replay) {
+      replay.move_posts(before, @history, posts, feature, now)
+    }
+
+    relieve(
+      edit @blocks[at],
+      edit @credits[at],
+      edit @replays[at],
+      before,
+      @history,
+      posts,
+      @has_won_in_full,
+      feature,
+      now,
+    )
   }
 }
 
@@ -408,22 +451,28 @@ pub fn Member.after_appeal(self, posts: [Text], now: Moment) -> Member {
 fn relieve(
   edit block: Block,
   edit credits: Credits,
+  edit replay: Replay?,
   before: History,
   after: History,
   posts: [Text],
+  has_won_in_full: Bool,
   feature: Feature,
   now: Moment,
 ) {
   require now >= block.since
-  proved require after.has_no_removal_after(now), credits.has_none_after(now)
+  proved require after.has_nothing_after(now), credits.has_none_after(now), is_up_to(replay, now)
 
-  claim block.since == now and credits.has_none_after(now)
+  claim block.since == now and credits.has_none_after(now) and is_up_to(replay, now)
   claim not is_later(block.end, :at(now)) or not is_later(block.end, (old block).end)
   claim is_justified(block.end, feature, after.incidents, now)
   claim ends_as_called_for(block.end, after.incidents, credits, feature, now)
-  claim is_credited(old block, old credits, block, credits, after.incidents, feature, now)
+  claim is_credited(old block, old credits, block, credits, after, has_won_in_full, feature, now)
 
   recompute(edit block, edit credits, after.incidents, feature, now)
+  if has_won_in_full {
+    block.shorten_to(no_later_than_replay(block.end, edit replay, after, feature, now), now)
+  }
+
   spare_the_rest(edit credits, before, after, posts, feature, block.end)
 }
 

@@ -3,7 +3,7 @@
 import ./block { End }
 import ./events { Appeal, Event }
 import ./policy { Feature, Policy, Term }
-import ./random_logs { hour }
+import ./random_logs { hour, without_overturned }
 import ./report { AppealEffect, Blocked, IncidentReport, NextOffense }
 
 // This is after every random event, term and expiry, so only what's permanent lasts until then.
@@ -41,7 +41,7 @@ pub type Model {
   posts: List<Post> = [],
   blocked_hours: List<Set<Int>> = [Set(), Set(), Set()],
   reliefs: List<List<Relief>> = [[], [], []],  // One for each appeal that was won.
-  event_count: Int = 0,
+  log: List<Event> = [],
 }
 
 pub fn Model.new(take policy: Policy) -> Model { Model { policy } }
@@ -127,8 +127,9 @@ fn Model.hours_called_for(self, feature: Feature) -> Set<Int> {
 }
 
 // Credits the hours that were served, not called for and not yet credited. Then frees the member
-// from every hour that's no longer called for, and spares the posts whose terms would go on.
-fn Model.relieve(edit self, appeal: Appeal, before: Model, feature: Feature) {
+// from every hour that's no longer called for, or isn't blocked in the other model if there is one.
+// Last, spares the posts whose terms would go on.
+fn Model.relieve(edit self, appeal: Appeal, before: Model, never_made: Model?, feature: Feature) {
   now = hours(appeal.at)
   at = Int(feature)
   served = @blocked_hours[at].count(each => each < now)
@@ -138,6 +139,9 @@ fn Model.relieve(edit self, appeal: Appeal, before: Model, feature: Feature) {
 
   called_for = @hours_called_for(feature)
   @blocked_hours[at].retain(each => each < now or called_for.has(each))
+  if never_made is some(other) {
+    @blocked_hours[at].retain(each => each < now or other.blocked_hours[at].has(each))
+  }
 
   free = first_free_hour(@blocked_hours[at], now)
   var spared = List<Text>()
@@ -161,13 +165,19 @@ fn Model.relieve(edit self, appeal: Appeal, before: Model, feature: Feature) {
   @reliefs[at][@reliefs[at].size - 1] = Relief { granted: now, credit, spared, free }
 }
 
+fn Model.without_overturned(self) -> Model {
+  var other = Model(@policy)
+  for event in without_overturned(@log) { other.record(event) }
+  other
+}
+
 pub fn Model.record(edit self, event: Event) {
-  @event_count += 1
+  @log.push(event)
   match event {
     :removed(removed) => {
       post = Post {
         id: removed.post,
-        spells: [Spell { category: removed.category, began: @event_count }],
+        spells: [Spell { category: removed.category, began: @log.size }],
         posted: hours(removed.posted_at),
         removed: hours(removed.at),
         appeals_before: @reliefs[0].size,
@@ -195,11 +205,17 @@ pub fn Model.record(edit self, event: Event) {
         :granted => @posts.retain(post => not appeal.posts.has(post.id))
         :granted_in_part(move) => for edit post in @posts {
           if not appeal.posts.has(post.id) { continue }
-          post.spells.push(Spell { category: move.category, began: @event_count })
+          post.spells.push(Spell { category: move.category, began: @log.size })
         }
       }
 
-      for feature in Feature.all { @relieve(appeal, before, feature) }
+      never_made: Model? = if @log.any(each => each is :appeal(won) and won.outcome is :granted) {
+        @without_overturned()
+      } else {
+        none
+      }
+
+      for feature in Feature.all { @relieve(appeal, before, never_made, feature) }
     }
   }
 }

@@ -1,6 +1,6 @@
 // What's left of a member's blocks once a ruling is overturned, from a log to what they're told.
 import ./block { End, is_later }
-import ./events { Appeal, Event }
+import ./events { Event }
 import ./ledger { Ledger }
 import ./policy { Feature }
 import ./random_logs { Forum, random_forum, without_overturned }
@@ -62,6 +62,18 @@ test "a block that a move kept ends with the ruling that brought it, in either o
   expect status_on("03-03 20:00", both).blocked.is_empty()
 }
 
+test "an overturned ruling doesn't keep a block running after a later move either" {
+  events = s1_found_abusive("03-20 12:00")
+    + strike("a2", "abuse", "03-20 09:00")
+    + strike("a3", "abuse", "03-25 09:00")
+    + [granted(["a2"], on("03-26 10:00"))]
+  log = events.sorted_by(event => event.at())
+  expect status_on("03-26 10:00", log).blocks()[0] == (:posting, :permanent)
+
+  told = status_on("03-27 10:00", log + [moved(["a3"], "spam", on("03-27 10:00"))])
+  expect told.blocked.is_empty()
+}
+
 // The second costs a day, and the third a week, until the second is overturned.
 fn spam_in_april() -> List<Event> {
   strike("s2", "spam", "04-01 09:00")
@@ -84,16 +96,13 @@ fn blocks_no_longer(ledger: Ledger, other: Ledger, member: Str, now: Moment) -> 
   true
 }
 
-test "a full grant leaves no block longer than in the log without any overturned ruling" (
-  seed: u64,
-) {
+test "no block ever ends later than in the log without any overturned ruling" (seed: u64) {
   Forum { policy, log } = random_forum(seed)
   var ledger = Ledger(policy)
   for index, event in log {
     ledger.record(event)
-    :appeal(Appeal { at, member, outcome: :granted, .. }) = event else continue
     never_made = ledger_of(without_overturned(log[..=index]), policy)
-    expect blocks_no_longer(ledger, never_made, member, at)
+    expect blocks_no_longer(ledger, never_made, event.member(), event.at())
   }
 }
 
