@@ -1,4 +1,8 @@
-import ./policy { Sanction, Term }
+import random
+import ./block { later_of }
+import ./events { Event, Removed }
+import ./policy { Sanction }
+import ./random_logs { Forum, crowded_forum }
 import ./samples { day }
 
 // An incident that blocks posting. Its post is named for the day that it's imposed.
@@ -80,4 +84,35 @@ test "credit waits while a permanent restriction stands" {
   var posting = Posting([days(0, 2), days(10, 7), incident(11, :permanent)])
   expect posting.appeal([days(10, 7), incident(11, :permanent)], 12) == :permanent
   expect posting.appeal([days(10, 7)], 13) == :at(day(15))
+}
+
+fn Member.record(edit self, event: Event) {
+  match event {
+    :removed(Removed { at, post, category, posted_at, .. }) =>
+      @remove_post(Removal { post, category, posted_at, removed_at: at })
+    :warned(warning) => @warn(warning.posts, warning.category, warning.at)
+    :appeal(appeal) => if appeal.outcome is :granted_in_part(move) {
+      @overturn(appeal.posts, appeal.at, move.category)
+    }
+  }
+}
+
+// With no ruling overturned, the replay should find the member's own block.
+test "a replay, or a shortcut past it, agrees with really recording the log" (seed: u64) {
+  var rng = random.new(seed)
+  for _ in 0..200 {
+    Forum { policy, log } = crowded_forum(edit rng)
+    var member = Member(Frozen.of(policy), day(0))
+    for event in log {
+      member.record(event)
+      now = event.at()
+      limit = member.blocked_until(:posting, now) else :at(now)
+      for each in member.history.incidents {
+        end = End.of(each.sanction.posting else continue, each.imposed_at)
+        var replay: Replay? = none
+        found = no_later_than_replay(end, edit replay, member.history, :posting, now)
+        expect later_of(found, :at(now)) == later_of(earlier_of(end, limit), :at(now))
+      }
+    }
+  }
 }

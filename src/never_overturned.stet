@@ -53,7 +53,7 @@ fn no_later_than_replay(
   moves = history.standing_moves()
   last_move = moves.last() else return end
   if replay is none and not is_imposed_since(last_move, end, history, feature) {
-    replay = replayed(moves, history, feature, now)
+    replay = replayed(moves, end, history, feature, now)
   }
 
   earlier_of(end, replay?.block.end else end)
@@ -73,11 +73,13 @@ fn lasts_until(incident: Incident, end: End, feature: Feature) -> Bool {
     and not is_later(end, End.of(term, incident.imposed_at))
 }
 
-// Goes through the standing rulings and their moves again, in the order that they were made.
-fn replayed(moves: [Moved], history: History, feature: Feature, now: Moment) -> Replay {
+// Goes through the standing rulings and their moves again, in the order that they were made. Each
+// move takes as long as an appeal, so it returns none as soon as the block is sure to last until
+// `end`.
+fn replayed(moves: [Moved], end: End, history: History, feature: Feature, now: Moment) -> Replay? {
   proved require history.has_nothing_after(now) and are_in_time_order(moves, now)
 
-  claim result.block.since <= now
+  claim is_up_to(result, now)
 
   var replay = Replay { block: Block(earliest), credits: Credits() }
   var past = history.as_of(0, 0), done: Size = 0, number: Size = 0
@@ -97,6 +99,14 @@ fn replayed(moves: [Moved], history: History, feature: Feature, now: Moment) -> 
     if moves.get(done) is some(move)
         and not (next < history.rulings.size
           and history.rulings.value_at(next).was_removed_before(move)) {
+      // With only one move left, it's better to finish and have a replay to keep.
+      if done + 1 < moves.size
+          and ((done == 0 and earns_no_credit_until(end, past, history, feature))
+            or (replay.block.end is :permanent
+              and stays_permanent(replay.credits, past, history, feature))) {
+        return none
+      }
+
       done += 1
       number = move.number
       after = history.as_of(next, number)
@@ -109,4 +119,65 @@ fn replayed(moves: [Moved], history: History, feature: Feature, now: Moment) -> 
   }
 
   replay
+}
+
+// Says whether the post's term lasts until that end, and the post will never leave its rung.
+fn keeps_term_until(
+  end: End,
+  post: Str,
+  past: History,
+  history: History,
+  feature: Feature,
+) -> Bool {
+  past.rulings.get(post) is some(ruling)
+    and lasts_until(past.incidents[ruling.incident], end, feature)
+    and history.rulings.get(post) is some(final)
+    and final.former.is_empty()
+    and final.rung == ruling.rung
+}
+
+// Returns the time after which a post can share no incident with any of those that match.
+fn end_of_bursts(past: History, matches: fn(Removal) -> Bool) -> Moment? {
+  times = past.rulings.filter_map((_, ruling) => if matches(ruling.removal) {
+    ruling.removal.posted_at
+  } else {
+    none
+  })
+
+  (try times.max()) + past.policy.burst_window
+}
+
+fn is_after(time: Moment, other: Moment?) -> Bool {
+  if other is some(at) { time > at } else { true }
+}
+
+// No credit comes off a permanent term. So it only ends if its post leaves the rung, or if a post
+// that has been spared comes to open its incident.
+fn stays_permanent(credits: Credits, past: History, history: History, feature: Feature) -> Bool {
+  spared_bursts_end =
+    end_of_bursts(past, removal => credits.spared_from(removal.post) is not :permanent)
+  past.rulings.any(
+    (post, ruling) => is_after(ruling.removal.posted_at, spared_bursts_end)
+      and keeps_term_until(:permanent, post, past, history, feature)
+  )
+}
+
+// This is for the history before any move. No move changes an incident that was opened before the
+// first of the moved posts was removed. So a term that was running by then calls for all the time
+// that's served until it ends, and leaves none to credit. A burst that was removed at that very
+// moment keeps its term too, so long as none of its posts can join an earlier incident.
+fn earns_no_credit_until(end: End, past: History, history: History, feature: Feature) -> Bool {
+  moved = history.rulings.filter_map((_, ruling) => if ruling.former.is_empty() {
+    none
+  } else {
+    ruling.removal.removed_at
+  })
+
+  cutoff = moved.min() else return false
+  earlier_bursts_end = end_of_bursts(past, removal => removal.removed_at < cutoff)
+  past.rulings.any((post, ruling) => {
+    Removal { posted_at, removed_at, .. } = ruling.removal
+    (removed_at < cutoff or (removed_at == cutoff and is_after(posted_at, earlier_bursts_end)))
+      and keeps_term_until(end, post, past, history, feature)
+  })
 }

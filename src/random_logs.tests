@@ -2,7 +2,7 @@
 import random
 import ./events { Appeal, Event, Posts, Removed, Warned }
 import ./policy { Ladder, Length, Policy, Sanction, Step, Term }
-import ./samples { at, denied, granted, moved, warned, warned_for }
+import ./samples { at, denied, granted, moved, removal, warned, warned_for }
 
 pub const names: List<Text> = ["ann", "bob"]
 const categories: List<Text> = ["spam", "abuse"]
@@ -105,6 +105,36 @@ pub fn Forum.without_expiry(self) -> Forum {
   }
 
   lasting
+}
+
+// A short log of ann's with no full grants. Most events have the same time as the last, most posts
+// are close to a burst, half the events are moves, and many terms are permanent.
+pub fn crowded_forum(edit rng: random.Rng) -> Forum {
+  terms: List<Term?> = [none, :permanent, :permanent, :lasts(3h), :lasts(6h), :lasts(20h)]
+  ladders = Map.of(categories, category => {
+    steps =
+      List.filled_by(2, _ => Step { sanction: Sanction { posting: terms[rng.below(terms.size)] } })
+    (category, Ladder(steps))
+  })
+
+  var log = List<Event>(), now = 0, category_of = Map<Text, Text>()
+  for number in 0..12 {
+    now += [0, 0, 0, 1, 3][rng.below(5)]
+    if number < 2 or rng.below(12) >= number {
+      post = "p{number}"
+      category = categories[rng.below(2)]
+      log.push(removal(post, category, hour(now - rng.below(6)), hour(now)))
+      if rng.below(2) == 0 { log.push(warned([post], hour(now))) }
+      category_of[post] = category
+    } else {
+      post = category_of.keys()[rng.below(category_of.size)]
+      category = other_category(category_of[post])
+      log.push(moved([post], category, hour(now)))
+      category_of[post] = category
+    }
+  }
+
+  Forum { policy: Policy { burst_window: 1h * (1 + rng.below(2)), ladders }, log }
 }
 
 // The event as it would be for this member, in a forum that names posts as in `ann/p1`.

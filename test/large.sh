@@ -51,6 +51,13 @@ generate 1000 1 | with_moves > log.jsonl
 expect_count 99 'ads, rung 2'
 expect_count 899 'spam, rung 2'
 
+# The block is permanent, and the moves all come last. No preview may go through them all again.
+sed 's/"1d"/"permanent"/' moves.json > permanent.json
+{ generate 1000 1; grep appeal log.jsonl | sed 's/"at":"1990/"at":"1991/'; } > late.jsonl
+timeout 20 "$PROGRAM" status permanent.json late.jsonl > out
+expect_count 1 'posting: blocked permanently'
+expect_count 1000 'no block would change'
+
 generate 150000 50000 | with_moves > log.jsonl
 "$PROGRAM" status moves.json log.jsonl > out
 expect_count 10000 'ads, rung 2'

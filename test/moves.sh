@@ -38,6 +38,9 @@ burst() {
   }'
 }
 
+# The same, but one line in ten grants its appeal in full.
+burst_with_grants() { burst | sed '/"appeal".*0"]/s/granted_in_part/granted/'; }
+
 # Her 2,000 posts are an hour apart. They're removed and warned about, $1 posts on from the last one
 # each time, and then moved, $2 posts on each time.
 long_record() {
@@ -67,6 +70,7 @@ expect_quick_answer_for_bob() {
 }
 
 expect_quick_answer_for_bob burst
+expect_quick_answer_for_bob burst_with_grants
 
 oldest_first=1
 newest_first=2000
