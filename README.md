@@ -87,24 +87,36 @@ asked about only has to be well formed.
 
 ## The library
 
-Start with `Ledger` in src/ledger.stet. It reads no clock and no file. Its answers are the types in
-src/report.stet, and `log_file.replay` makes one from a whole log. `held_back` then lists who is held
-back and why, and every question about them is refused. Recording a single event holds nobody back,
-and refuses a repeat. From a module in src/:
+Clone this project. Then, at the top of your own, such as one from `stet new forum tool empty`, run
+
+    stet add PATH/TO/THE/CLONE forum/strikes
+
+It needs no grants, as it reads no clock and no file. strikes.stet lists all that it offers. Start with
+`Ledger`, which takes one event at a time. This is a whole src/main.stet:
 
 ```stet
-import ./events { Removed }
-import ./ledger { Ledger }
-import ./policy { Policy }
+import forum/strikes { Ledger, Policy, Removed }
 
-test "a removal blocks posting, and an appeal would restore it" {
+fn main() {
   now = Moment.from_seconds(1_800_000_000)
-  var forum = Ledger(Policy.parse(`{"burst_window": "10m", "ladders": {"abuse": [{"posting": "2d"}]}}`))
-  forum.record(:removed(Removed { at: now, member: "ann", post: "p1", category: "abuse", posted_at: now }))
-  expect forum.blocked_until("ann", :posting, now) == :at(now + 48h)
-  expect forum.preview_appeal("ann", ["p1"], now).blocks[0].after is none
+  policy = Policy.parse(`{"burst_window": "10m", "ladders": {"abuse": [{"posting": "2d"}]}}`)
+  var ledger = Ledger(policy)
+  removal = Removed { at: now, member: "ann", post: "p1", category: "abuse", posted_at: now }
+  ledger.record(:removed(removal))
+
+  if ledger.blocked_until("ann", :posting, now) is some(end) {
+    Console.print("ann can't post until {end}")
+  }
+
+  for change in ledger.preview_appeal("ann", ["p1"], now).blocks {
+    if change.after is none { Console.print("an appeal would restore {change.feature.name}") }
+  }
 }
 ```
+
+`strikes.replay(policy, log, now)` makes a `Ledger` from the bytes of a whole log. `held_back` then lists
+who is held back and why, and every question about them is refused. Recording a single event holds
+nobody back, and refuses a repeat. `status` gives all that the command shows, as a `Status`.
 
 ## How it decides
 

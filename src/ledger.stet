@@ -1,5 +1,5 @@
-// The library's entry point. A Ledger takes a forum's moderation events, and answers questions
-// about its members. It reads no clock and no file.
+// A Ledger takes a forum's moderation events, and answers questions about its members. It reads no
+// clock and no file.
 part ledger_rules, promises
 
 import ./alike { are_alike }
@@ -83,7 +83,7 @@ pub fn Ledger.new(take policy: Policy) -> Ledger {
 }
 
 // Each member's events have to be recorded in the order that they happened.
-pub fn Ledger.record(edit self, event: Event) {
+pub fn Ledger.record(edit self, event: Event) fails Refusal {
   claim never panics
 
   // A valid event is accepted, and any other is refused and changes nothing.
@@ -147,7 +147,8 @@ pub fn Ledger.is_held_back(self, member: Str) -> Bool { @holds.has(member) }
 pub fn Ledger.held_back(self) -> List<Hold> { @holds.values().sorted_by(hold => hold.line_number) }
 
 // Returns when the member can use the feature again, or none if it isn't blocked.
-pub fn Ledger.blocked_until(self, member: Str, feature: Feature, now: Moment) -> End? {
+pub fn Ledger.blocked_until(self, member: Str, feature: Feature, now: Moment) -> End?
+    fails Refusal {
   claim never panics
   claim succeeds == @can_answer(member, now)
   claim if succeeds { (result is not none) == @is_blocked(member, feature, now) }
@@ -175,7 +176,7 @@ pub fn Ledger.member_names(self) -> List<Text> {
 }
 
 // This previews an appeal for each incident, so to enforce a block, call `blocked_until` instead.
-pub fn Ledger.status(self, member: Str, now: Moment) -> Status {
+pub fn Ledger.status(self, member: Str, now: Moment) -> Status fails Refusal {
   claim succeeds == @can_answer(member, now)
 
   @check_answerable(member, now)
@@ -186,7 +187,8 @@ pub fn Ledger.status(self, member: Str, now: Moment) -> Status {
 }
 
 // Says what would change if an appeal against the rulings on these posts were granted in full now.
-pub fn Ledger.preview_appeal(self, member: Str, posts: Posts, now: Moment) -> AppealEffect {
+pub fn Ledger.preview_appeal(self, member: Str, posts: Posts, now: Moment) -> AppealEffect
+    fails Refusal {
   claim succeeds
     == (@can_answer(member, now) and every post in posts { stands(@members, member, post) })
   claim if succeeds {

@@ -1,11 +1,11 @@
 // The words that a Ledger's claims use.
 part of ledger
 
-pub spec fn Ledger.facts_of(self, name: Str) -> List<Fact> {
+internal spec fn Ledger.facts_of(self, name: Str) -> List<Fact> {
   if @members.get(name) is some(member) { member.history.facts() } else { [] }
 }
 
-pub spec fn Ledger.moves_of(self, name: Str) -> Int {
+internal spec fn Ledger.moves_of(self, name: Str) -> Int {
   if @members.get(name) is some(member) { member.history.moves.size } else { 0 }
 }
 

@@ -1,4 +1,4 @@
-// The `strikes` command, which drives the library in ledger.stet.
+// The `strikes` command, which drives the library.
 import cli
 import io
 import json

@@ -122,7 +122,7 @@ data PolicyFile { burst_window: WindowText, ladders: Map<Text, Ladder> }
 PolicyFile is Json
 
 // An unknown field is refused, since a misspelled feature would otherwise go unrestricted.
-pub fn Policy.parse(source: [u8]) -> Policy {
+pub fn Policy.parse(source: [u8]) -> Policy fails json.Error {
   PolicyFile { burst_window, ladders } = json.decode_strict<PolicyFile>(source)
   Policy { burst_window: burst_window.length, ladders }
 }
