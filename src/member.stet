@@ -5,7 +5,7 @@ import ./block { Block, End, earlier_of, earliest, is_later, is_running }
 import ./credits { Credits }
 import ./facts { Fact, with_move, with_warning, without_posts }
 import ./history { History, Incident, Moved, Removal, are_in_time_order }
-import ./policy { Feature, Policy, Term }
+import ./policy { Feature, Policy, Sanction, Term }
 import ./terms {
   counts_a_run, is_called_for, is_restricted, moments, restricts, same_past, time_called_for,
 }
@@ -262,12 +262,7 @@ pub fn Member.remove_post(edit self, take removal: Removal) {
 
   post = removal.post
   opened = @history.add(removal)
-  for at, feature in Feature.all {
-    invariant every replay in @replays { is_up_to(replay, now) }
-
-    if edit @replays[at] is some(replay) { replay.remove_post(post, opened?.term(feature), now) }
-  }
-
+  remove_post_in(edit @replays, post, opened, now)
   sanction = opened else return
 
   // The terms that run from now on are the earlier ones, and the new incident's.

@@ -19,6 +19,18 @@ fn Replay.remove_post(edit self, post: Str, term: Term?, now: Moment) {
   if term is some(imposed) { @block.impose(End.of(imposed, now), now) }
 }
 
+fn remove_post_in(edit replays: [Replay?; 3], post: Str, sanction: Sanction?, now: Moment) {
+  proved require every replay in replays { is_up_to(replay, now) }
+
+  claim every replay in replays { is_up_to(replay, now) }
+
+  for at, feature in Feature.all {
+    invariant every replay in replays { is_up_to(replay, now) }
+
+    if edit replays[at] is some(replay) { replay.remove_post(post, sanction?.term(feature), now) }
+  }
+}
+
 fn Replay.move_posts(
   edit self,
   before: History,
