@@ -1,7 +1,7 @@
 // One member: the rulings against them, and the blocks that they're serving.
 part never_overturned
 
-import ./block { Block, End, earlier_of, earliest, is_later, is_running }
+import ./block { Block, End, earlier_of, earliest, is_later, is_running, later_of }
 import ./credits { Credits }
 import ./facts { Fact, with_move, with_warning, without_posts }
 import ./history { History, Incident, Moved, Removal, are_in_time_order }
@@ -505,8 +505,10 @@ fn cut_short(history: History, credits: Credits, feature: Feature, end: End) -> 
     }
   }
 
-  is_cut = history.incidents.map(each => outlasts(each, each.opened_by, credits, feature, end))
-  history.rulings.filter_map((post, ruling) => if is_cut[ruling.incident] { post } else { none })
+  history.rulings.filter_map((post, ruling) => {
+    incident = history.incidents[ruling.incident]
+    if outlasts(incident, incident.opened_by, credits, feature, end) { post } else { none }
+  })
 }
 
 // Says whether the incident's term runs past that end, less what has been taken off for this post.

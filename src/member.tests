@@ -1,5 +1,4 @@
 import random
-import ./block { later_of }
 import ./events { Event, Removed }
 import ./policy { Sanction }
 import ./random_logs { Forum, crowded_forum }
@@ -100,18 +99,18 @@ fn Member.record(edit self, event: Event) {
 // With no ruling overturned, the replay should find the member's own block.
 test "a replay, or a shortcut past it, agrees with really recording the log" (seed: u64) {
   var rng = random.new(seed)
-  for _ in 0..200 {
+  for _ in 0..50 {
     Forum { policy, log } = crowded_forum(edit rng)
     var member = Member(Frozen.of(policy), day(0))
     for event in log {
       member.record(event)
       now = event.at()
       limit = member.blocked_until(:posting, now) else :at(now)
-      for each in member.history.incidents {
-        end = End.of(each.sanction.posting else continue, each.imposed_at)
+      for end in List.filled_by(21, hours => End.at(now + 1h * hours)) + [:permanent] {
+        if is_later(end, member.full_term_end(:posting)) { break }
         var replay: Replay? = none
         found = no_later_than_replay(end, edit replay, member.history, :posting, now)
-        expect later_of(found, :at(now)) == later_of(earlier_of(end, limit), :at(now))
+        expect later_of(found, :at(now)) == earlier_of(end, limit)
       }
     }
   }

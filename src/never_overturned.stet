@@ -47,8 +47,8 @@ fn Replay.move_posts(
   spare_the_rest(edit @credits, before, after, posts, feature, @block.end)
 }
 
-// Returns that end, or the block's end in that log if that's sooner. A replay is slow, so it's only
-// made if it might matter, and is then kept.
+// Returns that end, which is within the standing terms, or the block's end in that log if that's
+// sooner. A replay is slow, so it's only made if it might matter, and is then kept.
 fn no_later_than_replay(
   end: End,
   edit replay: Replay?,
@@ -61,28 +61,32 @@ fn no_later_than_replay(
   claim is_up_to(replay, now) and not is_later(result, end)
   claim history.has_moved_post() or result == end
 
-  if not is_later(end, :at(now)) { return end }
+  if history.moves.is_empty() or not is_later(end, :at(now)) { return end }
   moves = history.standing_moves()
-  last_move = moves.last() else return end
-  if replay is none and not is_imposed_since(last_move, end, history, feature) {
+  if moves.is_empty() { return end }
+  if replay is none and is_later(end, untouched_end(history, feature, now)) {
     replay = replayed(moves, end, history, feature, now)
   }
 
   earlier_of(end, replay?.block.end else end)
 }
 
-// Says whether a term that lasts until that end was imposed after the move, and so is served in
-// full.
-fn is_imposed_since(move: Moved, end: End, history: History, feature: Feature) -> Bool {
-  history.incidents.any(
-    incident => lasts_until(incident, end, feature)
-      and not history.rulings[incident.opened_by].was_removed_before(move)
-  )
-}
+// When the last term ends that no move can have shortened. That's so if every post that has been
+// moved since it was imposed was removed after it: such a move leaves the term as it was, and can
+// only free time that the term covers, which earns no credit.
+fn untouched_end(history: History, feature: Feature, now: Moment) -> End {
+  var end = End.at(now), last_move = 0
+  for post, ruling in history.rulings {
+    if ruling.stay.is_moved { last_move = max(last_move, ruling.stay.since) }
+    incident = history.incidents[ruling.incident]
+    if last_move <= ruling.moves_before()
+        and incident.opened_by == post
+        and incident.sanction.term(feature) is some(term) {
+      end = later_of(end, End.of(term, incident.imposed_at))
+    }
+  }
 
-fn lasts_until(incident: Incident, end: End, feature: Feature) -> Bool {
-  incident.sanction.term(feature) is some(term)
-    and not is_later(end, End.of(term, incident.imposed_at))
+  end
 }
 
 // Goes through the standing rulings and their moves again, in the order that they were made. Each
@@ -94,7 +98,7 @@ fn replayed(moves: [Moved], end: End, history: History, feature: Feature, now: M
   claim is_up_to(result, now)
 
   var replay = Replay { block: Block(earliest), credits: Credits() }
-  var past = history.as_of(0, 0), done: Size = 0, number: Size = 0
+  var past = history.as_of(0, 0), done: Size = 0, number: Size = 0, older: Size = 0
   while past.rulings.size < history.rulings.size or done < moves.size {
     invariant past.begins(history) and done <= moves.size and replay.block.since <= now
     invariant every move in moves[done..] {
@@ -113,14 +117,13 @@ fn replayed(moves: [Moved], end: End, history: History, feature: Feature, now: M
           and history.rulings.value_at(next).was_removed_before(move)) {
       // With only one move left, it's better to finish and have a replay to keep.
       if done + 1 < moves.size
-          and ((done == 0 and earns_no_credit_until(end, past, history, feature))
-            or (replay.block.end is :permanent
-              and stays_permanent(replay.credits, past, history, feature))) {
+          and not is_later(end, sure_end(replay.block, past, older, history, feature, move.at)) {
         return none
       }
 
       done += 1
       number = move.number
+      older = next
       after = history.as_of(next, number)
       replay.move_posts(past, after, move.posts, feature, move.at)
       past = after
@@ -133,63 +136,47 @@ fn replayed(moves: [Moved], end: End, history: History, feature: Feature, now: M
   replay
 }
 
-// Says whether the post's term lasts until that end, and the post will never leave its rung.
-fn keeps_term_until(
-  end: End,
-  post: Str,
+// Returns an end that the block is sure to reach, whatever the moves from now on do. It goes by the
+// posts that will never leave their rungs, and supposes that all the other time that has been
+// served will be credited. The first `older` rulings have been through a move, which may have
+// shortened their terms, so it leaves out any post that could share an incident with one of those.
+fn sure_end(
+  block: Block,
   past: History,
+  older: Size,
   history: History,
   feature: Feature,
-) -> Bool {
-  past.rulings.get(post) is some(ruling)
-    and lasts_until(past.incidents[ruling.incident], end, feature)
-    and history.rulings.get(post) is some(final)
-    and final.former.is_empty()
-    and final.rung == ruling.rung
-}
+  now: Moment,
+) -> End {
+  proved require past.begins(history) and past.has_no_removal_after(now) and block.since <= now
 
-// Returns the time after which a post can share no incident with any of those that match.
-fn end_of_bursts(past: History, matches: fn(Removal) -> Bool) -> Moment? {
-  times = past.rulings.filter_map((_, ruling) => if matches(ruling.removal) {
-    ruling.removal.posted_at
-  } else {
-    none
-  })
+  // A post that's made after `apart` can only be in an incident that's opened from `opening` on.
+  var sure = Block(earliest), bursts_end = earliest, apart = earliest, opening = earliest
+  for at in 0..past.rulings.size {
+    invariant sure.since <= now
+    invariant every later in at..past.rulings.size {
+      sure.since <= past.rulings.value_at(later).removal.removed_at
+    }
 
-  (try times.max()) + past.policy.burst_window
-}
-
-fn is_after(time: Moment, other: Moment?) -> Bool {
-  if other is some(at) { time > at } else { true }
-}
-
-// No credit comes off a permanent term. So it only ends if its post leaves the rung, or if a post
-// that has been spared comes to open its incident.
-fn stays_permanent(credits: Credits, past: History, history: History, feature: Feature) -> Bool {
-  spared_bursts_end =
-    end_of_bursts(past, removal => credits.spared_from(removal.post) is not :permanent)
-  past.rulings.any(
-    (post, ruling) => is_after(ruling.removal.posted_at, spared_bursts_end)
-      and keeps_term_until(:permanent, post, past, history, feature)
-  )
-}
-
-// This is for the history before any move. No move changes an incident that was opened before the
-// first of the moved posts was removed. So a term that was running by then calls for all the time
-// that's served until it ends, and leaves none to credit. A burst that was removed at that very
-// moment keeps its term too, so long as none of its posts can join an earlier incident.
-fn earns_no_credit_until(end: End, past: History, history: History, feature: Feature) -> Bool {
-  moved = history.rulings.filter_map((_, ruling) => if ruling.former.is_empty() {
-    none
-  } else {
-    ruling.removal.removed_at
-  })
-
-  cutoff = moved.min() else return false
-  earlier_bursts_end = end_of_bursts(past, removal => removal.removed_at < cutoff)
-  past.rulings.any((post, ruling) => {
+    ruling = past.rulings.value_at(at)
     Removal { posted_at, removed_at, .. } = ruling.removal
-    (removed_at < cutoff or (removed_at == cutoff and is_after(posted_at, earlier_bursts_end)))
-      and keeps_term_until(end, post, past, history, feature)
-  })
+    if posted_at > bursts_end {
+      apart = bursts_end
+      opening = removed_at
+    }
+
+    bursts_end = max(bursts_end, posted_at + past.policy.burst_window)
+    if at < older { apart = bursts_end }
+
+    final = history.rulings.value_at(at)
+    if posted_at > apart
+        and final.former.is_empty()
+        and final.rung == ruling.rung
+        and past.incidents[ruling.incident].sanction.term(feature) is some(term) {
+      sure.impose(End.of(term, opening), removed_at)
+    }
+  }
+
+  :at(end) = sure.end else return :permanent
+  :at(end - (block.served_by(now) - sure.served_by(now)))
 }

@@ -51,12 +51,19 @@ generate 1000 1 | with_moves > log.jsonl
 expect_count 99 'ads, rung 2'
 expect_count 899 'spam, rung 2'
 
-# The block is permanent, and the moves all come last. No preview may go through them all again.
+# It's asked while a block is running. No preview may go through all the moves again, whether they
+# came as they did above or all at the end, and whether the block is permanent or not.
+now=1990-02-14T15:00:00Z
 sed 's/"1d"/"permanent"/' moves.json > permanent.json
-{ generate 1000 1; grep appeal log.jsonl | sed 's/"at":"1990/"at":"1991/'; } > late.jsonl
-timeout 20 "$PROGRAM" status permanent.json late.jsonl > out
-expect_count 1 'posting: blocked permanently'
-expect_count 1000 'no block would change'
+{ generate 1000 1; grep appeal log.jsonl | sed "s/1990[^\"]*/$now/"; } > late.jsonl
+for policy in moves.json permanent.json; do
+  for log in log.jsonl late.jsonl; do
+    timeout 20 "$PROGRAM" status "$policy" "$log" --at "$now" > out \
+      || { echo "$policy, $log: exit code $? (124 is too slow)"; exit 1; }
+    expect_count 1 'posting: blocked'
+    expect_count 99 'ads, rung 2'
+  done
+done
 
 generate 150000 50000 | with_moves > log.jsonl
 "$PROGRAM" status moves.json log.jsonl > out

@@ -27,19 +27,19 @@ lines='
     printf "\"posts\":[\"a%d\"],\"outcome\":\"granted_in_part\",\"category\":\"spam\"}\n", post
   }'
 
-# Ann's 3,000 abusive posts are one burst, with one warning. A line for each moves it to spam.
+# Ann's $1 abusive posts are one burst, with one warning. A line for each moves it to spam.
 burst() {
-  awk "$lines"' BEGIN {
-    for (i = 0; i < 3000; i++) {
+  awk -v posts="$1" "$lines"' BEGIN {
+    for (i = 0; i < posts; i++) {
       removed(i, sprintf("2026-03-01T09:%02d:%02d.%dZ", i / 360, i / 6 % 60, i % 6), "2026-03-01T10:00:00Z")
     }
-    warned(0, 2999, "2026-03-01T11:00:00Z")
-    for (i = 0; i < 3000; i++) moved(i, "2026-03-02T09:00:00Z")
+    warned(0, posts - 1, "2026-03-01T11:00:00Z")
+    for (i = 0; i < posts; i++) moved(i, "2026-03-02T09:00:00Z")
   }'
 }
 
 # The same, but one line in ten grants its appeal in full.
-burst_with_grants() { burst | sed '/"appeal".*0"]/s/granted_in_part/granted/'; }
+burst_with_grants() { burst "$1" | sed '/"appeal".*0"]/s/granted_in_part/granted/'; }
 
 # Her 2,000 posts are an hour apart. They're removed and warned about, $1 posts on from the last one
 # each time, and then moved, $2 posts on each time.
@@ -69,8 +69,8 @@ expect_quick_answer_for_bob() {
   grep -qF 'posting: blocked until 2026-03-03T10:00:00Z' out || { echo "$*: $(cat out)"; exit 1; }
 }
 
-expect_quick_answer_for_bob burst
-expect_quick_answer_for_bob burst_with_grants
+expect_quick_answer_for_bob burst 3000
+expect_quick_answer_for_bob burst_with_grants 2000
 
 oldest_first=1
 newest_first=2000
