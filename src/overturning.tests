@@ -2,7 +2,7 @@
 import ./block { End, is_later }
 import ./events { Event }
 import ./ledger { Ledger }
-import ./policy { Feature }
+import ./policy { Feature, Sanction, Step }
 import ./random_logs { Forum, random_forum, without_overturned }
 import ./report { BlockChange, Blocked, Status }
 import ./samples {
@@ -84,6 +84,33 @@ fn spam_in_april() -> List<Event> {
 
 test "a term that was spared uses up no later credit" {
   expect status_on("04-10 13:00", s1_found_abusive() + spam_in_april()).blocked.is_empty()
+}
+
+test "nor does one that a move lifted, if the post is moved back" {
+  log = strike("a1", "abuse", "03-01 09:00")
+    + strike("a2", "abuse", "03-05 09:00")
+    + [moved(["a2"], "spam", on("03-05 12:00")), moved(["a2"], "abuse", on("03-30 12:00"))]
+  expect status_on("04-10 13:00", log + spam_in_april()).blocked.is_empty()
+}
+
+test "nor does it for the rest of its burst, if the post that opened it is overturned" {
+  events = s1_found_abusive()
+    + strike("s0", "spam", "03-10 09:02")
+    + [moved(["s0"], "abuse", on("03-10 12:00")), granted(["s1"], on("03-30 12:00"))]
+  log = events.sorted_by(event => event.at())
+  expect status_on("04-10 13:00", log + spam_in_april()).blocked.is_empty()
+}
+
+test "later credit comes off what's left of a term, and not off the part that was spared" {
+  var policy = expiring_policy()
+  policy.ladders["noise"] = [Step { sanction: Sanction { posting: :lasts(2h) } }]
+
+  // As abuse, s2 would cost two days, but it keeps its one.
+  log = strike("n1", "noise", "02-01 09:00")
+    + strike("s1", "spam", "03-01 09:00")
+    + strike("s2", "spam", "03-03 09:00")
+    + [moved(["s2"], "abuse", on("03-03 15:00")), granted(["n1"], on("03-03 20:00"))]
+  expect status_on("03-03 20:00", log, policy).blocks() == [(:posting, :at(on("03-04 08:00")))]
 }
 
 // Says whether none of the member's blocks ends later than it does in the other ledger.
