@@ -1,16 +1,13 @@
 # Notes
 
 ## Open questions
-1. **Should a warning that gave a post's old category count on its new ladder?** The ticket has a moved
-   post keep its warning, but rule 8 forbids this. So the warning isn't shown as delivered, and
-   moves nobody up there. A later warning with the new category, or none, counts from its own delivery.
-2. **Should a move raise the posts that are already in the new category?** Working the rungs out afresh
-   can, but rule 13 forbids it. So a moved post's warning only counts against the posts that are moved
-   with it, or that are removed or moved into that category afterward.
-3. **Should a later appeal lift a block that a moved post's new category calls for?** A spam post on
-   rung 2 is moved to abuse, and keeps its 1 day, though abuse costs 2. If the first spam post is then
-   overturned, the block stays, since the abuse ruling calls for it by itself. But had the appeals come
-   in the other order, there would be no block, as a move never starts one.
+1. **Does rule 20 cover a ruling that's overturned in the same line as others?** It's taken not to, since
+   the appeal against the others is won while that ruling stands. Rule 19 still holds. So if a2 and a4 in
+   the ticket's case 2 are overturned in one line, posting is blocked until 4 March at 10:00, as in the
+   log with neither, and not until 3 March at 11:00.
+2. **Should rule 19 hold after a later move too?** The ticket only asks for it at a full grant. It's kept
+   after a move as well, since otherwise an overturned ruling could still leave a permanent block, which
+   rule 3 forbids.
 
 ## Rules that must always hold
 1. A post that I made before a warning was delivered never counts as ignoring that warning.
@@ -34,6 +31,11 @@
 16. The time that I served under the old category is credited.
 17. Warnings and rulings in a category that my post has left never decide how long its strike lasts.
 18. An incident's warning is only shown as delivered if it gave that incident's category, or none.
+19. None of my blocks ends later than it does in the same log without any of the overturned rulings.
+20. A ruling that's made and overturned, with no other appeal won in between, leaves none of my blocks
+    longer than it would be without that ruling.
+21. Once an appeal has spared me the rest of a term, that part is gone for good. It keeps no block
+    running, and uses up no later credit.
 
 ## Other rules that a user would notice
 - A burst is one member's posts in one category, all made within the policy's `burst_window` of each
@@ -59,13 +61,29 @@
   is dropped, so nobody can save credit up for a later offense.
 - A recomputed ladder can be harsher, if a lower rung blocks a feature that a higher one doesn't, or if
   the remaining posts of a burst regroup. The member then keeps the earlier end.
-- A member never has to serve time that a recomputation adds, but credit from a later appeal pays for
-  it first. So winning one appeal can make the next worth less.
+- A member never has to serve time that a recomputation adds. But the part of it that's before that
+  appeal wasn't spared, and credit from a later appeal pays for it first. So winning one appeal can make
+  the next worth less.
+- What's spared stays with each post that the incident had then, even if it's moved or regrouped. A post
+  that's removed again starts afresh.
+- A post that's removed after an appeal gets none of its credit, even if it's from the overturned post's
+  burst. So that burst can be served twice.
 - Credit stays with its feature, but crosses categories. It can't shorten a permanent term. It still
   comes off the other terms beside one, and off that one if a later appeal gives it an end.
 - Credit that has paid off a term doesn't come back if that term is overturned too.
 - An appeal that's granted in part is won, so rules 4, 5 and 13 hold for it. A move to a harsher
   sanction starts no block and lengthens none, though the moved post itself can be on a higher rung.
+- A later warning that gives a moved post's new category, or none, counts from its own delivery. The
+  first one counts again if the post is moved back.
+- A moved post's warning counts against the posts that are moved with it, or that are removed or moved
+  into its category afterward. So the order of two moves can decide the next sanction, and one line that
+  names both posts can be harsher than two.
+- A move can split a burst. Its posts that are removed afterward can be a new incident on a higher rung,
+  with a sanction of its own.
+- A moved post that was removed first opens the incident that it joins. The term then runs from that
+  earlier removal, which can lift the block.
+- A post that joins a moved post's incident brings no sanction, even if that incident's was never imposed.
+- Moving a post back doesn't undo the first move. No block returns, and the strike stays short.
 - A denied appeal changes nothing, and can be made again. An appeal against a ruling that's already
   overturned is refused.
 - A post can't be removed twice, unless its ruling was overturned in between. If both rulings are in one
@@ -81,7 +99,8 @@
   meant to. Their other lines are still recorded, so their posts' names are taken.
 - `member_names` includes those who are held back, even if no removal of theirs was accepted.
 - A repeated line that can be accepted is an event of its own. So if a post is removed and restored at
-  the very same time, and the removal is then listed again, the post is removed again.
+  the very same time, and the removal is then listed again, the post is removed again. Likewise, if a
+  ruling is overturned and made again at one time, a repeat of the appeal overturns the new one.
 - A line only repeats one that's listed before it, with its `posts` in the same order. Times are
   compared as moments, whatever their offsets.
 - A `Ledger` takes each member's events in time order, and refuses a question about an earlier time.

@@ -136,7 +136,10 @@ nobody back, and refuses a repeat. `status` gives all that the command shows, as
 - **Appeals.** Rungs and incidents are recomputed without the overturned rulings, and the rest keep
   their original times. Each strike lasts as long as its new rung says, so a later post may drop too.
   A block then ends when the last remaining term does, less its credit, and never later than it would
-  have.
+  have. Nor does it end later than in the same log without any of the overturned rulings.
+- **Spared terms.** If an appeal leaves a block that ends before a term does, or did until then, the rest
+  of that term is gone for good. It keeps no later block running, and later credit comes off what's left.
+  `full_term_until` still says when the standing terms would end in full.
 - **Moves.** A moved post keeps its times, its place in the order of removal, and its warning. It counts
   for nothing on its old ladder, and all is recomputed as after any other appeal. Three limits keep the
   rules in NOTES.md. A warning that gave a category only counts in that one. The post doesn't count
@@ -175,11 +178,15 @@ These hold of a `Ledger`, for every policy and every sequence of events. A name 
   only while the term of a standing incident is running, and for all of that time unless the member has
   won an appeal. `blocked_until` says just when the block ends.
 - **Appeals.** After an appeal is granted in full, the rungs, expiries, incidents and sanctions are
-  those from the same log without the overturned rulings, if that log is accepted too. The blocks
-  needn't be. They can end sooner than in that log, or later: see the gap below.
+  those from the same log without the overturned rulings, if that log is accepted too.
+- **Spared terms.** A feature is blocked just while some term calls for it, less its credit and what has
+  been spared. An appeal spares nothing before the end of the block that it leaves, and brings back nothing
+  that was spared. Which of an incident's other posts are spared with it is only tested.
 - **Credit.** An appeal that's granted, in full or in part, earns just the credit that "Credit" says, and
-  ends each block just as "Appeals" says. Overlapping terms count once. No credit comes off the term for
-  a post that's removed after the appeal that earned it.
+  ends each block when the last remaining term does, less its credit, or when it would have if that's
+  sooner. If the member has won an appeal in full and has a moved post, it's only proved to end no later
+  than that. Overlapping terms count once. No credit comes off the term for a post that's removed after the
+  appeal that earned it.
 - **Previews.** `preview_appeal` lists just the blocks, rungs and next offenses that granting the
   appeal in full at that time would change. Each next offense is on just the rung that "The next
   offense" says, and its `until` is just when that would first fall.
@@ -192,11 +199,6 @@ These hold of a `Ledger`, for every policy and every sequence of events. A name 
   anyone else, unless the time is before that member's latest event.
 - `record` and `blocked_until` never panic, short of running out of memory.
 
-**One gap** is known, and REVIEWS.md has an example. **A block can outlast the ruling that brought it.**
-An appeal, such as a move to a harsher category, can leave a term that the member doesn't have to serve.
-If another ruling blocks that feature and is then overturned, its block can stay until that term ends,
-even permanently. Such a term also uses up a later appeal's credit.
-
 The claims are on `Ledger` and the types below it, and those about whole logs are in src/promises.stet
 and src/log_file.stet.
 
@@ -208,10 +210,12 @@ The proofs begin with a `Policy` and `Event`s, and stop at `blocked_until` and `
   incidents, expiries and next offenses are compared with a slow model that counts hours, and its
   previews with appeals that are really granted. The logs have denied appeals, moves, and posts that are
   removed again, and the ladders have expiry on all, some or none of their rungs. The model also checks
-  `blocked_until` in every hour, the warning that's shown for a moved post, and which of a sanction's
+  `blocked_until` in every hour, the warning that's shown for an incident, and which of a sanction's
   terms is for which feature, a lookup that the claims share with the code.
 - **Appeals,** on the same logs. A log without its overturned rulings, and the warnings about them, is
-  accepted. Overturning a ruling that blocks nothing and affects no other post changes no block.
+  accepted. Overturning a ruling that blocks nothing and affects no other post changes no block. No block
+  ever ends later than in the log without the overturned rulings, and the model says just when each does
+  end. A ruling that's made and overturned between two won appeals leaves no block longer.
 - **A member's first move** leaves the old ladder just as overturning its posts would. If it's of one
   post, and none of the three limits applies, both ladders are those of a log that had the right category.
 - **Replaying a log file,** which sorts its lines and leaves out the later ones, is compared with
@@ -219,8 +223,8 @@ The proofs begin with a `Policy` and `Event`s, and stop at `blocked_until` and `
   the line that holds them back, is compared with recording their own lines alone. So it's only tested
   that no warning or appeal is skipped, and that a member is held back just by their first refused line
   that isn't a repeat.
-- **Examples** test reading the policy and the log, the reason that's given for a refusal, the wording
-  and the command.
+- **Examples** test reading the policy and the log, the reason that's given for a refusal, the wording,
+  the command, and adding the library to a new project.
 
 Outside `record` and `blocked_until`, overflow and indexes that aren't proved safe are checked at run
 time.
@@ -229,6 +233,13 @@ A log of a million events for 100,000 members takes about 3 seconds and 880 MB. 
 constant time. Each appeal, granted or previewed, goes through all of its member's removed posts, and
 a status previews one for each incident. So a status takes about half a second for 1,000 incidents of
 one post each, 6 seconds for 3,000, and 10 seconds for 20,000 posts in 1,800 incidents, with expiry or
-without. If overturning any of 1,000 incidents would move every later post, it takes about a second. Each
-separate move slows its member's later appeals, so with 1,000 posts, a status takes about a second after
-100 moves, and 11 seconds after 1,000. To overturn or move many rulings, name them in one appeal.
+without. If overturning any of 1,000 incidents would move every later post, it takes about a second. With
+1,000 posts, it takes under a second after 1,000 separate moves. Moving 3,000 posts with a line for each
+takes 3 to 4 seconds, so to overturn or move many rulings, name them in one appeal.
+
+**One case is slower.** If a member is blocked by a term that their moves may have shortened, a full grant
+or a preview goes through their posts again for each of those moves. That's avoided for most permanent
+blocks, for a burst that was removed all at once, and if only later posts have been moved during the term.
+Otherwise a status for 1,000 incidents and 100 separate moves can take 20 seconds. A burst of 1,000 posts
+that were removed one by one, and then appealed one by one, takes 12 seconds if a tenth are granted in
+full and the rest are moved, and that grows with the cube of its size.

@@ -65,6 +65,8 @@ other times, a post is made at 09:00, removed at 10:00 and warned about at 11:00
 an appeal is decided at 10:00.
 
 ### Bugs
+The first three have been fixed.
+
 1. **A ruling that's overturned can leave a member blocked for good.** Abusive a1 is on 1 March, and
    spam s1 on 10 March. s1 is moved to abuse on 11 March, and nothing is blocked. a2 is wrongly removed
    as abuse on 20 March, and that's overturned in full on 21 March.
@@ -100,7 +102,9 @@ an appeal is decided at 10:00.
    - Seen: "line 3: has a duplicate key in an object", exit code 1, and no answers.
 
 ### For the owner to decide
-Each of these follows README.md or NOTES.md, and could still hurt someone.
+Each of these follows README.md or NOTES.md, and could still hurt someone. The owner has since decided
+that 5 is a bug, and so is showing the warning in 1 as delivered. The rest stay as they are. NOTES.md now
+has them as plain rules, in place of the open questions that are named here.
 
 1. **A forum that gives its warnings a category, as README.md advises, loses them in a move** (open
    question 1). Abusive p1 on 1 March is moved to spam, and spam on 10 March is on rung 1, where it would
@@ -134,6 +138,8 @@ the log. The last review's bugs are still open, and aren't repeated here. The po
 as in that review.
 
 ### Bugs
+Both have been fixed.
+
 1. **A warning about spam can move a member up the abuse ladder, and bring a permanent block.** Spam s1
    is on 1 March, and its warning gives the category `spam`. Spam s2 is on 5 March, and is moved to abuse
    on 8 March. Abusive a1 is on 30 April.
@@ -154,7 +160,8 @@ as in that review.
      or copy the files by hand.
 
 ### For the owner to decide
-Each of these follows README.md or NOTES.md, and could still hurt someone.
+Each of these follows README.md or NOTES.md, and could still hurt someone. The owner has since decided
+that they stay as they are.
 
 1. **Winning an appeal can get one burst punished twice.** Abusive a1 and a2 are made on 1 March at 09:00
    and 09:02, and never warned about. a1 is removed at 10:00, and ann serves its 2 days. It's overturned
