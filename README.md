@@ -181,7 +181,7 @@ These hold of a `Ledger`, for every policy and every sequence of events. A name 
   those from the same log without the overturned rulings, if that log is accepted too.
 - **Spared terms.** A feature is blocked just while some term calls for it, less its credit and what has
   been spared. An appeal spares nothing before the end of the block that it leaves, and brings back nothing
-  that was spared. Which of an incident's other posts are spared with it is only tested.
+  that was spared. Which posts are spared, and that all later credit comes off what's left, are only tested.
 - **Credit.** An appeal that's granted, in full or in part, earns just the credit that "Credit" says, and
   ends each block when the last remaining term does, less its credit, or when it would have if that's
   sooner. If the member has won an appeal in full and has a moved post, it's only proved to end no later
