@@ -21,7 +21,6 @@ pub spec fn are_alike(a: [Fact], b: [Fact]) -> Bool {
 pub proof fn standing_is_numbered(log: [Event], member: Str) {
   claim every fact in standing(log, member) { fact.since <= moves_in(log, member) }
 
-  unfold standing(log, member)
   if log.size > 0 { standing_is_numbered(log[..log.size - 1], member) }
 }
 

@@ -817,7 +817,6 @@ pub fn History.standing_moves(self) -> List<Moved> {
 
   var posts_by_number = List.filled(@moves.size + 1, List<Text>())
   for post, ruling in @rulings {
-    invariant posts_by_number.size == @moves.size + 1
     invariant @has_moved_post() or every posts in posts_by_number { posts.is_empty() }
 
     if ruling.former.is_empty() { continue }
@@ -827,13 +826,8 @@ pub fn History.standing_moves(self) -> List<Moved> {
 
   var moves = List<Moved>()
   for index, at in @moves {
-    invariant @has_moved_post() or moves.is_empty()
     invariant every move in moves {
       @moves.has(move.at) and every later in @moves[index..] { move.at <= later }
-    }
-
-    invariant every later in 0..moves.size {
-      every earlier in 0..later { moves[earlier].at <= moves[later].at }
     }
 
     posts = posts_by_number[index + 1]
@@ -879,7 +873,6 @@ pub fn History.catch_up(edit self, whole: History, moves: Size) -> Sanction? {
   claim @begins(whole) and @rulings.size == old @rulings.size + 1
 
   next = whole.rulings.value_at(@rulings.size)
-  prove is_well_formed(next, @moves.size, @policy)
   @replay(next.as_of(moves))
 }
 

@@ -25,8 +25,6 @@ fn remove_post_in(edit replays: [Replay?; 3], post: Str, sanction: Sanction?, no
   claim every replay in replays { is_up_to(replay, now) }
 
   for at, feature in Feature.all {
-    invariant every replay in replays { is_up_to(replay, now) }
-
     if edit replays[at] is some(replay) { replay.remove_post(post, sanction?.term(feature), now) }
   }
 }

@@ -61,10 +61,6 @@ fn any_has(list: [Spans], from: Size, to: Int, time: Moment) -> Bool {
   claim result == any at: Int { from <= at < to and holds_at(list, at, time) }
 
   for at in from..min(to, list.size) {
-    invariant every each: Int {
-      if from <= each < at { not holds_at(list, each, time) }
-    }
-
     if list[at].has(time) { return true }
   }
 

@@ -49,8 +49,6 @@ proof fn strikes_are_listed(history: History) {
       }
     }
   }
-
-  unfold are_listed(history.rulings, history.warnings, history.policy.burst_window)
 }
 
 // The History's claims about rungs and warnings, for fields that have just been changed.
@@ -82,8 +80,6 @@ proof fn an_unwarned_ruling_changes_nothing(
   } by {
     rung_stays(each, before.rulings, rulings, before.policy)
   }
-
-  unfold are_listed(before.rulings, before.warnings, before.policy.burst_window)
 }
 
 proof fn rung_stays(
@@ -218,7 +214,6 @@ proof fn alike_histories_rest_on_each_other(a: History, b: History) {
       and stays(a.rulings.value_at(at), b.rulings.value_at(at))
   } by {
     prove a.facts()[at].removal == b.facts()[at].removal
-    prove a.facts()[at].former == b.facts()[at].former
   }
 }
 
@@ -306,10 +301,7 @@ proof fn no_higher(history: History, other: History, post: Text) {
         and earlier.rung <= other.rulings[name].rung
     }
   } by {
-    prove earlier.stay.bears_on(ruling.stay)
     prove stays(earlier, other.rulings[name]) and other.rulings[name].stay.bears_on(was.stay)
-    prove is_running(earlier.expiry, ruling.removal.posted_at)
-    prove is_running(other.rulings[name].expiry, ruling.removal.posted_at)
   }
 }
 
