@@ -774,6 +774,8 @@ pub fn History.with_moved(self, posts: Set<Text>, category: Str, now: Moment) ->
     prove every kept: Text { (@rulings.position(kept) == at) == (kept == post) }
     prove @facts()[..at + 1] == @facts()[..at] + [ruling.fact()]
     if posts.has(post) {
+      // A moved ruling is as well formed as it was, in a history with one more move.
+      prove is_well_formed(ruling, @moves.size, @policy)
       _ = rebuilt.replay(ruling.moved(category, rebuilt.moves.size))
     } else {
       _ = rebuilt.replay(ruling)
@@ -786,6 +788,11 @@ pub fn History.with_moved(self, posts: Set<Text>, category: Str, now: Moment) ->
 // A warning that gave a category only counts there, even if the post leaves and comes back.
 fn Ruling.moved(self, category: Str, number: Size) -> Ruling {
   claim result.fact() == @fact().moved(category, number)
+  claim every policy: Policy {
+    if is_well_formed(self, number - 1, policy) and policy.ladders.has(category) {
+      is_well_formed(result, number, policy)
+    }
+  }
 
   last_time_there = @former.last_where(past => past.category == category)
   Ruling {
