@@ -96,7 +96,8 @@ fn replayed(moves: [Moved], end: End, history: History, feature: Feature, now: M
   claim is_up_to(result, now)
 
   var replay = Replay { block: Block(earliest), credits: Credits() }
-  var past = history.as_of(0, 0), done: Size = 0, number: Size = 0, older: Size = 0
+  var past = history.as_of(0, 0), done: Size = 0
+  var number: Size = 0, older: Size = 0  // The last move that's done, and the rulings before it.
   while past.rulings.size < history.rulings.size or done < moves.size {
     invariant past.begins(history) and done <= moves.size and replay.block.since <= now
     invariant every move in moves[done..] {
