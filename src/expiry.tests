@@ -1,30 +1,28 @@
 // Strikes that expire, from a log to what its member is told.
-import ./block { End }
 import ./events { Event }
 import ./ledger { Ledger }
 import ./policy { Feature }
 import ./random_logs { Forum, random_forum }
-import ./report { AppealEffect, BlockChange, NextOffense, NextRungChange, RungChange, Status }
+import ./report {
+  AppealEffect, BlockChange, IncidentReport, NextOffense, NextRungChange, RungChange, Status,
+}
 import ./samples {
   expiring_policy, granted, ledger_of, on, removal, sample_policy, status_on, strike, warned,
 }
-
-fn Status.rungs(self) -> List<Int> { @incidents.map(each => Int(each.rung)) }
-fn Status.expiries(self) -> List<Moment?> { @incidents.map(each => each.expires_at) }
-fn Status.blocks(self) -> List<(Feature, End)> { @blocked.map(each => (each.feature, each.until)) }
+import ./statuses { blocks_in, expiries_in, incident_of, places_in, rungs_in }
 
 test "a warning from years ago only counts if its strike never expires" {
   log = strike("p1", "abuse", "2019-03-01 09:00") + strike("p2", "abuse", "03-05 09:00")
   told = status_on("03-06 00:00", log)
-  expect told.rungs() == [1, 1]
-  expect told.blocks() == [(:posting, :at(on("03-07 10:00")))]
-  expect told.expiries() == [on("2020-02-29 09:00"), on("2027-03-05 09:00")]
+  expect rungs_in(told) == [1, 1]
+  expect blocks_in(told) == [(:posting, :at(on("03-07 10:00")))]
+  expect expiries_in(told) == [on("2020-02-29 09:00"), on("2027-03-05 09:00")]
   expect told.next_offenses
     == [NextOffense { category: "abuse", rung: 2, until: on("2027-03-05 09:00") }]
 
   as_before = status_on("03-06 00:00", log, sample_policy())
-  expect as_before.blocks()[0] == (:posting, :permanent)
-  expect as_before.expiries() == [none, none]
+  expect blocks_in(as_before)[0] == (:posting, :permanent)
+  expect expiries_in(as_before) == [none, none]
   expect as_before.next_offenses == [NextOffense { category: "abuse", rung: 2, until: none }]
 }
 
@@ -32,13 +30,13 @@ test "only the time that a post was made matters, and a reminder extends nothing
   reminded = strike("p1", "spam", "01-01 09:00") + [warned(["p1"], on("01-30 09:00"))]
   in_time =
     status_on("03-02 00:00", reminded + strike("p2", "spam", "01-31 08:59", on("03-01 10:00")))
-  expect in_time.rungs() == [1, 2]
-  expect in_time.expiries() == [on("01-31 09:00"), on("05-01 08:59")]
-  expect in_time.blocks() == [(:posting, :at(on("03-02 10:00")))]
+  expect rungs_in(in_time) == [1, 2]
+  expect expiries_in(in_time) == [on("01-31 09:00"), on("05-01 08:59")]
+  expect blocks_in(in_time) == [(:posting, :at(on("03-02 10:00")))]
 
   too_late =
     status_on("03-02 00:00", reminded + strike("p2", "spam", "01-31 09:00", on("03-01 10:00")))
-  expect too_late.rungs() == [1, 1] and too_late.blocked.is_empty()
+  expect rungs_in(too_late) == [1, 1] and too_late.blocked.is_empty()
 }
 
 fn three_spam_posts() -> List<Event> {
@@ -49,13 +47,14 @@ fn three_spam_posts() -> List<Event> {
 
 test "heavier strikes last longer, and stay on the record once they've expired" {
   told = status_on("04-03 10:00", three_spam_posts())
-  expect told.rungs() == [1, 2, 3]
-  expect told.expiries() == [on("01-31 09:00"), on("04-20 09:00"), on("09-28 09:00")]
-  expect told.blocks() == [(:posting, :at(on("04-08 10:00"))), (:messaging, :at(on("04-08 10:00")))]
+  expect rungs_in(told) == [1, 2, 3]
+  expect expiries_in(told) == [on("01-31 09:00"), on("04-20 09:00"), on("09-28 09:00")]
+  expect blocks_in(told)
+    == [(:posting, :at(on("04-08 10:00"))), (:messaging, :at(on("04-08 10:00")))]
   expect told.next_offenses == [NextOffense { category: "spam", rung: 3, until: on("09-28 09:00") }]
 
   clear = status_on("09-28 09:00", three_spam_posts())
-  expect clear.rungs() == [1, 2, 3] and clear.next_offenses.is_empty()
+  expect rungs_in(clear) == [1, 2, 3] and clear.next_offenses.is_empty()
   expect clear.incidents.all(each => each.if_overturned.next_offenses.is_empty())
 }
 
@@ -90,8 +89,8 @@ test "an appeal against an expired strike shortens the next, so that a later pos
   }
 
   told = status_on("04-03 10:00", three_spam_posts() + [granted(["p1"], on("04-03 10:00"))])
-  expect told.rungs() == [1, 1] and told.blocked.is_empty()
-  expect told.expiries() == [on("02-19 09:00"), on("05-01 09:00")]
+  expect rungs_in(told) == [1, 1] and told.blocked.is_empty()
+  expect expiries_in(told) == [on("02-19 09:00"), on("05-01 09:00")]
   expect told.next_offenses == [NextOffense { category: "spam", rung: 2, until: on("05-01 09:00") }]
 }
 
@@ -124,30 +123,30 @@ test "an incident expires with the last of its posts" {
   told = status_on("02-01 00:00", log)
   expect told.incidents[0].posts == ["p1", "p2"]
   expect told.incidents[0].expires_at == on("01-31 09:04")
-  expect told.rungs() == [1, 2]
+  expect rungs_in(told) == [1, 2]
 }
 
 test "a warning about an expired strike is delivered, and moves nobody up" {
   log = burst_warned_on("02-05 09:00") + strike("p3", "spam", "02-06 09:00")
   told = status_on("02-07 00:00", log)
   expect told.incidents[0].warned_at == on("02-05 09:00")
-  expect told.rungs() == [1, 1]
+  expect rungs_in(told) == [1, 1]
 }
 
 test "a block outlasts its strike" {
   told = status_on("03-02 12:00", strike("p1", "abuse", "2025-03-02 09:00", on("03-01 10:00")))
-  expect told.expiries() == [on("03-02 09:00")] and told.next_offenses.is_empty()
-  expect told.blocks() == [(:posting, :at(on("03-03 10:00")))]
+  expect expiries_in(told) == [on("03-02 09:00")] and told.next_offenses.is_empty()
+  expect blocks_in(told) == [(:posting, :at(on("03-03 10:00")))]
 
   log = strike("p1", "abuse", "01-01 09:00") + strike("p2", "abuse", "06-01 09:00")
   years_on = status_on("2030-01-01 00:00", log)
-  expect years_on.rungs() == [1, 2] and years_on.expiries() == [on("2027-01-01 09:00"), none]
-  expect years_on.blocks() == [(:posting, :permanent)]
+  expect rungs_in(years_on) == [1, 2] and expiries_in(years_on) == [on("2027-01-01 09:00"), none]
+  expect blocks_in(years_on) == [(:posting, :permanent)]
 }
 
 test "a post that's removed after its strike has expired is sanctioned in full" {
   told = status_on("03-01 12:00", strike("p1", "abuse", "2019-03-01 09:00", on("03-01 10:00")))
-  expect told.blocks() == [(:posting, :at(on("03-03 10:00")))]
+  expect blocks_in(told) == [(:posting, :at(on("03-03 10:00")))]
 }
 
 test "next offenses are in the policy's order, and leave out a strike that has had no warning" {
@@ -160,29 +159,30 @@ test "next offenses are in the policy's order, and leave out a strike that has h
   ]
 }
 
-fn Status.rungs_by_post(self) -> Map<Text, Int> {
-  Map.of_pairs(@incidents.flat_map(each => each.posts.map(post => (post, Int(each.rung)))))
+// Says whether every post of these incidents is on the same rung in the status.
+fn keeps_rungs(status: Status, incidents: [IncidentReport]) -> Bool {
+  incidents.all(each => each.posts.all(post => incident_of(status, post).rung == each.rung))
 }
 
 test "many random forums have a post that's on a lower rung because a strike had expired" {
-  spared = List.filled_by(40, seed => random_forum(u64(seed))).count(forum => {
+  lowered = List.filled_by(40, seed => random_forum(u64(seed))).count(forum => {
     now = forum.log[forum.log.size - 1].at()
-    ledger_of(forum.log, forum.policy).status("ann", now).rungs_by_post()
-      != ledger_of(forum.log, forum.without_expiry().policy).status("ann", now).rungs_by_post()
+    lasting = ledger_of(forum.log, forum.without_expiry().policy).status("ann", now)
+    not keeps_rungs(ledger_of(forum.log, forum.policy).status("ann", now), lasting.incidents)
   })
 
-  expect spared >= 8
+  expect lowered >= 8
 }
 
-test "neither time nor any event but a granted appeal moves a post" (seed: u64) {
+test "neither time nor any event but a granted appeal changes a post's rung" (seed: u64) {
   Forum { policy, log } = random_forum(seed)
-  var ledger = Ledger(policy), known = Map<Text, Int>()
+  var ledger = Ledger(policy), known = List<IncidentReport>()
   for event in log {
     ledger.record(event)
-    rungs = ledger.status("ann", event.at()).rungs_by_post()
+    told = ledger.status("ann", event.at())
     is_granted = event is :appeal(appeal) and appeal.outcome is not :denied
-    if not is_granted { expect known.all((post, rung) => rungs.get(post) == rung) }
-    expect ledger.status("ann", event.at() + 1000h).rungs_by_post() == rungs
-    known = rungs
+    if not is_granted { expect keeps_rungs(told, known) }
+    expect places_in(ledger.status("ann", event.at() + 1000h)) == places_in(told)
+    known = told.incidents
   }
 }

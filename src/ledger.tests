@@ -1,9 +1,9 @@
 import ./block { earliest, is_later, latest }
-import ./model { Model, no_preview }
+import ./model { Model }
 import ./policy { Ladder, Sanction, Step }
 import ./random_logs { Forum, hour, names, random_forum, without_overturned }
-import ./report { IncidentReport }
 import ./samples { day, denied, granted, ledger_of, removed, three_strikes, warned, warned_for }
+import ./statuses { incidents_without_previews }
 
 // What's blocked for ann: posting, messaging and uploads.
 fn Ledger.ends(self, now: Moment) -> List<End?> {
@@ -243,8 +243,7 @@ test "blocks agree with the model in every hour, and so does the status after a 
     model = models[event.member()]
     told = ledger.status(event.member(), next)
     expect told.blocked == model.blocked(next)
-    expect told.incidents.map(each => IncidentReport { ..each, if_overturned: no_preview })
-      == model.incident_reports()
+    expect incidents_without_previews(told) == model.incident_reports()
     expect told.next_offenses == model.next_offenses(next)
   }
 }
@@ -316,8 +315,7 @@ test "they leave it so among moves too, and block no more than its terms do" (se
   told = ledger_of(log, policy).status(name, now)
   never_made = ledger_of(without_overturned(log), policy)
   twin = never_made.status(name, now)
-  expect told.incidents.map(each => IncidentReport { ..each, if_overturned: no_preview })
-    == twin.incidents.map(each => IncidentReport { ..each, if_overturned: no_preview })
+  expect incidents_without_previews(told) == incidents_without_previews(twin)
   expect told.next_offenses == twin.next_offenses
   for blocked in told.blocked {
     expect not is_later(blocked.until, never_made.members[name].full_term_end(blocked.feature))

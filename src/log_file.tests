@@ -1,20 +1,18 @@
-import ./block { End }
-import ./events { Removed }
-import ./policy { Feature }
 import ./random_logs { Forum, hour, random_forum, untidy_forum }
 import ./report { Status }
 import ./samples {
-  day, granted, ledger_of, removed, sample_policy, three_strikes, warned, warned_for,
+  day, granted, ledger_of, on, removal, removed, sample_policy, three_strikes, warned, warned_for,
 }
+import ./statuses { blocks_in, rungs_in }
 
 fn log_text(log: [Event]) -> Text { log.map(event => json.encode(event)).join("\n") }
 
-const removal =
+const x_as_abuse =
   `{"type": "removed", "at": "2026-01-02T02:00:00+02:00", "member": "ann", "post": "x",`
     + ` "category": "abuse", "posted_at": "2026-01-01T00:00:00Z", "moderator": "mo"}`
 
 test "offsets, extra fields, blank lines and CR LF are accepted" {
-  ledger = replay(sample_policy(), "\r\n{removal}\r\n\r\n", day(1))
+  ledger = replay(sample_policy(), "\r\n{x_as_abuse}\r\n\r\n", day(1))
   expect ledger.blocked_until("ann", :posting, day(1)) == :at(day(3))
   expect replay(sample_policy(), "", day(1)).member_names().is_empty()
 }
@@ -29,13 +27,13 @@ test "a line that isn't well formed refuses the log, even if it's after the chos
   bad = each(
     "not JSON",
     `{"type": "banned"}`,
-    removal.replace(`"ann"`, `""`).replace(`"x"`, `"y"`),
-    removal.replace("posted_at", "posted").replace(`"x"`, `"y"`),
+    x_as_abuse.replace(`"ann"`, `""`).replace(`"x"`, `"y"`),
+    x_as_abuse.replace("posted_at", "posted").replace(`"x"`, `"y"`),
     `{"type": "warned", "at": "2026-01-03T00:00:00Z", "member": "ann", "posts": []}`,
     `{"type": "warned", "at": "2026-01-03T00:00:00Z", "member": "ann", "posts": ["x"], "category": 7}`,
     `{"type": "appeal", "at": "2026-01-03T00:00:00Z", "member": "ann", "posts": ["x"]}`,
   )
-  expect replay(sample_policy(), "{removal}\n\n{bad}", day(each(1, 9))) fails BadLine {
+  expect replay(sample_policy(), "{x_as_abuse}\n\n{bad}", day(each(1, 9))) fails BadLine {
     line_number: 3,
     ..,
   }
@@ -43,10 +41,10 @@ test "a line that isn't well formed refuses the log, even if it's after the chos
 
 test "a line that's refused holds back its member, by its number" {
   bad = each(
-    removal.replace("abuse", "spam"),
+    x_as_abuse.replace("abuse", "spam"),
     `{"type": "warned", "at": "2026-01-01T00:00:00Z", "member": "ann", "posts": ["x"]}`,
   )
-  expect replay(sample_policy(), "{removal}\n\n{bad}", day(9)).held_back()
+  expect replay(sample_policy(), "{x_as_abuse}\n\n{bad}", day(9)).held_back()
     is [Hold { member: "ann", line_number: 3, .. }]
 }
 
@@ -57,10 +55,13 @@ test "the lines after a refused one are read as usual" {
 }
 
 test "a repeat is passed over, however its fields are written" {
-  repeat =
-    each(removal, removal.replace(`"mo"`, `"jo"`), removal.replace("T02:00:00+02:00", "T00:00:00Z"))
-  expect replay(sample_policy(), "{removal}\n{repeat}\n{repeat}", day(9))
-    == replay(sample_policy(), removal, day(9))
+  repeat = each(
+    x_as_abuse,
+    x_as_abuse.replace(`"mo"`, `"jo"`),
+    x_as_abuse.replace("T02:00:00+02:00", "T00:00:00Z"),
+  )
+  expect replay(sample_policy(), "{x_as_abuse}\n{repeat}\n{repeat}", day(9))
+    == replay(sample_policy(), x_as_abuse, day(9))
 }
 
 test "a repeat that can be accepted is an event of its own" {
@@ -131,63 +132,55 @@ test "a damaged log is replayed or refused, without a panic" (seed: u64, positio
   }
 }
 
-fn march(date: Int, offset: Duration) -> Moment { day(58 + date) + offset }
-
-fn ann_removal(post: Str, category: Str, posted_at: Moment, at: Moment) -> Event {
-  :removed(Removed { at, member: "ann", post, category, posted_at })
-}
-
 // Ann's p1 is removed as spam, restored, and removed as abuse. Four days on, so is her p2.
 fn status_after_second_ruling(warnings: [Event]) -> Status {
   rulings: List<Event> = [
-    ann_removal("p1", "spam", march(1, 9h), march(1, 10h)),
-    granted(["p1"], march(1, 12h)),
-    ann_removal("p1", "abuse", march(1, 9h), march(1, 13h)),
-    ann_removal("p2", "abuse", march(5, 9h), march(5, 10h)),
+    removal("p1", "spam", on("03-01 09:00"), on("03-01 10:00")),
+    granted(["p1"], on("03-01 12:00")),
+    removal("p1", "abuse", on("03-01 09:00"), on("03-01 13:00")),
+    removal("p2", "abuse", on("03-05 09:00"), on("03-05 10:00")),
   ]
-  now = march(6, 0h)
+  now = on("03-06 00:00")
   replay(sample_policy(), log_text(rulings + warnings), now).status("ann", now)
 }
 
-fn Status.blocks(self) -> List<(Feature, End)> { @blocked.map(each => (each.feature, each.until)) }
-
 test "a warning about an overturned ruling doesn't count for one in another category" {
-  told = status_after_second_ruling([warned_for("spam", ["p1"], march(2, 9h))])
-  expect told.blocks() == [(:posting, :at(march(7, 10h)))]
-  expect told.incidents.map(incident => incident.rung) == [1, 1]
+  told = status_after_second_ruling([warned_for("spam", ["p1"], on("03-02 09:00"))])
+  expect blocks_in(told) == [(:posting, :at(on("03-07 10:00")))]
+  expect rungs_in(told) == [1, 1]
   expect told.incidents.map(incident => incident.warned_at) == [none, none]
 }
 
 test "a warning counts for the ruling that stands if it gives that category, or none" {
-  warning = each(warned_for("abuse", ["p1"], march(2, 9h)), warned(["p1"], march(2, 9h)))
+  warning = each(warned_for("abuse", ["p1"], on("03-02 09:00")), warned(["p1"], on("03-02 09:00")))
   told = status_after_second_ruling([warning])
-  expect told.blocks() == [(:posting, :permanent), (:uploads, :at(march(35, 10h)))]
-  expect told.incidents.map(incident => incident.rung) == [1, 2]
+  expect blocks_in(told) == [(:posting, :permanent), (:uploads, :at(on("04-04 10:00")))]
+  expect rungs_in(told) == [1, 2]
 }
 
 test "the warning that's still owed counts from its own delivery" {
-  for_spam = warned_for("spam", ["p1"], march(2, 9h))
-  in_time = status_after_second_ruling([for_spam, warned_for("abuse", ["p1"], march(4, 9h))])
-  expect in_time.incidents[0].warned_at == march(4, 9h)
-  expect in_time.blocks() == [(:posting, :permanent), (:uploads, :at(march(35, 10h)))]
+  for_spam = warned_for("spam", ["p1"], on("03-02 09:00"))
+  in_time = status_after_second_ruling([for_spam, warned_for("abuse", ["p1"], on("03-04 09:00"))])
+  expect in_time.incidents[0].warned_at == on("03-04 09:00")
+  expect blocks_in(in_time) == [(:posting, :permanent), (:uploads, :at(on("04-04 10:00")))]
 
-  too_late = status_after_second_ruling([for_spam, warned_for("abuse", ["p1"], march(5, 9h + 30m))])
-  expect too_late.blocks() == [(:posting, :at(march(7, 10h)))]
+  too_late = status_after_second_ruling([for_spam, warned_for("abuse", ["p1"], on("03-05 09:30"))])
+  expect blocks_in(too_late) == [(:posting, :at(on("03-07 10:00")))]
 }
 
 const example_log: [u8] = embed "../example/log.jsonl"
 
 // The example has eight lines, so this one is line 9.
-fn example_with(line: Str, now: Moment = march(11, 0h)) -> Ledger {
+fn example_with(line: Str, now: Moment = on("03-11 00:00")) -> Ledger {
   replay(sample_policy(), concat([example_log, line]), now)
 }
 
 const mixed_warning = `{"type": "warned", "at": "2026-03-10T13:00:00Z", "member": "ann", "posts": ["p3", "p4"], "category": "abuse"}`
 
 test "a warning about posts in two categories counts only for those in the one that it gives" {
-  now = march(11, 0h)
+  now = on("03-11 00:00")
   expect example_with(mixed_warning).status("ann", now).incidents.map(each => each.warned_at)
-    == [march(1, 11h), march(3, 12h + 5m), march(10, 13h)]
+    == [on("03-01 11:00"), on("03-03 12:05"), on("03-10 13:00")]
   expect example_with(mixed_warning.replace("abuse", "spam")).status("ann", now)
     == example_with("").status("ann", now)
 }
@@ -198,7 +191,7 @@ test "a warning in a category that the policy doesn't have holds back its member
 }
 
 test "a member whose only line is refused is held back, and nobody else is" {
-  now = march(11, 0h)
+  now = on("03-11 00:00")
   ledger = example_with(
     `{"type": "removed", "at": "2026-03-10T16:00:00Z", "member": "cy", "post": "p6",`
       + ` "category": "Spam", "posted_at": "2026-03-10T14:00:00Z"}`
@@ -208,6 +201,6 @@ test "a member whose only line is refused is held back, and nobody else is" {
   expect ledger.member_names() == ["ann", "bob", "cy"]
   expect ledger.blocked_until("cy", :posting, now) fails :held_back(_)
   expect ledger.preview_appeal("cy", ["p6"], now) fails :held_back(_)
-  expect ledger.blocked_until("ann", :posting, now) == :at(march(12, 12h))
+  expect ledger.blocked_until("ann", :posting, now) == :at(on("03-12 12:00"))
   expect ledger.status("dee", now).blocked.is_empty()
 }

@@ -4,7 +4,8 @@ import ./block { End }
 import ./events { Appeal, Event }
 import ./policy { Feature, Policy, Term }
 import ./random_logs { hour, without_overturned }
-import ./report { AppealEffect, Blocked, IncidentReport, NextOffense }
+import ./report { Blocked, IncidentReport, NextOffense }
+import ./statuses { no_preview }
 
 // This is after every random event, term and expiry, so only what's permanent lasts until then.
 const horizon = 200
@@ -265,8 +266,6 @@ pub fn Model.next_offenses(self, now: Moment) -> List<NextOffense> {
 }
 
 // The model previews no appeal. report.tests compares previews with appeals that are granted.
-pub const no_preview = AppealEffect { blocks: [], other_posts: [], next_offenses: [] }
-
 pub fn Model.incident_reports(self) -> List<IncidentReport> {
   @incidents().map(group => IncidentReport {
     category: group[0].category(),

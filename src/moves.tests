@@ -1,7 +1,6 @@
 // Appeals that move a post to another category, from a log to what its member is told.
 import ./block { End, is_later }
 import ./events { Appeal, Event, Posts, Removed }
-import ./model { no_preview }
 import ./ledger { Ledger }
 import ./policy { Feature, Policy }
 import ./random_logs { Forum, other_category, random_forum }
@@ -9,52 +8,46 @@ import ./report { Blocked, IncidentReport, NextOffense, Status }
 import ./samples {
   expiring_policy, granted, ledger_of, moved, on, removal, status_on, strike, warned, warned_for,
 }
+import ./statuses { blocks_in, expiries_in, incident_of, incidents_without_previews, places_in }
 import ./wording { status_text }
-
-fn Status.places(self) -> List<Text> {
-  @incidents.map(each => "{each.posts.join(" ")}: {each.category} {each.rung}")
-}
-
-fn Status.expiries(self) -> List<Moment?> { @incidents.map(each => each.expires_at) }
-fn Status.blocks(self) -> List<(Feature, End)> { @blocked.map(each => (each.feature, each.until)) }
 
 fn abusive_p1() -> List<Event> { strike("p1", "abuse", "03-01 09:00") }
 fn p1_to_spam() -> List<Event> { [moved(["p1"], "spam", on("03-02 10:00"))] }
 
 test "a moved post keeps its times and its warning, and takes its new category's sanction" {
-  expect status_on("03-02 09:59", abusive_p1()).blocks() == [(:posting, :at(on("03-03 10:00")))]
+  expect blocks_in(status_on("03-02 09:59", abusive_p1())) == [(:posting, :at(on("03-03 10:00")))]
 
   told = status_on("03-02 10:00", abusive_p1() + p1_to_spam())
-  expect told.blocked.is_empty() and told.places() == ["p1: spam 1"]
+  expect told.blocked.is_empty() and places_in(told) == ["p1: spam 1"]
   expect told.incidents[0].imposed_at == on("03-01 10:00")
   expect told.incidents[0].warned_at == on("03-01 11:00")
-  expect told.expiries() == [on("03-31 09:00")]
+  expect expiries_in(told) == [on("03-31 09:00")]
   expect told.next_offenses == [NextOffense { category: "spam", rung: 2, until: on("03-31 09:00") }]
 }
 
 test "a moved post doesn't count against a later one in its old category" {
   log = abusive_p1() + p1_to_spam() + strike("p2", "abuse", "03-10 09:00")
   told = status_on("03-10 11:00", log)
-  expect told.places() == ["p1: spam 1", "p2: abuse 1"]
-  expect told.blocks() == [(:posting, :at(on("03-12 10:00")))]
+  expect places_in(told) == ["p1: spam 1", "p2: abuse 1"]
+  expect blocks_in(told) == [(:posting, :at(on("03-12 10:00")))]
 }
 
 test "a moved post ignores the warnings in its new category" {
   log = strike("s1", "spam", "02-20 09:00") + abusive_p1()
-  expect status_on("03-01 16:00", log).blocks() == [(:posting, :at(on("03-03 10:00")))]
+  expect blocks_in(status_on("03-01 16:00", log)) == [(:posting, :at(on("03-03 10:00")))]
 
   told = status_on("03-01 16:00", log + [moved(["p1"], "spam", on("03-01 16:00"))])
-  expect told.places() == ["s1: spam 1", "p1: spam 2"]
-  expect told.expiries()[1] == on("05-30 09:00")
-  expect told.blocks() == [(:posting, :at(on("03-02 10:00")))]
+  expect places_in(told) == ["s1: spam 1", "p1: spam 2"]
+  expect expiries_in(told)[1] == on("05-30 09:00")
+  expect blocks_in(told) == [(:posting, :at(on("03-02 10:00")))]
 }
 
 test "a move lowers the posts that it leaves behind, and the time served is credited" {
   log = abusive_p1() + strike("p2", "abuse", "03-01 21:00")
-  expect status_on("03-02 10:00", log).blocks()[0] == (:posting, :permanent)
+  expect blocks_in(status_on("03-02 10:00", log))[0] == (:posting, :permanent)
 
   told = status_on("03-02 10:00", log + p1_to_spam())
-  expect told.places() == ["p1: spam 1", "p2: abuse 1"]
+  expect places_in(told) == ["p1: spam 1", "p2: abuse 1"]
   expect told.blocked == [
     Blocked {
       feature: :posting,
@@ -68,9 +61,9 @@ test "moved posts join a burst in their new category" {
   burst = strike("s1", "spam", "03-01 08:56") + abusive_p1() + strike("p2", "abuse", "03-01 09:04")
   log = burst.sorted_by(event => event.at()) + [moved(["p1", "p2"], "spam", on("03-02 10:00"))]
   told = status_on("03-02 10:00", log)
-  expect told.places() == ["s1 p1 p2: spam 1"] and told.blocked.is_empty()
+  expect places_in(told) == ["s1 p1 p2: spam 1"] and told.blocked.is_empty()
   expect told.incidents[0].imposed_at == on("03-01 09:56")
-  expect told.expiries() == [on("03-31 09:04")]
+  expect expiries_in(told) == [on("03-31 09:04")]
 }
 
 test "a warning that was owed before a move is still owed" {
@@ -86,7 +79,7 @@ test "a moved post can be appealed again, but is still removed until then" {
   log = abusive_p1() + p1_to_spam()
   now = on("03-05 09:00")
   expect status_on("03-05 09:00", log + [granted(["p1"], now)]).incidents.is_empty()
-  expect status_on("03-05 09:00", log + [moved(["p1"], "abuse", now)]).places() == ["p1: abuse 1"]
+  expect places_in(status_on("03-05 09:00", log + [moved(["p1"], "abuse", now)])) == ["p1: abuse 1"]
 
   var ledger = ledger_of(log, expiring_policy())
   expect ledger.record(removal("p1", "spam", on("03-01 09:00"), now)) fails :already_removed("p1")
@@ -95,7 +88,7 @@ test "a moved post can be appealed again, but is still removed until then" {
 test "a move to a harsher sanction starts no block" {
   log = strike("s1", "spam", "03-01 09:00") + [moved(["s1"], "abuse", on("03-01 12:00"))]
   told = status_on("03-01 12:00", log)
-  expect told.places() == ["s1: abuse 1"] and told.blocked.is_empty()
+  expect places_in(told) == ["s1: abuse 1"] and told.blocked.is_empty()
 }
 
 test "a move needs a category of the policy, and rulings that stand in other categories" {
@@ -115,18 +108,18 @@ test "a move needs a category of the policy, and rulings that stand in other cat
 test "a move doesn't raise a post that's already in the new category, then or later" {
   log = abusive_p1() + strike("s1", "spam", "03-01 21:00") + p1_to_spam()
   told = status_on("03-02 10:00", log)
-  expect told.places() == ["p1: spam 1", "s1: spam 1"]
-  expect told.expiries() == [on("03-31 09:00"), on("03-31 21:00")]
+  expect places_in(told) == ["p1: spam 1", "s1: spam 1"]
+  expect expiries_in(told) == [on("03-31 09:00"), on("03-31 21:00")]
 
   other_appeal = strike("p2", "abuse", "03-03 09:00") + [granted(["p2"], on("03-04 09:00"))]
-  expect status_on("03-04 09:00", log + other_appeal).places() == told.places()
+  expect places_in(status_on("03-04 09:00", log + other_appeal)) == places_in(told)
 }
 
 test "a moved post counts against one that's removed after the move, even at that very time" {
   late = [removal("s1", "spam", on("03-01 21:00"), on("03-02 10:00"))]
-  expect status_on("03-02 10:00", abusive_p1() + p1_to_spam() + late).places()
+  expect places_in(status_on("03-02 10:00", abusive_p1() + p1_to_spam() + late))
     == ["p1: spam 1", "s1: spam 2"]
-  expect status_on("03-02 10:00", abusive_p1() + late + p1_to_spam()).places()
+  expect places_in(status_on("03-02 10:00", abusive_p1() + late + p1_to_spam()))
     == ["p1: spam 1", "s1: spam 1"]
 }
 
@@ -135,10 +128,10 @@ test "a moved post counts against one that's moved with it or after it, and not 
   p2_to_spam = [moved(["p2"], "spam", on("03-02 10:00"))]
   together: List<Event> = [moved(["p2", "p1"], "spam", on("03-02 10:00"))]
   for moves in [together, p1_to_spam() + p2_to_spam] {
-    expect status_on("03-02 10:00", log + moves).places() == ["p1: spam 1", "p2: spam 2"]
+    expect places_in(status_on("03-02 10:00", log + moves)) == ["p1: spam 1", "p2: spam 2"]
   }
 
-  expect status_on("03-02 10:00", log + p2_to_spam + p1_to_spam()).places()
+  expect places_in(status_on("03-02 10:00", log + p2_to_spam + p1_to_spam()))
     == ["p1: spam 1", "p2: spam 1"]
 }
 
@@ -147,29 +140,29 @@ test "a moved post doesn't hold another on a rung that an overturned ruling put 
     + abusive_p1()
     + strike("s2", "spam", "03-01 21:00")
     + p1_to_spam()
-  expect status_on("03-02 10:00", log).places() == ["s1: spam 1", "p1: spam 2", "s2: spam 2"]
-  expect status_on("03-02 11:00", log + [granted(["s1"], on("03-02 11:00"))]).places()
+  expect places_in(status_on("03-02 10:00", log)) == ["s1: spam 1", "p1: spam 2", "s2: spam 2"]
+  expect places_in(status_on("03-02 11:00", log + [granted(["s1"], on("03-02 11:00"))]))
     == ["p1: spam 1", "s2: spam 1"]
 }
 
 test "a move doesn't lengthen a strike, and nor does moving it back" {
   log = strike("s1", "spam", "03-01 09:00") + [moved(["s1"], "abuse", on("03-02 10:00"))]
   told = status_on("03-02 10:00", log)
-  expect told.expiries() == [on("03-31 09:00")]
+  expect expiries_in(told) == [on("03-31 09:00")]
   expect told.next_offenses
     == [NextOffense { category: "abuse", rung: 2, until: on("03-31 09:00") }]
-  expect status_on("03-31 11:00", log + strike("p2", "abuse", "03-31 09:00")).places()
+  expect places_in(status_on("03-31 11:00", log + strike("p2", "abuse", "03-31 09:00")))
     == ["s1: abuse 1", "p2: abuse 1"]
 
   there_and_back = abusive_p1() + p1_to_spam() + [moved(["p1"], "abuse", on("03-03 10:00"))]
-  expect status_on("03-03 10:00", there_and_back).expiries() == [on("03-31 09:00")]
+  expect expiries_in(status_on("03-03 10:00", there_and_back)) == [on("03-31 09:00")]
 }
 
 test "an incident expires with the last of its strikes, which needn't be its last post's" {
   burst = abusive_p1() + strike("s1", "spam", "03-01 09:04")
   log = burst.sorted_by(event => event.at()) + [moved(["s1"], "abuse", on("03-02 10:00"))]
   told = status_on("03-02 10:00", log)
-  expect told.places() == ["p1 s1: abuse 1"] and told.expiries() == [on("2027-03-01 09:00")]
+  expect places_in(told) == ["p1 s1: abuse 1"] and expiries_in(told) == [on("2027-03-01 09:00")]
 }
 
 fn two_spam_posts() -> List<Event> {
@@ -184,18 +177,18 @@ test "a moved strike lasts no longer than a first one in its old category, even 
     two_spam_posts() + [moved(["s1", "s2"], "ads", on("01-25 09:00"))],
     policy,
   )
-  expect told.places() == ["s1: ads 1", "s2: ads 2"]
-  expect told.expiries() == [on("01-31 09:00"), on("02-19 09:00")]
+  expect places_in(told) == ["s1: ads 1", "s2: ads 2"]
+  expect expiries_in(told) == [on("01-31 09:00"), on("02-19 09:00")]
 }
 
 test "how long a moved strike lasts doesn't depend on a ruling that's overturned later" {
   log = two_spam_posts() + [moved(["s2"], "abuse", on("01-25 09:00"))]
-  expect status_on("01-25 09:00", log).expiries() == [on("01-31 09:00"), on("02-19 09:00")]
+  expect expiries_in(status_on("01-25 09:00", log)) == [on("01-31 09:00"), on("02-19 09:00")]
 
   later = [granted(["s1"], on("01-26 09:00"))] + abusive_p1()
   told = status_on("03-01 11:00", log + later)
-  expect told.places() == ["s2: abuse 1", "p1: abuse 1"]
-  expect told.expiries()[0] == on("02-19 09:00")
+  expect places_in(told) == ["s2: abuse 1", "p1: abuse 1"]
+  expect expiries_in(told)[0] == on("02-19 09:00")
 }
 
 test "a warning in the category that a post has left doesn't make its strike last longer" {
@@ -205,9 +198,9 @@ test "a warning in the category that a post has left doesn't make its strike las
   both_moved = s1 + s2 + [moved(["s1"], "abuse", on("03-09 10:00"))]
   log = each(warned_for_spam, both_moved) + strike("a1", "abuse", "04-30 09:00")
   told = status_on("04-30 11:00", log)
-  expect told.incident_of("s2").expires_at == on("04-04 09:00")
-  expect told.incident_of("a1").rung == 1
-  expect told.blocks() == [(:posting, :at(on("05-02 10:00")))]
+  expect incident_of(told, "s2").expires_at == on("04-04 09:00")
+  expect incident_of(told, "a1").rung == 1
+  expect blocks_in(told) == [(:posting, :at(on("05-02 10:00")))]
 }
 
 fn warned_for_abuse() -> List<Event> {
@@ -219,7 +212,7 @@ test "a warning that gave the old category doesn't count in the new one, so anot
   told = status_on("03-02 10:00", log)
   expect told.incidents[0].warned_at is none and told.next_offenses.is_empty()
   expect status_text(told).contains("\n    Warning: not yet delivered\n")
-  expect status_on("03-10 11:00", log + strike("s1", "spam", "03-10 09:00")).places()
+  expect places_in(status_on("03-10 11:00", log + strike("s1", "spam", "03-10 09:00")))
     == ["p1: spam 1", "s1: spam 1"]
 }
 
@@ -231,7 +224,7 @@ test "a later warning counts in the new category, from its own delivery" {
     + [removal("s1", "spam", on("03-02 12:00"), on("03-04 09:00"))]
     + strike("s2", "spam", "03-10 09:00")
   told = status_on("03-10 11:00", log)
-  expect told.places() == ["p1: spam 1", "s1: spam 1", "s2: spam 2"]
+  expect places_in(told) == ["p1: spam 1", "s1: spam 1", "s2: spam 2"]
   expect told.incidents[0].warned_at == delivered
 }
 
@@ -251,10 +244,6 @@ test "a warning that gives the old category counts for nothing if it arrives aft
   expect told.incidents[0].warned_at is none and told.next_offenses.is_empty()
 }
 
-fn Status.incident_of(self, post: Str) -> IncidentReport {
-  @incidents.first_where(each => each.posts.has(post)) else panic("it's removed")
-}
-
 test "a move keeps every post in one incident, and makes nothing worse but its own posts' rungs" (
   seed: u64,
 ) {
@@ -270,7 +259,7 @@ test "a move keeps every post in one incident, and makes nothing worse but its o
       == was.incidents.flat_map(each => each.posts).sorted()
     for old_incident in was.incidents {
       for post in old_incident.posts {
-        incident = told.incident_of(post)
+        incident = incident_of(told, post)
         if posts.has(post) {
           expect incident.category == move.category
         } else {
@@ -307,9 +296,8 @@ test "a warning is only shown as delivered if it gave its incident's category, o
 }
 
 fn Status.ladder(self, category: Str) -> (List<IncidentReport>, List<NextOffense>) {
-  incidents = @incidents.filter(each => each.category == category)
   (
-    incidents.map(each => IncidentReport { ..each, if_overturned: no_preview }),
+    incidents_without_previews(self).filter(each => each.category == category),
     @next_offenses.filter(each => each.category == category),
   )
 }
@@ -339,7 +327,7 @@ test "overturning every ruling in one category changes nothing on the other's la
 // Says whether no strike lasts longer than it did, and no other post is higher.
 fn keeps_the_rules(status: Status, before: Status, moved_post: Str) -> Bool {
   status.incidents.all(incident => incident.posts.all(post => {
-    was = before.incident_of(post)
+    was = incident_of(before, post)
     (post == moved_post or incident.rung <= was.rung)
       and (was.expires_at is none
         or (incident.expires_at is some(at) and was.expires_at is some(limit) and at <= limit))
@@ -381,7 +369,7 @@ test "where no rule forbids it, a move gives the ladders of a log that had the r
     // Nor may the moved strike outlast a first one in its old category.
     if policy.ladders[incident.category][0].expires_after is some(length) {
       limit = posted_at(post, log) + length
-      if expected.incident_of(post).expires_at.map(at => at > limit) else true { continue }
+      if incident_of(expected, post).expires_at.map(at => at > limit) else true { continue }
     }
 
     told = ledger_of(log + [moved([post], category, now)], policy).status("ann", now)

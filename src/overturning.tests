@@ -8,8 +8,7 @@ import ./report { BlockChange, Blocked, Status }
 import ./samples {
   expiring_policy, granted, ledger_of, moved, on, removal, removed, status_on, strike, warned,
 }
-
-fn Status.blocks(self) -> List<(Feature, End)> { @blocked.map(each => (each.feature, each.until)) }
+import ./statuses { blocks_in }
 
 // As abuse, s1 is on rung 2, whose block is permanent. But a move starts no block.
 fn s1_found_abusive(decided: Str = "03-10 12:00") -> List<Event> {
@@ -53,7 +52,7 @@ test "a ruling that's made and overturned doesn't bring back what an appeal had 
 test "a block that a move kept ends with the ruling that brought it, in either order" {
   log = strike("s1", "spam", "03-01 09:00") + strike("s2", "spam", "03-03 09:00")
   move_first = log + [moved(["s2"], "abuse", on("03-03 15:00"))]
-  expect status_on("03-03 15:00", move_first).blocks() == [(:posting, :at(on("03-04 10:00")))]
+  expect blocks_in(status_on("03-03 15:00", move_first)) == [(:posting, :at(on("03-04 10:00")))]
 
   both = each(
     move_first + [granted(["s1"], on("03-03 20:00"))],
@@ -68,7 +67,7 @@ test "an overturned ruling doesn't keep a block running after a later move eithe
     + strike("a3", "abuse", "03-25 09:00")
     + [granted(["a2"], on("03-26 10:00"))]
   log = events.sorted_by(event => event.at())
-  expect status_on("03-26 10:00", log).blocks()[0] == (:posting, :permanent)
+  expect blocks_in(status_on("03-26 10:00", log))[0] == (:posting, :permanent)
 
   told = status_on("03-27 10:00", log + [moved(["a3"], "spam", on("03-27 10:00"))])
   expect told.blocked.is_empty()
@@ -110,7 +109,7 @@ test "later credit comes off what's left of a term, and not off the part that wa
     + strike("s1", "spam", "03-01 09:00")
     + strike("s2", "spam", "03-03 09:00")
     + [moved(["s2"], "abuse", on("03-03 15:00")), granted(["n1"], on("03-03 20:00"))]
-  expect status_on("03-03 20:00", log, policy).blocks() == [(:posting, :at(on("03-04 08:00")))]
+  expect blocks_in(status_on("03-03 20:00", log, policy)) == [(:posting, :at(on("03-04 08:00")))]
 }
 
 // Says whether none of the member's blocks ends later than it does in the other ledger.

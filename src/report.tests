@@ -1,6 +1,7 @@
 import ./ledger { Ledger }
 import ./random_logs { random_forum }
 import ./samples { day, granted, ledger_of, removed, three_strikes, warned }
+import ./statuses { incident_of }
 
 test "a status has the blocks, the incidents and the warnings that are owed" {
   told = ledger_of(three_strikes() + [removed("d", day(10) + 1m)]).status("ann", day(11))
@@ -63,14 +64,10 @@ test "an appeal that would be refused has no preview" {
   expect ledger.preview_appeal("ann", ["b"], day(10)) fails :out_of_order("ann")
 }
 
-fn Status.rung_of(self, post: Str) -> Rung? {
-  @incidents.first_where(incident => incident.posts.has(post))?.rung
-}
-
 // Finds the rung of ann's next offense by having her commit it.
-fn rung_of_next_offense(take ledger: Ledger, category: Str, time: Moment) -> Rung? {
+fn rung_of_next_offense(take ledger: Ledger, category: Str, time: Moment) -> Rung {
   ledger.record(removed("next", time, category))
-  ledger.status("ann", time).rung_of("next")
+  incident_of(ledger.status("ann", time), "next").rung
 }
 
 // Returns the next offense in a category, even if it's on rung 1.
@@ -114,10 +111,10 @@ test "an appeal changes just what its preview said, and nothing for the worse" (
   for incident in new_status.incidents {
     for post in incident.posts {
       if effect.other_posts.first_where(each => each.post == post) is some(change) {
-        expect old_status.rung_of(post) == change.before and incident.rung == change.after
+        expect incident_of(old_status, post).rung == change.before and incident.rung == change.after
         expect change.after < change.before
       } else {
-        expect old_status.rung_of(post) == incident.rung
+        expect incident_of(old_status, post).rung == incident.rung
       }
     }
   }
