@@ -285,40 +285,24 @@ test "warnings that are about other categories have no say in a ladder" (seed: u
   }
 }
 
-test "appeals leave the ladder as if the rulings had never been made, and block no more" (
-  seed: u64,
-) {
-  forum = random_forum(seed, has_moves: false)
-  now = forum.log[forum.log.size - 1].at()
-  appealed = ledger_of(forum.log, forum.policy)
-  never_made = ledger_of(without_overturned(forum.log), forum.policy)
+// overturning.tests compares the blocks in these two logs.
+test "appeals leave the ladders as they are in the log without any overturned ruling" (seed: u64) {
+  has_moves = each(false, true)
+  Forum { policy, log } = random_forum(seed, has_moves)
+  now = log[log.size - 1].at()
+  appealed = ledger_of(log, policy)
+  clean = ledger_of(without_overturned(log), policy)
   for name, member in appealed.members {
-    if never_made.members.get(name) is some(twin) {
+    told = appealed.status(name, now)
+    expected = clean.status(name, now)
+    expect incidents_without_previews(told) == incidents_without_previews(expected)
+    expect told.next_offenses == expected.next_offenses
+
+    // A ruling also holds the numbers of its moves, which the two logs may count differently.
+    if not has_moves and clean.members.get(name) is some(twin) {
       expect member.history.rulings == twin.history.rulings
       expect member.history.incidents == twin.history.incidents
-    } else {
-      expect member.history.rulings.is_empty()
     }
-
-    for feature in Feature.all {
-      end = appealed.blocked_until(name, feature, now) else continue
-      expect never_made.blocked_until(name, feature, now) is some(limit)
-        and not is_later(end, limit)
-    }
-  }
-}
-
-test "they leave it so among moves too, and block no more than its terms do" (seed: u64) {
-  Forum { policy, log } = random_forum(seed)
-  now = log[log.size - 1].at()
-  name = each("ann", "bob")
-  told = ledger_of(log, policy).status(name, now)
-  never_made = ledger_of(without_overturned(log), policy)
-  twin = never_made.status(name, now)
-  expect incidents_without_previews(told) == incidents_without_previews(twin)
-  expect told.next_offenses == twin.next_offenses
-  for blocked in told.blocked {
-    expect not is_later(blocked.until, never_made.members[name].full_term_end(blocked.feature))
   }
 }
 

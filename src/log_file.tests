@@ -158,7 +158,7 @@ test "a warning counts for the ruling that stands if it gives that category, or 
   expect rungs_in(told) == [1, 2]
 }
 
-test "the warning that's still owed counts from its own delivery" {
+test "after a warning for the wrong category, the right one counts from its own delivery" {
   for_spam = warned_for("spam", ["p1"], on("03-02 09:00"))
   in_time = status_after_second_ruling([for_spam, warned_for("abuse", ["p1"], on("03-04 09:00"))])
   expect in_time.incidents[0].warned_at == on("03-04 09:00")

@@ -250,7 +250,7 @@ test "a move with no category refuses the whole log" with scenarios {
   })
 }
 
-test "any other outcome ignores a category, even in telling a repeat" with scenarios {
+test "a granted or denied appeal ignores a category, even in telling a repeat" with scenarios {
   with_tool(() => {
     in_full = p1_to_spam.replace("granted_in_part", "granted")
     for category in [`"spam"`, `"scam"`, "null", "7"] {

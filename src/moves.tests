@@ -216,7 +216,7 @@ test "a warning that gave the old category doesn't count in the new one, so anot
     == ["p1: spam 1", "s1: spam 1"]
 }
 
-test "a later warning counts in the new category, from its own delivery" {
+test "a warning after a move counts in the new category, from its own delivery" {
   delivered = on("03-03 09:00")
   log = warned_for_abuse()
     + p1_to_spam()

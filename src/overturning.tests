@@ -3,7 +3,7 @@ import ./block { End, is_later }
 import ./events { Event }
 import ./ledger { Ledger }
 import ./policy { Feature, Sanction, Step }
-import ./random_logs { Forum, random_forum, without_overturned }
+import ./random_logs { Forum, names, random_forum, without_overturned }
 import ./report { BlockChange, Blocked, Status }
 import ./samples {
   expiring_policy, granted, ledger_of, moved, on, removal, removed, status_on, strike, warned,
@@ -61,7 +61,7 @@ test "a block that a move kept ends with the ruling that brought it, in either o
   expect status_on("03-03 20:00", both).blocked.is_empty()
 }
 
-test "an overturned ruling doesn't keep a block running after a later move either" {
+test "an overturned ruling doesn't keep a block running after a later move" {
   events = s1_found_abusive("03-20 12:00")
     + strike("a2", "abuse", "03-20 09:00")
     + strike("a3", "abuse", "03-25 09:00")
@@ -85,14 +85,14 @@ test "a term that was spared uses up no later credit" {
   expect status_on("04-10 13:00", s1_found_abusive() + spam_in_april()).blocked.is_empty()
 }
 
-test "nor does one that a move lifted, if the post is moved back" {
+test "a term that a move lifted uses up no later credit, even if the post is moved back" {
   log = strike("a1", "abuse", "03-01 09:00")
     + strike("a2", "abuse", "03-05 09:00")
     + [moved(["a2"], "spam", on("03-05 12:00")), moved(["a2"], "abuse", on("03-30 12:00"))]
   expect status_on("04-10 13:00", log + spam_in_april()).blocked.is_empty()
 }
 
-test "nor does it for the rest of its burst, if the post that opened it is overturned" {
+test "a spared term uses up no later credit, even if another post of its burst comes to open it" {
   events = s1_found_abusive()
     + strike("s0", "spam", "03-10 09:02")
     + [moved(["s0"], "abuse", on("03-10 12:00")), granted(["s1"], on("03-30 12:00"))]
@@ -123,12 +123,12 @@ fn blocks_no_longer(ledger: Ledger, other: Ledger, member: Str, now: Moment) -> 
 }
 
 test "no block ever ends later than in the log without any overturned ruling" (seed: u64) {
-  Forum { policy, log } = random_forum(seed)
+  Forum { policy, log } = random_forum(seed, has_moves: each(false, true))
   var ledger = Ledger(policy)
   for index, event in log {
     ledger.record(event)
-    never_made = ledger_of(without_overturned(log[..=index]), policy)
-    expect blocks_no_longer(ledger, never_made, event.member(), event.at())
+    clean = ledger_of(without_overturned(log[..=index]), policy)
+    for name in names { expect blocks_no_longer(ledger, clean, name, event.at()) }
   }
 }
 
