@@ -1,11 +1,10 @@
 import ./random_logs { Forum, hour, random_forum, untidy_forum }
 import ./report { Status }
 import ./samples {
-  day, granted, ledger_of, on, removal, removed, sample_policy, three_strikes, warned, warned_for,
+  day, granted, ledger_of, log_text, on, removal, removed, sample_policy, three_strikes, warned,
+  warned_for,
 }
 import ./statuses { blocks_in, rungs_in }
-
-fn log_text(log: [Event]) -> Text { log.map(event => json.encode(event)).join("\n") }
 
 const x_as_abuse =
   `{"type": "removed", "at": "2026-01-02T02:00:00+02:00", "member": "ann", "post": "x",`

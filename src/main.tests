@@ -1,6 +1,6 @@
 // These tests run the real main on a simulated machine.
 import server/scenarios { CommandResult, run_command, start_command }
-import ./samples { expiring_policy_json }
+import ./samples { expiring_policy_json, granted, log_text, on, removal, strike }
 
 const example_policy: [u8] = embed "../example/policy.json"
 const example_log: [u8] = embed "../example/log.jsonl"
@@ -259,6 +259,20 @@ test "a granted or denied appeal ignores a category, even in telling a repeat" w
         == CommandResult { stdout: "ann, as of 2026-03-06T00:00:00Z\n  Nothing is blocked.\n" }
       expect status_after([line.replace("granted", "denied")]) == status_after([])
     }
+  })
+}
+
+test "a repeated appeal overturns a ruling that was made again at the same time" with scenarios {
+  with_tool(() => {
+    scenarios.write_file("expiring", expiring_policy_json())
+    command = "status expiring - ann --at 2026-03-03T09:00:00Z"
+    appeal = granted(["s1"], on("03-02 10:00"))
+    log = strike("s1", "spam", "03-01 09:00")
+      + [appeal, removal("s1", "abuse", on("03-01 09:00"), on("03-02 10:00"))]
+    expect run_command(command, input: log_text(log)).stdout
+      .contains("\n  posting: blocked until 2026-03-04T10:00:00Z\n")
+    expect run_command(command, input: log_text(log + [appeal]))
+      == CommandResult { stdout: "ann, as of 2026-03-03T09:00:00Z\n  Nothing is blocked.\n" }
   })
 }
 

@@ -66,6 +66,36 @@ test "moved posts join a burst in their new category" {
   expect expiries_in(told) == [on("03-31 09:04")]
 }
 
+test "a move can split a burst, so that its later post brings a block" {
+  s1 = abusive_p1() + [removal("s1", "spam", on("03-10 09:00"), on("03-10 10:00"))]
+  s2 = [removal("s2", "spam", on("03-10 09:02"), on("03-10 13:00"))]
+  told = status_on("03-10 14:00", s1 + [moved(["p1"], "spam", on("03-10 12:00"))] + s2)
+  expect places_in(told) == ["p1: spam 1", "s1: spam 1", "s2: spam 2"]
+  expect blocks_in(told) == [(:posting, :at(on("03-11 13:00")))]
+
+  unmoved = status_on("03-10 14:00", s1 + s2)
+  expect places_in(unmoved) == ["p1: abuse 1", "s1 s2: spam 1"] and unmoved.blocked.is_empty()
+}
+
+test "a moved post that was removed first opens the incident that it joins, and lifts its block" {
+  log = strike("s1", "spam", "03-01 09:00")
+    + [removal("a1", "abuse", on("03-01 09:02"), on("03-05 10:00"))]
+  expect blocks_in(status_on("03-05 11:00", log)) == [(:posting, :at(on("03-07 10:00")))]
+
+  told = status_on("03-05 11:00", log + [moved(["s1"], "abuse", on("03-05 11:00"))])
+  expect places_in(told) == ["s1 a1: abuse 1"] and told.blocked.is_empty()
+  expect told.incidents[0].imposed_at == on("03-01 10:00")
+}
+
+test "a post that joins a moved post's incident brings no sanction, though none was imposed" {
+  s1 = strike("a1", "abuse", "03-01 09:00") + strike("s1", "spam", "03-10 09:00")
+  a2 = [removal("a2", "abuse", on("03-10 09:02"), on("03-10 13:00"))]
+  told = status_on("03-10 14:00", s1 + [moved(["s1"], "abuse", on("03-10 12:00"))] + a2)
+  expect places_in(told) == ["a1: abuse 1", "s1 a2: abuse 2"] and told.blocked.is_empty()
+  expect blocks_in(status_on("03-10 14:00", s1 + a2))
+    == [(:posting, :permanent), (:uploads, :at(on("04-09 13:00")))]
+}
+
 test "a warning that was owed before a move is still owed" {
   log = abusive_p1()[..1] + p1_to_spam()
   owed = status_on("03-02 10:00", log)

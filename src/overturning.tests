@@ -9,6 +9,7 @@ import ./samples {
   expiring_policy, granted, ledger_of, moved, on, removal, removed, status_on, strike, warned,
 }
 import ./statuses { blocks_in }
+import ./wording { status_text }
 
 // As abuse, s1 is on rung 2, whose block is permanent. But a move starts no block.
 fn s1_found_abusive(decided: Str = "03-10 12:00") -> List<Event> {
@@ -49,6 +50,25 @@ test "a ruling that's made and overturned doesn't bring back what an appeal had 
   ]
 }
 
+test "a line that overturns two rulings leaves the block of the log with neither" {
+  a1 = removal("a1", "abuse", on("03-01 08:00"), on("03-01 10:00"))
+  a2 = removal("a2", "abuse", on("03-01 09:00"), on("03-01 11:00"))
+  a3 = removal("a3", "abuse", on("03-01 09:02"), on("03-02 10:00"))
+  a4 = removal("a4", "abuse", on("03-02 11:00"), on("03-02 12:00"))
+  appealed: List<Event> = [a1, a2, a3, a4, granted(["a2", "a4"], on("03-02 13:00"))]
+  for log in [appealed, [a1, a3]] {
+    expect blocks_in(status_on("03-02 13:00", log)) == [(:posting, :at(on("03-04 10:00")))]
+  }
+}
+
+test "a post that's removed after an appeal gets no credit, even in the overturned post's burst" {
+  a1 = removal("a1", "abuse", on("03-01 09:00"), on("03-01 10:00"))
+  a2 = removal("a2", "abuse", on("03-01 09:02"), on("03-04 11:00"))
+  told = status_on("03-04 11:00", [a1, granted(["a1"], on("03-04 10:00")), a2])
+  expect blocks_in(told) == [(:posting, :at(on("03-06 11:00")))]
+  expect status_on("03-04 11:00", [a1, a2]).blocked.is_empty()
+}
+
 test "a block that a move kept ends with the ruling that brought it, in either order" {
   log = strike("s1", "spam", "03-01 09:00") + strike("s2", "spam", "03-03 09:00")
   move_first = log + [moved(["s2"], "abuse", on("03-03 15:00"))]
@@ -71,6 +91,18 @@ test "an overturned ruling doesn't keep a block running after a later move" {
 
   told = status_on("03-27 10:00", log + [moved(["a3"], "spam", on("03-27 10:00"))])
   expect told.blocked.is_empty()
+}
+
+test "a later block is shown as shortened while a spared term would still be running" {
+  log = s1_found_abusive()
+    + strike("s2", "spam", "04-01 09:00")
+    + strike("s3", "spam", "04-05 09:00")
+  told = status_on("04-05 12:00", log)
+  expect told.blocked
+    == [Blocked { feature: :posting, until: :at(on("04-06 10:00")), full_term_until: :permanent }]
+  expect status_text(told).contains(
+    "\n  posting: blocked until 2026-04-06T10:00:00Z (shortened on appeal; in full, permanently)\n"
+  )
 }
 
 // The second costs a day, and the third a week, until the second is overturned.

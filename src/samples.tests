@@ -1,4 +1,5 @@
 // What the tests of several modules share.
+import json
 import time as times
 import ./events { Appeal, Event, Move, Posts, Removed, Warned }
 import ./ledger { Ledger, recorded }
@@ -67,6 +68,8 @@ pub fn three_strikes() -> List<Event> {
 }
 
 pub fn ledger_of(log: [Event], policy: Policy = sample_policy()) -> Ledger { recorded(policy, log) }
+
+pub fn log_text(log: [Event]) -> Text { log.map(event => json.encode(event)).join("\n") }
 
 // Reads a time such as "03-01 09:00", which is in 2026 unless it begins with a year.
 pub fn on(text: Str) -> Moment {
