@@ -5,27 +5,28 @@ import ./block { End, earlier_of, is_later, is_running }
 type Total = Duration where it >= 0s
 
 // `total` is the credit from an appeal that was granted `at` that time, and from all earlier ones.
-data Grant { at: Moment, total: Total }
+data Earning { at: Moment, total: Total }
 
 // An appeal spared a post's term `from` that time on, when the credit had come to `total`. Any more
 // credit brings that time forward, so that none is spent on the part that's gone.
-data Pardon { from: Moment, total: Total }
+data Spared { from: Moment, total: Total }
 
 pub type Credits {
-  grants: List<Grant>,
+  earnings: List<Earning>,
   total_at_removal: Map<Text, Total>,  // By post. It's left out if it was zero.
-  pardons: Map<Text, Pardon>,          // By post.
+  spared: Map<Text, Spared>,           // By post.
 }
-  claim every later in 0..@grants.size {
+  claim every later in 0..@earnings.size {
     every earlier in 0..later {
-      @grants[earlier].at <= @grants[later].at and @grants[earlier].total <= @grants[later].total
+      @earnings[earlier].at <= @earnings[later].at
+        and @earnings[earlier].total <= @earnings[later].total
     }
   }
   claim every _, total in @total_at_removal { 0s < total <= @total() }
 
 // The credit that appeals had earned by that time, on top of this total.
 spec fn Credits.earned_over(self, total: Duration, time: Moment) -> Duration {
-  earned = @grants.last_where(grant => grant.at <= time)?.total else 0s
+  earned = @earnings.last_where(earning => earning.at <= time)?.total else 0s
   max(earned - total, 0s)
 }
 
@@ -37,17 +38,17 @@ pub spec fn Credits.earned_for(self, post: Str, time: Moment) -> Duration {
 // Says whether the post has been spared whatever its term would call for at that time.
 pub spec fn Credits.is_spared(self, post: Str, time: Moment) -> Bool {
   opaque
-  @pardons.get(post) is some(pardon) and pardon.from <= time + @earned_over(pardon.total, time)
+  @spared.get(post) is some(spared) and spared.from <= time + @earned_over(spared.total, time)
 }
 
 pub spec fn Credits.has_none_after(self, now: Moment) -> Bool {
-  every grant in @grants { grant.at <= now }
+  every earning in @earnings { earning.at <= now }
 }
 
 // Says whether these are the earlier credits with this much more, from now on, for every post.
 pub spec fn Credits.adds(self, amount: Int, earlier: Credits, now: Moment) -> Bool {
   @total().micros() == earlier.total().micros() + amount
-    and identical(@pardons, earlier.pardons)
+    and identical(@spared, earlier.spared)
     and every post: Text {
       every time: Moment {
         @earned_for(post, time).micros()
@@ -68,7 +69,7 @@ pub spec fn Credits.leaves_out(self, post: Str, earlier: Credits) -> Bool {
 
 // Says whether these are the earlier credits, except that these posts are spared from that end on.
 pub spec fn Credits.spares(self, posts: [Text], end: End, earlier: Credits) -> Bool {
-  @grants == earlier.grants
+  @earnings == earlier.earnings
     and identical(@total_at_removal, earlier.total_at_removal)
     and every post: Text {
       every time: Moment {
@@ -79,27 +80,27 @@ pub spec fn Credits.spares(self, posts: [Text], end: End, earlier: Credits) -> B
 }
 
 pub fn Credits.new() -> Credits {
-  Credits { grants: [], total_at_removal: Map(), pardons: Map() }
+  Credits { earnings: [], total_at_removal: Map(), spared: Map() }
 }
 
-pub fn Credits.total(self) -> Total { @grants.last()?.total else 0s }
+pub fn Credits.total(self) -> Total { @earnings.last()?.total else 0s }
 
 pub fn Credits.note_removal(edit self, post: Str) {
   claim @leaves_out(post, old self)
   claim every now: Moment { @has_none_after(now) == (old self).has_none_after(now) }
 
   if @total() > 0s { @total_at_removal[post] = @total() }
-  _ = @pardons.swap_remove(post)
+  _ = @spared.swap_remove(post)
 }
 
-// Grants whatever part of this total hasn't been granted already.
+// Credits whatever part of this total hasn't been credited already.
 pub fn Credits.raise_to(edit self, total: Duration, now: Moment) {
   proved require @has_none_after(now)
 
   claim @adds(max(total.micros() - (old self).total().micros(), 0), old self, now)
   claim @has_none_after(now)
 
-  if total > @total() { @grants.push(Grant { at: now, total }) }
+  if total > @total() { @earnings.push(Earning { at: now, total }) }
 }
 
 // From that time on, no term for these posts calls for a block, even if it's recomputed.
@@ -109,15 +110,15 @@ pub fn Credits.spare(edit self, posts: [Text], from: Moment) {
   for at, post in posts {
     invariant @spares(posts[..at], :at(from), old self)
 
-    if is_later(@spared_from(post), :at(from)) { @pardons[post] = Pardon { from, total: @total() } }
+    if is_later(@spared_from(post), :at(from)) { @spared[post] = Spared { from, total: @total() } }
   }
 }
 
 pub fn Credits.spared_from(self, post: Str) -> End {
   claim every time: Moment { is_running(result, time) == not @is_spared(post, time) }
 
-  pardon = @pardons.get(post) else return :permanent
-  @less_credit(:at(pardon.from), pardon.total)
+  spared = @spared.get(post) else return :permanent
+  @less_credit(:at(spared.from), spared.total)
 }
 
 // When the term for a post ends, if it would have run until `end` without any appeal.
@@ -141,8 +142,9 @@ fn Credits.less_credit(self, end: End, not_its_own: Total) -> End {
 
   :at(full_end) = end else return end
 
-  // The grants before this one leave some of the term to serve, and this one would end it at once.
-  ending = @grants.partition_point(grant => grant.at < full_end - (grant.total - not_its_own))
-  credit = max((@grants[..ending].last()?.total else 0s) - not_its_own, 0s)
-  :at(min(full_end - credit, @grants.get(ending)?.at else full_end))
+  // The earnings before this one leave some of the term to serve, and this one would end it.
+  ending =
+    @earnings.partition_point(earning => earning.at < full_end - (earning.total - not_its_own))
+  credit = max((@earnings[..ending].last()?.total else 0s) - not_its_own, 0s)
+  :at(min(full_end - credit, @earnings.get(ending)?.at else full_end))
 }

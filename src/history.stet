@@ -6,7 +6,7 @@ import ./block { End, earlier_of, is_later, is_running, later_of }
 import ./bursts { Offense, fits, grouping, grouping_grows }
 import ./facts { Fact, Spell, with_warning }
 import ./policy { BurstWindow, Ladder, Policy, Rung, Sanction }
-import ./strikes { Place, Stay, Strike, Warnings }
+import ./warnings { Place, Stay, Strike, Warnings }
 
 // A moderator's decision to remove a post.
 pub data Removal { post: Text, category: Text, posted_at: Moment, removed_at: Moment }
@@ -28,12 +28,12 @@ pub data Ruling {
 pub data PastStay { category: Text, stay: Stay, warned_at: Moment? }
 
 // An appeal that moved rulings, and those of its posts that are still removed.
-pub data Moved { number: Size, at: Moment, posts: List<Text> }
+pub data StandingMove { number: Size, at: Moment, posts: List<Text> }
 
 // The number of moves that the member had had when the post was removed.
 pub fn Ruling.moves_before(self) -> Size { (@former.first()?.stay else @stay).since }
 
-pub fn Ruling.was_removed_before(self, move: Moved) -> Bool {
+pub fn Ruling.was_removed_before(self, move: StandingMove) -> Bool {
   @removal.removed_at < move.at
     or (@removal.removed_at == move.at and @moves_before() < move.number)
 }
@@ -674,8 +674,8 @@ pub fn History.warn(edit self, post: Str, delivered_at: Moment, category: Text? 
 }
 
 // Adds a ruling from another history, and works out its rung and incident afresh. Its warning can
-// be replayed early, since that only applies to posts made after its delivery.
-fn History.replay(edit self, ruling: Ruling) -> Sanction? {
+// be added early, since that only applies to posts made after its delivery.
+fn History.carry_over(edit self, ruling: Ruling) -> Sanction? {
   proved require is_well_formed(ruling, @moves.size, @policy)
   proved require not @rulings.has(ruling.removal.post)
   proved require @has_no_removal_after(ruling.removal.removed_at)
@@ -725,7 +725,7 @@ pub fn History.without(self, posts: Set<Text>) -> History {
     prove @facts()[..at + 1] == @facts()[..at] + [fact]
     if posts.has(post) { continue }
 
-    _ = rebuilt.replay(ruling)
+    _ = rebuilt.carry_over(ruling)
   }
 
   rebuilt
@@ -776,9 +776,9 @@ pub fn History.with_moved(self, posts: Set<Text>, category: Str, now: Moment) ->
     if posts.has(post) {
       // A moved ruling is as well formed as it was, in a history with one more move.
       prove is_well_formed(ruling, @moves.size, @policy)
-      _ = rebuilt.replay(ruling.moved(category, rebuilt.moves.size))
+      _ = rebuilt.carry_over(ruling.moved(category, rebuilt.moves.size))
     } else {
-      _ = rebuilt.replay(ruling)
+      _ = rebuilt.carry_over(ruling)
     }
   }
 
@@ -809,14 +809,14 @@ pub spec fn History.has_moved_post(self) -> Bool {
   any _, ruling in @rulings { not ruling.former.is_empty() }
 }
 
-pub spec fn are_in_time_order(moves: [Moved], now: Moment) -> Bool {
+pub spec fn are_in_time_order(moves: [StandingMove], now: Moment) -> Bool {
   every later in 0..moves.size {
     moves[later].at <= now and every earlier in 0..later { moves[earlier].at <= moves[later].at }
   }
 }
 
 // The moves of the rulings that stand, in order.
-pub fn History.standing_moves(self) -> List<Moved> {
+pub fn History.standing_moves(self) -> List<StandingMove> {
   claim @has_moved_post() or result.is_empty()
   claim every now: Moment {
     if @has_nothing_after(now) { are_in_time_order(result, now) }
@@ -831,14 +831,14 @@ pub fn History.standing_moves(self) -> List<Moved> {
     posts_by_number[ruling.stay.since].push(post)
   }
 
-  var moves = List<Moved>()
+  var moves = List<StandingMove>()
   for index, at in @moves {
     invariant every move in moves {
       @moves.has(move.at) and every later in @moves[index..] { move.at <= later }
     }
 
     posts = posts_by_number[index + 1]
-    if not posts.is_empty() { moves.push(Moved { number: index + 1, at, posts }) }
+    if not posts.is_empty() { moves.push(StandingMove { number: index + 1, at, posts }) }
   }
 
   moves
@@ -880,7 +880,7 @@ pub fn History.catch_up(edit self, whole: History, moves: Size) -> Sanction? {
   claim @begins(whole) and @rulings.size == old @rulings.size + 1
 
   next = whole.rulings.value_at(@rulings.size)
-  @replay(next.as_of(moves))
+  @carry_over(next.as_of(moves))
 }
 
 // The ruling before any move with a higher number. Its rung and expiry are yet to be worked out.

@@ -4,7 +4,7 @@ part never_overturned
 import ./block { Block, End, earlier_of, earliest, is_later, is_running, later_of }
 import ./credits { Credits }
 import ./facts { Fact, with_move, with_warning, without_posts }
-import ./history { History, Incident, Moved, Removal, are_in_time_order }
+import ./history { History, Incident, StandingMove, Removal, are_in_time_order }
 import ./policy { Feature, Policy, Sanction, Term }
 import ./terms {
   counts_a_run, is_called_for, is_restricted, moments, restricts, same_past, time_called_for,

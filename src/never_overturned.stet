@@ -90,7 +90,13 @@ fn untouched_end(history: History, feature: Feature, now: Moment) -> End {
 // Goes through the standing rulings and their moves again, in the order that they were made. Each
 // move takes as long as an appeal, so it returns none as soon as the block is sure to last until
 // `end`.
-fn replayed(moves: [Moved], end: End, history: History, feature: Feature, now: Moment) -> Replay? {
+fn replayed(
+  moves: [StandingMove],
+  end: End,
+  history: History,
+  feature: Feature,
+  now: Moment,
+) -> Replay? {
   proved require history.has_nothing_after(now) and are_in_time_order(moves, now)
 
   claim is_up_to(result, now)

@@ -1,4 +1,4 @@
-// A member's strikes, and the warnings that have been delivered about them.
+// The warnings that have been delivered about a member's strikes, and when each is in force.
 import ./block { End, is_later, is_running, later_of }
 import ./numbered_spans { NumberedSpans }
 import ./policy { Rung }
