@@ -1,11 +1,11 @@
 // The rulings that stand against one member, and the incidents that they make up.
 part proofs/history
 
-import ./alike { are_alike }
 import ./block { End, earlier_of, is_later, is_running, later_of }
-import ./bursts { Offense, fits, grouping, grouping_grows }
-import ./facts { Fact, Spell, with_warning }
 import ./policy { BurstWindow, Ladder, Policy, Rung, Sanction }
+import ./spec/alike { are_alike }
+import ./spec/bursts { Offense, fits, grouping, grouping_grows }
+import ./spec/facts { Fact, Spell, with_warning }
 import ./warnings { Place, Stay, Strike, Warnings }
 
 // A moderator's decision to remove a post.

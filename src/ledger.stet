@@ -1,21 +1,21 @@
 // A Ledger takes a forum's moderation events, and answers questions about its members. It reads no
 // clock and no file.
-part ledger_rules, promises
+part spec/ledger_rules, promises
 
-import ./alike { are_alike }
 import ./block { End, is_running }
 import ./credits { Credits }
 import ./events { Appeal, Event, Posts, Removed, Warned }
-import ./facts {
+import ./history { Incident, Removal, Ruling, facts_decide_the_ladder, has_expired }
+import ./member { Member, is_within_terms }
+import ./policy { Feature, Policy }
+import ./report { AppealEffect, Status, lists_changes }
+import ./spec/alike { are_alike }
+import ./spec/erased_log { appeal_erases, erased }
+import ./spec/facts {
   Fact, after_event, facts_are_logged, is_move, logs_removal, logs_warning, moves_in, standing,
   standing_after,
 }
-import ./history { Incident, Removal, Ruling, facts_decide_the_ladder, has_expired }
-import ./member { Member, is_within_terms }
-import ./never_made { appeal_erases, erased }
-import ./policy { Feature, Policy }
-import ./report { AppealEffect, Status, lists_changes }
-import ./terms { restricts }
+import ./spec/terms { restricts }
 
 pub type Ledger {
   policy: Frozen<Policy>,

@@ -1,9 +1,9 @@
 // Replays a moderation log that has one event in JSON on each line.
 import json
 import ./events { Event }
-import ./facts { moves_in, standing }
 import ./ledger { Hold, Ledger }
 import ./policy { Policy }
+import ./spec/facts { moves_in, standing }
 
 // A line that isn't well formed.
 pub data BadLine { line_number: Int, reason: Text }

@@ -3,10 +3,10 @@ part never_overturned
 
 import ./block { Block, End, earlier_of, earliest, is_later, is_running, later_of }
 import ./credits { Credits }
-import ./facts { Fact, with_move, with_warning, without_posts }
-import ./history { History, Incident, StandingMove, Removal, are_in_time_order }
+import ./history { History, Incident, Removal, StandingMove, are_in_time_order }
 import ./policy { Feature, Policy, Sanction, Term }
-import ./terms {
+import ./spec/facts { Fact, with_move, with_warning, without_posts }
+import ./spec/terms {
   counts_a_run, is_called_for, is_restricted, moments, restricts, same_past, time_called_for,
 }
 

@@ -1,7 +1,7 @@
 // What a log says about one member's rulings, before any rung or incident is worked out. It's only
 // for claims.
-import ./events { Event, Removed }
-import ./history { Removal }
+import ../events { Event, Removed }
+import ../history { Removal }
 
 // A category that a post has left, and the first warning that counted there.
 pub spec data Spell { category: Text, warned_at: Moment? }

@@ -1,6 +1,6 @@
 // What it means for the rulings that an appeal names never to have been made. It's only for claims.
 import ./alike { are_alike, standing_is_numbered, stay_alike }
-import ./events { Appeal, Event, Posts, Warned }
+import ../events { Appeal, Event, Posts, Warned }
 import ./facts {
   Fact, after_event, moves_in, standing, standing_after, with_move, with_warning, without_posts,
 }

@@ -1,9 +1,9 @@
 // When incidents call for a feature to be blocked, moment by moment. It's only for claims, and
 // shares no arithmetic with Block.
-import ./block { End, earliest, is_running }
-import ./credits { Credits }
-import ./history { Incident }
-import ./policy { Feature }
+import ../block { End, earliest, is_running }
+import ../credits { Credits }
+import ../history { Incident }
+import ../policy { Feature }
 
 // Says whether the incident's term for this feature is running at that time.
 pub spec fn restricts(incident: Incident, feature: Feature, time: Moment) -> Bool {

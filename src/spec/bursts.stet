@@ -1,7 +1,7 @@
 // The plain way to divide posts into incidents, which tries every incident for each post. It's only
 // for claims: a History is proved to hold what this gives.
-import ./history { Incident, Removal }
-import ./policy { Policy, Rung, Sanction }
+import ../history { Incident, Removal }
+import ../policy { Policy, Rung, Sanction }
 
 pub spec data Offense { removal: Removal, rung: Rung }
 

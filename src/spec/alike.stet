@@ -1,6 +1,6 @@
 // When two members' facts differ only in how their moves are numbered, as they do once a move has
 // been erased from a log. It's only for claims.
-import ./events { Event }
+import ../events { Event }
 import ./facts { Fact, after_event, moves_in, standing, without_posts }
 
 spec fn is_same_post(a: Fact, b: Fact) -> Bool {
