@@ -204,6 +204,28 @@ spec fn rests_on(history: History, other: History) -> Bool {
     }
 }
 
+// Nothing but the standing rulings has any say in the ladder. So it makes no difference whether
+// there were others, which have been overturned.
+pub proof fn facts_decide_the_ladder(a: History, b: History) {
+  require identical(a.policy, b.policy), are_alike(a.facts(), b.facts())
+
+  claim a.has_same_ladder(b)
+
+  alike_histories_rest_on_each_other(a, b)
+  prove every at in 0..a.rulings.size {
+    a.rulings.value_at(at).rung == b.rulings.value_at(at).rung
+      and a.rulings.value_at(at).expiry == b.rulings.value_at(at).expiry
+  } by {
+    post = a.rulings.key_at(at)
+    prove a.facts()[at].removal == b.facts()[at].removal
+    prove b.rulings.key_at(at) == post
+    no_harsher(a, b, post)
+    no_harsher(b, a, post)
+  }
+
+  prove offenses(a.rulings.values()) == offenses(b.rulings.values())
+}
+
 proof fn alike_histories_rest_on_each_other(a: History, b: History) {
   require identical(a.policy, b.policy), are_alike(a.facts(), b.facts())
 
