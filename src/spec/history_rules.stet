@@ -196,6 +196,26 @@ spec fn after_move(fact: Fact, posts: Set<Text>, category: Text, number: Int) ->
   if posts.has(fact.removal.post) { fact.moved(category, number) } else { fact }
 }
 
+spec fn still_stands(post: Str, posts: Set<Text>, revision: Revision) -> Bool {
+  revision is :moved_to(_) or not posts.has(post)
+}
+
+spec fn revised_fact(fact: Fact, posts: Set<Text>, revision: Revision, number: Int) -> Fact {
+  if revision is :moved_to(category) { after_move(fact, posts, category, number) } else { fact }
+}
+
+spec fn revised_facts(
+  facts: [Fact],
+  posts: Set<Text>,
+  revision: Revision,
+  number: Int,
+) -> List<Fact> {
+  match revision {
+    :overturned => facts.filter(fact => not posts.has(fact.removal.post))
+    :moved_to(category) => facts.map(fact => after_move(fact, posts, category, number))
+  }
+}
+
 pub spec fn History.has_moved_post(self) -> Bool {
   any _, ruling in @rulings { not ruling.former.is_empty() }
 }
