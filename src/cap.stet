@@ -1,72 +1,80 @@
-// Works out a block as it would be in the log without any of the overturned rulings. That log has
-// the same history, but its moves may have spared or credited time that the real ones didn't.
-part of member
+// No block ends later than it does in the clean log, which is the same log without any of the
+// overturned rulings. The two have the same history. But a move in the clean log may have spared or
+// credited time that the real one didn't, because an overturned ruling was blocking the member
+// then.
+import ./block { Block, End, earlier_of, earliest, is_later, later_of }
+import ./history { History, Removal, StandingMove, are_in_time_order }
+import ./penalty { Penalty, Win }
+import ./policy { Feature, Sanction }
 
-// One feature's block and credit in that log.
-type Replay { block: Block, credits: Credits }
-  claim @credits.has_none_after(@block.since)
+// A member's penalty for one feature. `cap` is that penalty in the clean log, or none if it hasn't
+// been worked out.
+pub type CappedPenalty { pub readonly actual: Penalty, cap: Penalty? }
 
-spec fn is_up_to(replay: Replay?, now: Moment) -> Bool {
-  if replay is some(known) { known.block.since <= now } else { true }
+pub spec fn CappedPenalty.has_nothing_after(self, now: Moment) -> Bool {
+  @actual.block.since <= now and @actual.credits.has_none_after(now) and is_up_to(@cap, now)
 }
 
-fn Replay.remove_post(edit self, post: Str, term: Term?, now: Moment) {
-  proved require now >= @block.since
-
-  claim @block.since <= now
-
-  @credits.note_removal(post)
-  if term is some(imposed) { @block.impose(End.of(imposed, now), now) }
+spec fn is_up_to(cap: Penalty?, now: Moment) -> Bool {
+  if cap is some(known) { known.block.since <= now } else { true }
 }
 
-fn remove_post_in(edit replays: [Replay?; 3], post: Str, sanction: Sanction?, now: Moment) {
-  proved require every replay in replays { is_up_to(replay, now) }
-
-  claim every replay in replays { is_up_to(replay, now) }
-
-  for at, feature in Feature.all {
-    if edit replays[at] is some(replay) { replay.remove_post(post, sanction?.term(feature), now) }
-  }
+pub fn CappedPenalty.new(feature: Feature, now: Moment) -> CappedPenalty {
+  CappedPenalty { actual: Penalty(feature, now), cap: none }
 }
 
-fn Replay.move_posts(
-  edit self,
-  before: History,
-  after: History,
-  posts: [Text],
-  feature: Feature,
-  now: Moment,
-) {
-  proved require now >= @block.since and after.has_no_removal_after(now)
+pub fn CappedPenalty.remove_post(edit self, post: Str, sanction: Sanction?, now: Moment) {
+  proved require @has_nothing_after(now)
 
-  claim @block.since == now
+  claim @has_nothing_after(now) and @actual.adds(post, sanction, old @actual, now)
 
-  recompute(edit @block, edit @credits, after.incidents, feature, now)
-  spare_the_rest(edit @credits, before, after, posts, feature, @block.end)
+  @actual.remove_post(post, sanction, now)
+  if edit @cap is some(known) { known.remove_post(post, sanction, now) }
 }
 
-// Returns that end, which is within the standing terms, or the block's end in that log if that's
-// sooner. A replay is slow, so it's only made if it might matter, and is then kept.
-fn no_later_than_replay(
+// Overturning a ruling changes the clean log's past, so its penalty has to be worked out afresh.
+pub fn CappedPenalty.forget_cap(edit self) { @cap = none }
+
+// Until the member has won an appeal in full, their log is its own clean log and needs no cap.
+pub fn CappedPenalty.relieve(edit self, win: Win, has_won_in_full: Bool) {
+  proved require @has_nothing_after(win.at) and win.after.has_nothing_after(win.at)
+
+  claim @has_nothing_after(win.at)
+  claim @actual.is_relieved(old @actual, win, has_won_in_full and win.after.has_moved_post())
+
+  // A cap is forgotten at a full grant, so this is a move, which the clean log has too.
+  if edit @cap is some(known) { known.relieve(win, end => end) }
+
+  feature = @actual.feature
+  @actual.relieve(win, end => if has_won_in_full {
+    capped_end(end, edit @cap, win.after, feature, win.at)
+  } else {
+    end
+  })
+}
+
+// Returns that end, which is within the standing terms, or the block's end in the clean log if
+// that's sooner. That's slow to work out, so it's only done if it might matter, and is then kept.
+fn capped_end(
   end: End,
-  edit replay: Replay?,
+  edit cap: Penalty?,
   history: History,
   feature: Feature,
   now: Moment,
 ) -> End {
-  proved require is_up_to(replay, now) and history.has_nothing_after(now)
+  proved require is_up_to(cap, now) and history.has_nothing_after(now)
 
-  claim is_up_to(replay, now) and not is_later(result, end)
+  claim is_up_to(cap, now) and not is_later(result, end)
   claim history.has_moved_post() or result == end
 
   if history.moves.is_empty() or not is_later(end, :at(now)) { return end }
   moves = history.standing_moves()
   if moves.is_empty() { return end }
-  if replay is none and is_later(end, untouched_end(history, feature, now)) {
-    replay = replayed(moves, end, history, feature, now)
+  if cap is none and is_later(end, untouched_end(history, feature, now)) {
+    cap = rerun(moves, end, history, feature, now)
   }
 
-  earlier_of(end, replay?.block.end else end)
+  earlier_of(end, cap?.block.end else end)
 }
 
 // When the last term ends that no move can have shortened. That's so if every post that has been
@@ -90,28 +98,28 @@ fn untouched_end(history: History, feature: Feature, now: Moment) -> End {
 // Goes through the standing rulings and their moves again, in the order that they were made. Each
 // move takes as long as an appeal, so it returns none as soon as the block is sure to last until
 // `end`.
-fn replayed(
+fn rerun(
   moves: [StandingMove],
   end: End,
   history: History,
   feature: Feature,
   now: Moment,
-) -> Replay? {
+) -> Penalty? {
   proved require history.has_nothing_after(now) and are_in_time_order(moves, now)
 
   claim is_up_to(result, now)
 
-  var replay = Replay { block: Block(earliest), credits: Credits() }
+  var cap = Penalty(feature, earliest)
   var past = history.as_of(0, 0), done: Size = 0
   var number: Size = 0, older: Size = 0  // The last move that's done, and the rulings before it.
   while past.rulings.size < history.rulings.size or done < moves.size {
-    invariant past.begins(history) and done <= moves.size and replay.block.since <= now
+    invariant past.begins(history) and done <= moves.size and cap.block.since <= now
     invariant every move in moves[done..] {
-      replay.block.since <= move.at and past.has_no_removal_after(move.at)
+      cap.block.since <= move.at and past.has_no_removal_after(move.at)
     }
 
     invariant every at in past.rulings.size..history.rulings.size {
-      replay.block.since <= history.rulings.value_at(at).removal.removed_at
+      cap.block.since <= history.rulings.value_at(at).removal.removed_at
     }
 
     decreases history.rulings.size - past.rulings.size + moves.size - done
@@ -120,9 +128,9 @@ fn replayed(
     if moves.get(done) is some(move)
         and not (next < history.rulings.size
           and history.rulings.value_at(next).was_removed_before(move)) {
-      // With only one move left, it's better to finish and have a replay to keep.
+      // With only one move left, it's better to finish and have a cap to keep.
       if done + 1 < moves.size
-          and not is_later(end, sure_end(replay.block, past, older, history, feature, move.at)) {
+          and not is_later(end, sure_end(cap.block, past, older, history, feature, move.at)) {
         return none
       }
 
@@ -130,15 +138,15 @@ fn replayed(
       number = move.number
       older = next
       after = history.as_of(next, number)
-      replay.move_posts(past, after, move.posts, feature, move.at)
+      cap.relieve(Win { at: move.at, posts: move.posts, before: past, after }, each => each)
       past = after
     } else {
       Removal { post, removed_at, .. } = history.rulings.value_at(next).removal
-      replay.remove_post(post, past.catch_up(history, number)?.term(feature), removed_at)
+      cap.remove_post(post, past.catch_up(history, number), removed_at)
     }
   }
 
-  replay
+  cap
 }
 
 // Returns an end that the block is sure to reach, whatever the moves from now on do. It goes by the
