@@ -10,7 +10,7 @@ fn record(edit member: Member, event: Event) {
       member.remove_post(Removal { post, category, posted_at, removed_at: at })
     :warned(warning) => member.warn(warning.posts, warning.category, warning.at)
     :appeal(appeal) => if appeal.outcome is :granted_in_part(move) {
-      member.overturn(appeal.posts, appeal.at, move.category)
+      member.move_posts(appeal.posts, move.category, appeal.at)
     }
   }
 }

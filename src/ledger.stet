@@ -273,7 +273,7 @@ fn Ledger.record_appeal(edit self, appeal: Appeal) {
   if appeal.outcome is :denied { return }
   if appeal.outcome is :granted_in_part(move) {
     @check_movable(appeal.member, appeal.posts, move.category)
-    @members[appeal.member].overturn(appeal.posts, appeal.at, move.category)
+    @members[appeal.member].move_posts(appeal.posts, move.category, appeal.at)
 
     // The same posts are removed as before.
     prove every name: Text {
@@ -331,7 +331,7 @@ fn Ledger.check_movable(self, name: Str, posts: Posts, category: Str) {
 fn Ledger.is_standing(self, name: Str, post: Str) -> Bool {
   if @members.get(name) is some(member) {
     if member.history.rulings.has(post) { return true }
-    if member.overturned.has(post) { return false }
+    if member.won_on_appeal.has(post) { return false }
   }
 
   fail Refusal.never_removed(name, post)

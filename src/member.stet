@@ -11,7 +11,7 @@ import ./spec/terms { is_restricted, moments, restricts }
 pub type Member {
   pub readonly history: History,
   pub readonly updated_at: Moment,
-  pub readonly overturned: Set<Text>,  // Every post that has won an appeal, in full or in part.
+  pub readonly won_on_appeal: Set<Text>,  // Every post that was overturned or moved.
   pub readonly has_won_in_full: Bool,
   penalties: [CappedPenalty; 3],  // By Feature.
 }
@@ -36,7 +36,7 @@ pub type Member {
   // Until the member wins an appeal, a feature is blocked just while an incident's term is running.
   claim every feature: Feature {
     end = @penalties[Int(feature)].actual.block.end
-    if @overturned.is_empty() {
+    if @won_on_appeal.is_empty() {
       ends_with_terms(end, feature, @history.incidents, @updated_at)
     }
   }
@@ -92,6 +92,28 @@ pub spec fn Member.has_credit_from(self, before: Member, now: Moment) -> Bool {
   }
 }
 
+// What holds of any appeal against these posts that was won now, in full or in part.
+pub spec fn Member.has_won(self, posts: [Text], before: Member, now: Moment) -> Bool {
+  if @updated_at != now or now < before.updated_at { return false }
+
+  is_noted = every post: Text {
+    @won_on_appeal.has(post) == (before.won_on_appeal.has(post) or posts.has(post))
+  }
+
+  // Whatever is still blocked was blocked before, for at least as long.
+  is_blocked_no_longer = every feature: Feature {
+    if @blocked_until(feature, now) is some(end) {
+      before.blocked_until(feature, now) is some(old_end) and not is_later(end, old_end)
+    }
+  }
+
+  is_noted
+    and is_blocked_no_longer
+    and identical(@history.policy, before.history.policy)
+    and @history.is_no_harsher_than(before.history)
+    and @has_credit_from(before, now)
+}
+
 pub fn Member.new(take policy: Frozen<Policy>, now: Moment) -> Member {
   claim identical(result.history.policy, old policy) and result.history.moves.is_empty()
   claim every feature: Feature {
@@ -103,7 +125,7 @@ pub fn Member.new(take policy: Frozen<Policy>, now: Moment) -> Member {
   Member {
     history: History(policy),
     updated_at: now,
-    overturned: Set(),
+    won_on_appeal: Set(),
     has_won_in_full: false,
     penalties: [
       CappedPenalty(:posting, now),
@@ -119,7 +141,7 @@ pub spec fn is_within_terms(end: End?, feature: Feature, member: Member, now: Mo
   every time: Moment {
     is_due = is_restricted(member.history.incidents, feature, time)
     if time >= now {
-      if member.overturned.is_empty() {
+      if member.won_on_appeal.is_empty() {
         is_running(end, time) == is_due
       } else {
         is_due or not is_running(end, time)
@@ -179,7 +201,7 @@ pub fn Member.remove_post(edit self, take removal: Removal) {
     }
   }
 
-  claim @updated_at == (old removal).removed_at and identical(@overturned, old @overturned)
+  claim @updated_at == (old removal).removed_at and identical(@won_on_appeal, old @won_on_appeal)
   claim every feature: Feature {
     @served(feature, @updated_at) == (old self).served(feature, @updated_at)
   }
@@ -233,7 +255,7 @@ pub fn Member.warn(edit self, posts: [Text], category: Text?, now: Moment) {
   claim @history.moves == (old @history).moves
   claim @history.keeps_rungs_of(old @history)
   claim identical(@penalties, old @penalties)
-  claim @updated_at == now and identical(@overturned, old @overturned)
+  claim @updated_at == now and identical(@won_on_appeal, old @won_on_appeal)
 
   @updated_at = now
   for at, post in posts {
@@ -246,75 +268,79 @@ pub fn Member.warn(edit self, posts: [Text], category: Text?, now: Moment) {
   }
 }
 
-// Grants an appeal against the rulings on these posts. If it moves them to a category, they stand
-// there instead.
-pub fn Member.overturn(edit self, posts: [Text], now: Moment, moves_to: Text? = none) {
+// Grants an appeal in full, against the rulings on these posts.
+pub fn Member.overturn(edit self, posts: [Text], now: Moment) {
   require now >= @updated_at and not posts.is_empty()
-  require if moves_to is some(category) { @history.policy.ladders.has(category) }
-  proved require if moves_to is some(category) {
-    every post, ruling in @history.rulings {
-      if posts.has(post) { ruling.removal.category != category }
-    }
-  }
 
-  // Those rulings are gone or moved, and no other is.
+  // Those rulings are gone, and no other is.
   claim every post: Text {
-    @history.rulings.has(post)
-      == ((old @history).rulings.has(post) and (moves_to is not none or not posts.has(post)))
+    @history.rulings.has(post) == ((old @history).rulings.has(post) and not posts.has(post))
   }
 
-  claim @history.moves.size == (old @history).moves.size + if moves_to is none { 0 } else { 1 }
-  claim @history.facts()
-    == if moves_to is some(category) {
-      with_move((old @history).facts(), posts, category, @history.moves.size)
-    } else {
-      without_posts((old @history).facts(), posts)
-    }
+  claim @history.facts() == without_posts((old @history).facts(), posts)
+  claim @history.moves.size == (old @history).moves.size
+  claim @has_won_in_full and @has_won(posts, old self, now)
 
-  claim if moves_to is some(category) {
-    every post, ruling in @history.rulings {
-      if posts.has(post) { ruling.removal.category == category }
-    }
+  @has_won_in_full = true
+  for edit penalty in @penalties { penalty.forget_cap() }
+  @win_appeal(posts, @history.without(Set.of(posts)), now)
+}
+
+// Grants an appeal in part. The rulings on these posts stand, but in this category.
+pub fn Member.move_posts(edit self, posts: [Text], category: Text, now: Moment) {
+  require now >= @updated_at and not posts.is_empty()
+  require @history.policy.ladders.has(category)
+  proved require every post, ruling in @history.rulings {
+    if posts.has(post) { ruling.removal.category != category }
   }
 
-  claim identical(@history.policy, (old @history).policy)
-  claim @updated_at == now and @has_won_in_full == (old @has_won_in_full or moves_to is none)
+  // Those rulings are moved, and none is gone.
   claim every post: Text {
-    @overturned.has(post) == ((old @overturned).has(post) or posts.has(post))
+    @history.rulings.has(post) == (old @history).rulings.has(post)
   }
 
-  // No other post moves up, and no strike lasts longer.
-  claim @history.is_no_harsher_than(old @history)
-
-  // The time already served is credited.
-  claim @has_credit_from(old self, now)
-
-  // Whatever is still blocked was blocked before, for at least as long.
-  claim every feature: Feature {
-    if @blocked_until(feature, now) is some(end) {
-      (old self).blocked_until(feature, now) is some(old_end) and not is_later(end, old_end)
-    }
+  claim every post, ruling in @history.rulings {
+    if posts.has(post) { ruling.removal.category == category }
   }
+
+  claim @history.facts() == with_move((old @history).facts(), posts, category, @history.moves.size)
+  claim @history.moves.size == (old @history).moves.size + 1
+  claim @has_won_in_full == old @has_won_in_full and @has_won(posts, old self, now)
+
+  @win_appeal(posts, @history.with_moved(Set.of(posts), category, now), now)
+}
+
+// Takes the history that an appeal against these posts leaves, and relieves each penalty to match.
+fn Member.win_appeal(edit self, posts: [Text], take after: History, now: Moment) {
+  proved require now >= @updated_at and not posts.is_empty() and after.has_nothing_after(now)
+  proved require identical(after.policy, @history.policy) and after.is_no_harsher_than(@history)
+
+  claim identical(@history, old after) and @has_won_in_full == old @has_won_in_full
+  claim @has_won(posts, old self, now)
 
   @updated_at = now
-  @overturned.extend(posts)
+  @won_on_appeal.extend(posts)
 
   // From here on, a block may end before its terms do.
-  prove @overturned.has(posts[0]) and not @overturned.is_empty()
-
-  after = if moves_to is some(category) {
-    @history.with_moved(Set.of(posts), category, now)
-  } else {
-    @history.without(Set.of(posts))
-  }
-
-  if moves_to is none {
-    @has_won_in_full = true
-    for edit penalty in @penalties { penalty.forget_cap() }
-  }
+  prove @won_on_appeal.has(posts[0]) and not @won_on_appeal.is_empty()
 
   win = Win { at: now, posts, before: @history, after }
-  for at in 0..@penalties.size { @penalties[at].relieve(win, @has_won_in_full) }
+  spec may_be_capped = @has_won_in_full and after.has_moved_post()
+  for at in 0..@penalties.size {
+    invariant every feature: Feature {
+      penalty = @penalties[Int(feature)]
+      was = (old @penalties)[Int(feature)]
+      if Int(feature) < at {
+        penalty.has_nothing_after(now)
+          and penalty.actual.is_relieved(was.actual, win, may_be_capped)
+      } else {
+        identical(penalty, was)
+      }
+    }
+
+    @penalties[at].relieve(win, @has_won_in_full)
+  }
+
   @history = after
 }
 

@@ -39,8 +39,8 @@ spec fn stands_in(members: Map<Text, Member>, name: Str, post: Str, category: St
     and ruling.removal.category == category
 }
 
-spec fn was_overturned(members: Map<Text, Member>, name: Str, post: Str) -> Bool {
-  members.get(name) is some(member) and member.overturned.has(post)
+spec fn has_won_appeal(members: Map<Text, Member>, name: Str, post: Str) -> Bool {
+  members.get(name) is some(member) and member.won_on_appeal.has(post)
 }
 
 spec fn Ledger.is_in_order(self, name: Str, now: Moment) -> Bool {
@@ -60,7 +60,7 @@ spec fn Ledger.is_valid(self, event: Event) -> Bool {
     :warned(warned) => {
       if warned.category is some(category) and not @policy.ladders.has(category) { return false }
       every post in warned.posts {
-        stands(@members, warned.member, post) or was_overturned(@members, warned.member, post)
+        stands(@members, warned.member, post) or has_won_appeal(@members, warned.member, post)
       }
     }
     :appeal(appeal) => (every post in appeal.posts { stands(@members, appeal.member, post) })
@@ -137,8 +137,8 @@ spec fn Ledger.has_noted(self, before: Ledger, event: Event) -> Bool {
   member.updated_at == event.at()
     and member.has_won_in_full == (had_won or wins)
     and every post: Text {
-      member.overturned.has(post)
-        == (was_overturned(before.members, event.member(), post)
+      member.won_on_appeal.has(post)
+        == (has_won_appeal(before.members, event.member(), post)
           or (event is :appeal(appeal) and appeal.posts.has(post)))
     }
 }
