@@ -4,12 +4,14 @@ part of history
 // An appeal that moved rulings, and those of its posts that are still removed.
 pub data StandingMove { number: Size, at: Moment, posts: List<Text> }
 
-// The number of moves that the member had had when the post was removed.
-pub fn Ruling.moves_before(self) -> Size { (@former.first()?.stay else @stay).since }
+// Says whether the post was removed before the member's move with this number.
+pub fn Ruling.predates(self, move_number: Int) -> Bool {
+  (@former.first()?.stay else @stay).since < move_number
+}
 
+// Times and numbers agree. Going by the times first lets the order of events be proved.
 pub fn Ruling.was_removed_before(self, move: StandingMove) -> Bool {
-  @removal.removed_at < move.at
-    or (@removal.removed_at == move.at and @moves_before() < move.number)
+  @removal.removed_at < move.at or (@removal.removed_at == move.at and @predates(move.number))
 }
 
 // The moves of the rulings that stand, in order.
