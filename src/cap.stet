@@ -4,7 +4,7 @@
 // then.
 part cap/rerun, cap/shortcuts
 
-import ./block { Block, End, earlier_of, earliest, is_later, later_of }
+import ./block { Block, End, earlier_of, earliest, is_later, later_of, latest }
 import ./history { History, Removal, StandingMove, are_in_time_order }
 import ./penalty { Penalty, Win }
 import ./policy { Feature, Sanction }
@@ -45,10 +45,10 @@ pub fn CappedPenalty.relieve(edit self, win: Win, has_won_in_full: Bool) {
   claim @actual.is_relieved(old @actual, win, has_won_in_full and win.after.has_moved_post())
 
   // A cap is forgotten at a full grant, so this is a move, which the clean log has too.
-  if edit @cap is some(known) { known.relieve(win, end => end) }
+  if edit @cap is some(known) { known.relieve(win) }
 
   feature = @actual.feature
-  @actual.relieve(win, end => if has_won_in_full {
+  @actual.relieve_with_cap(win, end => if has_won_in_full {
     capped_end(end, edit @cap, win.after, feature, win.at)
   } else {
     end
@@ -64,16 +64,15 @@ fn capped_end(
   feature: Feature,
   now: Moment,
 ) -> End {
-  proved require is_up_to(cap, now) and history.has_nothing_after(now)
-
-  claim is_up_to(cap, now) and not is_later(result, end)
+  claim if is_up_to(old cap, now) and history.has_nothing_after(now) { is_up_to(cap, now) }
+  claim not is_later(result, end)
   claim history.has_moved_post() or result == end
 
   if history.moves.is_empty() or not is_later(end, :at(now)) { return end }
   moves = history.standing_moves()
   if moves.is_empty() { return end }
   if cap is none and is_later(end, untouched_end(history, feature, now)) {
-    match take rerun(moves, end, history, feature, now) {
+    match take rerun(moves, end, history, feature) {
       :lasts_long_enough => return end
       :finished(penalty) => cap = penalty
     }

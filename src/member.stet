@@ -3,7 +3,9 @@ import ./block { End, is_later, is_running }
 import ./cap { CappedPenalty }
 import ./credits { Credits }
 import ./history { History, Incident, Removal }
-import ./penalty { Penalty, Win, deserved_block, ends_as_called_for, is_justified }
+import ./penalty {
+  Penalty, Win, a_removal_keeps_up, deserved_block, ends_as_called_for, is_grown, is_justified,
+}
 import ./policy { Feature, Policy }
 import ./spec/facts { Fact, with_move, with_warning, without_posts }
 import ./spec/terms { is_restricted, moments, restricts }
@@ -216,29 +218,27 @@ pub fn Member.remove_post(edit self, take removal: Removal) {
   post = removal.post
   sanction = @history.add(removal)
 
-  // The terms that run from now on are the earlier ones, and any new incident's.
-  prove every feature: Feature {
-    every time: Moment {
-      if time >= now {
-        is_restricted(@history.incidents, feature, time)
-          == (is_restricted((old @history).incidents, feature, time)
-            or (sanction?.term(feature) is some(term) and is_running(End.of(term, now), time)))
-      }
-    }
-  }
+  spec incidents = @history.incidents
+  spec earlier = (old @history).incidents
+  prove every incident in earlier { incident.opened_by != post }
+  prove is_grown(incidents, earlier, post, sanction, now)
 
   for at in 0..@penalties.size {
     invariant every feature: Feature {
       penalty = @penalties[Int(feature)]
       was = (old @penalties)[Int(feature)]
       if Int(feature) < at {
-        penalty.has_nothing_after(now) and penalty.actual.adds(post, sanction, was.actual, now)
+        penalty.has_nothing_after(now)
+          and penalty.actual.adds(post, sanction, was.actual, now)
+          and penalty.actual.keeps_up_with(incidents, was.actual, earlier, post, now)
       } else {
         identical(penalty, was)
       }
     }
 
+    spec was = @penalties[at].actual
     @penalties[at].remove_post(post, sanction, now)
+    proof a_removal_keeps_up(@penalties[at].actual, was, incidents, earlier, post, sanction, now)
   }
 }
 
@@ -262,9 +262,12 @@ pub fn Member.warn(edit self, posts: [Text], category: Text?, now: Moment) {
     invariant @history.facts() == with_warning((old @history).facts(), posts[..at], category, now)
 
     // So warning about the posts one at a time is the same as warning about them all.
-    prove with_warning(@history.facts(), [post], category, now)
-      == with_warning((old @history).facts(), posts[..at + 1], category, now)
+    spec warned = with_warning(@history.facts(), [post], category, now)
+    prove warned == with_warning((old @history).facts(), posts[..at + 1], category, now)
     if @history.rulings.has(post) { @history.warn(post, now, category) }
+
+    // A post whose ruling doesn't stand has no fact to change.
+    prove @history.facts() == warned
   }
 }
 

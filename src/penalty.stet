@@ -1,11 +1,13 @@
 // What a member has to serve for one feature, and how an appeal that's won relieves them of it.
-part spec/penalty_rules
+part spec/penalty_rules, proofs/penalty
 
-import ./block { Block, End, is_later, is_running }
+import ./block { Block, End, is_later, is_running, later_of }
 import ./credits { Credits }
 import ./history { History, Incident }
 import ./policy { Feature, Sanction }
-import ./spec/terms { counts_a_run, is_called_for, same_past, time_called_for }
+import ./spec/terms {
+  counts_a_run, is_called_for, is_restricted, restricts, same_past, time_called_for,
+}
 
 // One feature's block, and what appeals have taken off the terms behind it.
 pub type Penalty {
@@ -32,9 +34,19 @@ pub fn Penalty.remove_post(edit self, post: Str, sanction: Sanction?, now: Momen
   if sanction?.term(@feature) is some(term) { @block.impose(End.of(term, now), now) }
 }
 
-// Does all that a won appeal does to a penalty. `capped` is given the end that the remaining terms
-// call for, and may return a sooner one.
-pub fn Penalty.relieve(edit self, win: Win, capped: fn(End) -> End) {
+// Does all that a won appeal does to a penalty that has no cap.
+pub fn Penalty.relieve(edit self, win: Win) {
+  proved require win.at >= @block.since and win.after.has_no_removal_after(win.at)
+
+  claim @block.since == win.at
+
+  @relieve_with_cap(win, end => end)
+}
+
+// `capped` is given the end that the remaining terms call for, and may return a sooner one.
+pub fn Penalty.relieve_with_cap(edit self, win: Win, capped: fn(End) -> End) {
+  proved require win.at >= @block.since and win.after.has_no_removal_after(win.at)
+
   @recompute(win.after.incidents, win.at)
   @block.shorten_to(capped(@block.end), win.at)
   @spare_the_rest(win)

@@ -20,20 +20,21 @@ type RerunResult =
 
 // Each move takes as long as an appeal, so this stops as soon as it can tell that the clean log's
 // block lasts until `end`.
-fn rerun(
-  moves: [StandingMove],
-  end: End,
-  history: History,
-  feature: Feature,
-  now: Moment,
-) -> RerunResult {
-  proved require history.has_nothing_after(now) and are_in_time_order(moves, now)
+fn rerun(moves: [StandingMove], end: End, history: History, feature: Feature) -> RerunResult {
+  proved require are_in_time_order(moves, latest)
 
-  claim if result is :finished(penalty) { penalty.block.since <= now }
+  claim every now: Moment {
+    if result is :finished(penalty)
+        and history.has_nothing_after(now)
+        and are_in_time_order(moves, now) {
+      penalty.block.since <= now
+    }
+  }
 
   var clean = Rerun(history, feature)
   for at, move in moves {
-    invariant identical(clean.whole, history) and clean.has_nothing_after(now)
+    invariant identical(clean.whole, history)
+    invariant clean.has_nothing_after(moves[..at].last()?.at else earliest)
     invariant every later in moves[at..] { clean.has_nothing_after(later.at) }
 
     clean.remove_posts_before(move)
@@ -106,7 +107,8 @@ fn Rerun.move_posts(edit self, move: StandingMove) {
   claim identical(@whole, old @whole) and @has_nothing_after(move.at)
 
   after = @whole.as_of(@past.rulings.size, move.number)
-  @penalty.relieve(Win { at: move.at, posts: move.posts, before: @past, after }, end => end)
+  prove after.has_no_removal_after(move.at)
+  @penalty.relieve(Win { at: move.at, posts: move.posts, before: @past, after })
   @past = after
   @last_move = move.number
 }

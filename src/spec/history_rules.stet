@@ -232,7 +232,7 @@ pub spec fn History.begins(self, whole: History) -> Bool {
     and @moves == whole.moves
     and @rulings.size <= whole.rulings.size
     and every at in 0..@rulings.size {
-      @rulings.key_at(at) == whole.rulings.key_at(at)
+      @rulings.value_at(at).removal.post == whole.rulings.value_at(at).removal.post
         and @rulings.value_at(at).removal.removed_at
           == whole.rulings.value_at(at).removal.removed_at
     }

@@ -52,12 +52,7 @@ pub spec fn Penalty.adds(self, post: Str, sanction: Sanction?, was: Penalty, now
     and @block.served_by(now) == was.block.served_by(now)
     and @credits.leaves_out(post, was.credits)
     and if sanction?.term(@feature) is some(term) {
-      every time: Moment {
-        if time >= now {
-          is_running(@block.end, time)
-            == (is_running(was.block.end, time) or is_running(End.of(term, now), time))
-        }
-      }
+      @block.end == later_of(was.block.end, End.of(term, now))
     } else {
       @block == was.block
     }
