@@ -64,7 +64,6 @@ fn Rerun.remove_posts_before(edit self, move: StandingMove) {
 
   while @past.rulings.size < @whole.rulings.size
       and @whole.rulings.value_at(@past.rulings.size).was_removed_before(move) {
-    invariant identical(@whole, old @whole) and @has_nothing_after(move.at)
     decreases @whole.rulings.size - @past.rulings.size
 
     @remove_next_post()

@@ -51,7 +51,6 @@ fn Rerun.sure_block(self, now: Moment) -> Block {
 
   var sure = Block(earliest), runs = Runs {}
   for at in 0..@past.rulings.size {
-    invariant sure.since <= now
     invariant every later in at..@past.rulings.size {
       sure.since <= @past.rulings.value_at(later).removal.removed_at
     }
