@@ -1,7 +1,6 @@
 // No block ends later than it does in the clean log, which is the same log without any of the
 // overturned rulings. The two have the same history. But a move in the clean log may have spared or
-// credited time that the real one didn't, because an overturned ruling was blocking the member
-// then.
+// credited time that the real one didn't, when an overturned ruling was blocking the member.
 part cap/rerun, cap/shortcuts
 
 import ./block { Block, End, earlier_of, earliest, is_later, later_of, latest }

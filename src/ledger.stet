@@ -331,6 +331,8 @@ fn Ledger.check_movable(self, name: Str, posts: Posts, category: Str) {
 fn Ledger.is_standing(self, name: Str, post: Str) -> Bool {
   if @members.get(name) is some(member) {
     if member.history.rulings.has(post) { return true }
+
+    // A moved post still stands, so one that has won an appeal and is gone was overturned.
     if member.won_on_appeal.has(post) { return false }
   }
 

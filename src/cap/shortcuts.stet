@@ -61,8 +61,7 @@ fn Rerun.sure_block(self, now: Moment) -> Block {
     // A move that's done may have spared or credited this post's term, or that of any it can join.
     if ruling.predates(@last_move) { runs.rule_out_posts_so_far() }
 
-    // No move raises a post that stays in its category, so one that ends on this rung never left
-    // it.
+    // No move raises a post that stays in its category, so one that ends here never left.
     final = @whole.rulings.value_at(at)
     keeps_its_place = final.former.is_empty() and final.rung == ruling.rung
     if keeps_its_place
