@@ -67,19 +67,21 @@ pub fn History.catch_up(edit self, whole: History, moves: Size) -> Sanction? {
   claim @begins(whole) and @rulings.size == old @rulings.size + 1
 
   next = whole.rulings.value_at(@rulings.size)
+  if next.former.is_empty() or next.stay.since <= moves { return @carry_over(next) }
   @carry_over(next.as_of(moves))
 }
 
-// The ruling before any move with a higher number. Its rung and expiry are yet to be worked out.
+// A moved ruling as it was before its moves with higher numbers, of which it has had at least one.
+// Its rung and expiry are yet to be worked out.
 fn Ruling.as_of(self, moves: Size) -> Ruling {
+  proved require not @former.is_empty()
+
   claim result.removal.post == @removal.post and result.removal.removed_at == @removal.removed_at
   claim every count: Int {
     every policy: Policy {
       if is_well_formed(self, count, policy) { is_well_formed(result, count, policy) }
     }
   }
-
-  if @former.is_empty() or @stay.since <= moves { return self }
 
   at = @former.find_last_where(past => past.stay.since <= moves) else 0
   PastStay { category, stay, warned_at } = @former[at]
